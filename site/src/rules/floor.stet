@@ -1,0 +1,108 @@
+// Where every sock is: waiting in a pile, being worked on, or hanging on the line for its match.
+import ./sock { Design, Sock, Step }
+
+pub const chair_count = 8
+
+pub type Chair = Int where 0 <= it < chair_count
+
+// A machine is known by the step that it does.
+pub type Worker = knitter(Chair) | machine(Step)
+
+pub type Floor {
+  pub readonly waiting: List<Sock> = [],
+  pub readonly in_hand: Map<Worker, Sock> = Map(),
+  pub readonly odd_socks: List<Sock> = [],
+  pub readonly socks_begun: Int = 0,
+  pub readonly pairs_made: Int = 0,
+  pub readonly socks_unraveled: Int = 0,
+}
+  // No sock is lost, and none comes from nowhere.
+  claim @socks_begun
+    == @waiting.size + @in_hand.size + @odd_socks.size + 2 * @pairs_made + @socks_unraveled
+  // Only finished socks hang on the line, and no two of them would make a pair.
+  claim every sock in @odd_socks { sock.is_finished() }
+  claim every later in 0..@odd_socks.size {
+    every earlier in 0..later { @odd_socks[earlier].design != @odd_socks[later].design }
+  }
+
+pub data Pair { left: Sock, right: Sock }
+
+pub fn Floor.new() -> Floor { Floor {} }
+
+pub fn Floor.pile(self, step: Step) -> List<Sock> { @waiting.filter(sock => sock.step == step) }
+
+pub fn Floor.unfinished_count(self) -> Int { @waiting.size + @in_hand.size }
+
+// Puts the wool for one sock in the first pile.
+pub fn Floor.begin_sock(edit self, design: Design, now: Int) {
+  @waiting.push(Sock(@socks_begun, design, now))
+  @socks_begun += 1
+}
+
+// A worker whose hands are empty takes the longest waiting sock that they can do.
+pub fn Floor.take_job(edit self, worker: Worker, can_do: pure fn(Sock) -> Bool) {
+  spec finds_job = not (old @in_hand).has(worker) and (old @waiting).any(can_do)
+  claim if not finds_job { identical(self, old self) }
+  claim if finds_job {
+    @in_hand.get(worker) is some(taken)
+      and can_do(taken)
+      and (old @waiting).has(taken)
+      and every sock in old @waiting { not can_do(sock) or taken.ready_since <= sock.ready_since }
+  }
+
+  if @in_hand.has(worker) { return }
+  at = longest_waiting(@waiting, can_do) else return
+  @in_hand[worker] = @waiting.remove(at)
+}
+
+// Of socks that have waited equally long, this picks the one that joined the pile first.
+fn longest_waiting(socks: [Sock], can_do: pure fn(Sock) -> Bool) -> Int? {
+  var best: Int? = none
+  for at, sock in socks {
+    if not can_do(sock) { continue }
+    if best is some(other) and socks[other].ready_since <= sock.ready_since { continue }
+    best = at
+  }
+
+  best
+}
+
+// The sock keeps its stitches and its place in the queue.
+pub fn Floor.put_down(edit self, worker: Worker) {
+  sock = @in_hand.swap_remove(worker) else return
+  @waiting.push(sock)
+}
+
+// Adds stitches to a worker's sock, and passes it on if that ends its step. Returns the pair that
+// it completes, if any.
+pub fn Floor.work(edit self, worker: Worker, stitches: Size, now: Int) -> Pair? {
+  claim if result is some(pair) {
+    pair.left.design == pair.right.design and pair.left.is_finished() and pair.right.is_finished()
+  }
+
+  claim @pairs_made == old @pairs_made + (if result is none { 0 } else { 1 })
+
+  var sock = @in_hand.swap_remove(worker) else return none
+  step = sock.step
+  sock.knit(stitches, now)
+  if sock.is_finished() {
+    if @odd_socks.find_where(odd => odd.design == sock.design) is some(at) {
+      @pairs_made += 1
+      return Pair { left: @odd_socks.remove(at), right: sock }
+    }
+
+    @odd_socks.push(sock)
+  } else if sock.step == step {
+    @in_hand[worker] = sock
+  } else {
+    @waiting.push(sock)
+  }
+
+  none
+}
+
+pub fn Floor.unravel(edit self, is_hopeless: pure fn(Sock) -> Bool) {
+  before = @waiting.size
+  @waiting.retain(sock => not is_hopeless(sock))
+  @socks_unraveled += before - @waiting.size
+}

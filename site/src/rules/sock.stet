@@ -1,0 +1,61 @@
+// A sock, and the five steps that it goes through from cuff to toe.
+
+// A middling knitter makes 100 stitches in a tick.
+pub table Step | title: Str | plural: Str | verb: Str     | plain_stitches: Int | fancy_stitches: Int {
+  cuff         | "Cuff"     | "cuffs"     | "rib a cuff"  | 2200                | 2200
+  leg          | "Leg"      | "legs"      | "knit a leg"  | 3800                | 7600
+  heel         | "Heel"     | "heels"     | "turn a heel" | 2800                | 3600
+  foot         | "Foot"     | "feet"      | "knit a foot" | 1600                | 1600
+  toe          | "Toe"      | "toes"      | "seam a toe"  | 1600                | 1600
+}
+
+pub type Style = plain | fancy
+pub type Yarn = madder | indigo | mustard | moss | heather
+
+// Two socks match if they have the same design.
+pub data Design { style: Style, yarn: Yarn }
+
+pub type Sock {
+  pub readonly id: Int,
+  pub readonly design: Design,
+  // The step that it's waiting for or in the middle of, and how much of that step is done.
+  pub readonly step: Step = :cuff,
+  pub readonly stitches: Int = 0,
+  // The tick at which it became ready for that step.
+  pub readonly ready_since: Int,
+}
+  claim 0 <= @stitches <= @stitches_needed()
+  // No sock skips a step or goes back to an earlier one.
+  claim every method { 0 <= Int(@step) - Int(old @step) <= 1 }
+
+pub fn Sock.new(id: Int, design: Design, now: Int) -> Sock {
+  claim result.step == :cuff and result.stitches == 0
+
+  Sock { id, design, ready_since: now }
+}
+
+pub fn Sock.stitches_needed(self) -> Int {
+  match @design.style {
+    :plain => @step.plain_stitches
+    :fancy => @step.fancy_stitches
+  }
+}
+
+pub fn Sock.is_finished(self) -> Bool { @step == :toe and @stitches == @stitches_needed() }
+
+// Stitches that are left over at the end of a step don't count toward the next.
+pub fn Sock.knit(edit self, stitches: Size, now: Int) {
+  spec completes_step = old @stitches + stitches >= old @stitches_needed()
+  claim @id == old @id and @design == old @design
+  claim (@step != old @step) == (completes_step and old @step != :toe)
+  claim @is_finished() == (completes_step and old @step == :toe)
+  claim if @step != old @step { @stitches == 0 and @ready_since == now }
+  claim if not completes_step { @stitches == old @stitches + stitches }
+
+  @stitches = min(@stitches + stitches, @stitches_needed())
+  if @stitches < @stitches_needed() { return }
+  next = Step.all.get(Int(@step) + 1) else return
+  @step = next
+  @stitches = 0
+  @ready_since = now
+}
