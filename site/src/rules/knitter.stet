@@ -1,0 +1,55 @@
+// One person in the workshop: what they know, and what they've been asked to do.
+import ./floor { Chair }
+import ./skill { Level, Skill, beginner }
+import ./sock { Step }
+import ./village { Person }
+
+pub data Lesson { step: Step, teacher: Chair }
+
+// A free knitter takes any job that they know, a posted one keeps to one step, and an apprentice
+// takes none.
+pub type Duty = free | posted(Step) | learning(Lesson)
+
+pub data Knitter { person: Person, skills: [Skill; 5], duty: Duty = :free }
+
+pub fn Knitter.founder(chair: Chair) -> Knitter {
+  var skills = [Skill {}; 5]
+  for at, percent in village.founding_skills(chair) { skills[at].level = percent * 100 }
+  Knitter { person: Person { chair, generation: 0 }, skills }
+}
+
+pub fn Knitter.skill(self, step: Step) -> Skill { @skills[Int(step)] }
+
+pub fn Knitter.knows(self, step: Step) -> Bool { @skill(step).is_known() }
+
+pub fn Knitter.lesson(self) -> Lesson? {
+  if @duty is :learning(lesson) { lesson } else { none }
+}
+
+pub fn Knitter.takes_on(self, step: Step) -> Bool {
+  claim if result { @knows(step) }
+  claim if @duty == :free { result == @knows(step) }
+
+  @knows(step) and (@duty == :free or @duty == :posted(step))
+}
+
+// Who takes over the chair. At home they've picked up the beginnings of what their parent still
+// knew, and the foot from any neighbor, but a heel is only ever learned in the workshop.
+pub fn Knitter.succeeded_by(self, heir: Person, foot_is_known: Bool, now: Int) -> Knitter {
+  claim not result.knows(:heel)
+  claim every step: Step {
+    if result.knows(step) { @knows(step) or (step == :foot and foot_is_known) }
+  }
+
+  claim every step: Step { result.skill(step).level <= beginner }
+
+  cuff = picked_up(@knows(:cuff), now)
+  leg = picked_up(@knows(:leg), now)
+  foot = picked_up(foot_is_known, now)
+  toe = picked_up(@knows(:toe), now)
+  Knitter { person: heir, skills: [cuff, leg, Skill {}, foot, toe] }
+}
+
+fn picked_up(was_shown: Bool, now: Int) -> Skill {
+  Skill { level: if was_shown { beginner } else { 0 }, last_used: now }
+}

@@ -1,0 +1,7 @@
+// The things that happen to people and machines, which the workshop remembers.
+import ./sock { Step }
+import ./village { Person }
+
+pub data Teaching { pupil: Person, teacher: Person, step: Step }
+
+pub type News = learned(Teaching) | forgot(person: Person, step: Step) | retired(Person)

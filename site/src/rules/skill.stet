@@ -1,0 +1,59 @@
+// How good one knitter is at one step. It grows with practice, and fades without it.
+import ./calendar { ticks_per_season }
+
+// A level is in hundredths of a percent, so that a single tick of practice counts for something.
+pub const mastery = 10_000
+pub const beginner = 3_000
+pub const fade_per_season = 200
+pub const ticks_before_fading = 2 * ticks_per_season
+
+pub type Level = Int where 0 <= it <= mastery
+
+pub data Skill { level: Level = 0, last_used: Int = 0, lesson_ticks: Size = 0 }
+
+pub fn Skill.is_known(self) -> Bool { @level > 0 }
+
+pub fn Skill.percent(self) -> Int { Int(@level).ceil_div(100) }
+
+pub fn Skill.is_fading(self, now: Int) -> Bool {
+  @is_known() and now - @last_used >= ticks_before_fading
+}
+
+// A master is three times as quick as someone who has nearly forgotten how.
+pub fn Skill.stitches_per_tick(self) -> Size { 50 + @level / 100 }
+
+// One tick of practice. It helps a beginner most, and can't teach a step from nothing.
+pub fn Skill.practice(edit self, now: Int) {
+  claim @is_known() == old @is_known()
+  claim if 0 < old @level < mastery { @level > old @level } else { @level == old @level }
+  claim not @is_fading(now)
+
+  if not @is_known() { return }
+  @level += (mastery - @level).ceil_div(1400)
+  @last_used = now
+}
+
+pub fn Skill.pass_season(edit self, now: Int) {
+  claim if old @is_fading(now) { @level < old @level } else { @level == old @level }
+
+  if @is_fading(now) { @level = max(0, @level - fade_per_season) }
+}
+
+pub proof fn more_skill_is_never_slower(less: Skill, more: Skill) {
+  claim if less.level <= more.level { less.stitches_per_tick() <= more.stitches_per_tick() }
+}
+
+test "four years at one step make a beginner half as quick again" {
+  var skill = Skill { level: beginner }
+  expect skill.stitches_per_tick() == 80
+  for now in 0..1600 { skill.practice(now) }
+  expect 120 <= skill.stitches_per_tick() <= 135
+}
+
+test "a beginner who never uses a skill has lost it after four years" {
+  var skill = Skill { level: beginner }
+  for season in 1..=15 { skill.pass_season(season * ticks_per_season) }
+  expect skill.percent() == 2
+  skill.pass_season(16 * ticks_per_season)
+  expect not skill.is_known()
+}
