@@ -1,8 +1,8 @@
-// The eight knitters together: who practices, who forgets and who retires.
+// The eight knitters together: who practices, who teaches, who forgets and who retires.
 import ./calendar
-import ./floor { Chair, chair_count }
-import ./knitter { Knitter }
-import ./news { News }
+import ./floor { Chair, chair_count, chairs }
+import ./knitter { Knitter, Lesson, seasons_to_learn }
+import ./news { News, Teaching }
 import ./sock { Step }
 
 pub type Crew { pub readonly knitters: List<Knitter> }
@@ -13,6 +13,22 @@ pub type Crew { pub readonly knitters: List<Knitter> }
       if @knows(step) { old @knows(step) }
     }
   }
+  // Nobody comes to know a step except as the apprentice of someone who knows it.
+  claim every method {
+    every chair in 0..chair_count {
+      every step: Step { is_fairly_known(old @knitters, @knitters, chair, step) }
+    }
+  }
+
+spec fn is_fairly_known(before: [Knitter], after: [Knitter], chair: Int, step: Step) -> Bool {
+  (was, now) = (before[chair], after[chair])
+  is_newcomer = now.person.generation > was.person.generation
+  was_taught =
+    was.duty is :learning(lesson) and lesson.step == step and before[lesson.teacher].knows(step)
+  if now.knows(step) {
+    was.knows(step) or was_taught or (is_newcomer and step != :heel)
+  }
+}
 
 pub fn Crew.new() -> Crew {
   Crew { knitters: List.filled_by(chair_count, chair => Knitter.founder(chair)) }
@@ -35,6 +51,62 @@ pub fn Crew.practice(edit self, chair: Chair, step: Step, now: Int) {
   @knitters[chair].skills[Int(step)].practice(now)
 }
 
+pub fn Crew.pupil_of(self, teacher: Chair) -> Knitter? {
+  @knitters.first_where(knitter => knitter.lesson()?.teacher == teacher)
+}
+
+// A teacher knits at half speed.
+pub fn Crew.stitches_per_tick(self, chair: Chair, step: Step) -> Size {
+  alone = @knitters[chair].skill(step).stitches_per_tick()
+  if @pupil_of(chair) is none { alone } else { alone / 2 }
+}
+
+// Why someone can't be apprenticed to a step.
+pub type Obstacle = already_knows | is_teaching | nobody_knows | teachers_are_busy
+
+// The most skilled person who could teach this knitter the step. A teacher has one apprentice at a
+// time, and isn't an apprentice too.
+pub fn Crew.teacher_for(self, pupil: Chair, step: Step) -> Chair fails Obstacle {
+  claim if succeeds {
+    @knitters[result].knows(step) and not @knitters[pupil].knows(step)
+  }
+
+  if @knitters[pupil].knows(step) { fail Obstacle.already_knows }
+  if not @knows(step) { fail Obstacle.nobody_knows }
+  if @pupil_of(pupil) is not none { fail Obstacle.is_teaching }
+  best = chairs
+    .filter(chair => @can_teach(chair, pupil, step))
+    .max_by(chair => @knitters[chair].skill(step).level)
+  best else fail Obstacle.teachers_are_busy
+}
+
+fn Crew.can_teach(self, teacher: Chair, pupil: Chair, step: Step) -> Bool {
+  has_room = (@pupil_of(teacher)?.person.chair else pupil) == pupil
+  @knitters[teacher].knows(step) and @knitters[teacher].lesson() is none and has_room
+}
+
+pub fn Crew.apprentice(edit self, chair: Chair, step: Step) fails Obstacle {
+  claim if fails { identical(self, old self) }
+
+  teacher = @teacher_for(chair, step)
+  @knitters[chair].duty = :learning(Lesson { step, teacher })
+}
+
+// One tick of this knitter's apprenticeship, if they have one. Teaching a step keeps it from
+// fading.
+pub fn Crew.give_lesson(edit self, chair: Chair, now: Int, edit news: List<News>) {
+  Lesson { step, teacher } = @knitters[chair].lesson() else return
+  if not @knitters[teacher].knows(step) { return }
+  @knitters[teacher].skills[Int(step)].last_used = now
+
+  ticks_needed = seasons_to_learn(step) * calendar.ticks_per_season
+  @knitters[chair].skills[Int(step)].study(ticks_needed, now)
+  if not @knitters[chair].knows(step) { return }
+  @knitters[chair].duty = :free
+  pupil = @knitters[chair].person
+  news.push(:learned(Teaching { pupil, teacher: @knitters[teacher].person, step }))
+}
+
 // Fades the skills that aren't being used.
 pub fn Crew.pass_season(edit self, now: Int, edit news: List<News>) {
   for chair in 0..chair_count {
@@ -51,17 +123,23 @@ fn Crew.fade(edit self, chair: Chair, step: Step, now: Int, edit news: List<News
   news.push(:forgot(knitter.person, step))
 }
 
-// Hands over the chairs of those whose time has come.
-pub fn Crew.pass_year(edit self, now: Size, edit news: List<News>) {
-  for chair in 0..chair_count {
-    person = @knitters[chair].person
-    if person.retires_in() != calendar.year_at(now) { continue }
-    @retire(chair, now)
-    news.push(:retired(person))
-  }
+// Hands the chair to its family's next generation, if the year for that has come.
+pub fn Crew.retire_if_due(edit self, chair: Chair, now: Size, edit news: List<News>) {
+  person = @knitters[chair].person
+  if person.retires_in() != calendar.year_at(now) { return }
+  heir = person.heir() else panic("the last generation doesn't retire")
+  @knitters[chair] = @knitters[chair].succeeded_by(heir, @knows(:foot), now)
+  news.push(:retired(person))
+  @replace_teacher(chair, edit news)
 }
 
-fn Crew.retire(edit self, chair: Chair, now: Int) {
-  heir = @knitters[chair].person.heir() else panic("the last generation doesn't retire")
-  @knitters[chair] = @knitters[chair].succeeded_by(heir, @knows(:foot), now)
+// An apprentice whose teacher has left goes on with another if there is one. Either way, they keep
+// the lessons that they've had.
+fn Crew.replace_teacher(edit self, teacher: Chair, edit news: List<News>) {
+  pupil = @pupil_of(teacher) else return
+  lesson = pupil.lesson() else return
+  @apprentice(pupil.person.chair, lesson.step) catch _ {
+    @set_free(pupil.person.chair)
+    news.push(:lost_teacher(pupil.person, lesson.step))
+  }
 }

@@ -1,9 +1,20 @@
 const martha: Chair = 0
 const jonas: Chair = 1
+const agnes: Chair = 2
+const betty: Chair = 3
+const tom: Chair = 4
+const hannah: Chair = 5
+const polly: Chair = 7
 
 fn names(knitters: [Knitter]) -> List<Text> { knitters.map(knitter => knitter.person.name()) }
 
 fn percents(knitter: Knitter) -> List<Int> { knitter.skills.map(skill => skill.percent()) }
+
+fn begin_year(edit crew: Crew, year: Int, edit news: List<News>) {
+  for chair in chairs {
+    crew.retire_if_due(chair, calendar.start_of(year), edit news)
+  }
+}
 
 expect names(Crew().who_knows(:heel)) == ["Martha", "Agnes", "Hannah"]
 
@@ -32,8 +43,8 @@ test "someone who forgets the step that they're posted to is set free" {
 
 test "an heir begins at what their parent knew, but for the heel" {
   var crew = Crew(), news = List<News>()
-  crew.pass_year(calendar.start_of(1886), edit news)
-  crew.pass_year(calendar.start_of(1893), edit news)
+  begin_year(edit crew, 1886, edit news)
+  begin_year(edit crew, 1893, edit news)
   expect names(crew.knitters[..2]) == ["Edith", "Walter"]
   expect percents(crew.knitters[martha]) == [30, 30, 0, 30, 30]
   expect percents(crew.knitters[jonas]) == [30, 30, 0, 30, 0]
@@ -41,8 +52,69 @@ test "an heir begins at what their parent knew, but for the heel" {
 
 test "with no apprentices, the heel leaves with Hannah in 1896" {
   var crew = Crew(), news = List<News>()
-  for year in 1881..1896 { crew.pass_year(calendar.start_of(year), edit news) }
+  for year in 1881..1896 { begin_year(edit crew, year, edit news) }
   expect names(crew.who_knows(:heel)) == ["Hannah"]
-  crew.pass_year(calendar.start_of(1896), edit news)
+  begin_year(edit crew, 1896, edit news)
   expect not crew.knows(:heel)
+}
+
+fn teacher_of(crew: Crew, pupil: Chair) -> Chair? { crew.knitters[pupil].lesson()?.teacher }
+
+fn give_lessons(edit crew: Crew, pupil: Chair, ticks: Int) {
+  var news = List<News>()
+  for now in 0..ticks { crew.give_lesson(pupil, now, edit news) }
+}
+
+test "apprentices get the best teacher who has none, until the teachers run out" {
+  var crew = Crew()
+  for pupil in [jonas, betty, tom] { crew.apprentice(pupil, :heel) }
+  expect [jonas, betty, tom].filter_map(pupil => teacher_of(crew, pupil)) == [martha, agnes, hannah]
+  expect crew.apprentice(polly, :heel) fails Obstacle.teachers_are_busy
+  expect crew.apprentice(martha, :heel) fails Obstacle.already_knows
+}
+
+test "an apprentice doesn't teach, and a teacher isn't apprenticed" {
+  var crew = Crew()
+  crew.apprentice(betty, :heel)
+  crew.apprentice(jonas, :toe)
+  expect teacher_of(crew, jonas) == 6
+  expect crew.apprentice(6, :heel) fails Obstacle.is_teaching
+  crew.apprentice(tom, :toe)
+  crew.apprentice(polly, :toe)
+  expect teacher_of(crew, polly) == hannah
+}
+
+test "the heel takes two years to learn, at half of the teacher's speed" {
+  var crew = Crew()
+  crew.apprentice(polly, :heel)
+  give_lessons(edit crew, polly, 799)
+  expect crew.stitches_per_tick(martha, :heel) == 67
+  expect not crew.knitters[polly].knows(:heel) and not crew.knitters[polly].takes_on(:cuff)
+  give_lessons(edit crew, polly, 1)
+  expect crew.knitters[polly].skill(:heel).percent() == 30 and crew.knitters[polly].duty == :free
+  expect crew.stitches_per_tick(martha, :heel) == 135
+}
+
+test "an apprentice who's called away keeps their lessons" {
+  var crew = Crew()
+  crew.apprentice(polly, :heel)
+  give_lessons(edit crew, polly, 500)
+  crew.set_free(polly)
+  give_lessons(edit crew, polly, 500)
+  expect not crew.knitters[polly].knows(:heel)
+  crew.apprentice(polly, :heel)
+  give_lessons(edit crew, polly, 300)
+  expect crew.knitters[polly].knows(:heel)
+}
+
+test "when a teacher retires another takes over, until there are none" {
+  var crew = Crew(), news = List<News>()
+  crew.apprentice(polly, :heel)
+  begin_year(edit crew, 1886, edit news)
+  expect teacher_of(crew, polly) == agnes
+  begin_year(edit crew, 1891, edit news)
+  begin_year(edit crew, 1896, edit news)
+  expect news.last() == News.lost_teacher(crew.knitters[polly].person, :heel)
+  expect crew.knitters[polly].duty == :free
+  expect crew.apprentice(polly, :heel) fails Obstacle.nobody_knows
 }

@@ -5,6 +5,8 @@ pub const chair_count = 8
 
 pub type Chair = Int where 0 <= it < chair_count
 
+pub const chairs: [Chair; chair_count] = [0, 1, 2, 3, 4, 5, 6, 7]
+
 // A machine is known by the step that it does.
 pub type Worker = knitter(Chair) | machine(Step)
 

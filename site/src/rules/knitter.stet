@@ -6,6 +6,12 @@ import ./village { Person }
 
 pub data Lesson { step: Step, teacher: Chair }
 
+pub table seasons_to_learn(step: Step) -> Int {
+  :heel          => 8
+  :leg or :toe   => 3
+  :cuff or :foot => 2
+}
+
 // A free knitter takes any job that they know, a posted one keeps to one step, and an apprentice
 // takes none.
 pub type Duty = free | posted(Step) | learning(Lesson)

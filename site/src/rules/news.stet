@@ -4,4 +4,8 @@ import ./village { Person }
 
 pub data Teaching { pupil: Person, teacher: Person, step: Step }
 
-pub type News = learned(Teaching) | forgot(person: Person, step: Step) | retired(Person)
+pub type News =
+  | learned(Teaching)
+  | lost_teacher(person: Person, step: Step)
+  | forgot(person: Person, step: Step)
+  | retired(Person)

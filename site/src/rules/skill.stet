@@ -39,6 +39,12 @@ pub fn Skill.pass_season(edit self, now: Int) {
   if @is_fading(now) { @level = max(0, @level - fade_per_season) }
 }
 
+// One tick of an apprenticeship that takes `ticks_needed` in all.
+pub fn Skill.study(edit self, ticks_needed: Int, now: Int) {
+  @lesson_ticks += 1
+  if @lesson_ticks >= ticks_needed { self = Skill { level: beginner, last_used: now } }
+}
+
 pub proof fn more_skill_is_never_slower(less: Skill, more: Skill) {
   claim if less.level <= more.level { less.stitches_per_tick() <= more.stitches_per_tick() }
 }
