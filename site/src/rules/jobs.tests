@@ -1,0 +1,43 @@
+import ./sock { Design, Style }
+
+fn floor_with_one_leg(style: Style) -> Floor {
+  var floor = Floor()
+  floor.begin_sock(Design { style, yarn: :moss }, 0)
+  floor.take_job(:knitter(0), _ => true)
+  _ = floor.work(:knitter(0), 2200, 1)
+  floor
+}
+
+fn leg_frame() -> Machines {
+  var machines = Machines()
+  frame = copy (machines.next_for(:leg) else panic("there's no leg frame"))
+  machines.install(frame)
+  machines
+}
+
+test "a machine gets a plain leg before a free knitter does" {
+  var floor = floor_with_one_leg(:plain)
+  share_out(edit floor, Crew(), leg_frame())
+  expect floor.in_hand.keys() == [:machine(:leg)]
+}
+
+test "a posted knitter gets it before the machine does" {
+  var floor = floor_with_one_leg(:plain), crew = Crew()
+  crew.post(5, :leg)
+  share_out(edit floor, crew, leg_frame())
+  expect floor.in_hand.keys() == [:knitter(5)]
+}
+
+test "a fancy leg is left to the knitters" {
+  var floor = floor_with_one_leg(:fancy)
+  share_out(edit floor, Crew(), leg_frame())
+  expect floor.in_hand.keys() == [:knitter(0)]
+}
+
+test "a knitter who's posted elsewhere hands their sock on" {
+  var floor = floor_with_one_leg(:plain), crew = Crew()
+  share_out(edit floor, crew, Machines())
+  crew.post(0, :heel)
+  share_out(edit floor, crew, Machines())
+  expect floor.in_hand.keys() == [:knitter(1)]
+}

@@ -1,0 +1,89 @@
+// The machines that can be bought. Each step has at most one, and a faster mark replaces it.
+import ./sock { Sock, Step }
+
+// Mark 0 is no machine at all.
+pub type Mark = Int where 0 <= it <= 3
+
+pub data Model {
+  step: Step,
+  mark: Mark,
+  name: Text,
+  price: Int,
+  first_sold: Int,
+  ticks_per_sock: Int,
+  upkeep_per_season: Int,
+}
+
+const catalog: List<Model> = [
+  model(:cuff, 1, "Treadle ribber", 90),
+  model(:cuff, 2, "Steam ribber", 220),
+  model(:cuff, 3, "Electric ribber", 420),
+  model(:leg, 1, "Treadle leg frame", 160),
+  model(:leg, 2, "Steam leg frame", 340),
+  model(:leg, 3, "Electric leg frame", 600),
+  model(:toe, 1, "Treadle seamer", 70),
+  model(:toe, 2, "Steam seamer", 180),
+  model(:toe, 3, "Electric seamer", 360),
+]
+
+// Machines of the same mark come out in the same year, keep pace with each other, and cost the same
+// to run.
+fn model(step: Step, mark: Mark, name: Str, price: Int) -> Model {
+  Model {
+    step,
+    mark,
+    name,
+    price,
+    first_sold: [1880, 1896, 1912][mark - 1],
+    ticks_per_sock: [10, 6, 4][mark - 1],
+    upkeep_per_season: [2, 4, 6][mark - 1],
+  }
+}
+
+pub fn Model.stitches_per_tick(self) -> Size { @step.plain_stitches.ceil_div(@ticks_per_sock) }
+
+pub fn is_made_for(step: Step) -> Bool { step is :cuff | :leg | :toe }
+
+pub type Machines { marks: [Mark; 5] }
+
+pub fn Machines.new() -> Machines { Machines { marks: [0; 5] } }
+
+pub fn Machines.mark(self, step: Step) -> Mark { @marks[Int(step)] }
+
+pub fn Machines.total_marks(self) -> Int { Step.all.sum(step => Int(@mark(step))) }
+
+fn find(step: Step, mark: Int) -> read Model? {
+  catalog.first_where(model => model.step == step and model.mark == mark)
+}
+
+pub fn Machines.at(self, step: Step) -> read Model? { find(step, @mark(step)) }
+
+pub fn Machines.next_for(self, step: Step) -> read Model? { find(step, @mark(step) + 1) }
+
+pub fn Machines.install(edit self, model: Model) { @marks[Int(model.step)] = model.mark }
+
+pub fn Machines.upkeep_per_season(self) -> Int {
+  Step.all.sum(step => @at(step)?.upkeep_per_season else 0)
+}
+
+// A frame can't follow a pattern, so a fancy leg is always knitted by hand.
+pub fn Machines.can_do(self, sock: Sock) -> Bool {
+  claim if sock.step == :heel { not result }
+
+  is_fancy_leg = sock.step == :leg and sock.design.style == :fancy
+  is_made_for(sock.step) and @mark(sock.step) > 0 and not is_fancy_leg
+}
+
+test "each step that has machines has three, and each is faster than the last" {
+  for step in Step.all {
+    var machines = Machines(), speeds = List<Int>()
+    loop {
+      next = copy (machines.next_for(step) else break)
+      speeds.push(next.stitches_per_tick())
+      machines.install(next)
+    }
+
+    expect speeds.size == (if is_made_for(step) { 3 } else { 0 })
+    expect every at in 1..speeds.size { speeds[at - 1] < speeds[at] }
+  }
+}
