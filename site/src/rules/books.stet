@@ -1,0 +1,94 @@
+// The purse, and an account of each year.
+import ./calendar
+import ./sock { Step, Style }
+
+pub const opening_purse = 120
+
+pub type Expense = wool | wages | upkeep | machines
+
+pub data Account {
+  year: Int,
+  plain_pairs: Int = 0,
+  fancy_pairs: Int = 0,
+  takings: Int = 0,
+  expenses: [Int; 4] = [0; 4],
+  // The ticks that knitters spent on each step. Machines' time isn't counted.
+  hand_ticks: [Int; 5] = [0; 5],
+  // The prices at the year's end.
+  plain_price: Int = 0,
+  fancy_price: Int = 0,
+}
+
+pub fn Account.spent_on(self, expense: Expense) -> Int { @expenses[Int(expense)] }
+
+pub fn Account.costs(self) -> Int { @expenses.sum() }
+
+pub fn Account.profit(self) -> Int {
+  claim result == balance(self)
+
+  @takings - @costs()
+}
+
+pub fn Account.pairs(self) -> Int { @plain_pairs + @fancy_pairs }
+
+// The percentage of the year's handwork that went on one step.
+pub fn Account.hand_share(self, step: Step) -> Int {
+  total = @hand_ticks.sum()
+  if total <= 0 { 0 } else { (100 * @hand_ticks[Int(step)] + total / 2) / total }
+}
+
+pub type Books {
+  pub readonly purse: Int = opening_purse,
+  pub readonly past: List<Account> = [],
+  pub readonly current: Account = Account { year: calendar.first_year },
+}
+  // Every pound is accounted for.
+  claim @purse == opening_purse + @past.sum(balance) + balance(@current)
+
+spec fn balance(account: Account) -> Int { account.takings - account.expenses.sum() }
+
+pub fn Books.new() -> Books { Books {} }
+
+pub fn Books.pairs_sold(self) -> Int { @past.sum(account => account.pairs()) + @current.pairs() }
+
+pub fn Books.sell_pair(edit self, style: Style, price: Int) {
+  claim @purse == old @purse + price and @pairs_sold() == old @pairs_sold() + 1
+
+  match style {
+    :plain => @current.plain_pairs += 1
+    :fancy => @current.fancy_pairs += 1
+  }
+
+  @current.takings += price
+  @purse += price
+}
+
+pub fn Books.pay(edit self, expense: Expense, amount: Int) {
+  claim @purse == old @purse - amount
+
+  @current.expenses[Int(expense)] += amount
+  @purse -= amount
+}
+
+pub fn Books.note_handwork(edit self, step: Step) { @current.hand_ticks[Int(step)] += 1 }
+
+pub fn Books.close_year(edit self, plain_price: Int, fancy_price: Int) {
+  @past.push(Account { ..@current, plain_price, fancy_price })
+  @current = Account { year: @current.year + 1 }
+}
+
+test "a year's account is closed, and the purse carries over" {
+  var books = Books()
+  books.sell_pair(:plain, 30)
+  books.sell_pair(:fancy, 50)
+  books.pay(:wages, 64)
+  books.pay(:wool, 4)
+  for step in [Step.heel, :heel, :leg] { books.note_handwork(step) }
+  books.close_year(29, 48)
+  books.pay(:machines, 70)
+
+  expect books.purse == 62 and books.pairs_sold() == 2
+  expect books.past.map(account => (account.year, account.profit())) == [(1880, 12)]
+  expect Step.all.map(step => books.past[0].hand_share(step)) == [0, 33, 67, 0, 0]
+  expect (books.current.year, books.current.profit()) == (1881, -70)
+}
