@@ -47,6 +47,13 @@ pub const eras: List<Era> = [
 
 pub fn era_in(year: Int) -> read Era { eras.last_where(era => era.from <= year) else eras[0] }
 
+// What one knitter is paid for a season.
+pub table wage_in(year: Int) -> Int {
+  ..1900     => 12
+  1900..1919 => 13
+  else       => 15
+}
+
 pub fn Era.demand(self, style: Style) -> Size {
   match style {
     :plain => @plain_demand

@@ -11,6 +11,14 @@ pub fn can_do(crew: Crew, machines: Machines, worker: Worker, sock: Sock) -> Boo
   }
 }
 
+pub fn stitches_per_tick(crew: Crew, machines: Machines, worker: Worker, step: Step) -> Size {
+  match worker {
+    :knitter(chair) => crew.stitches_per_tick(chair, step)
+    :machine(_) =>
+      (machines.at(step) else panic("a missing machine has a sock")).stitches_per_tick()
+  }
+}
+
 pub const workers: List<Worker> = [
   :machine(:cuff), :machine(:leg), :machine(:heel), :machine(:foot), :machine(:toe),
   :knitter(0), :knitter(1), :knitter(2), :knitter(3),

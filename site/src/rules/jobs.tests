@@ -28,7 +28,7 @@ test "a posted knitter gets it before the machine does" {
   expect floor.in_hand.keys() == [:knitter(5)]
 }
 
-test "a fancy leg is left to the knitters" {
+test "a treadle frame leaves a fancy leg to the knitters" {
   var floor = floor_with_one_leg(:fancy)
   share_out(edit floor, Crew(), leg_frame())
   expect floor.in_hand.keys() == [:knitter(0)]

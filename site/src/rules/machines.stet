@@ -1,5 +1,5 @@
 // The machines that can be bought. Each step has at most one, and a faster mark replaces it.
-import ./sock { Sock, Step }
+import ./sock { Sock, Step, Style }
 
 // Mark 0 is no machine at all.
 pub type Mark = Int where 0 <= it <= 3
@@ -15,15 +15,15 @@ pub data Model {
 }
 
 const catalog: List<Model> = [
-  model(:cuff, 1, "Treadle ribber", 90),
-  model(:cuff, 2, "Steam ribber", 220),
-  model(:cuff, 3, "Electric ribber", 420),
-  model(:leg, 1, "Treadle leg frame", 160),
-  model(:leg, 2, "Steam leg frame", 340),
-  model(:leg, 3, "Electric leg frame", 600),
-  model(:toe, 1, "Treadle seamer", 70),
-  model(:toe, 2, "Steam seamer", 180),
-  model(:toe, 3, "Electric seamer", 360),
+  model(:cuff, 1, "Treadle ribber", 100),
+  model(:cuff, 2, "Steam ribber", 300),
+  model(:cuff, 3, "Electric ribber", 400),
+  model(:leg, 1, "Treadle frame", 260),
+  model(:leg, 2, "Steam frame", 550),
+  model(:leg, 3, "Jacquard frame", 750),
+  model(:toe, 1, "Treadle seamer", 110),
+  model(:toe, 2, "Steam seamer", 280),
+  model(:toe, 3, "Electric seamer", 350),
 ]
 
 // Machines of the same mark come out in the same year, keep pace with each other, and cost the same
@@ -50,7 +50,13 @@ pub fn Machines.new() -> Machines { Machines { marks: [0; 5] } }
 
 pub fn Machines.mark(self, step: Step) -> Mark { @marks[Int(step)] }
 
-pub fn Machines.total_marks(self) -> Int { Step.all.sum(step => Int(@mark(step))) }
+// How many of the workshop's purchases make socks of this style cheaper to turn out.
+pub fn Machines.count_for(self, style: Style) -> Size {
+  match style {
+    :plain => Step.all.sum(step => Int(@mark(step)))
+    :fancy => if @knits_patterns() { 1 } else { 0 }
+  }
+}
 
 fn find(step: Step, mark: Int) -> read Model? {
   catalog.first_where(model => model.step == step and model.mark == mark)
@@ -66,12 +72,14 @@ pub fn Machines.upkeep_per_season(self) -> Int {
   Step.all.sum(step => @at(step)?.upkeep_per_season else 0)
 }
 
-// A frame can't follow a pattern, so a fancy leg is always knitted by hand.
+// Only the last leg frame can follow a pattern. Until then, a fancy leg is knitted by hand.
+pub fn Machines.knits_patterns(self) -> Bool { @mark(:leg) == 3 }
+
 pub fn Machines.can_do(self, sock: Sock) -> Bool {
   claim if sock.step == :heel { not result }
 
   is_fancy_leg = sock.step == :leg and sock.design.style == :fancy
-  is_made_for(sock.step) and @mark(sock.step) > 0 and not is_fancy_leg
+  is_made_for(sock.step) and @mark(sock.step) > 0 and (@knits_patterns() or not is_fancy_leg)
 }
 
 test "each step that has machines has three, and each is faster than the last" {

@@ -7,30 +7,32 @@ pub data Market { plain_glut: Size = 0, fancy_glut: Size = 0 }
 
 const one_pair = 100
 
-// A market's depth is how many pairs on the stalls will halve its price.
-table Stall | top_price: Int | depth: Int {
-  plain     | 38             | 80 * one_pair
-  fancy     | 58             | 20 * one_pair
+table top_price(style: Style) -> Size {
+  :plain => 38
+  :fancy => 58
 }
 
-// Machines only make plain socks. The mills have them, and each mark that the workshop buys is soon
-// copied by its neighbors.
-pub fn Market.price(self, style: Style, era: Era, machine_marks: Size) -> Int {
+// How many pairs on the stalls will halve the price.
+table depth(style: Style) -> Size {
+  :plain => 80 * one_pair
+  :fancy => 20 * one_pair
+}
+
+pub fn Market.price(self, style: Style, era: Era, machines: Size) -> Int {
   claim result >= 1
 
-  match style {
-    :plain => {
-      machine_made = (9 * era.mills + 2 * machine_marks) * one_pair
-      price_at(:plain, era.plain_demand, @plain_glut + machine_made)
-    }
-    :fancy => price_at(:fancy, era.fancy_demand, @fancy_glut)
-  }
+  on_stalls = @supply(style, era, machines)
+  max(1, top_price(style) * era.demand(style) * depth(style) / (depth(style) + on_stalls) / 100)
 }
 
-fn price_at(stall: Stall, demand: Size, supply: Int) -> Int {
-  require supply >= 0
-
-  max(1, stall.top_price * demand * stall.depth / (stall.depth + supply) / 100)
+// The mills make plain socks, and each machine that the workshop buys is soon copied by its
+// neighbors, so both add to what's on the stalls.
+fn Market.supply(self, style: Style, era: Era, machines: Size) -> Int {
+  copies = 2 * machines * one_pair
+  match style {
+    :plain => @plain_glut + copies + 9 * era.mills * one_pair
+    :fancy => @fancy_glut + copies
+  }
 }
 
 pub fn Market.add_pair(edit self, style: Style) {
@@ -51,12 +53,12 @@ pub proof fn flooding_never_raises_a_price(
   flooded: Market,
   style: Style,
   era: Era,
-  few_marks: Size,
-  more_marks: Size,
+  few_machines: Size,
+  more_machines: Size,
 ) {
   require quiet.plain_glut <= flooded.plain_glut and quiet.fancy_glut <= flooded.fancy_glut
-  require few_marks <= more_marks
-  claim flooded.price(style, era, more_marks) <= quiet.price(style, era, few_marks)
+  require few_machines <= more_machines
+  claim flooded.price(style, era, more_machines) <= quiet.price(style, era, few_machines)
 }
 
 test "twenty fancy pairs halve their own price, and leave the plain price alone" {

@@ -1,4 +1,5 @@
 // The things that happen to people and machines, which the workshop remembers.
+import ./machines { Mark }
 import ./sock { Step }
 import ./village { Person }
 
@@ -9,3 +10,7 @@ pub type News =
   | lost_teacher(person: Person, step: Step)
   | forgot(person: Person, step: Step)
   | retired(Person)
+  | bought(step: Step, mark: Mark)
+  | new_era
+
+pub data Entry { tick: Size, news: News }

@@ -3,10 +3,10 @@
 // A middling knitter makes 100 stitches in a tick.
 pub table Step | title: Str | plural: Str | verb: Str     | plain_stitches: Int | fancy_stitches: Int {
   cuff         | "Cuff"     | "cuffs"     | "rib a cuff"  | 2200                | 2200
-  leg          | "Leg"      | "legs"      | "knit a leg"  | 3800                | 7600
-  heel         | "Heel"     | "heels"     | "turn a heel" | 2800                | 3600
-  foot         | "Foot"     | "feet"      | "knit a foot" | 1600                | 1600
-  toe          | "Toe"      | "toes"      | "seam a toe"  | 1600                | 1600
+  leg          | "Leg"      | "legs"      | "knit a leg"  | 4000                | 8000
+  heel         | "Heel"     | "heels"     | "turn a heel" | 3000                | 3600
+  foot         | "Foot"     | "feet"      | "knit a foot" | 1000                | 1000
+  toe          | "Toe"      | "toes"      | "seam a toe"  | 1800                | 1800
 }
 
 pub type Style = plain | fancy

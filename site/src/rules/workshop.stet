@@ -1,0 +1,170 @@
+// The whole workshop, what the player can do to it, and how time passes there.
+import ./books { Books }
+import ./calendar { ticks_per_season, ticks_per_year }
+import ./crew { Crew }
+import ./floor { Chair, Floor, chair_count, chairs }
+import ./history { Era }
+import ./jobs
+import ./machines { Machines, Model }
+import ./market { Market }
+import ./news { Entry, News }
+import ./orders { Mix }
+import ./sock { Design, Sock, Step, Style }
+
+pub const wool_per_pair = 4
+pub const credit_limit = 250
+
+const sales_remembered = 5
+
+pub data Sale { key number: Int, design: Design, price: Int }
+
+pub type Outcome = endured | lost(Step) | bankrupt
+
+pub type Workshop {
+  pub readonly now: Size = 0,
+  pub readonly floor: Floor,
+  pub readonly crew: Crew,
+  pub readonly machines: Machines,
+  pub readonly market: Market = Market {},
+  pub readonly books: Books,
+  pub readonly mix: Mix,
+  pub readonly latest_sales: List<Sale> = [],
+  pub readonly chronicle: List<Entry> = [],
+}
+  // Nobody works on a step that they don't know, or sits idle while they could be working.
+  claim jobs.is_shared_out(@floor, @crew, @machines)
+  // A step that nobody knows stays lost, whatever the player does.
+  claim every method {
+    every step: Step {
+      if @crew.knows(step) { old @crew.knows(step) }
+    }
+  }
+
+pub fn Workshop.new() -> Workshop {
+  (crew, machines, mix) = (Crew(), Machines(), Mix(1))
+  var floor = orders.opening_floor(mix)
+  jobs.share_out(edit floor, crew, machines)
+  Workshop { floor, crew, machines, books: Books(), mix }
+}
+
+pub fn Workshop.year(self) -> Int { calendar.year_at(@now) }
+
+pub fn Workshop.era(self) -> read Era { history.era_in(@year()) }
+
+pub fn Workshop.price(self, style: Style) -> Int {
+  @market.price(style, @era(), @machines.count_for(style))
+}
+
+pub fn Workshop.wages_per_season(self) -> Int { chair_count * history.wage_in(@books.current.year) }
+
+// No machine does a heel or a foot, so no sock can be finished once either is lost.
+pub fn Workshop.outcome(self) -> Outcome? {
+  if not @crew.knows(:heel) { return :lost(:heel) }
+  if not @crew.knows(:foot) { return :lost(:foot) }
+  if @books.purse < -credit_limit { return :bankrupt }
+  if @year() >= calendar.last_year { return :endured }
+  none
+}
+
+pub fn Workshop.can_make_fancy(self) -> Bool { @crew.knows(:leg) or @machines.knits_patterns() }
+
+pub fn Workshop.set_mix(edit self, mix: Mix) {
+  if @can_make_fancy() { @mix = mix }
+}
+
+pub fn Workshop.set_free(edit self, chair: Chair) {
+  @crew.set_free(chair)
+  jobs.share_out(edit @floor, @crew, @machines)
+}
+
+// Posts a knitter to a step that they know, or apprentices them to one that they don't.
+pub fn Workshop.assign(edit self, chair: Chair, step: Step) fails crew.Obstacle {
+  if @crew.knitters[chair].knows(step) {
+    @crew.post(chair, step)
+  } else {
+    @crew.apprentice(chair, step)
+  }
+
+  jobs.share_out(edit @floor, @crew, @machines)
+}
+
+pub fn Workshop.can_buy(self, model: Model) -> Bool {
+  model.first_sold <= @year() and model.price <= @books.purse
+}
+
+// Buys the next machine for a step, if it's on sale and the purse allows.
+pub fn Workshop.buy(edit self, step: Step) {
+  // The bank lends for wages and wool, and never for machines.
+  claim @books.purse >= min(0, old @books.purse)
+
+  model = copy (@machines.next_for(step) else return)
+  if not @can_buy(model) { return }
+  @books.pay(:machines, model.price)
+  @machines.install(model)
+  @chronicle.push(Entry { tick: @now, news: :bought(step, model.mark) })
+  jobs.share_out(edit @floor, @crew, @machines)
+}
+
+// Moves time on by one tick, unless the workshop's story is over.
+pub fn Workshop.tick(edit self) {
+  if @outcome() is not none { return }
+  @now += 1
+  var news = List<News>()
+  for design in @work(edit news) { @sell(design) }
+  if @now % ticks_per_season == 0 { @close_season(edit news) }
+  if @now % ticks_per_year == 0 { @close_year(edit news) }
+  for item in take news { @chronicle.push(Entry { tick: @now, news: item }) }
+}
+
+// One tick of knitting and teaching. Returns the designs of the pairs that were finished.
+fn Workshop.work(edit self, edit news: List<News>) -> List<Design> {
+  var finished = List<Design>()
+  for worker in jobs.workers {
+    step = @floor.in_hand.get(worker)?.step else continue
+    stitches = jobs.stitches_per_tick(@crew, @machines, worker, step)
+    if @floor.work(worker, stitches, @now) is some(pair) { finished.push(pair.left.design) }
+    if worker is :knitter(chair) {
+      @crew.practice(chair, step, @now)
+      @books.note_handwork(step)
+    }
+  }
+
+  for chair in chairs { @crew.give_lesson(chair, @now, edit news) }
+  @books.pay(:wool, wool_per_pair * orders.fill(edit @floor, @mix, @now))
+  jobs.share_out(edit @floor, @crew, @machines)
+  finished
+}
+
+fn Workshop.sell(edit self, design: Design) {
+  price = @price(design.style)
+  @books.sell_pair(design.style, price)
+  @market.add_pair(design.style)
+  @latest_sales.push(Sale { number: @books.pairs_sold(), design, price })
+  if @latest_sales.size > sales_remembered { @latest_sales.remove(0) }
+}
+
+fn Workshop.close_season(edit self, edit news: List<News>) {
+  @books.pay(:wages, @wages_per_season())
+  @books.pay(:upkeep, @machines.upkeep_per_season())
+  @market.pass_season()
+  @crew.pass_season(@now, edit news)
+  for chair in chairs { @crew.retire_if_due(chair, @now, edit news) }
+
+  // Fancy socks whose legs can never be knitted would take up the floor for good.
+  if not @crew.knows(:leg) and not @machines.knits_patterns() {
+    @mix = 0
+    @floor.unravel(sock => sock.design.style == :fancy and sock.step is :cuff | :leg)
+  }
+
+  jobs.share_out(edit @floor, @crew, @machines)
+}
+
+fn Workshop.close_year(edit self, edit news: List<News>) {
+  @books.close_year(@closing_price(:plain), @closing_price(:fancy))
+  if @era().from == @year() { news.push(:new_era) }
+}
+
+// The clock already shows the new year, which may bring a new era.
+fn Workshop.closing_price(self, style: Style) -> Int {
+  @market.price(style, history.era_in(@books.current.year), @machines.count_for(style))
+}
