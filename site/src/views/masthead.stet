@@ -1,0 +1,52 @@
+// The bar along the top: the date, the purse and the clock's controls.
+import icons { Icon }
+
+import ../game { Pace }
+import ../rules/calendar
+import ../words { pounds }
+
+pub view Masthead() {
+  live season = calendar.season_at(game.shop.now)
+  live year = game.shop.year()
+  live purse = game.shop.books.purse
+
+  <header>
+    <div class="bar">
+      <h1>"Who Turns the Heel"</h1>
+      <dl>
+        <div>
+          <dt>{generation_in(@year)}</dt>
+          <dd id="date">"{@season.title} {@year}"</dd>
+        </div>
+        <div>
+          <dt>"Purse"</dt>
+          <dd id="purse" class.owing={@purse < 0}>{pounds(@purse)}</dd>
+        </div>
+      </dl>
+      <ClockControls/>
+    </div>
+  </header>
+}
+
+// Most of the chairs have changed hands by each of these years.
+table generation_in(year: Int) -> Str {
+  ..1896     => "First generation"
+  1896..1917 => "Second generation"
+  else       => "Third generation"
+}
+
+view ClockControls() {
+  <div class="controls">
+    <button class="primary play" disabled={game.outcome is not none} on.click={game.toggle_clock()}>
+      <Icon name={if game.is_running { icons.pause } else { icons.play }}/>
+      if game.is_running { "Pause" } else { "Play" }
+    </button>
+    <div class="segmented" role="group" aria-label="Speed">
+      for pace in Pace.all {
+        <button aria-pressed={game.pace == pace} on.click={game.set_pace(pace)}>
+          {pace.label}
+        </button>
+      }
+    </div>
+  </div>
+}
