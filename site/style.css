@@ -22,7 +22,6 @@
 
 body {
   background: var(--paper);
-  color: var(--ink);
   font-variant-numeric: tabular-nums;
 }
 

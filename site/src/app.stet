@@ -1,8 +1,11 @@
 // Who Turns the Heel: fifty years of a village sock workshop.
 import ./game
+import ./rules/floor { chairs }
 import ./rules/sock { Step }
 import ./views/bench { Bench }
 import ./views/masthead { Masthead }
+import ./views/seat { Seat }
+import ./views/threads { Threads }
 
 view Page() {
   <div class="light game" class.running={game.is_running}>
@@ -11,6 +14,10 @@ view Page() {
       <div class="room">
         <div class="benches">
           for step in Step.all { <Bench step={step}/> }
+        </div>
+        <div class="seats">
+          <Threads/>
+          for chair in chairs { <Seat chair={chair}/> }
         </div>
       </div>
     </main>

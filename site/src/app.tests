@@ -38,3 +38,19 @@ test "each pile has as many socks drawn as it says, all through a year" {
     }
   }
 }
+
+test "all eight founders begin with a sock in hand, and a thread to its pile" {
+  tab = open_game()
+  expect tab.texts(css(".seats h3"))[..2] == ["Martha Alderson", "Jonas Capstick"]
+  expect tab.count(css(".portrait .sock")) == 8 and tab.count(css(".thread")) == 8
+}
+
+test "Nan's daughter takes her chair in 1884" {
+  tab = open_game()
+  expect text(tab, "#seat-6 h3, #seat-6 .soon") == "Nan Sedgwick | Retires in 1884"
+  tab.click("8×")
+  tab.click("Play")
+  wait(8300ms)
+  expect text(tab, "#seat-6 h3, #seat-6 .retires") == "Clara Sedgwick | Retires in 1905"
+  expect tab.count(css("#seat-6 .soon")) == 0
+}

@@ -18,7 +18,7 @@ pub view Bench(step: Step) {
       <p class="waiting"><b>"{@pile.size}"</b>" waiting"</p>
     </header>
     <svg viewBox="0 0 200 136" role="img" aria-label="The pile at the {step.name}">
-      <g transform="translate(100 136)"><Heap socks={@pile}/></g>
+      <g transform="translate(100 136) scale(1.15)"><Heap socks={@pile}/></g>
     </svg>
   </section>
 }
