@@ -1,4 +1,7 @@
 // Who Turns the Heel: fifty years of a village sock workshop.
+import widgets/toasts
+import widgets/tooltips
+
 import ./game
 import ./rules/floor { chairs }
 import ./rules/sock { Step }
@@ -21,5 +24,7 @@ view Page() {
         </div>
       </div>
     </main>
+    <toasts.ToastList/>
+    <tooltips.Tooltips delay={600ms}/>
   </div>
 }

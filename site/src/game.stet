@@ -1,5 +1,7 @@
 // The game in progress, and the clock that drives it.
 import ./rules/calendar
+import ./rules/floor { Chair }
+import ./rules/sock { Step }
 import ./rules/workshop { Workshop }
 
 pub table Pace | label: Str | seasons_per_minute: Int {
@@ -18,6 +20,10 @@ pub live is_running = @is_playing and @outcome is none
 pub fn toggle_clock() { @is_playing = not @is_playing }
 
 pub fn set_pace(chosen: Pace) { @pace = chosen }
+
+pub fn assign(chair: Chair, step: Step) { @shop.assign(chair, step) }
+
+pub fn set_free(chair: Chair) { @shop.set_free(chair) }
 
 task keep_time {
   run while @is_running

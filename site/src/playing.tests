@@ -1,5 +1,5 @@
 // What the page's tests share.
-import test_tabs { BrowserTab, css, open_tab, wait }
+import test_tabs { BrowserTab, becomes_true, css, open_tab, wait }
 
 // At four frames a second, a test can afford to play for decades.
 pub fn open_game() -> BrowserTab {
@@ -9,3 +9,11 @@ pub fn open_game() -> BrowserTab {
 }
 
 pub fn text(tab: BrowserTab, selector: Str) -> Text { tab.texts(css(selector)).join(" | ") }
+
+// Plays at the top speed until the date shows, and pauses there.
+pub fn play_until(tab: BrowserTab, date: Str) {
+  tab.click("8×")
+  tab.click("Play")
+  expect becomes_true(2m, () => text(tab, "#date") == date)
+  if tab.is_visible("Pause") { tab.click("Pause") }
+}

@@ -5,3 +5,13 @@ pub fn pounds(amount: Int) -> Text {
 }
 
 expect [0, 1250, -40].map(pounds) == ["£0", "£1,250", "−£40"]
+
+pub fn seasons(count: Int) -> Text {
+  if count % 4 == 0 {
+    (count / 4).with_noun("year", "years")
+  } else {
+    count.with_noun("season", "seasons")
+  }
+}
+
+expect [3, 8].map(seasons) == ["3 seasons", "2 years"]

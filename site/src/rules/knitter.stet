@@ -32,6 +32,15 @@ pub fn Knitter.lesson(self) -> Lesson? {
   if @duty is :learning(lesson) { lesson } else { none }
 }
 
+// The step that they're posted or apprenticed to.
+pub fn Knitter.assigned_step(self) -> Step? {
+  match @duty {
+    :free => none
+    :posted(step) => step
+    :learning(lesson) => lesson.step
+  }
+}
+
 pub fn Knitter.takes_on(self, step: Step) -> Bool {
   claim if result { @knows(step) }
   claim if @duty == :free { result == @knows(step) }

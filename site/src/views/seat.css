@@ -14,3 +14,6 @@ h3 { overflow: hidden; padding-inline: 3px; font-size: 1.05rem; line-height: 1.2
 h3 small { color: var(--faint-ink); font-size: 0.8rem; font-weight: 400 }
 p { margin: 0; padding-inline: 3px; color: var(--faint-ink); font-size: 0.78rem; line-height: 1.3 }
 .soon { color: var(--alarm); font-weight: 700 }
+
+.skills { display: grid; gap: 2px; margin-block: 5px }
+.duty { font-style: italic }

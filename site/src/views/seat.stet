@@ -1,7 +1,10 @@
-// One chair: who's in it, and what they're doing.
+// One chair: who's in it, what they know and what they're doing.
 import ../game
+import ../rules/crew { Crew }
 import ../rules/floor { Chair }
+import ../rules/sock { Step }
 import ./portrait { Portrait, Pose }
+import ./skill_button { SkillButton }
 
 const years_of_old_age = 4
 
@@ -24,6 +27,19 @@ pub view Seat(chair: Chair) {
       <p class="retires" class.soon={@is_old}>
         if @person.retires_in() is some(year) { "Retires in {year}" } else { "Here to stay" }
       </p>
+      <div class="skills">
+        for step in Step.all { <SkillButton chair={chair} step={step}/> }
+      </div>
+      <p class="duty">{duty_of(game.shop.crew, chair)}</p>
     </div>
   </section>
+}
+
+fn duty_of(crew: Crew, chair: Chair) -> Text {
+  if crew.pupil_of(chair) is some(pupil) { return "Teaching {pupil.person.name()}" }
+  match crew.knitters[chair].duty {
+    :free => "Takes any job"
+    :posted(step) => "Keeps to {step.plural}"
+    :learning(lesson) => "Taught by {crew.knitters[lesson.teacher].person.name()}"
+  }
 }
