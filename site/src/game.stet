@@ -25,6 +25,8 @@ pub fn assign(chair: Chair, step: Step) { @shop.assign(chair, step) }
 
 pub fn set_free(chair: Chair) { @shop.set_free(chair) }
 
+pub fn buy(step: Step) { @shop.buy(step) }
+
 task keep_time {
   run while @is_running
 

@@ -1,12 +1,17 @@
-// One step's stretch of the long table, with the socks that are waiting for it.
+// One step's stretch of the long table, with its machine and the socks that are waiting for it.
 import ../game
+import ../rules/calendar
+import ../rules/machines { Model }
 import ../rules/sock { Step }
+import ../words { pounds }
 import ./heap { Heap }
+import ./machine_picture { MachinePicture }
 import ./sock_picture { StepIcon }
 
 pub view Bench(step: Step) {
   live pile = game.shop.floor.pile(step)
   live knowers = game.shop.crew.who_knows(step).size
+  live has_machines = machines.is_made_for(step)
 
   <section id="bench-{step.name}" aria-label={step.title}>
     <header>
@@ -17,10 +22,64 @@ pub view Bench(step: Step) {
       </div>
       <p class="waiting"><b>"{@pile.size}"</b>" waiting"</p>
     </header>
-    <svg viewBox="0 0 200 136" role="img" aria-label="The pile at the {step.name}">
-      <g transform="translate(100 136) scale(1.15)"><Heap socks={@pile}/></g>
+    <div class="offer"><Offer step={step}/></div>
+    <svg viewBox="0 0 200 136" role="img" aria-label={describe(step, game.shop.machines.at(step))}>
+      if @has_machines {
+        <g transform="translate(157 136)">
+          <MachinePicture
+            step={step}
+            mark={game.shop.machines.mark(step)}
+            sock={game.shop.floor.in_hand.get(:machine(step))}
+          />
+        </g>
+      }
+      <g transform="translate({if @has_machines { 68 } else { 100 }} 136) scale(1.1)">
+        <Heap socks={@pile}/>
+      </g>
     </svg>
   </section>
+}
+
+fn describe(step: Step, machine: Model?) -> Text {
+  beside = if machine is some(model) { "a {model.name}" } else { "no machine" }
+  "The pile at the {step.name}, with {beside}"
+}
+
+// The next machine for this step, or why there's none.
+view Offer(step: Step) {
+  if game.shop.machines.next_for(step) is some(model) {
+    if game.shop.year() < model.first_sold {
+      <p>"A faster one comes in {model.first_sold}"</p>
+    } else {
+      <button
+        class="small"
+        aria-label="Buy the {model.name} for {pounds(model.price)}"
+        data-tip={sales_pitch(model)}
+        disabled={not game.shop.can_buy(model) or game.outcome is not none}
+        on.click={game.buy(step)}
+      >
+        {model.name}
+        <b>{pounds(model.price)}</b>
+      </button>
+    }
+  } else if machines.is_made_for(step) {
+    <p>"There's none faster"</p>
+  } else {
+    <p>"No machine can {step.verb}"</p>
+  }
+}
+
+fn sales_pitch(model: Model) -> Text {
+  a_year = calendar.ticks_per_year / model.ticks_per_sock
+  by_hand = calendar.ticks_per_year * 100 / model.step.plain_stitches
+  patterns = match (model.step, model.mark) {
+    (:leg, 3) => " It can knit fancy legs too."
+    (:leg, _) => " It can't knit fancy legs."
+    else => ""
+  }
+
+  "Does {a_year} {model.step.plural} a year, where a knitter does about {by_hand}, and costs "
+    + "{pounds(4 * model.upkeep_per_season)} a year to run.{patterns}"
 }
 
 fn know_how(count: Int) -> Text {
