@@ -8,6 +8,7 @@ import ./rules/sock { Step }
 import ./views/bench { Bench }
 import ./views/masthead { Masthead }
 import ./views/seat { Seat }
+import ./views/stall { Stall }
 import ./views/threads { Threads }
 
 view Page() {
@@ -17,6 +18,7 @@ view Page() {
       <div class="room">
         <div class="benches">
           for step in Step.all { <Bench step={step}/> }
+          <Stall/>
         </div>
         <div class="seats">
           <Threads/>

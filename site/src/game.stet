@@ -1,6 +1,7 @@
 // The game in progress, and the clock that drives it.
 import ./rules/calendar
 import ./rules/floor { Chair }
+import ./rules/orders { Mix }
 import ./rules/sock { Step }
 import ./rules/workshop { Workshop }
 
@@ -26,6 +27,8 @@ pub fn assign(chair: Chair, step: Step) { @shop.assign(chair, step) }
 pub fn set_free(chair: Chair) { @shop.set_free(chair) }
 
 pub fn buy(step: Step) { @shop.buy(step) }
+
+pub fn set_mix(mix: Mix) { @shop.set_mix(mix) }
 
 task keep_time {
   run while @is_running

@@ -1,0 +1,101 @@
+// The end of the table: odd socks on the line, the pairs just sold, prices, and what to knit next.
+import ../game
+import ../rules/orders { Mix }
+import ../rules/sock { Step, Style }
+import ../words { pounds }
+import ./sock_picture { StillSock }
+
+const mixes: [Mix; 5] = [0, 1, 2, 3, 4]
+
+table mix_label(mix: Mix) -> Str {
+  0    => "None"
+  1    => "¼"
+  2    => "½"
+  3    => "¾"
+  else => "All"
+}
+
+pub view Stall() {
+  <section id="stall" aria-label="Market">
+    <header>
+      <div>
+        <h2>"Market"</h2>
+        <p id="pairs-sold">"{game.shop.books.pairs_sold().with_noun("pair", "pairs")} sold"</p>
+      </div>
+      for style in Style.all {
+        <p class="price">
+          <b>{pounds(game.shop.price(style))}</b>
+          " {style.name} pair"
+        </p>
+      }
+    </header>
+    <MixChooser/>
+    <svg
+      viewBox="0 0 300 136"
+      role="img"
+      aria-label="Odd socks on a line, above the last pairs sold"
+    >
+      <OddSocks/>
+      <LatestSales/>
+    </svg>
+  </section>
+}
+
+view MixChooser() {
+  <div class="mix">
+    if game.shop.can_make_fancy() {
+      <span
+        id="mix-label"
+        data-tip="A fancy leg takes twice as long, and most frames can't knit one."
+      >
+        "Fancy socks"
+      </span>
+      <div class="segmented" role="group" aria-labelledby="mix-label">
+        for mix in mixes {
+          <button
+            class="small"
+            aria-pressed={game.shop.mix == mix}
+            disabled={game.outcome is not none}
+            on.click={game.set_mix(mix)}
+          >
+            {mix_label(mix)}
+          </button>
+        }
+      </div>
+    } else {
+      <p>"Plain only, since nobody can knit a fancy leg"</p>
+    }
+  </div>
+}
+
+view OddSocks() {
+  <path class="line" d="M0 9Q150 17 300 9"/>
+  if game.shop.floor.odd_socks.is_empty() {
+    <text class="note" x="150" y="38">"Odd socks wait here for a match"</text>
+  }
+  for at, sock in game.shop.floor.odd_socks key sock.id {
+    <g class="odd" style.translate="{18 + 28 * at}px 12px">
+      <g class="swinging">
+        <StillSock design={sock.design} steps_done={Step.all.size}/>
+        <rect class="peg" x="5.5" y="-5" width="3" height="9" rx="1"/>
+      </g>
+    </g>
+  }
+}
+
+// Each new pair comes in from the left, and pushes the others along.
+view LatestSales() {
+  live newest = game.shop.books.pairs_sold()
+
+  for sale in game.shop.latest_sales {
+    <g class="sale" style.translate="{14 + 57 * (@newest - sale.number)}px 88px">
+      <g class="arriving">
+        <StillSock design={sale.design} steps_done={Step.all.size}/>
+        <g transform="translate(11 4)">
+          <StillSock design={sale.design} steps_done={Step.all.size}/>
+        </g>
+        <text class="takings" x="13" y="-5">"+{pounds(sale.price)}"</text>
+      </g>
+    </g>
+  }
+}
