@@ -7,6 +7,7 @@ import ./rules/floor { chairs }
 import ./rules/sock { Step }
 import ./views/bench { Bench }
 import ./views/masthead { Masthead }
+import ./views/noticeboard { Noticeboard }
 import ./views/seat { Seat }
 import ./views/stall { Stall }
 import ./views/threads { Threads }
@@ -15,6 +16,7 @@ view Page() {
   <div class="light game" class.running={game.is_running}>
     <Masthead/>
     <main>
+      <Noticeboard/>
       <div class="room">
         <div class="benches">
           for step in Step.all { <Bench step={step}/> }

@@ -1,4 +1,5 @@
 // The game in progress, and the clock that drives it.
+import ./rules/advice { Advice, advise }
 import ./rules/calendar
 import ./rules/floor { Chair }
 import ./rules/orders { Mix }
@@ -11,9 +12,15 @@ pub table Pace | label: Str | seasons_per_minute: Int {
   flying       | "8×"       | 120
 }
 
+const ticks_between_alarms = 6 * calendar.ticks_per_season
+
 pub var shop = Workshop()
 pub var pace = Pace.steady
 pub var is_playing = false
+
+// It's given afresh each season and after each decision. At every tick it would flicker.
+pub var advice = Advice.welcome
+var last_alarm: (Advice, Int)? = none
 
 pub live outcome = @shop.outcome()
 pub live is_running = @is_playing and @outcome is none
@@ -22,13 +29,46 @@ pub fn toggle_clock() { @is_playing = not @is_playing }
 
 pub fn set_pace(chosen: Pace) { @pace = chosen }
 
-pub fn assign(chair: Chair, step: Step) { @shop.assign(chair, step) }
+pub fn assign(chair: Chair, step: Step) {
+  @shop.assign(chair, step)
+  take_stock()
+}
 
-pub fn set_free(chair: Chair) { @shop.set_free(chair) }
+pub fn set_free(chair: Chair) {
+  @shop.set_free(chair)
+  take_stock()
+}
 
-pub fn buy(step: Step) { @shop.buy(step) }
+pub fn buy(step: Step) {
+  @shop.buy(step)
+  take_stock()
+}
 
-pub fn set_mix(mix: Mix) { @shop.set_mix(mix) }
+pub fn set_mix(mix: Mix) {
+  @shop.set_mix(mix)
+  take_stock()
+}
+
+fn take_stock() { @advice = advise(@shop) }
+
+fn tick() {
+  @shop.tick()
+  if @shop.now % calendar.ticks_per_season != 0 { return }
+  take_stock()
+  if @advice.is_urgent() { sound_alarm() }
+}
+
+// Stops the clock, unless it was stopped for the same reason not long ago.
+fn sound_alarm() {
+  if @last_alarm is some((reason, at))
+      and reason == @advice
+      and @shop.now < at + ticks_between_alarms {
+    return
+  }
+
+  @last_alarm = (@advice, @shop.now)
+  @is_playing = false
+}
 
 task keep_time {
   run while @is_running
@@ -43,7 +83,7 @@ task keep_time {
     ticks_due += minutes * F64(@pace.seasons_per_minute * calendar.ticks_per_season)
     while ticks_due >= 1.0 and @is_playing {
       ticks_due -= 1.0
-      @shop.tick()
+      tick()
     }
   }
 }

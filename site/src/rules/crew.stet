@@ -121,6 +121,7 @@ fn Crew.fade(edit self, chair: Chair, step: Step, now: Int, edit news: List<News
   if knitter.knows(step) { return }
   if knitter.duty == :posted(step) { knitter.duty = :free }
   news.push(:forgot(knitter.person, step))
+  if not @knows(step) { news.push(:died_out(step)) }
 }
 
 // Hands the chair to its family's next generation, if the year for that has come.

@@ -1,4 +1,5 @@
 // One person in the workshop: what they know, and what they've been asked to do.
+import ./calendar { ticks_per_season }
 import ./floor { Chair }
 import ./skill { Level, Skill, beginner }
 import ./sock { Step }
@@ -30,6 +31,10 @@ pub fn Knitter.knows(self, step: Step) -> Bool { @skill(step).is_known() }
 
 pub fn Knitter.lesson(self) -> Lesson? {
   if @duty is :learning(lesson) { lesson } else { none }
+}
+
+pub fn Knitter.ticks_left_to_learn(self, step: Step) -> Int {
+  seasons_to_learn(step) * ticks_per_season - @skill(step).lesson_ticks
 }
 
 // The step that they're posted or apprenticed to.

@@ -58,7 +58,7 @@ pub fn Machines.count_for(self, style: Style) -> Size {
   }
 }
 
-fn find(step: Step, mark: Int) -> read Model? {
+pub fn find(step: Step, mark: Int) -> read Model? {
   catalog.first_where(model => model.step == step and model.mark == mark)
 }
 

@@ -9,6 +9,7 @@ pub type News =
   | learned(Teaching)
   | lost_teacher(person: Person, step: Step)
   | forgot(person: Person, step: Step)
+  | died_out(Step)
   | retired(Person)
   | bought(step: Step, mark: Mark)
   | new_era

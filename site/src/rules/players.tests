@@ -18,12 +18,13 @@ pub fn run_until(edit shop: Workshop, tick: Int) {
 
 pub fn Player.play_until(self, year: Int) -> Workshop {
   var shop = Workshop()
-  while shop.outcome() is none and shop.year() < year {
-    @decide(edit shop)
-    run_until(edit shop, shop.now + calendar.ticks_per_season)
-  }
-
+  while shop.outcome() is none and shop.year() < year { @play_season(edit shop) }
   shop
+}
+
+pub fn Player.play_season(self, edit shop: Workshop) {
+  @decide(edit shop)
+  run_until(edit shop, shop.now + calendar.ticks_per_season)
 }
 
 fn Player.decide(self, edit shop: Workshop) {

@@ -23,3 +23,7 @@ section > svg { display: block; width: 100%; margin-top: auto }
 .offer button:enabled { border-color: var(--gain); background: #f3f8e8; color: #274a22 }
 .offer button:enabled:hover { background: #e2efcf }
 .offer button:disabled { border-color: var(--rule); background: none; color: var(--faint-ink); opacity: 0.8; box-shadow: none }
+
+section { transition: background 0.8s }
+.jammed { background: #f3d2b8 }
+.jammed .waiting b { color: var(--alarm) }

@@ -1,5 +1,6 @@
 // One step's stretch of the long table, with its machine and the socks that are waiting for it.
 import ../game
+import ../rules/advice
 import ../rules/calendar
 import ../rules/machines { Model }
 import ../rules/sock { Step }
@@ -13,7 +14,11 @@ pub view Bench(step: Step) {
   live knowers = game.shop.crew.who_knows(step).size
   live has_machines = machines.is_made_for(step)
 
-  <section id="bench-{step.name}" aria-label={step.title}>
+  <section
+    id="bench-{step.name}"
+    aria-label={step.title}
+    class.jammed={@pile.size >= advice.bottleneck_size}
+  >
     <header>
       <StepIcon step={step}/>
       <div>

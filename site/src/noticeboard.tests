@@ -1,0 +1,52 @@
+// The advice, the news, and the clock stopping for trouble.
+import test_tabs { css, wait }
+
+import ./playing { open_game, play_until, text }
+
+with test_tabs
+
+test "the news tells of mills, retirements and purchases" {
+  tab = open_game()
+  expect text(tab, "#news li") == "1880 The carrier takes every pair to market."
+  play_until(tab, "Spring 1887")
+  expect tab.texts(css("#news li")) == [
+    "1887 A hosiery mill opens down the valley.",
+    "1886 Martha Alderson retires, and Edith takes the chair.",
+  ]
+  tab.click("Buy the Treadle seamer for £110")
+  expect tab.texts(css("#news li"))[1] == "1887 The Treadle seamer comes up on the carrier's cart."
+}
+
+test "the clock stops while there's still time to save the heel, and once more at the last chance" {
+  tab = open_game()
+  tab.click("8×")
+  tab.click("Play")
+  wait(40s)
+  expect text(tab, "#date") == "Spring 1892"
+  expect text(tab, "#advice.urgent b")
+    == "When Hannah retires in 1896, nobody will know how to turn a heel."
+  tab.click("Play")
+  wait(10s)
+  expect text(tab, "#date") == "Autumn 1893"
+  tab.click("Apprentice Edith to heels")
+  expect tab.count(css("#advice.urgent")) == 0
+}
+
+test "posting every heel turner elsewhere is pointed out at once" {
+  tab = open_game()
+  for name in ["Martha", "Agnes", "Hannah"] { tab.click("Post {name} to legs") }
+  expect text(tab, "#advice b") == "Socks are waiting at the heel, and nobody will take them."
+  tab.click("Post Agnes to legs")
+  expect tab.count(css("#advice.urgent")) == 0
+}
+
+test "the advice and the bench both point to the heel when it holds everything up" {
+  tab = open_game()
+  expect tab.count(css(".jammed")) == 0
+  tab.click("Buy the Treadle ribber for £100")
+  play_until(tab, "Spring 1884")
+  tab.click("Buy the Treadle frame for £260")
+  play_until(tab, "Spring 1888")
+  expect text(tab, "#advice b") == "Everything is waiting on the heel."
+  expect text(tab, ".jammed h2") == "Heel"
+}

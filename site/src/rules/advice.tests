@@ -1,0 +1,65 @@
+import ./players { Player, run_until }
+
+const hannah = Person { chair: 5, generation: 0 }
+const edith = 0
+
+expect advise(Workshop()) == :welcome
+expect advise(Player {}.play_until(1881)) == :try_a_machine
+expect advise(Player { best_mark: 1 }.play_until(1890)) == :bottleneck(:heel)
+
+test "a pile of fancy legs isn't blamed on the frame's speed" {
+  var shop = Player { best_mark: 1 }.play_until(1884)
+  shop.set_mix(4)
+  for chair in [1, 3, 4, 6] { shop.assign(chair, :foot) }
+  for chair in [0, 2, 5] { shop.assign(chair, :heel) }
+  run_until(edit shop, calendar.start_of(1887))
+  expect advise(shop) == :fancy_legs_pile_up
+}
+
+test "the warning comes four years before the heel would leave, and an apprentice ends it" {
+  expect heel_warning(Player {}.play_until(1891)) is none
+  var shop = Player {}.play_until(1892)
+  expect advise(shop) == :heel_is_leaving(hannah)
+  shop.assign(edith, :heel)
+  expect heel_warning(shop) is none
+}
+
+test "an apprentice who'll retire first doesn't end the warning" {
+  var shop = Player {}.play_until(1892)
+  shop.assign(1, :heel)
+  expect advise(shop) == :heel_is_leaving(hannah)
+}
+
+test "the advice calls the heel doomed from the very tick that it is" {
+  var shop = Player {}.play_until(1894)
+  if each(false, true) {
+    shop.tick()
+    expect advise(shop) == :heel_is_doomed(hannah)
+  }
+
+  is_doomed = advise(shop) is :heel_is_doomed(_)
+  shop.assign(edith, :heel)
+  run_until(edit shop, calendar.start_of(1896))
+  expect shop.crew.knows(:heel) == not is_doomed
+}
+
+test "a step that everyone has been posted away from is pointed out" {
+  var shop = Workshop()
+  for chair in [0, 2, 5] { shop.assign(chair, :leg) }
+  expect advise(shop) == :nobody_is_on(:heel)
+}
+
+test "debt and a skill that's dying out are pointed out before it's too late" {
+  expect every_advice(Player { heel_turners: 2, mix: 0 }).has(:deep_in_debt)
+  expect every_advice(Player { heel_turners: 5, best_mark: 2 }).has(:nearly_forgotten(:cuff))
+}
+
+fn every_advice(player: Player) -> List<Advice> {
+  var shop = Workshop(), given = List<Advice>()
+  while shop.outcome() is none {
+    player.play_season(edit shop)
+    if shop.outcome() is none { given.push(advise(shop)) }
+  }
+
+  given
+}

@@ -1,0 +1,80 @@
+// The advice and the news, in words.
+import ./rules/advice { Advice }
+import ./rules/calendar
+import ./rules/history
+import ./rules/machines
+import ./rules/news { Entry }
+import ./rules/village { Person }
+import ./rules/workshop { Workshop, credit_limit }
+import ./words { pounds }
+
+// A short sentence that says what's the matter, and another that says what to do.
+pub fn counsel(advice: Advice, shop: Workshop) -> (Text, Text) {
+  match advice {
+    :welcome => (
+      "Reach {calendar.last_year} with money in the purse, and someone who can still turn a heel.",
+      "Buy machines at the benches, press a knitter's skill to post or apprentice them, and press Play.",
+    )
+    :heel_is_leaving(person) => (
+      heel_leaves_with(person),
+      "It takes two years to learn. Press Heel under someone who'll stay longer.",
+    )
+    :heel_is_doomed(person) => (heel_leaves_with(person), "There's no longer time to teach anyone.")
+    :nobody_is_on(step) => (
+      "Socks are waiting at the {step.name}, and nobody will take them.",
+      if shop.crew.knows(step) {
+        "Everyone who can {step.verb} has been put to something else."
+      } else {
+        "Nobody remembers how to {step.verb}, so only a machine can do it now."
+      },
+    )
+    :deep_in_debt => (
+      "The workshop is deep in debt.",
+      "The bank will shut it if it owes over {pounds(credit_limit)}. Clear the biggest pile, or knit what pays better.",
+    )
+    :nearly_forgotten(step) => (
+      "How to {step.verb} by hand is nearly forgotten.",
+      "Post someone there to keep it alive. Once it's gone, nobody can teach it.",
+    )
+    :fancy_legs_pile_up => (
+      "Fancy legs are piling up, and the frame can't knit them.",
+      "Put more hands to legs, or knit fewer fancy socks.",
+    )
+    :bottleneck(step) => (
+      "Everything is waiting on the {step.name}.",
+      if machines.is_made_for(step) {
+        "A faster machine or more hands there would clear the pile."
+      } else {
+        "No machine can help. Teach more people to {step.verb}, and keep them at it."
+      },
+    )
+    :try_a_machine => (
+      "With every step done by hand, the piles stay about even.",
+      "Buy a machine, and see where the socks heap up instead.",
+    )
+    :all_is_even => (
+      "No one step is holding up the rest.",
+      "It's a good time to see who retires next, and what they'll take with them.",
+    )
+  }
+}
+
+fn heel_leaves_with(person: Person) -> Text {
+  year = person.retires_in() else panic("the heel can't leave with someone who stays")
+  "When {person.name()} retires in {year}, nobody will know how to turn a heel."
+}
+
+pub fn report(entry: Entry) -> Text {
+  match entry.news {
+    :learned(lesson) =>
+      "{lesson.teacher.name()} has taught {lesson.pupil.name()} to {lesson.step.verb}."
+    :lost_teacher(person, step) => "{person.name()} has lost a teacher, and can't yet {step.verb}."
+    :forgot(person, step) => "{person.name()} has forgotten how to {step.verb}."
+    :died_out(step) => "Nobody remembers how to {step.verb} by hand."
+    :retired(person) =>
+      "{person.full_name()} retires, and {person.heir()?.name() else "nobody"} takes the chair."
+    :bought(step, mark) =>
+      "The {machines.find(step, mark)?.name else "machine"} comes up on the carrier's cart."
+    :new_era => history.era_in(calendar.year_at(entry.tick)).headline
+  }
+}

@@ -1,0 +1,19 @@
+/* Its height doesn't follow its words, so the buttons below stay under the pointer. */
+.noticeboard { display: grid; grid-template-columns: 3fr 2fr; gap: 8px; margin-bottom: 8px }
+
+#advice, #news { height: 62px; overflow: auto; padding: 2px 12px; border-radius: 8px; line-height: 1.25 }
+
+#advice { display: flex; align-items: center; gap: 12px; background: #2f3b36; color: #f4eedd; transition: background 0.4s }
+#advice.urgent { background: var(--alarm); color: white }
+#advice :global(svg) { flex: none; width: 22px; height: 22px }
+#advice p { margin: auto 0; font-size: 0.87rem }
+#advice b { display: block; font: 700 1.05rem/1.25 var(--font-heading) }
+
+#news { display: grid; align-content: safe center; gap: 2px; margin: 0; border: 1px solid var(--rule); font-size: 0.82rem; list-style: none }
+#news li { display: flex; gap: 8px; margin: 0; border-radius: 3px; animation: fresh 3s }
+#news b { color: var(--alarm) }
+
+@keyframes fresh { from { background: #f6dc8a } }
+
+@media (max-width: 1040px) { .noticeboard { grid-template-columns: 1fr } }
+@media (max-width: 620px) { #advice { height: 112px } #news { height: 76px } }

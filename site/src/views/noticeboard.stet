@@ -1,0 +1,31 @@
+// The strip above the workshop: advice on one side, and news on the other.
+import icons { Icon }
+
+import ../game
+import ../rules/calendar
+import ../telling
+
+pub view Noticeboard() {
+  live counsel = telling.counsel(game.advice, game.shop)
+  live era = game.shop.era()
+
+  // People forget things so often that it would crowd out the other news.
+  live latest = game.shop.chronicle.last_where(entry => entry.news is not :new_era | :forgot(_, _))
+
+  <div class="noticeboard">
+    <div id="advice" role="status" class.urgent={game.advice.is_urgent()}>
+      <Icon name={if game.advice.is_urgent() { icons.triangle_alert } else { icons.lightbulb }}/>
+      <p><b>{@counsel.0}</b><span>{@counsel.1}</span></p>
+    </div>
+    <ul id="news" aria-label="News">
+      <li key={@era.from}><b>"{@era.from}"</b>" "<span>{@era.headline}</span></li>
+      if @latest is some(entry) {
+        <li key={entry.tick}>
+          <b>"{calendar.year_at(entry.tick)}"</b>
+          " "
+          <span>{telling.report(entry)}</span>
+        </li>
+      }
+    </ul>
+  </div>
+}
