@@ -8,6 +8,7 @@ import ./rules/sock { Step }
 import ./views/bench { Bench }
 import ./views/masthead { Masthead }
 import ./views/noticeboard { Noticeboard }
+import ./views/records { Records }
 import ./views/seat { Seat }
 import ./views/stall { Stall }
 import ./views/threads { Threads }
@@ -27,6 +28,7 @@ view Page() {
           for chair in chairs { <Seat chair={chair}/> }
         </div>
       </div>
+      <Records/>
     </main>
     <toasts.ToastList/>
     <tooltips.Tooltips delay={600ms}/>

@@ -1,4 +1,5 @@
 // The eight families of the village. Each keeps one chair in the workshop for three generations.
+import ./calendar { first_year }
 import ./floor { Chair }
 
 pub type Generation = Int where 0 <= it <= 2
@@ -38,6 +39,10 @@ pub fn Person.name(self) -> Text { families[@chair].first_names[@generation] }
 pub fn Person.surname(self) -> Text { families[@chair].surname }
 
 pub fn Person.full_name(self) -> Text { "{@name()} {@surname()}" }
+
+pub fn Person.arrives_in(self) -> Int {
+  families[@chair].handovers.get(@generation - 1) else first_year
+}
 
 pub fn Person.retires_in(self) -> Int? { families[@chair].handovers.get(@generation) }
 
