@@ -22,3 +22,22 @@ test "the line of the heel runs from teacher to pupil, and stops at a retirement
     "Polly learned it from Martha in 1882."
   )
 }
+
+// Left alone, the workshop takes £486 and spends £428 in 1880, and takes £557 and spends £444 in
+// 1881. Of each year's 3,200 ticks of handwork, 642 and then 701 go on heels. A chart is 150 high
+// from 10, and its years are 6 wide from 56.
+test "the yearly charts are empty at first, and then draw each year that has closed" {
+  tab = open_game()
+  expect tab.is_visible("These three charts fill in as each year ends.")
+  expect tab.count(css(".share")) == 0
+  play_until(tab, "Spring 1882")
+
+  expect tab.is_visible("Heels took 22% of the knitters' work in 1881.")
+  expect tab.attribute(css(".share.heel[x='56']"), "height") == "30"
+  expect tab.attribute(css(".share.heel[x='62']"), "y") == "128"
+  expect tab.attribute(css(".share.cuff[x='62']"), "y") == "10"
+  expect text(tab, ".value") == "0% | 50% | 100% | £0 | £30 | £60 | £0 | £250 | £500"
+  expect tab.attribute(css(".line.purse"), "points") == "56,124 56,124 62,106 68,72"
+  expect tab.attribute(css(".line.plain-socks"), "points") == "62,70 62,70 68,75"
+  expect tab.attribute(css(".line.fancy-socks"), "points") == "62,27 62,27 68,27"
+}

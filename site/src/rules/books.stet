@@ -37,6 +37,11 @@ pub fn Account.hand_share(self, step: Step) -> Int {
   if total <= 0 { 0 } else { (100 * @hand_ticks[Int(step)] + total / 2) / total }
 }
 
+// The purse when the workshop opened, and at the end of each of these years.
+pub fn purses(accounts: [Account]) -> List<Int> {
+  List.filled_by(accounts.size + 1, years => opening_purse + accounts[..years].sum(account => account.profit()))
+}
+
 pub type Books {
   pub readonly purse: Int = opening_purse,
   pub readonly past: List<Account> = [],
@@ -90,5 +95,6 @@ test "a year's account is closed, and the purse carries over" {
   expect books.purse == 62 and books.pairs_sold() == 2
   expect books.past.map(account => (account.year, account.profit())) == [(1880, 12)]
   expect Step.all.map(step => books.past[0].hand_share(step)) == [0, 33, 67, 0, 0]
+  expect purses(books.past) == [120, 132]
   expect (books.current.year, books.current.profit()) == (1881, -70)
 }
