@@ -41,3 +41,32 @@ test "the yearly charts are empty at first, and then draw each year that has clo
   expect tab.attribute(css(".line.plain-socks"), "points") == "62,70 62,70 68,75"
   expect tab.attribute(css(".line.fancy-socks"), "points") == "62,27 62,27 68,27"
 }
+
+test "the ledger has a row for each year, newest first, and agrees with the purse" {
+  tab = open_game()
+  tab.click("Ledger")
+  expect tab.is_visible("The first year's account is written up when it ends.")
+  play_until(tab, "Spring 1882")
+  expect tab.texts(css("tbody td")).chunks(8).map(row => row.join(" "))
+    == ["1881 13 2 £557 £60 £384 £0 £113", "1880 6 5 £486 £44 £384 £0 £58"]
+}
+
+test "the ledger counts a machine's price and its upkeep" {
+  tab = open_game()
+  tab.click("Buy the Treadle ribber for £100")
+  tab.click("Ledger")
+  play_until(tab, "Spring 1881")
+  expect tab.texts(css("tbody td"))[6] == "£108"
+}
+
+test "the chronicle lists what has happened, newest first" {
+  tab = open_game()
+  tab.click("Chronicle")
+  expect tab.is_visible("Nothing has happened yet that's worth writing down.")
+  tab.click("Apprentice Tom to toes")
+  play_until(tab, "Spring 1884")
+  expect tab.texts(css(".chronicle li")) == [
+    "1884 Nan Sedgwick retires, and Clara takes the chair.",
+    "1880 Martha has taught Tom to seam a toe.",
+  ]
+}
