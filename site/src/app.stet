@@ -1,4 +1,5 @@
 // Who Turns the Heel: fifty years of a village sock workshop.
+import widgets/dialog
 import widgets/toasts
 import widgets/tooltips
 
@@ -30,6 +31,7 @@ view Page() {
       </div>
       <Records/>
     </main>
+    <dialog.ConfirmDialog/>
     <toasts.ToastList/>
     <tooltips.Tooltips delay={600ms}/>
   </div>

@@ -27,6 +27,8 @@ pub live is_running = @is_playing and @outcome is none
 
 pub fn toggle_clock() { @is_playing = not @is_playing }
 
+pub fn pause() { @is_playing = false }
+
 pub fn set_pace(chosen: Pace) { @pace = chosen }
 
 pub fn assign(chair: Chair, step: Step) {
@@ -49,11 +51,18 @@ pub fn set_mix(mix: Mix) {
   take_stock()
 }
 
+pub fn start_again() {
+  @shop = Workshop()
+  @is_playing = false
+  @last_alarm = none
+  take_stock()
+}
+
 fn take_stock() { @advice = advise(@shop) }
 
 fn tick() {
   @shop.tick()
-  if @shop.now % calendar.ticks_per_season != 0 { return }
+  if @outcome is none and @shop.now % calendar.ticks_per_season != 0 { return }
   take_stock()
   if @advice.is_urgent() { sound_alarm() }
 }
@@ -81,7 +90,7 @@ task keep_time {
     minutes = min(now - last_frame, 250.0) / 60_000.0
     last_frame = now
     ticks_due += minutes * F64(@pace.seasons_per_minute * calendar.ticks_per_season)
-    while ticks_due >= 1.0 and @is_playing {
+    while ticks_due >= 1.0 and @is_running {
       ticks_due -= 1.0
       tick()
     }

@@ -10,10 +10,14 @@ pub fn open_game() -> BrowserTab {
 
 pub fn text(tab: BrowserTab, selector: Str) -> Text { tab.texts(css(selector)).join(" | ") }
 
-// Plays at the top speed until the date shows, and pauses there.
+// Plays at the top speed until the date shows, and pauses there. It takes no notice of alarms.
 pub fn play_until(tab: BrowserTab, date: Str) {
   tab.click("8×")
   tab.click("Play")
-  expect becomes_true(2m, () => text(tab, "#date") == date)
+  while text(tab, "#date") != date {
+    expect becomes_true(2m, () => text(tab, "#date") == date or tab.is_visible("Play"))
+    if text(tab, "#date") != date { tab.click("Play") }
+  }
+
   if tab.is_visible("Pause") { tab.click("Pause") }
 }

@@ -15,6 +15,7 @@ pub fn counsel(advice: Advice, shop: Workshop) -> (Text, Text) {
       "Reach {calendar.last_year} with money in the purse, and someone who can still turn a heel.",
       "Buy machines at the benches, press a knitter's skill to post or apprentice them, and press Play.",
     )
+    :story_is_over => ("The workshop's story ended in {shop.year()}.", "Its records are below.")
     :heel_is_leaving(person) => (
       heel_leaves_with(person),
       "It takes two years to learn. Press Heel under someone who'll stay longer.",

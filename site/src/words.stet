@@ -15,3 +15,11 @@ pub fn seasons(count: Int) -> Text {
 }
 
 expect [3, 8].map(seasons) == ["3 seasons", "2 years"]
+
+pub fn listed(items: [Text], conjunction: Str) -> Text {
+  last = items.last() else return ""
+  if items.size == 1 { last } else { "{items[..items.size - 1].join(", ")} {conjunction} {last}" }
+}
+
+expect listed(["Ada"], "and") == "Ada"
+expect listed(["Ada", "Ivy", "Tom"], "or") == "Ada, Ivy or Tom"

@@ -8,6 +8,7 @@ import ./workshop { Workshop, credit_limit }
 
 pub type Advice =
   | welcome
+  | story_is_over
   | heel_is_leaving(Person)
   | heel_is_doomed(Person)
   | nobody_is_on(Step)
@@ -29,6 +30,7 @@ const nearly_forgotten_percent = 15
 
 // The most pressing thing comes first.
 pub fn advise(shop: Workshop) -> Advice {
+  if shop.outcome() is not none { return :story_is_over }
   if heel_warning(shop) is some(warning) { return warning }
   if stranded_step(shop) is some(step) { return :nobody_is_on(step) }
   if shop.books.purse < -credit_limit / 3 { return :deep_in_debt }

@@ -39,7 +39,10 @@ pub fn Account.hand_share(self, step: Step) -> Int {
 
 // The purse when the workshop opened, and at the end of each of these years.
 pub fn purses(accounts: [Account]) -> List<Int> {
-  List.filled_by(accounts.size + 1, years => opening_purse + accounts[..years].sum(account => account.profit()))
+  List.filled_by(
+    accounts.size + 1,
+    years => opening_purse + accounts[..years].sum(account => account.profit()),
+  )
 }
 
 pub type Books {

@@ -46,7 +46,11 @@ view Frame(label: Str, scale: Scale, is_money: Bool, children: view()) {
 const stacking_order: [Step; 5] = [:heel, :foot, :toe, :leg, :cuff]
 
 pub view HandworkChart(accounts: List<Account>) {
-  <Frame label="Each step's share of the handwork, by year" scale={Scale { low: 0, high: 100 }} is_money={false}>
+  <Frame
+    label="Each step's share of the handwork, by year"
+    scale={Scale { low: 0, high: 100 }}
+    is_money={false}
+  >
     for account in accounts key account.year {
       for at, step in stacking_order key step {
         base = stacked_height(account, stacking_order[..at])

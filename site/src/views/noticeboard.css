@@ -3,11 +3,13 @@
 
 #advice, #news { height: 62px; overflow: auto; padding: 2px 12px; border-radius: 8px; line-height: 1.25 }
 
-#advice { display: flex; align-items: center; gap: 12px; background: #2f3b36; color: #f4eedd; transition: background 0.4s }
+#advice { grid-area: 1 / 1; display: flex; align-items: center; gap: 12px; background: #2f3b36; color: #f4eedd; transition: background 0.4s }
 #advice.urgent { background: var(--alarm); color: white }
 #advice :global(svg) { flex: none; width: 22px; height: 22px }
 #advice p { margin: auto 0; font-size: 0.87rem }
 #advice b { display: block; font: 700 1.05rem/1.25 var(--font-heading) }
+
+.reopen { grid-area: 1 / 1; z-index: 1; place-self: center end; margin-inline-end: 12px }
 
 #news { display: grid; align-content: safe center; gap: 2px; margin: 0; border: 1px solid var(--rule); font-size: 0.82rem; list-style: none }
 #news li { display: flex; gap: 8px; margin: 0; border-radius: 3px; animation: fresh 3s }

@@ -3,7 +3,9 @@ import icons { Icon }
 
 import ../game
 import ../rules/calendar
+import ../rules/workshop { Outcome }
 import ../telling
+import ./ending { Ending }
 
 pub view Noticeboard() {
   live counsel = telling.counsel(game.advice, game.shop)
@@ -17,6 +19,7 @@ pub view Noticeboard() {
       <Icon name={if game.advice.is_urgent() { icons.triangle_alert } else { icons.lightbulb }}/>
       <p><b>{@counsel.0}</b><span>{@counsel.1}</span></p>
     </div>
+    if game.outcome is some(outcome) { <EndingButton outcome={outcome}/> }
     <ul id="news" aria-label="News">
       <li key={@era.from}><b>"{@era.from}"</b>" "<span>{@era.headline}</span></li>
       if @latest is some(entry) {
@@ -28,4 +31,12 @@ pub view Noticeboard() {
       }
     </ul>
   </div>
+}
+
+// The ending opens by itself when this appears, and the button brings it back.
+view EndingButton(outcome: Outcome) {
+  var is_open = true
+
+  <button class="reopen" on.click={@is_open = true}>"How it ended"</button>
+  if @is_open { <Ending outcome={outcome} on.close={@is_open = false}/> }
 }

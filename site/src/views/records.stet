@@ -12,16 +12,22 @@ import ./ledger { Ledger }
 import ./lineage_chart { LineageChart }
 
 table Record | title: Str {
-  charts | "Charts"
-  ledger | "Ledger"
-  chronicle | "Chronicle"
+  charts     | "Charts"
+  ledger     | "Ledger"
+  chronicle  | "Chronicle"
 }
 
 pub view Records() {
   var shown = Record.charts
 
   <section class="records" aria-label="Records">
-    <tabs.Tabs id="records" aria-label="Records" items={Record.all} selected={@shown} on.select={@shown = value}>
+    <tabs.Tabs
+      id="records"
+      aria-label="Records"
+      items={Record.all}
+      selected={@shown}
+      on.select={@shown = value}
+    >
       view label(record) { {record.title} }
     </tabs.Tabs>
     <tabs.Panel id="records">
@@ -35,7 +41,9 @@ pub view Records() {
 }
 
 view Chronicle(entries: List<Entry>) {
-  if entries.is_empty() { <p class="empty">"Nothing has happened yet that's worth writing down."</p> }
+  if entries.is_empty() {
+    <p class="empty">"Nothing has happened yet that's worth writing down."</p>
+  }
   <ol class="chronicle">
     for at, entry in reverse entries key at {
       <li class.minor={entry.news is :forgot(_, _)}>
@@ -52,7 +60,10 @@ view Charts() {
   // The charts need redrawing only once a season.
   live now = game.shop.now - game.shop.now % calendar.ticks_per_season
 
-  <Figure title="The line of the heel" caption="Red marks who knows it, and each curve is an apprenticeship. Dots show how long they'll stay.">
+  <Figure
+    title="The line of the heel"
+    caption="Red marks who knows it, and each curve is an apprenticeship. Dots show how long they'll stay."
+  >
     <LineageChart spans={@spans} now={@now}/>
   </Figure>
   <div class="yearly">

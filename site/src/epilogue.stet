@@ -1,0 +1,54 @@
+// How the workshop's story ended, in words.
+import ./rules/lineage
+import ./rules/sock { Step }
+import ./rules/workshop { Outcome, Workshop }
+import ./words { listed, pounds }
+
+pub fn title(outcome: Outcome, shop: Workshop) -> Text {
+  match outcome {
+    :endured => standing(shop.books.purse)
+    :lost(step) => "Nobody can {step.verb}"
+    :bankrupt => "The bank shuts the door"
+  }
+}
+
+table standing(purse: Int) -> Str {
+  ..0          => "Hanging by a thread"
+  0..2000      => "Making ends meet"
+  2000..6000   => "A going concern"
+  6000..10_000 => "The pride of the valley"
+  else         => "The best socks in England"
+}
+
+pub fn story(outcome: Outcome, shop: Workshop) -> Text {
+  match outcome {
+    :endured => "{heel_turners(shop)} can still turn a heel. {descent(shop)} {lost_arts(shop)}"
+    :lost(:heel) => {
+      last = lineage.heel_spans(shop.chronicle).max_by(span => span.until else 0)
+      "{last?.person.full_name() else "Somebody"} was the last who knew. {left_waiting(shop, :heel)}"
+    }
+    :lost(step) => "It was the easy part, so nobody kept it up. {left_waiting(shop, step)}"
+    :bankrupt => "The workshop owed {pounds(-shop.books.purse)}. {heel_turners(shop)} can still "
+      + "turn a heel, but only for the family now."
+  }
+}
+
+fn heel_turners(shop: Workshop) -> Text {
+  listed(shop.crew.who_knows(:heel).map(knitter => knitter.person.name()), "and")
+}
+
+fn descent(shop: Workshop) -> Text {
+  line = lineage.longest_line(lineage.heel_spans(shop.chronicle))
+  "It came down from {line.map(person => person.name()).join(" to ")}."
+}
+
+fn lost_arts(shop: Workshop) -> Text {
+  lost = Step.all.filter(step => not shop.crew.knows(step)).map(step => step.verb.text())
+  if lost.is_empty() { return "The village could still make a whole sock by hand." }
+  "But nobody remembers how to {listed(lost, "or")} without a machine."
+}
+
+fn left_waiting(shop: Workshop, step: Step) -> Text {
+  count = shop.floor.pile(step).size
+  "The workshop closed with {count.with_noun("sock", "socks")} still waiting for a {step.name}."
+}

@@ -1,0 +1,23 @@
+import ./rules/players { Player }
+
+fn told(player: Player) -> Text {
+  shop = player.play_until(1930)
+  outcome = shop.outcome() else panic("the game didn't end")
+  "{title(outcome, shop)}. {story(outcome, shop)}"
+}
+
+expect [-1, 0, 5999, 10_000].map(purse => standing(purse).text())
+  == ["Hanging by a thread", "Making ends meet", "A going concern", "The best socks in England"]
+
+test "a workshop that lasts is told who still turns the heel, and what has been forgotten" {
+  expect told(Player { heel_turners: 2, mix: 2 })
+    == "Making ends meet. Peggy and Stanley can still turn a heel. It came down from Hannah to "
+      + "Florrie to Peggy to Stanley. The village could still make a whole sock by hand."
+  expect told(Player { heel_turners: 6, mix: 0, best_mark: 3 }).ends_with(
+    "But nobody remembers how to rib a cuff, knit a leg or seam a toe without a machine."
+  )
+}
+
+expect told(Player { heel_turners: 2, mix: 0 })
+  == "The bank shuts the door. The workshop owed £296. Edith and Florrie can still turn a heel, "
+    + "but only for the family now."
