@@ -1,4 +1,6 @@
-// The game in progress, and the clock that drives it.
+// The game in progress, the clock that drives it, and its place in the browser's storage.
+import storage
+
 import ./rules/advice { Advice, advise }
 import ./rules/calendar
 import ./rules/floor { Chair }
@@ -12,22 +14,39 @@ pub table Pace | label: Str | seasons_per_minute: Int {
   flying       | "8×"       | 120
 }
 
+const ticks_between_checkpoints = 5 * calendar.ticks_per_year
 const ticks_between_alarms = 6 * calendar.ticks_per_season
 
-pub var shop = Workshop()
+live saved = storage.slot("workshop", Workshop(), on.outside_change: follow_other_tab())
+
+// Copies of the workshop from every fifth year, to go back to if it fails.
+live checkpoints = storage.slot("checkpoints", List<Workshop>())
+
+pub var shop = @saved.value
 pub var pace = Pace.steady
 pub var is_playing = false
 
 // It's given afresh each season and after each decision. At every tick it would flicker.
-pub var advice = Advice.welcome
+pub var advice = advise(@shop)
 var last_alarm: (Advice, Int)? = none
 
 pub live outcome = @shop.outcome()
 pub live is_running = @is_playing and @outcome is none
 
-pub fn toggle_clock() { @is_playing = not @is_playing }
+// The latest few checkpoints that leave time to do things differently.
+pub live years_to_go_back_to = {
+  years = @checkpoints.value.map(copied => copied.year()).filter(year => year <= @shop.year() - 3)
+  years[max(0, years.size - 3)..].list()
+}
 
-pub fn pause() { @is_playing = false }
+pub fn toggle_clock() {
+  if @is_playing { pause() } else { @is_playing = true }
+}
+
+pub fn pause() {
+  @is_playing = false
+  @saved.set(@shop)
+}
 
 pub fn set_pace(chosen: Pace) { @pace = chosen }
 
@@ -52,19 +71,43 @@ pub fn set_mix(mix: Mix) {
 }
 
 pub fn start_again() {
-  @shop = Workshop()
-  @is_playing = false
-  @last_alarm = none
-  take_stock()
+  @checkpoints.set([])
+  resume_from(Workshop())
+  @saved.set(@shop)
 }
 
-fn take_stock() { @advice = advise(@shop) }
+pub fn go_back_to(year: Int) {
+  resume_from(@checkpoints.value.first_where(copied => copied.year() == year) else return)
+  @checkpoints.change(copies => copies.retain(copied => copied.year() <= year))
+  @saved.set(@shop)
+}
+
+// Two tabs would otherwise play two games, and each would save over the other.
+fn follow_other_tab() { resume_from(@saved.value) }
+
+fn resume_from(take workshop: Workshop) {
+  @shop = workshop
+  @is_playing = false
+  @advice = advise(@shop)
+  @last_alarm = none
+}
+
+fn take_stock() {
+  @advice = advise(@shop)
+  @saved.set(@shop)
+}
 
 fn tick() {
   @shop.tick()
   if @outcome is none and @shop.now % calendar.ticks_per_season != 0 { return }
   take_stock()
   if @advice.is_urgent() { sound_alarm() }
+  if @shop.now % ticks_between_checkpoints == 0 { keep_checkpoint() }
+}
+
+fn keep_checkpoint() {
+  earlier = @checkpoints.value.filter(copied => copied.now < @shop.now)
+  @checkpoints.set(earlier + [@shop])
 }
 
 // Stops the clock, unless it was stopped for the same reason not long ago.

@@ -1,5 +1,8 @@
 // What the page's tests share.
+import json
 import test_tabs { BrowserTab, becomes_true, css, open_tab, wait }
+
+import ./rules/workshop { Workshop }
 
 // At four frames a second, a test can afford to play for decades.
 pub fn open_game() -> BrowserTab {
@@ -20,4 +23,12 @@ pub fn play_until(tab: BrowserTab, date: Str) {
   }
 
   if tab.is_visible("Pause") { tab.click("Pause") }
+}
+
+// Opens the page on a game that has been saved part of the way through.
+pub fn open_saved(shop: Workshop) -> BrowserTab {
+  tab = open_game()
+  tab.store(:local, "workshop", json.encode(shop))
+  tab.reload()
+  tab
 }

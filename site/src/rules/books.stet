@@ -55,6 +55,18 @@ pub type Books {
 
 spec fn balance(account: Account) -> Int { account.takings - account.expenses.sum() }
 
+// Only the accounts are saved, so a saved purse can't disagree with them.
+pub Books is StandIn {
+  fn stand_in(self) -> List<Account> { @past + [@current] }
+
+  fn from_stand_in(take past: List<Account>) -> Books? {
+    current = try past.pop()
+    var purse = opening_purse + current.profit()
+    for account in past { purse += account.profit() }
+    Books { purse, past, current }
+  }
+}
+
 pub fn Books.new() -> Books { Books {} }
 
 pub fn Books.pairs_sold(self) -> Int { @past.sum(account => account.pairs()) + @current.pairs() }

@@ -1,4 +1,6 @@
 // The eight knitters together: who practices, who teaches, who forgets and who retires.
+import json { Json }
+
 import ./calendar
 import ./floor { Chair, chair_count, chairs }
 import ./knitter { Knitter, Lesson, seasons_to_learn }
@@ -29,6 +31,8 @@ spec fn is_fairly_known(before: [Knitter], after: [Knitter], chair: Int, step: S
     was.knows(step) or was_taught or (is_newcomer and step != :heel)
   }
 }
+
+pub Crew is Json
 
 pub fn Crew.new() -> Crew {
   Crew { knitters: List.filled_by(chair_count, chair => Knitter.founder(chair)) }

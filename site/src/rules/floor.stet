@@ -1,4 +1,6 @@
 // Where every sock is: waiting in a pile, being worked on, or hanging on the line for its match.
+import json { Json }
+
 import ./sock { Design, Sock, Step }
 
 pub const chair_count = 8
@@ -23,11 +25,14 @@ pub type Floor {
     == @waiting.size + @in_hand.size + @odd_socks.size + 2 * @pairs_made + @socks_unraveled
   // Only finished socks hang on the line, and no two of them would make a pair.
   claim every sock in @odd_socks { sock.is_finished() }
+  // allow(slow-guard): the line has room for one sock of each of ten designs.
   claim every later in 0..@odd_socks.size {
     every earlier in 0..later { @odd_socks[earlier].design != @odd_socks[later].design }
   }
 
 pub data Pair { left: Sock, right: Sock }
+
+pub Floor is Json
 
 pub fn Floor.new() -> Floor { Floor {} }
 

@@ -1,4 +1,6 @@
 // The machines that can be bought. Each step has at most one, and a faster mark replaces it.
+import json { Json }
+
 import ./sock { Sock, Step, Style }
 
 // Mark 0 is no machine at all.
@@ -45,6 +47,8 @@ pub fn Model.stitches_per_tick(self) -> Size { @step.plain_stitches.ceil_div(@ti
 pub fn is_made_for(step: Step) -> Bool { step is :cuff | :leg | :toe }
 
 pub type Machines { marks: [Mark; 5] }
+
+pub Machines is Json
 
 pub fn Machines.new() -> Machines { Machines { marks: [0; 5] } }
 

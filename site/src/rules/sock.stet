@@ -1,4 +1,5 @@
 // A sock, and the five steps that it goes through from cuff to toe.
+import json { Json }
 
 // A middling knitter makes 100 stitches in a tick.
 pub table Step | title: Str | plural: Str | verb: Str     | plain_stitches: Int | fancy_stitches: Int {
@@ -12,6 +13,13 @@ pub table Step | title: Str | plural: Str | verb: Str     | plain_stitches: Int 
 pub type Style = plain | fancy
 pub type Yarn = madder | indigo | mustard | moss | heather
 
+fn Step.stitches(self, style: Style) -> Int {
+  match style {
+    :plain => @plain_stitches
+    :fancy => @fancy_stitches
+  }
+}
+
 // Two socks match if they have the same design.
 pub data Design { style: Style, yarn: Yarn }
 
@@ -24,9 +32,11 @@ pub type Sock {
   // The tick at which it became ready for that step.
   pub readonly ready_since: Int,
 }
-  claim 0 <= @stitches <= @stitches_needed()
+  claim 0 <= @stitches <= @step.stitches(@design.style)
   // No sock skips a step or goes back to an earlier one.
   claim every method { 0 <= Int(@step) - Int(old @step) <= 1 }
+
+pub Sock is Json
 
 pub fn Sock.new(id: Int, design: Design, now: Int) -> Sock {
   claim result.step == :cuff and result.stitches == 0
@@ -34,12 +44,7 @@ pub fn Sock.new(id: Int, design: Design, now: Int) -> Sock {
   Sock { id, design, ready_since: now }
 }
 
-pub fn Sock.stitches_needed(self) -> Int {
-  match @design.style {
-    :plain => @step.plain_stitches
-    :fancy => @step.fancy_stitches
-  }
-}
+pub fn Sock.stitches_needed(self) -> Int { @step.stitches(@design.style) }
 
 pub fn Sock.is_finished(self) -> Bool { @step == :toe and @stitches == @stitches_needed() }
 

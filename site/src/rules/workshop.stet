@@ -1,4 +1,6 @@
 // The whole workshop, what the player can do to it, and how time passes there.
+import json { Json }
+
 import ./books { Books }
 import ./calendar { ticks_per_season, ticks_per_year }
 import ./crew { Crew }
@@ -39,6 +41,8 @@ pub type Workshop {
       if @crew.knows(step) { old @crew.knows(step) }
     }
   }
+
+pub Workshop is Json
 
 pub fn Workshop.new() -> Workshop {
   (crew, machines, mix) = (Crew(), Machines(), Mix(1))

@@ -29,6 +29,9 @@ pub view Ending(outcome: Outcome, on.close) {
     <LineageChart spans={lineage.heel_spans(@shop.chronicle)} now={@shop.now}/>
     <footer>
       <button class="ghost" on.click={on.close()}>"Look round"</button>
+      for year in game.years_to_go_back_to {
+        <button on.click={game.go_back_to(year)}>"Go back to {year}"</button>
+      }
       <button class="primary" on.click={game.start_again()}>"Start again in 1880"</button>
     </footer>
   </dialog.Dialog>

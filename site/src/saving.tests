@@ -1,0 +1,79 @@
+// Reloading, a second tab, and going back to an earlier year.
+import json
+import test_tabs { css, wait }
+
+import ./playing { open_game, open_saved, play_until, text }
+import ./rules/players { Player }
+import ./rules/workshop { Workshop }
+
+with test_tabs
+
+test "a workshop reads back just as it was saved" {
+  shop = Player { heel_turners: 5, best_mark: 3 }.play_until(each(1880, 1883, 1930))
+  expect json.try_decode<Workshop>(json.encode(shop)) == shop
+}
+
+test "a reload brings back the same workshop, paused" {
+  tab = open_game()
+  tab.click("Buy the Treadle ribber for £100")
+  tab.click("Apprentice Polly to heels")
+  tab.click("Play")
+  wait(6s)
+  tab.click("Pause")
+  before = text(tab, "#date, #purse, .waiting, .slate, #stall header")
+  tab.reload()
+  wait(5s)
+  expect text(tab, "#date, #purse, .waiting, .slate, #stall header") == before
+  expect text(tab, "#date") == "Summer 1880"
+}
+
+test "a game that's left running is saved each season" {
+  tab = open_game()
+  tab.click("Play")
+  wait(9s)
+  tab.reload()
+  expect text(tab, "#date") == "Autumn 1880"
+}
+
+test "a save that's damaged, or breaks a rule, gives a new workshop" {
+  whole = json.encode(Player {}.play_until(1882))
+  forged = whole.replace(`"pairs_made":26`, `"pairs_made":27`)
+  expect forged != whole
+
+  tab = open_game()
+  tab.store(:local, "workshop", each(whole[..200].text(), forged))
+  tab.reload()
+  expect text(tab, "#date, #purse") == "Spring 1880 | £120"
+}
+
+test "two tabs keep one game, and the one that isn't being played stops its clock" {
+  (first, second) = (open_game(), open_game())
+  first.click("Play")
+  wait(5s)
+  expect text(second, "#date") == "Summer 1880"
+  second.click("Apprentice Polly to heels")
+  wait(10s)
+  expect text(first, "#seat-7 .duty") == "Taught by Martha"
+  expect text(first, "#date") == "Summer 1880" and first.is_visible("Play")
+}
+
+test "after losing the heel, you can go back a few years and save it" {
+  set_time_limit(120s)
+  tab = open_saved(Player {}.play_until(1889))
+  play_until(tab, "Spring 1896")
+  tab.reload()
+  expect text(tab, ".ending footer button") == "Look round | Go back to 1890 | Start again in 1880"
+  tab.click("Go back to 1890")
+  tab.reload()
+  expect text(tab, "#date") == "Spring 1890"
+  tab.click("Apprentice Edith to heels")
+  play_until(tab, "Summer 1896")
+  expect tab.count(css(".ending")) == 0 and text(tab, "#bench-heel .knowers") == "1 knows how"
+}
+
+test "a workshop that reaches 1930 gets its epilogue" {
+  tab = open_saved(Player { heel_turners: 2, mix: 2 }.play_until(1929))
+  play_until(tab, "Spring 1930")
+  expect text(tab, "#ending-title") == "Making ends meet"
+  expect text(tab, ".story").starts_with("Peggy and Stanley can still turn a heel.")
+}
