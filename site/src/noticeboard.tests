@@ -1,7 +1,8 @@
 // The advice, the news, and the clock stopping for trouble.
 import test_tabs { css, wait }
 
-import ./playing { open_game, play_until, text }
+import ./playing { open_game, open_saved, play_until, text }
+import ./rules/players { Player }
 
 with test_tabs
 
@@ -49,4 +50,10 @@ test "the advice and the bench both point to the heel when it holds everything u
   play_until(tab, "Spring 1888")
   expect text(tab, "#advice b") == "Everything is waiting on the heel."
   expect text(tab, ".jammed h2") == "Heel"
+}
+
+test "the mills that the news tells of can be seen through the windows" {
+  tab = open_saved(Player { heel_turners: 2 }.play_until(1900))
+  expect text(tab, "#news li").starts_with("1900 The cycling craze is over. A third mill opens.")
+  expect tab.count(css(".mill")) == 3 and tab.count(css(".fleece")) == 3
 }

@@ -8,6 +8,7 @@ import ../words { pounds }
 import ./heap { Heap }
 import ./machine_picture { MachinePicture }
 import ./sock_picture { StepIcon }
+import ./valley { ValleyWindow }
 
 pub view Bench(step: Step) {
   live pile = game.shop.floor.pile(step)
@@ -35,6 +36,14 @@ pub view Bench(step: Step) {
             step={step}
             mark={game.shop.machines.mark(step)}
             sock={game.shop.floor.in_hand.get(:machine(step))}
+          />
+        </g>
+      } else {
+        <g transform="translate(42 8)">
+          <ValleyWindow
+            season={calendar.season_at(game.shop.now)}
+            mills={game.shop.era().mills}
+            is_upstream={step == :heel}
           />
         </g>
       }
