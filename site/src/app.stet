@@ -4,6 +4,7 @@ import widgets/toasts
 import widgets/tooltips
 
 import ./game
+import ./keys
 import ./rules/floor { chairs }
 import ./rules/sock { Step }
 import ./views/bench { Bench }
@@ -15,7 +16,7 @@ import ./views/stall { Stall }
 import ./views/threads { Threads }
 
 view Page() {
-  <div class="light game" class.running={game.is_running}>
+  <div class="light game" class.running={game.is_running} on.keydown={keys.press(event)}>
     <Masthead/>
     <main>
       <Noticeboard/>

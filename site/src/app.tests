@@ -1,6 +1,7 @@
 import test_tabs { css, wait }
 
-import ./playing { open_game, text }
+import ./playing { open_game, open_saved, text }
+import ./rules/players { Player }
 
 with test_tabs
 
@@ -53,4 +54,40 @@ test "Nan's daughter takes her chair in 1884" {
   wait(8300ms)
   expect text(tab, "#seat-6 h3, #seat-6 .retires") == "Clara Sedgwick | Retires in 1905"
   expect tab.count(css("#seat-6 .soon")) == 0
+}
+
+test "the keys run the clock and set its speed" {
+  tab = open_game()
+  tab.press("2")
+  tab.press("p")
+  wait(3s)
+  tab.press("p")
+  wait(5s)
+  expect text(tab, "#date") == "Autumn 1880"
+  expect text(tab, ".controls [aria-pressed=true]") == "3×"
+}
+
+test "reading the rules stops the clock" {
+  tab = open_game()
+  tab.click("Play")
+  tab.click("How to play")
+  tab.press("p")
+  wait(10s)
+  expect tab.is_visible("Apprentices")
+  tab.click("Back to the workshop")
+  expect text(tab, "#date") == "Spring 1880" and not tab.is_visible("Apprentices")
+}
+
+test "the page fits a phone, a tablet and a laptop" {
+  set_time_limit(120s)
+  tab = open_saved(Player { heel_turners: 5, best_mark: 3 }.play_until(1915))
+  for width in [360, 700, 1050] {
+    tab.resize(width, 800)
+    expect not tab.overflows_horizontally(css("html"))
+  }
+}
+
+test "pressing things at random never breaks the page" {
+  set_time_limit(120s)
+  open_game().run_random_steps(80)
 }

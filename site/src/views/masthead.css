@@ -1,11 +1,10 @@
 header { position: sticky; top: 0; z-index: 5; background: var(--paper) }
 
 .bar {
-  position: relative;
   display: flex;
   flex-wrap: wrap;
   align-items: center;
-  gap: 4px 24px;
+  gap: 4px 16px;
   max-width: 1440px;
   margin: 0 auto;
   padding: 10px 18px;
@@ -13,7 +12,7 @@ header { position: sticky; top: 0; z-index: 5; background: var(--paper) }
 
 h1 { margin-inline-end: auto; font-size: 1.9rem; font-style: italic; white-space: nowrap }
 
-dl { display: flex; gap: 12px; margin: 0 }
+.bar > dl { display: flex; gap: 12px; margin: 0 }
 dt { color: var(--faint-ink); font-size: 0.75rem; font-weight: 400; line-height: 1.2 }
 dd { margin: 0; font: 700 1.35rem/1.2 var(--font-heading); white-space: nowrap }
 #date { min-width: 6.6em }
@@ -22,3 +21,23 @@ dd { margin: 0; font: 700 1.35rem/1.2 var(--font-heading); white-space: nowrap }
 
 .controls { display: flex; align-items: center; gap: 8px }
 .play { min-width: 6.4em }
+.extras { display: flex }
+
+/* The title scrolls away, and the date and the clock stay. */
+@media (max-width: 900px) {
+  header { top: -46px }
+  .bar { display: grid; grid-template-columns: 1fr auto; grid-template-rows: 40px auto; gap: 2px 4px; padding: 6px 16px }
+  h1 { grid-area: 1 / 1 / 2 / 3; font-size: 1.6rem }
+  .extras { grid-area: 1 / 2; justify-self: end }
+}
+
+@media (max-width: 620px) {
+  .bar { padding-inline: 8px }
+  .bar > dl { gap: 6px }
+  dt { font-size: 0.7rem }
+  dd { font-size: 1.02rem }
+  .controls { gap: 4px }
+  .controls button { min-width: 0; padding-inline: 8px }
+  .controls .play { width: 4.2em }
+  .play :global(svg) { display: none }
+}

@@ -5,6 +5,7 @@ import widgets/dialog
 import ../game { Pace }
 import ../rules/calendar
 import ../words { pounds }
+import ./help { Help }
 
 pub view Masthead() {
   live season = calendar.season_at(game.shop.now)
@@ -25,6 +26,7 @@ pub view Masthead() {
         </div>
       </dl>
       <ClockControls/>
+      <Extras/>
     </div>
   </header>
 }
@@ -49,6 +51,26 @@ view ClockControls() {
         </button>
       }
     </div>
+  </div>
+}
+
+view Extras() {
+  var shows_help = false
+
+  fn open_help() {
+    game.pause()
+    @shows_help = true
+  }
+
+  <div class="extras">
+    <button
+      class="ghost icon"
+      aria-label="How to play"
+      data-tip="How to play"
+      on.click={open_help()}
+    >
+      <Icon name={icons.circle_question_mark}/>
+    </button>
     <button
       class="ghost icon"
       aria-label="Start again"
@@ -58,6 +80,7 @@ view ClockControls() {
       <Icon name={icons.rotate_ccw}/>
     </button>
   </div>
+  if @shows_help { <Help on.close={@shows_help = false}/> }
 }
 
 action offer_fresh_start() {

@@ -1,0 +1,46 @@
+// The rules, for the player.
+import widgets/dialog
+import widgets/shortcuts
+
+import ../keys
+import ../rules/workshop { credit_limit, wool_per_pair }
+import ../words { pounds }
+
+pub view Help(on.close) {
+  <dialog.Dialog class="help light" aria-labelledby="help-title" on.close={on.close()}>
+    <h2 id="help-title" tabindex="-1" autofocus>"How to play"</h2>
+    <div class="topics">
+      <Topic title="Socks">
+        "Every sock goes cuff, leg, heel, foot, toe, and only two that match sell as a pair. "
+        "A free knitter takes the longest waiting job that they know, so socks heap up at whichever "
+        "step is slowest."
+      </Topic>
+      <Topic title="Skills">
+        "Practice makes a knitter quicker. A skill that's unused for half a year begins to fade, and "
+        "at 0 it's forgotten. Press a skill to keep someone to that step, and press it again to free them."
+      </Topic>
+      <Topic title="Apprentices">
+        "Press a step that someone doesn't know, and the best person who's free to teach it will, "
+        "while knitting at half speed. The heel takes two years. Once nobody knows a step, it's lost for good."
+      </Topic>
+      <Topic title="Generations">
+        "When a knitter retires, their child takes the chair. The child is a beginner at the foot, and "
+        "at whatever their parent still knew, but never at the heel."
+      </Topic>
+      <Topic title="Machines">
+        "There are machines for cuffs, legs and toes, with faster ones in 1896 and 1912. The neighbors "
+        "copy each one that you buy, which lowers prices. Only the last frame can knit a fancy leg."
+      </Topic>
+      <Topic title="Money">
+        "Wool is {pounds(wool_per_pair)} a pair, and wages are due each season. Fancy socks fetch more, but "
+        "their market is soon flooded. The workshop shuts if it owes over {pounds(credit_limit)}, or if the heel or the foot is lost."
+      </Topic>
+    </div>
+    <shortcuts.Sheet commands={keys.commands}/>
+    <footer><button class="primary" on.click={on.close()}>"Back to the workshop"</button></footer>
+  </dialog.Dialog>
+}
+
+view Topic(title: Str, children: view()) {
+  <div><h3>{title}</h3><p>children()</p></div>
+}
