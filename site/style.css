@@ -25,6 +25,9 @@ body {
   font-variant-numeric: tabular-nums;
 }
 
+/* In the bottom corner they would cover a knitter's buttons. */
+.toasts { --toasts-inset: 62px 1rem auto auto }
+
 h1, h2, h3 { margin: 0; font-family: var(--font-heading) }
 
 .yarn-madder { --yarn: #c2493a; --dark-yarn: #7e2a20 }

@@ -1,5 +1,5 @@
 /* Needles and wheels move only while the clock does. */
-.game { --motion: paused; min-height: 100dvh; background: var(--paper); color: var(--ink) }
+.game { --motion: paused; --background: var(--paper); min-height: 100dvh; background: var(--paper); color: var(--ink) }
 .running { --motion: running }
 
 main { max-width: 1440px; margin: 0 auto; padding: 0 16px 48px }
@@ -20,7 +20,11 @@ main { max-width: 1440px; margin: 0 auto; padding: 0 16px 48px }
   .benches { grid-template-columns: repeat(3, minmax(0, 1fr)) }
 }
 
+/* Three benches share the first row and two the second, and the market has the third. */
 @media (max-width: 620px) {
-  main { padding-inline: 6px }
-  .benches, .seats { grid-template-columns: repeat(2, minmax(0, 1fr)) }
+  main { padding-inline: 4px }
+  .benches { grid-template-columns: repeat(6, minmax(0, 1fr)) }
+  .benches > :global(*) { grid-column: span 2 }
+  .benches > :global(:nth-child(n + 4)) { grid-column: span 3 }
+  .benches > :global(:last-child) { grid-column: span 6 }
 }

@@ -19,7 +19,7 @@ test "with no apprentices the story ends in 1896, and nothing more can be done b
 
   tab.click("Look round")
   expect text(tab, "#bench-heel .knowers") == "A lost art"
-  for control in ["Play", "Apprentice Edith to heels", "Buy the Treadle ribber for £100", "All"] {
+  for control in ["Play", "Apprentice Edith to heels", "Buy the treadle ribber for £100", "All"] {
     expect tab.is_disabled(control)
   }
 
@@ -45,7 +45,7 @@ test "a workshop whose heel turners are all posted away goes bankrupt" {
 
 test "starting again in the middle of a game asks first" {
   tab = open_game()
-  tab.click("Buy the Treadle ribber for £100")
+  tab.click("Buy the treadle ribber for £100")
   tab.click("Start again")
   tab.press("escape")
   expect text(tab, "#purse") == "£20"

@@ -7,19 +7,19 @@ with test_tabs
 
 test "a machine is paid for once, and the rest must wait for money or for their year" {
   tab = open_game()
-  expect tab.is_disabled("Buy the Treadle frame for £260")
-  expect not tab.is_disabled("Buy the Treadle seamer for £110")
-  tab.click("Buy the Treadle ribber for £100")
+  expect tab.is_disabled("Buy the treadle frame for £260")
+  expect not tab.is_disabled("Buy the treadle seamer for £110")
+  tab.click("Buy the treadle ribber for £100")
   expect text(tab, "#purse") == "£20"
   expect text(tab, "#bench-cuff .offer") == "A faster one comes in 1896"
   expect text(tab, "#bench-heel .offer") == "No machine can turn a heel"
-  expect tab.is_disabled("Buy the Treadle seamer for £110")
+  expect tab.is_disabled("Buy the treadle seamer for £110")
   expect tab.count(css(".mark-1")) == 1 and tab.count(css("#bench-cuff .mark-1 .sock")) == 1
 }
 
 test "a ribber clears the pile of wool, and the socks wait elsewhere instead" {
   tab = open_game()
-  tab.click("Buy the Treadle ribber for £100")
+  tab.click("Buy the treadle ribber for £100")
   play_until(tab, "Spring 1883")
   piles = tab.texts(css(".waiting b")).filter_map(count => count.to_int())
   expect piles[0] <= 3 and piles[1..].sum() >= 35
@@ -27,6 +27,6 @@ test "a ribber clears the pile of wool, and the socks wait elsewhere instead" {
 
 test "the offer says what a machine does" {
   tab = open_game()
-  expect tab.attribute("Buy the Treadle frame for £260", "data-tip")
+  expect tab.attribute("Buy the treadle frame for £260", "data-tip")
     == "Does 40 legs a year, where a knitter does about 10, and costs £8 a year to run. It can't knit fancy legs."
 }

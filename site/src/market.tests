@@ -23,7 +23,7 @@ test "nothing is paid for one sock, and its match brings the price that was show
 
 test "a machine lowers the plain price as soon as it's bought" {
   tab = open_game()
-  tab.click("Buy the Treadle ribber for £100")
+  tab.click("Buy the treadle ribber for £100")
   expect text(tab, ".price") == "£37 plain pair | £58 fancy pair"
 }
 

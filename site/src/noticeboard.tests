@@ -14,8 +14,8 @@ test "the news tells of mills, retirements and purchases" {
     "1887 A hosiery mill opens down the valley.",
     "1886 Martha Alderson retires, and Edith takes the chair.",
   ]
-  tab.click("Buy the Treadle seamer for £110")
-  expect tab.texts(css("#news li"))[1] == "1887 The Treadle seamer comes up on the carrier's cart."
+  tab.click("Buy the treadle seamer for £110")
+  expect tab.texts(css("#news li"))[1] == "1887 The treadle seamer comes up on the carrier's cart."
 }
 
 test "the clock stops while there's still time to save the heel, and once more at the last chance" {
@@ -44,11 +44,11 @@ test "posting every heel turner elsewhere is pointed out at once" {
 test "the advice and the bench both point to the heel when it holds everything up" {
   tab = open_game()
   expect tab.count(css(".jammed")) == 0
-  tab.click("Buy the Treadle ribber for £100")
+  tab.click("Buy the treadle ribber for £100")
   play_until(tab, "Spring 1884")
-  tab.click("Buy the Treadle frame for £260")
+  tab.click("Buy the treadle frame for £260")
   play_until(tab, "Spring 1888")
-  expect text(tab, "#advice b") == "Everything is waiting on the heel."
+  expect text(tab, "#advice b") == "The heel is holding everything up."
   expect text(tab, ".jammed h2") == "Heel"
 }
 

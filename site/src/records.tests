@@ -49,11 +49,12 @@ test "the ledger has a row for each year, newest first, and agrees with the purs
   play_until(tab, "Spring 1882")
   expect tab.texts(css("tbody td")).chunks(8).map(row => row.join(" "))
     == ["1881 13 2 £557 £60 £384 £0 £113", "1880 6 5 £486 £44 £384 £0 £58"]
+  expect text(tab, "#purse, #profit") == "£291 | £113"
 }
 
 test "the ledger counts a machine's price and its upkeep" {
   tab = open_game()
-  tab.click("Buy the Treadle ribber for £100")
+  tab.click("Buy the treadle ribber for £100")
   tab.click("Ledger")
   play_until(tab, "Spring 1881")
   expect tab.texts(css("tbody td"))[6] == "£108"

@@ -15,7 +15,7 @@ test "a workshop reads back just as it was saved" {
 
 test "a reload brings back the same workshop, paused" {
   tab = open_game()
-  tab.click("Buy the Treadle ribber for £100")
+  tab.click("Buy the treadle ribber for £100")
   tab.click("Apprentice Polly to heels")
   tab.click("Play")
   wait(6s)

@@ -42,9 +42,11 @@ pub fn counsel(advice: Advice, shop: Workshop) -> (Text, Text) {
       "Put more hands to legs, or knit fewer fancy socks.",
     )
     :bottleneck(step) => (
-      "Everything is waiting on the {step.name}.",
+      "The {step.name} is holding everything up.",
       if machines.is_made_for(step) {
         "A faster machine or more hands there would clear the pile."
+      } else if shop.crew.knitters.all(knitter => knitter.knows(step)) {
+        "No machine can help, and everyone knows how already. Only practice will speed it up."
       } else {
         "No machine can help. Teach more people to {step.verb}, and keep them at it."
       },

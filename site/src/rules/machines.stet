@@ -17,15 +17,15 @@ pub data Model {
 }
 
 const catalog: List<Model> = [
-  model(:cuff, 1, "Treadle ribber", 100),
-  model(:cuff, 2, "Steam ribber", 300),
-  model(:cuff, 3, "Electric ribber", 400),
-  model(:leg, 1, "Treadle frame", 260),
-  model(:leg, 2, "Steam frame", 550),
+  model(:cuff, 1, "treadle ribber", 100),
+  model(:cuff, 2, "steam ribber", 300),
+  model(:cuff, 3, "electric ribber", 400),
+  model(:leg, 1, "treadle frame", 260),
+  model(:leg, 2, "steam frame", 550),
   model(:leg, 3, "Jacquard frame", 750),
-  model(:toe, 1, "Treadle seamer", 110),
-  model(:toe, 2, "Steam seamer", 280),
-  model(:toe, 3, "Electric seamer", 350),
+  model(:toe, 1, "treadle seamer", 110),
+  model(:toe, 2, "steam seamer", 280),
+  model(:toe, 3, "electric seamer", 350),
 ]
 
 // Machines of the same mark come out in the same year, keep pace with each other, and cost the same

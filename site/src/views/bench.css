@@ -5,6 +5,7 @@ section {
   border-bottom: 10px solid var(--oak);
   background: var(--plaster);
   box-shadow: inset -1px 0 var(--rule);
+  transition: background 0.8s;
 }
 
 header { display: flex; align-items: center; gap: 7px; padding: 8px 10px 4px }
@@ -15,15 +16,41 @@ p { margin: 0; color: var(--faint-ink); font-size: 0.78rem; line-height: 1.2 }
 .waiting { margin-inline-start: auto; text-align: end }
 .waiting b { display: block; color: var(--ink); font: 700 1.2rem/1.1 var(--font-heading) }
 
-section > svg { display: block; width: 100%; margin-top: auto }
-
-.offer { display: grid; align-items: center; min-height: 30px; padding: 0 8px 2px }
-.offer p { font-style: italic; text-align: center }
-.offer button { justify-content: space-between; min-width: 0; padding-inline: 8px; font-size: 0.82rem }
-.offer button:enabled { border-color: var(--gain); background: #f3f8e8; color: #274a22 }
-.offer button:enabled:hover { background: #e2efcf }
-.offer button:disabled { border-color: var(--rule); background: none; color: var(--faint-ink); opacity: 0.8; box-shadow: none }
-
-section { transition: background 0.8s }
 .jammed { background: #f3d2b8 }
 .jammed .waiting b { color: var(--alarm) }
+
+.offer { display: grid; align-items: center; min-height: 34px; padding: 0 8px 2px }
+.offer p { font-style: italic; text-align: center }
+
+.offer button {
+  justify-content: space-between;
+  gap: 4px;
+  min-width: 0;
+  height: auto;
+  min-height: 27px;
+  padding: 1px 7px;
+  border: 1px solid var(--gain);
+  background: var(--gain);
+  box-shadow: none;
+  color: white;
+  font-size: 0.8rem;
+  line-height: 1.1;
+  text-align: start;
+  white-space: normal;
+}
+
+.offer button:hover { background: #2d5528 }
+.offer button:disabled { border: 1px dashed #b8a582; background: none; color: var(--faint-ink); opacity: 1 }
+
+section > svg { display: block; width: 100%; max-height: 150px; margin-top: auto }
+
+@media (1040px < width < 1220px), (width <= 620px) {
+  header { gap: 2px; padding-inline: 7px }
+  header > :global(svg) { display: none }
+  .offer { padding-inline: 5px }
+}
+
+@media (max-width: 620px) {
+  p { font-size: 0.72rem }
+  section > svg { max-height: 88px }
+}

@@ -29,7 +29,12 @@ pub view Bench(step: Step) {
       <p class="waiting"><b>"{@pile.size}"</b>" waiting"</p>
     </header>
     <div class="offer"><Offer step={step}/></div>
-    <svg viewBox="0 0 200 136" role="img" aria-label={describe(step, game.shop.machines.at(step))}>
+    <svg
+      viewBox="0 0 200 136"
+      preserveAspectRatio="xMidYMax"
+      role="img"
+      aria-label={describe(step, game.shop.machines.at(step))}
+    >
       if @has_machines {
         <g transform="translate(157 136)">
           <MachinePicture
@@ -55,7 +60,7 @@ pub view Bench(step: Step) {
 }
 
 fn describe(step: Step, machine: Model?) -> Text {
-  beside = if machine is some(model) { "a {model.name}" } else { "no machine" }
+  beside = if machine is some(model) { "the {model.name}" } else { "no machine" }
   "The pile at the {step.name}, with {beside}"
 }
 
@@ -72,7 +77,7 @@ view Offer(step: Step) {
         disabled={not game.shop.can_buy(model) or game.outcome is not none}
         on.click={game.buy(step)}
       >
-        {model.name}
+        <span>"Buy {model.name}"</span>
         <b>{pounds(model.price)}</b>
       </button>
     }

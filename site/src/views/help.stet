@@ -32,7 +32,7 @@ pub view Help(on.close) {
         "copy each one that you buy, which lowers prices. Only the last frame can knit a fancy leg."
       </Topic>
       <Topic title="Money">
-        "Wool is {pounds(wool_per_pair)} a pair, and wages are due each season. Fancy socks fetch more, but "
+        "Wool is {pounds(wool_per_pair)} a pair, and wages are due each season. Fancy socks usually fetch more, but "
         "their market is soon flooded. The workshop shuts if it owes over {pounds(credit_limit)}, or if the heel or the foot is lost."
       </Topic>
     </div>

@@ -39,7 +39,7 @@ pub view Ledger(accounts: List<Account>) {
     data_table.column("takings", "Takings", numeric: true),
     data_table.column("wool", "Wool", numeric: true),
     data_table.column("wages", "Wages", numeric: true),
-    data_table.column("machines", "Machines and upkeep", numeric: true),
+    data_table.column("machines", "Machines", numeric: true),
     data_table.column("profit", "Profit", numeric: true),
   ]
   live rows = accounts.map(row_for).reversed()

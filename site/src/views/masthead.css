@@ -24,7 +24,7 @@ dd { margin: 0; font: 700 1.35rem/1.2 var(--font-heading); white-space: nowrap }
 .extras { display: flex }
 
 /* The title scrolls away, and the date and the clock stay. */
-@media (max-width: 900px) {
+@media (max-width: 1040px) {
   header { top: -46px }
   .bar { display: grid; grid-template-columns: 1fr auto; grid-template-rows: 40px auto; gap: 2px 4px; padding: 6px 16px }
   h1 { grid-area: 1 / 1 / 2 / 3; font-size: 1.6rem }
@@ -34,6 +34,7 @@ dd { margin: 0; font: 700 1.35rem/1.2 var(--font-heading); white-space: nowrap }
 @media (max-width: 620px) {
   .bar { padding-inline: 8px }
   .bar > dl { gap: 6px }
+  .last-year { display: none }
   dt { font-size: 0.7rem }
   dd { font-size: 1.02rem }
   .controls { gap: 4px }

@@ -11,6 +11,7 @@ pub view Masthead() {
   live season = calendar.season_at(game.shop.now)
   live year = game.shop.year()
   live purse = game.shop.books.purse
+  live profit = game.shop.books.past.last()?.profit()
 
   <header>
     <div class="bar">
@@ -23,6 +24,10 @@ pub view Masthead() {
         <div>
           <dt>"Purse"</dt>
           <dd id="purse" class.owing={@purse < 0}>{pounds(@purse)}</dd>
+        </div>
+        <div class="last-year">
+          <dt>"Last year's profit"</dt>
+          <dd id="profit" class.owing={(@profit else 0) < 0}>{@profit.map(pounds) else "–"}</dd>
         </div>
       </dl>
       <ClockControls/>

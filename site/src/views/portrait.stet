@@ -26,6 +26,13 @@ table headwear(is_man: Bool, generation: Int) -> Headwear {
 
 const parted_hair = "M58.5 39q-2-19 16.5-19t16.5 19q-11-3-16.5-12q-5.5 9-16.5 12z"
 const fringe = "M58.5 36q-1-16 16.5-16t16.5 16q-3-3-5-7q-10 4-23 2q-3 1-5 5z"
+const sideburns = "M58.5 41q-1-8 1-12h4q-1 7-5 12zM91.5 41q1-8-1-12h-4q1 7 5 12z"
+
+table hair_under(hat: Headwear) -> Str {
+  :mobcap or :bun => parted_hair
+  :bob or :short  => fringe
+  :flat_cap       => sideburns
+}
 
 pub view Portrait(person: Person, pose: Pose, is_old: Bool) {
   live hat = headwear(is_man(person), person.generation)
@@ -46,7 +53,7 @@ pub view Portrait(person: Person, pose: Pose, is_old: Bool) {
       <g class="head">
         <path class={if @hat.is_cloth { "cap" } else { "hair" }} d={@hat.behind}/>
         <Face is_asleep={pose == :dozing} has_beard={is_man(person) and person.generation == 0}/>
-        <path class="hair" d={if person.generation == 2 { fringe } else { parted_hair }}/>
+        <path class="hair" d={hair_under(@hat)}/>
         <path class="cap" d={@hat.in_front}/>
         if is_old { <path class="spectacles" d={spectacles}/> }
       </g>

@@ -17,3 +17,10 @@ p { margin: 0; padding-inline: 3px; color: var(--faint-ink); font-size: 0.78rem;
 
 .skills { display: grid; gap: 2px; margin-block: 5px }
 .duty { font-style: italic }
+
+@media (max-width: 620px) {
+  .slate { margin-inline: 1px; padding-inline: 2px }
+  h3 small { display: none }
+  p { padding-inline: 1px; font-size: 0.68rem }
+  .duty { min-height: 2.6em }
+}

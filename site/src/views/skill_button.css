@@ -37,4 +37,8 @@
 .skill:hover:enabled { border-color: var(--oak) }
 .skill[aria-pressed="true"] { border: 1px solid var(--dark-oak); box-shadow: 0 0 0 1px var(--dark-oak); color: var(--ink) }
 
+.skill:disabled { opacity: 1; cursor: default }
+
+@media (1040px < width < 1220px), (width <= 620px) { .roomy { display: none } }
+@media (max-width: 620px) { .skill { gap: 1px; padding-inline: 3px; font-size: 0.75rem } }
 @media (pointer: coarse) { .skill { height: 32px } }

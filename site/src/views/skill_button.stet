@@ -55,7 +55,8 @@ pub view SkillButton(chair: Chair, step: Step) {
       } else if @is_lost {
         "lost"
       } else if @has_begun {
-        "{@percent}% learned"
+        "{@percent}%"
+        <span class="roomy">" learned"</span>
       } else {
         "learn"
       }

@@ -17,7 +17,8 @@ const fair_isle = "M0 12l2.3-2.5 2.4 2.5 2.3-2.5 2.3 2.5 2.4-2.5 2.3 2.5"
 
 // The steps that are done, and as much of the next as has been knitted.
 pub view GrowingSock(sock: Sock) {
-  live done = F64(sock.stitches) / F64(sock.stitches_needed())
+  // A row or two is always drawn, so that a sock that has just been cast on can be seen.
+  live done = max(0.2, F64(sock.stitches) / F64(sock.stitches_needed()))
 
   <g class="sock yarn-{sock.design.yarn.name}" class.fancy={sock.design.style == :fancy}>
     for part in Part.all[..Int(sock.step)] { <Piece part={part}/> }

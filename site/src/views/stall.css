@@ -18,7 +18,7 @@ p { margin: 0; color: var(--faint-ink); font-size: 0.78rem; line-height: 1.2; wh
 .mix .segmented { background: #c9d0ae }
 .mix button { flex: none; padding-inline: 9px; color: var(--ink) }
 
-section > svg { display: block; width: 100%; margin-top: auto }
+section > svg { display: block; width: 100%; max-height: 150px; margin-top: auto }
 .line { fill: none; stroke: var(--faint-ink) }
 .peg { fill: var(--oak) }
 .note { fill: var(--faint-ink); font: italic 12px var(--font-heading); text-anchor: middle }
@@ -31,4 +31,8 @@ section > svg { display: block; width: 100%; margin-top: auto }
 @keyframes swing { 0% { rotate: 30deg; opacity: 0 } 35% { rotate: -12deg; opacity: 1 } 70% { rotate: 5deg } }
 @keyframes arrive { from { translate: 0 -60px; opacity: 0 } }
 
-@media (max-width: 620px) { section { grid-column: span 2 } }
+@media (620px < width < 1220px) {
+  header { gap: 8px; padding-inline: 7px }
+  .mix { flex-wrap: wrap; gap: 2px; padding-inline: 7px; font-size: 0.75rem }
+  .mix button { min-width: 0; padding-inline: 6px; font-size: 0.8rem }
+}

@@ -32,6 +32,7 @@ pub view Stall() {
     <MixChooser/>
     <svg
       viewBox="0 0 300 136"
+      preserveAspectRatio="xMidYMax"
       role="img"
       aria-label="Odd socks on a line, above the last pairs sold"
     >
@@ -69,7 +70,7 @@ view MixChooser() {
 }
 
 view OddSocks() {
-  <path class="line" d="M0 9Q150 17 300 9"/>
+  <path class="line" d="M-150-2Q150 28 450-2"/>
   if game.shop.floor.odd_socks.is_empty() {
     <text class="note" x="150" y="38">"Odd socks wait here for a match"</text>
   }
