@@ -1,5 +1,6 @@
 // The game in progress, the clock that drives it, and its place in the browser's storage.
 import storage
+import widgets/toasts
 
 import ./rules/advice { Advice, advise }
 import ./rules/calendar
@@ -7,6 +8,7 @@ import ./rules/floor { Chair }
 import ./rules/orders { Mix }
 import ./rules/sock { Step }
 import ./rules/workshop { Workshop }
+import ./telling
 
 pub table Pace | label: Str | seasons_per_minute: Int {
   steady       | "1×"       | 15
@@ -120,6 +122,9 @@ fn sound_alarm() {
 
   @last_alarm = (@advice, @shop.now)
   @is_playing = false
+
+  // The advice may be scrolled out of sight.
+  toasts.show("The clock has stopped. {telling.counsel(@advice, @shop).0}", kind: :warning)
 }
 
 task keep_time {

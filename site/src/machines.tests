@@ -1,7 +1,8 @@
 // Buying machines, and what that does to the piles.
-import test_tabs { css }
+import test_tabs { css, wait }
 
-import ./playing { open_game, play_until, text }
+import ./playing { open_game, open_saved, play_until, text }
+import ./rules/players { Player }
 
 with test_tabs
 
@@ -29,4 +30,13 @@ test "the offer says what a machine does" {
   tab = open_game()
   expect tab.attribute("Buy the treadle frame for £260", "data-tip")
     == "Does 40 legs a year, where a knitter does about 10, and costs £8 a year to run. It can't knit fancy legs."
+}
+
+test "a double click buys one machine, even if the next could be afforded too" {
+  tab = open_saved(Player { heel_turners: 2 }.play_until(1898))
+  tab.double_click(css("#bench-cuff .offer button"))
+  expect tab.count(css("#bench-cuff .mark-1")) == 1
+  wait(1s)
+  tab.click("Buy the steam ribber for £300")
+  expect tab.count(css("#bench-cuff .mark-2")) == 1
 }

@@ -27,8 +27,9 @@ test "the clock stops while there's still time to save the heel, and once more a
   expect text(tab, "#advice.urgent b")
     == "When Hannah retires in 1896, nobody will know how to turn a heel."
   tab.click("Play")
-  wait(10s)
+  wait(6s)
   expect text(tab, "#date") == "Autumn 1893"
+  expect text(tab, ".toast").starts_with("The clock has stopped. When Hannah retires in 1896")
   tab.click("Apprentice Edith to heels")
   expect tab.count(css("#advice.urgent")) == 0
 }

@@ -66,6 +66,14 @@ fn describe(step: Step, machine: Model?) -> Text {
 
 // The next machine for this step, or why there's none.
 view Offer(step: Step) {
+  // The next mark takes this one's place on the button, so a double click could buy both.
+  action buy() {
+    skip if running
+
+    game.buy(step)
+    await sleep(600ms)
+  }
+
   if game.shop.machines.next_for(step) is some(model) {
     if game.shop.year() < model.first_sold {
       <p>"A faster one comes in {model.first_sold}"</p>
@@ -75,7 +83,7 @@ view Offer(step: Step) {
         aria-label="Buy the {model.name} for {pounds(model.price)}"
         data-tip={sales_pitch(model)}
         disabled={not game.shop.can_buy(model) or game.outcome is not none}
-        on.click={game.buy(step)}
+        on.click={buy()}
       >
         <span>"Buy {model.name}"</span>
         <b>{pounds(model.price)}</b>
