@@ -91,3 +91,12 @@ test "pressing things at random never breaks the page" {
   set_time_limit(120s)
   open_game().run_random_steps(80)
 }
+
+test "the generation in the masthead is that of most of the knitters, or of half" {
+  year = each(1890, 1891, 1895, 1896, 1912, 1913, 1916, 1917)
+  shop = Player { heel_turners: 2 }.play_until(year)
+  shown = ["First generation", "Second generation", "Third generation"].find(
+    open_saved(shop).texts(css("header dt"))[0]
+  )
+  expect shop.crew.knitters.count(knitter => knitter.person.generation == shown) >= 4
+}

@@ -1,7 +1,8 @@
 // The chairs, as a player sees and uses them.
 import test_tabs { css }
 
-import ./playing { open_game, play_until, text }
+import ./playing { open_game, open_saved, play_until, text }
+import ./rules/players { Player }
 
 with test_tabs
 
@@ -51,4 +52,38 @@ test "an apprenticeship that can't begin says why, and changes nothing" {
   for name in ["Polly", "Tom", "Jonas", "Betty"] { tab.click("Apprentice {name} to heels") }
   expect tab.is_visible("Everyone who can turn a heel is busy teaching or learning.")
   expect text(tab, "#seat-3 .duty") == "Takes any job"
+}
+
+test "an apprentice's bar shows how much of the step they've learned" {
+  tab = open_game()
+  tab.click("Apprentice Polly to heels")
+  play_until(tab, "Spring 1881")
+  expect text(tab, "#seat-7 .skill.heel .figure") == "50% learned"
+  expect tab.attribute(css("#seat-7 .skill.heel .level"), "style") == "width: 50%;"
+}
+
+test "a step that nobody knows is marked as lost, and can't be learned" {
+  tab = open_saved(Player { heel_turners: 5, best_mark: 3 }.play_until(1915))
+  expect text(tab, "#bench-cuff .knowers") == "A lost art"
+  expect tab.texts(css(".skill.cuff .figure")) == List.filled(8, "lost".text())
+  tab.click("Apprentice Peggy to cuffs")
+  expect tab.is_visible("Nobody is left who can rib a cuff, so nobody can learn to.")
+  expect text(tab, "#seat-0 .duty") == "Takes any job"
+}
+
+test "a knitter's thread starts under the pile that they're working from" {
+  tab = open_game()
+  tab.click("Post Martha to heels")
+
+  // The heel's bench is the third of six and a half, so it runs from 369 to 554 of the 1,200.
+  expect (tab.attribute(css(".thread:first-of-type"), "d") else "").starts_with("M442 0")
+  expect tab.count(css("#seat-0 .piece")) == 3
+}
+
+test "a knitter with nothing to do dozes" {
+  tab = open_game()
+  expect tab.count(css(".snore")) == 0
+  for name in ["Martha", "Agnes", "Hannah"] { tab.click("Post {name} to cuffs") }
+  play_until(tab, "Spring 1881")
+  expect tab.count(css("#seat-0 .snore")) == 1 and tab.count(css("#seat-0 .sock")) == 0
 }

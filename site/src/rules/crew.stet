@@ -15,7 +15,8 @@ pub type Crew { pub readonly knitters: List<Knitter> }
       if @knows(step) { old @knows(step) }
     }
   }
-  // Nobody comes to know a step except as the apprentice of someone who knows it.
+  // Nobody comes to know a step except as the apprentice of someone who knows it. A newcomer may
+  // bring a step from home, but never the heel.
   claim every method {
     every chair in 0..chair_count {
       every step: Step { is_fairly_known(old @knitters, @knitters, chair, step) }
@@ -42,6 +43,11 @@ pub fn Crew.knows(self, step: Step) -> Bool { @knitters.any(knitter => knitter.k
 
 pub fn Crew.who_knows(self, step: Step) -> List<Knitter> {
   @knitters.filter(knitter => knitter.knows(step))
+}
+
+// The generation that holds most of the chairs. When it's even, that's the younger one.
+pub fn Crew.generation(self) -> Int {
+  @knitters.map(knitter => Int(knitter.person.generation)).sorted()[chair_count / 2]
 }
 
 pub fn Crew.set_free(edit self, chair: Chair) { @knitters[chair].duty = :free }

@@ -87,6 +87,7 @@ pub fn Floor.work(edit self, worker: Worker, stitches: Size, now: Int) -> Pair? 
     pair.left.design == pair.right.design and pair.left.is_finished() and pair.right.is_finished()
   }
 
+  claim if result is some(pair) { (old @odd_socks).has(pair.left) and not @in_hand.has(worker) }
   claim @pairs_made == old @pairs_made + (if result is none { 0 } else { 1 })
 
   var sock = @in_hand.swap_remove(worker) else return none

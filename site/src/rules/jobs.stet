@@ -5,6 +5,18 @@ import ./machines { Machines }
 import ./sock { Sock, Step }
 
 pub fn can_do(crew: Crew, machines: Machines, worker: Worker, sock: Sock) -> Bool {
+  claim match worker {
+    :knitter(chair) => {
+      knitter = crew.knitters[chair]
+      if result {
+        knitter.knows(sock.step)
+      } else {
+        not knitter.knows(sock.step) or knitter.duty != :free
+      }
+    }
+    :machine(_) => not result or sock.step != :heel
+  }
+
   match worker {
     :knitter(chair) => crew.knitters[chair].takes_on(sock.step)
     :machine(step) => sock.step == step and machines.can_do(sock)

@@ -7,6 +7,8 @@ import ../rules/calendar
 import ../words { pounds }
 import ./help { Help }
 
+const ordinals = ["First", "Second", "Third"]
+
 pub view Masthead() {
   live season = calendar.season_at(game.shop.now)
   live year = game.shop.year()
@@ -18,7 +20,7 @@ pub view Masthead() {
       <h1>"Who Turns the Heel"</h1>
       <dl>
         <div>
-          <dt>{generation_in(@year)}</dt>
+          <dt>"{ordinals[game.shop.crew.generation()]} generation"</dt>
           <dd id="date">"{@season.title} {@year}"</dd>
         </div>
         <div>
@@ -34,13 +36,6 @@ pub view Masthead() {
       <Extras/>
     </div>
   </header>
-}
-
-// Most of the chairs have changed hands by each of these years.
-table generation_in(year: Int) -> Str {
-  ..1896     => "First generation"
-  1896..1917 => "Second generation"
-  else       => "Third generation"
 }
 
 view ClockControls() {
