@@ -80,7 +80,6 @@ pub fn start_again() {
 
 pub fn go_back_to(year: Int) {
   resume_from(@checkpoints.value.first_where(copied => copied.year() == year) else return)
-  @checkpoints.change(copies => copies.retain(copied => copied.year() <= year))
   @saved.set(@shop)
 }
 
@@ -107,6 +106,7 @@ fn tick() {
   if @shop.now % ticks_between_checkpoints == 0 { keep_checkpoint() }
 }
 
+// Any later ones are from before the player went back, and are dropped.
 fn keep_checkpoint() {
   earlier = @checkpoints.value.filter(copied => copied.now < @shop.now)
   @checkpoints.set(earlier + [@shop])

@@ -1,7 +1,8 @@
 // Selling socks, and choosing which to knit.
 import test_tabs { becomes_true, css }
 
-import ./playing { open_game, play_until, text }
+import ./playing { open_game, open_saved, play_until, text }
+import ./rules/players { Player }
 
 with test_tabs
 
@@ -36,4 +37,14 @@ test "the mix decides what's knitted" {
   tab.click("None")
   play_until(tab, "Spring 1887")
   expect tab.count(css(".heap .sock.fancy")) == 0
+}
+
+test "the line shows each odd sock in its own yarn and style" {
+  shop = Player { best_mark: 1 }.play_until(each(1885..1896))
+  tab = open_saved(shop)
+  expect tab.count(css(".odd")) == shop.floor.odd_socks.size
+  for sock in shop.floor.odd_socks {
+    style = if sock.design.style == :fancy { ".fancy" } else { ":not(.fancy)" }
+    expect tab.count(css(".odd .yarn-{sock.design.yarn.name}{style}")) == 1
+  }
 }

@@ -77,3 +77,12 @@ test "a workshop that reaches 1930 gets its epilogue" {
   expect text(tab, "#ending-title") == "Making ends meet"
   expect text(tab, ".story").starts_with("Peggy and Stanley can still turn a heel.")
 }
+
+test "starting again leaves nothing of the old workshop to go back to" {
+  tab = open_saved(Player {}.play_until(1889))
+  play_until(tab, "Spring 1890")
+  expect tab.stored(:local, "checkpoints") == json.encode([Player {}.play_until(1890)].list())
+  tab.click("Start again")
+  tab.click("Start afresh")
+  expect tab.stored(:local, "checkpoints") == "[]"
+}

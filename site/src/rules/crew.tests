@@ -118,3 +118,11 @@ test "when a teacher retires another takes over, until there are none" {
   expect crew.knitters[polly].duty == :free
   expect crew.apprentice(polly, :heel) fails Obstacle.nobody_knows
 }
+
+test "teaching a step keeps it from fading" {
+  var crew = Crew(), news = List<News>()
+  crew.apprentice(polly, :heel)
+  give_lessons(edit crew, polly, 400)
+  crew.pass_season(400, edit news)
+  expect [martha, agnes].map(chair => crew.knitters[chair].skill(:heel).percent()) == [85, 63]
+}

@@ -85,6 +85,25 @@ test "fancy socks are unraveled when the last who could knit their legs has forg
   expect shop.mix == 0
 }
 
+test "a Jacquard frame is the only machine that lowers the fancy price" {
+  var shop = Player { heel_turners: 5, best_mark: 2 }.play_until(1912)
+  before = shop.price(:fancy)
+  shop.buy(:cuff)
+  expect shop.machines.mark(:cuff) == 3 and shop.price(:fancy) == before
+  shop.buy(:leg)
+  expect shop.price(:fancy) < before
+}
+
+test "the story ends if the foot is forgotten, even while someone can turn a heel" {
+  var shop = Workshop(), news = List<News>()
+  for season in 1..=40 {
+    shop.crew.practice(0, :heel, season * ticks_per_season)
+    shop.crew.pass_season(season * ticks_per_season, edit news)
+  }
+
+  expect shop.outcome() == Outcome.lost(:foot)
+}
+
 type Move = assign(Chair, Step) | set_free(Chair) | buy(Step) | mix(Mix) | wait(u8)
 
 test "whatever the player does, jobs go to the longest waiting and every pair is sold" (
