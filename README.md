@@ -58,7 +58,7 @@ These are only tested.
 - That machines and sales do lower prices, and by how much.
 - Retirements, the choice of teachers, wages, the advice and the endings.
 - The game's balance. Whole games are played in several ways, and the tests check that the heel's
-  share of the handwork grows with each set of machines, and that machines pay only with apprentices.
+  share of the handwork grows with each set of machines, and that machines need enough heel turners to pay.
 - Saving, and all that the page shows. Page tests read back its figures, piles and charts.
 
 ## The code

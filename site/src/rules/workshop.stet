@@ -70,7 +70,7 @@ pub fn Workshop.outcome(self) -> Outcome? {
   none
 }
 
-pub fn Workshop.can_make_fancy(self) -> Bool { @crew.knows(:leg) or @machines.knits_patterns() }
+pub fn Workshop.can_make_fancy(self) -> Bool { can_knit_fancy_legs(@crew, @machines) }
 
 pub fn Workshop.set_mix(edit self, mix: Mix) {
   if @can_make_fancy() { @mix = mix }
@@ -115,7 +115,7 @@ pub fn Workshop.tick(edit self) {
   @now += 1
   var news = List<News>()
   for design in @work(edit news) { @sell(design) }
-  if @now % ticks_per_season == 0 { @close_season(edit news) }
+  if @now % ticks_per_season == 0 { @close_season() }
   if @now % ticks_per_year == 0 { @close_year(edit news) }
   for item in take news { @chronicle.push(Entry { tick: @now, news: item }) }
 }
@@ -134,10 +134,36 @@ fn Workshop.work(edit self, edit news: List<News>) -> List<Design> {
   }
 
   for chair in chairs { @crew.give_lesson(chair, @now, edit news) }
+  if @now % ticks_per_season == 0 {
+    grow_older(edit @crew, edit @floor, @now, edit news)
+    if not can_knit_fancy_legs(@crew, @machines) {
+      @mix = 0
+      @floor.unravel(needs_fancy_leg)
+    }
+  }
+
+  // Jobs are shared out last, so that a sock that was put down in this tick keeps its turn.
   @books.pay(:wool, wool_per_pair * orders.fill(edit @floor, @mix, @now))
   jobs.share_out(edit @floor, @crew, @machines)
   finished
 }
+
+// Skills fade, and anyone who retires leaves their sock on the pile.
+fn grow_older(edit crew: Crew, edit floor: Floor, now: Size, edit news: List<News>) {
+  crew.pass_season(now, edit news)
+  for chair in chairs {
+    person = copy crew.knitters[chair].person
+    crew.retire_if_due(chair, now, edit news)
+    if crew.knitters[chair].person != person { floor.put_down(:knitter(chair)) }
+  }
+}
+
+fn can_knit_fancy_legs(crew: Crew, machines: Machines) -> Bool {
+  crew.knows(:leg) or machines.knits_patterns()
+}
+
+// If such a sock could never be finished, it would take up room on the floor for good.
+fn needs_fancy_leg(sock: Sock) -> Bool { sock.design.style == :fancy and sock.step is :cuff | :leg }
 
 fn Workshop.sell(edit self, design: Design) {
   price = @price(design.style)
@@ -147,20 +173,10 @@ fn Workshop.sell(edit self, design: Design) {
   if @latest_sales.size > sales_remembered { @latest_sales.remove(0) }
 }
 
-fn Workshop.close_season(edit self, edit news: List<News>) {
+fn Workshop.close_season(edit self) {
   @books.pay(:wages, @wages_per_season())
   @books.pay(:upkeep, @machines.upkeep_per_season())
   @market.pass_season()
-  @crew.pass_season(@now, edit news)
-  for chair in chairs { @crew.retire_if_due(chair, @now, edit news) }
-
-  // Fancy socks whose legs can never be knitted would take up the floor for good.
-  if not @crew.knows(:leg) and not @machines.knits_patterns() {
-    @mix = 0
-    @floor.unravel(sock => sock.design.style == :fancy and sock.step is :cuff | :leg)
-  }
-
-  jobs.share_out(edit @floor, @crew, @machines)
 }
 
 fn Workshop.close_year(edit self, edit news: List<News>) {

@@ -121,6 +121,18 @@ test "whatever the player does, jobs go to the longest waiting and every pair is
   }
 }
 
+// In this game Agnes finishes a heel at the very tick that Martha retires with an older one in
+// hand.
+test "a sock that's put down at a retirement keeps its turn" {
+  var shop = Workshop()
+  for (tick, step) in [(0, Step.cuff), (434, :toe), (836, :leg)] {
+    run_until(edit shop, tick)
+    shop.buy(step)
+  }
+
+  while shop.outcome() is none { tick_and_check(edit shop) }
+}
+
 fn tick_and_check(edit shop: Workshop) {
   before = copy shop.floor.in_hand
   shop.tick()
