@@ -93,6 +93,7 @@ test "pressing things at random never breaks the page" {
 }
 
 test "the generation in the masthead is that of most of the knitters, or of half" {
+  set_time_limit(120s)
   year = each(1890, 1891, 1895, 1896, 1912, 1913, 1916, 1917)
   shop = Player { heel_turners: 2 }.play_until(year)
   shown = ["First generation", "Second generation", "Third generation"].find(

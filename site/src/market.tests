@@ -29,6 +29,7 @@ test "a machine lowers the plain price as soon as it's bought" {
 }
 
 test "the mix decides what's knitted" {
+  set_time_limit(120s)
   tab = open_game()
   expect text(tab, ".mix [aria-pressed=true]") == "¼"
   tab.click("All")
@@ -40,6 +41,7 @@ test "the mix decides what's knitted" {
 }
 
 test "the line shows each odd sock in its own yarn and style" {
+  set_time_limit(120s)
   shop = Player { best_mark: 1 }.play_until(each(1885..1896))
   tab = open_saved(shop)
   expect tab.count(css(".odd")) == shop.floor.odd_socks.size

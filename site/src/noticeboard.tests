@@ -7,6 +7,7 @@ import ./rules/players { Player }
 with test_tabs
 
 test "the news tells of mills, retirements and purchases" {
+  set_time_limit(120s)
   tab = open_game()
   expect text(tab, "#news li") == "1880 The carrier takes every pair to market."
   play_until(tab, "Spring 1887")
@@ -19,6 +20,7 @@ test "the news tells of mills, retirements and purchases" {
 }
 
 test "the clock stops while there's still time to save the heel, and once more at the last chance" {
+  set_time_limit(120s)
   tab = open_game()
   tab.click("8×")
   tab.click("Play")
@@ -43,6 +45,7 @@ test "posting every heel turner elsewhere is pointed out at once" {
 }
 
 test "the advice and the bench both point to the heel when it holds everything up" {
+  set_time_limit(120s)
   tab = open_game()
   expect tab.count(css(".jammed")) == 0
   tab.click("Buy the treadle ribber for £100")

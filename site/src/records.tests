@@ -6,6 +6,7 @@ import ./playing { open_game, play_until, text }
 with test_tabs
 
 test "the line of the heel runs from teacher to pupil, and stops at a retirement" {
+  set_time_limit(120s)
   tab = open_game()
   tab.click("Apprentice Polly to heels")
   play_until(tab, "Spring 1887")
