@@ -30,6 +30,19 @@ pub type Floor {
     every earlier in 0..later { @odd_socks[earlier].design != @odd_socks[later].design }
   }
 
+// Wherever on the floor it is.
+pub spec fn Floor.holds(self, sock: Sock) -> Bool {
+  @waiting.has(sock) or @odd_socks.has(sock) or any _, held in @in_hand { held == sock }
+}
+
+// Socks may have changed hands, but each is just as it was, and none has come or gone.
+pub spec fn Floor.has_same_socks_as(self, before: Floor) -> Bool {
+  @odd_socks == before.odd_socks
+    and (@socks_begun, @pairs_made) == (before.socks_begun, before.pairs_made)
+    and @socks_unraveled == before.socks_unraveled
+    and every sock: Sock { @holds(sock) == before.holds(sock) }
+}
+
 pub data Pair { left: Sock, right: Sock }
 
 pub Floor is Json
@@ -42,6 +55,9 @@ pub fn Floor.unfinished_count(self) -> Int { @waiting.size + @in_hand.size }
 
 // Puts the wool for one sock in the first pile.
 pub fn Floor.begin_sock(edit self, design: Design, now: Int) {
+  claim @waiting == old @waiting + [Sock(old @socks_begun, design, now)]
+  claim identical(self, Floor { ..old self, waiting: @waiting, socks_begun: @socks_begun })
+
   @waiting.push(Sock(@socks_begun, design, now))
   @socks_begun += 1
 }
@@ -49,6 +65,7 @@ pub fn Floor.begin_sock(edit self, design: Design, now: Int) {
 // A worker whose hands are empty takes the longest waiting sock that they can do.
 pub fn Floor.take_job(edit self, worker: Worker, can_do: pure fn(Sock) -> Bool) {
   spec finds_job = not (old @in_hand).has(worker) and (old @waiting).any(can_do)
+  claim @has_same_socks_as(old self)
   claim if not finds_job { identical(self, old self) }
   claim if finds_job {
     @in_hand.get(worker) is some(taken)
@@ -76,6 +93,11 @@ fn longest_waiting(socks: [Sock], can_do: pure fn(Sock) -> Bool) -> Int? {
 
 // The sock keeps its stitches and its place in the queue.
 pub fn Floor.put_down(edit self, worker: Worker) {
+  claim @has_same_socks_as(old self) and not @in_hand.has(worker)
+  claim every other: Worker {
+    other == worker or @in_hand.get(other) == old @in_hand.get(other)
+  }
+
   sock = @in_hand.swap_remove(worker) else return
   @waiting.push(sock)
 }
@@ -89,6 +111,25 @@ pub fn Floor.work(edit self, worker: Worker, stitches: Size, now: Int) -> Pair? 
 
   claim if result is some(pair) { (old @odd_socks).has(pair.left) and not @in_hand.has(worker) }
   claim @pairs_made == old @pairs_made + (if result is none { 0 } else { 1 })
+
+  // The worker's own sock is the only one that changes, and no sock leaves but in the pair.
+  spec held = old @in_hand.get(worker)
+  claim every sock: Sock {
+    if @holds(sock) {
+      old @holds(sock) or (held is some(was) and sock.follows(was, now))
+    }
+  }
+
+  claim if result is some(pair) { held is some(was) and pair.right.follows(was, now) }
+  claim if held is some(was) and result is none {
+    any sock: Sock { @holds(sock) and sock.follows(was, now) }
+  }
+
+  claim @waiting.starts_with(old @waiting)
+  claim every odd in old @odd_socks { @odd_socks.has(odd) or result?.left == odd }
+  claim every other: Worker {
+    other == worker or @in_hand.get(other) == old @in_hand.get(other)
+  }
 
   var sock = @in_hand.swap_remove(worker) else return none
   step = sock.step
@@ -110,6 +151,9 @@ pub fn Floor.work(edit self, worker: Worker, stitches: Size, now: Int) -> Pair? 
 }
 
 pub fn Floor.unravel(edit self, is_hopeless: pure fn(Sock) -> Bool) {
+  claim @waiting == (old @waiting).filter(sock => not is_hopeless(sock))
+  claim identical(self, Floor { ..old self, waiting: @waiting, socks_unraveled: @socks_unraveled })
+
   before = @waiting.size
   @waiting.retain(sock => not is_hopeless(sock))
   @socks_unraveled += before - @waiting.size

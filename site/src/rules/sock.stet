@@ -35,11 +35,34 @@ pub type Sock {
   claim 0 <= @stitches <= @step.stitches(@design.style)
   // No sock skips a step or goes back to an earlier one.
   claim every method { 0 <= Int(@step) - Int(old @step) <= 1 }
+  // It keeps its turn in the queue until its step ends.
+  claim every method {
+    if @step == old @step { @ready_since == old @ready_since }
+  }
+
+// The order of the steps, written out apart from the table.
+claim Step.all == [:cuff, :leg, :heel, :foot, :toe]
+
+// A sock on which nothing has been knitted, and which joins the queue now.
+pub spec fn Sock.is_just_begun(self, now: Int) -> Bool {
+  @step == :cuff and @stitches == 0 and @ready_since == now
+}
+
+// It's the same sock, and has either stayed at its step, with its stitches and its turn, or joined
+// the queue for the very next one.
+pub spec fn Sock.follows(self, before: Sock, now: Int) -> Bool {
+  is_same_sock = @id == before.id and @design == before.design
+  if @step == before.step {
+    is_same_sock and @stitches >= before.stitches and @ready_since == before.ready_since
+  } else {
+    is_same_sock and Int(@step) == Int(before.step) + 1 and @stitches == 0 and @ready_since == now
+  }
+}
 
 pub Sock is Json
 
 pub fn Sock.new(id: Int, design: Design, now: Int) -> Sock {
-  claim result.step == :cuff and result.stitches == 0
+  claim result.is_just_begun(now) and result.id == id and result.design == design
 
   Sock { id, design, ready_since: now }
 }
@@ -51,10 +74,9 @@ pub fn Sock.is_finished(self) -> Bool { @step == :toe and @stitches == @stitches
 // Stitches that are left over at the end of a step don't count toward the next.
 pub fn Sock.knit(edit self, stitches: Size, now: Int) {
   spec completes_step = old @stitches + stitches >= old @stitches_needed()
-  claim @id == old @id and @design == old @design
+  claim @follows(old self, now)
   claim (@step != old @step) == (completes_step and old @step != :toe)
   claim @is_finished() == (completes_step and old @step == :toe)
-  claim if @step != old @step { @stitches == 0 and @ready_since == now }
   claim if not completes_step { @stitches == old @stitches + stitches }
 
   @stitches = min(@stitches + stitches, @stitches_needed())
