@@ -33,6 +33,12 @@ spec fn is_fairly_known(before: [Knitter], after: [Knitter], chair: Int, step: S
   }
 }
 
+pub spec fn Crew.has_gained_no_step(self, before: Crew) -> Bool {
+  every step: Step {
+    if @knows(step) { before.knows(step) }
+  }
+}
+
 pub Crew is Json
 
 pub fn Crew.new() -> Crew {

@@ -35,12 +35,36 @@ pub spec fn Floor.holds(self, sock: Sock) -> Bool {
   @waiting.has(sock) or @odd_socks.has(sock) or any _, held in @in_hand { held == sock }
 }
 
+pub spec fn Floor.holds_what_follows(self, before: Sock, now: Int) -> Bool {
+  any sock: Sock { @holds(sock) and sock.follows(before, now) }
+}
+
+// What became of a worker's sock: they still have it, they've passed it on, or it was at the toe.
+pub spec fn Floor.has_kept(self, worker: Worker, held: Sock, now: Int) -> Bool {
+  match @in_hand.get(worker) {
+    some(sock) => sock.follows(held, now) and sock.step == held.step
+    none => held.step == :toe or any sock in @waiting { sock.follows(held, now) }
+  }
+}
+
 // Socks may have changed hands, but each is just as it was, and none has come or gone.
 pub spec fn Floor.has_same_socks_as(self, before: Floor) -> Bool {
   @odd_socks == before.odd_socks
     and (@socks_begun, @pairs_made) == (before.socks_begun, before.pairs_made)
     and @socks_unraveled == before.socks_unraveled
     and every sock: Sock { @holds(sock) == before.holds(sock) }
+}
+
+// Each sock is as it was, or is new and at the cuff, or was in someone's hands and has gone on by
+// at most one step.
+pub spec fn Floor.follows(self, before: Floor, now: Int) -> Bool {
+  every sock: Sock {
+    if @holds(sock) {
+      before.holds(sock)
+        or (sock.is_just_begun(now) and sock.id >= before.socks_begun)
+        or any _, held in before.in_hand { sock.follows(held, now) }
+    }
+  }
 }
 
 pub data Pair { left: Sock, right: Sock }
@@ -121,9 +145,7 @@ pub fn Floor.work(edit self, worker: Worker, stitches: Size, now: Int) -> Pair? 
   }
 
   claim if result is some(pair) { held is some(was) and pair.right.follows(was, now) }
-  claim if held is some(was) and result is none {
-    any sock: Sock { @holds(sock) and sock.follows(was, now) }
-  }
+  claim if held is some(was) { @has_kept(worker, was, now) } else { identical(self, old self) }
 
   claim @waiting.starts_with(old @waiting)
   claim every odd in old @odd_socks { @odd_socks.has(odd) or result?.left == odd }

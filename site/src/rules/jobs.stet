@@ -53,6 +53,7 @@ fn needs_no_job(floor: Floor, crew: Crew, machines: Machines, worker: Worker) ->
 // several want the same sock, a posted knitter comes first, then a machine, then a free knitter.
 pub fn share_out(edit floor: Floor, crew: Crew, machines: Machines) {
   claim is_shared_out(floor, crew, machines)
+  claim floor.has_same_socks_as(old floor)
 
   for at, worker in workers {
     invariant every other, held in floor.in_hand {

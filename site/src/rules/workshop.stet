@@ -41,6 +41,8 @@ pub type Workshop {
       if @crew.knows(step) { old @crew.knows(step) }
     }
   }
+  // No decision of the player's changes a sock. Only time does.
+  claim every pub method except [tick] { @floor.has_same_socks_as(old @floor) }
 
 pub Workshop is Json
 
@@ -111,6 +113,9 @@ pub fn Workshop.buy(edit self, step: Step) {
 
 // Moves time on by one tick, unless the workshop's story is over.
 pub fn Workshop.tick(edit self) {
+  claim @floor.follows(old @floor, @now)
+  claim loses_no_sock(old @floor, @floor, @crew, @machines, @now)
+
   if @outcome() is not none { return }
   @now += 1
   var news = List<News>()
@@ -122,18 +127,16 @@ pub fn Workshop.tick(edit self) {
 
 // One tick of knitting and teaching. Returns the designs of the pairs that were finished.
 fn Workshop.work(edit self, edit news: List<News>) -> List<Design> {
-  var finished = List<Design>()
-  for worker in jobs.workers {
-    step = @floor.in_hand.get(worker)?.step else continue
-    stitches = jobs.stitches_per_tick(@crew, @machines, worker, step)
-    if @floor.work(worker, stitches, @now) is some(pair) { finished.push(pair.left.design) }
-    if worker is :knitter(chair) {
-      @crew.practice(chair, step, @now)
-      @books.note_handwork(step)
-    }
+  claim @floor.follows(old @floor, @now) and @now == old @now
+  claim loses_no_sock(old @floor, @floor, @crew, @machines, @now)
+
+  finished = knit(edit @floor, edit @crew, edit @books, @machines, @now)
+  spec knitted = @floor
+  prove every _, held in old @floor.in_hand {
+    knitted.holds_what_follows(held, @now) or held.step == :toe
   }
 
-  for chair in chairs { @crew.give_lesson(chair, @now, edit news) }
+  teach(edit @crew, @now, edit news)
   if @now % ticks_per_season == 0 {
     grow_older(edit @crew, edit @floor, @now, edit news)
     if not can_knit_fancy_legs(@crew, @machines) {
@@ -145,11 +148,60 @@ fn Workshop.work(edit self, edit news: List<News>) -> List<Design> {
   // Jobs are shared out last, so that a sock that was put down in this tick keeps its turn.
   @books.pay(:wool, wool_per_pair * orders.fill(edit @floor, @mix, @now))
   jobs.share_out(edit @floor, @crew, @machines)
+  prove every sock: Sock {
+    if knitted.holds(sock) {
+      @floor.holds(sock) or is_beyond_saving(sock, @crew, @machines)
+    }
+  }
+
   finished
+}
+
+// Everyone who has a sock works on it. Returns the designs of the pairs that were finished.
+fn knit(
+  edit floor: Floor,
+  edit crew: Crew,
+  edit books: Books,
+  machines: Machines,
+  now: Size,
+) -> List<Design> {
+  claim floor.follows(old floor, now) and floor.socks_begun == old floor.socks_begun
+  claim every sock in old floor.waiting { floor.waiting.has(sock) }
+  claim every worker, held in old floor.in_hand { floor.has_kept(worker, held, now) }
+  claim crew.has_gained_no_step(old crew)
+
+  var finished = List<Design>()
+  for at, worker in jobs.workers {
+    invariant floor.follows(old floor, now) and floor.socks_begun == old floor.socks_begun
+    invariant every sock in old floor.waiting { floor.waiting.has(sock) }
+    invariant every other, held in old floor.in_hand { floor.has_kept(other, held, now) }
+    invariant every other in jobs.workers[at..] {
+      floor.in_hand.get(other) == old floor.in_hand.get(other)
+    }
+
+    step = floor.in_hand.get(worker)?.step else continue
+    stitches = jobs.stitches_per_tick(crew, machines, worker, step)
+    if floor.work(worker, stitches, now) is some(pair) { finished.push(pair.left.design) }
+    if worker is :knitter(chair) {
+      crew.practice(chair, step, now)
+      books.note_handwork(step)
+    }
+  }
+
+  finished
+}
+
+fn teach(edit crew: Crew, now: Size, edit news: List<News>) {
+  claim crew.has_gained_no_step(old crew)
+
+  for chair in chairs { crew.give_lesson(chair, now, edit news) }
 }
 
 // Skills fade, and anyone who retires leaves their sock on the pile.
 fn grow_older(edit crew: Crew, edit floor: Floor, now: Size, edit news: List<News>) {
+  claim floor.has_same_socks_as(old floor)
+  claim crew.has_gained_no_step(old crew)
+
   crew.pass_season(now, edit news)
   for chair in chairs {
     person = copy crew.knitters[chair].person
@@ -160,6 +212,33 @@ fn grow_older(edit crew: Crew, edit floor: Floor, now: Size, edit news: List<New
 
 fn can_knit_fancy_legs(crew: Crew, machines: Machines) -> Bool {
   crew.knows(:leg) or machines.knits_patterns()
+}
+
+// An unfinished sock only leaves the floor from someone's hands at the toe, or because it needs a
+// fancy leg that nobody can knit.
+spec fn loses_no_sock(
+  before: Floor,
+  after: Floor,
+  crew: Crew,
+  machines: Machines,
+  now: Int,
+) -> Bool {
+  keeps_waiting = every sock in before.waiting {
+    after.holds(sock) or is_beyond_saving(sock, crew, machines)
+  }
+
+  keeps_waiting and every _, held in before.in_hand {
+    after.holds_what_follows(held, now)
+      or held.step == :toe
+      or is_beyond_saving(held, crew, machines)
+  }
+}
+
+spec fn is_beyond_saving(sock: Sock, crew: Crew, machines: Machines) -> Bool {
+  sock.design.style == :fancy
+    and Int(sock.step) <= Int(Step.leg)
+    and not crew.knows(:leg)
+    and machines.mark(:leg) < 3
 }
 
 // If such a sock could never be finished, it would take up room on the floor for good.
