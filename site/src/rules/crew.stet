@@ -45,7 +45,11 @@ pub fn Crew.new() -> Crew {
   Crew { knitters: List.filled_by(chair_count, chair => Knitter.founder(chair)) }
 }
 
-pub fn Crew.knows(self, step: Step) -> Bool { @knitters.any(knitter => knitter.knows(step)) }
+pub fn Crew.knows(self, step: Step) -> Bool {
+  claim result == any knitter in @knitters { knitter.skills[Int(step)].level > 0 }
+
+  @knitters.any(knitter => knitter.knows(step))
+}
 
 pub fn Crew.who_knows(self, step: Step) -> List<Knitter> {
   @knitters.filter(knitter => knitter.knows(step))

@@ -4,18 +4,27 @@ import ./floor { Floor, Worker, chairs }
 import ./machines { Machines }
 import ./sock { Sock, Step }
 
-pub fn can_do(crew: Crew, machines: Machines, worker: Worker, sock: Sock) -> Bool {
-  claim match worker {
+// Who may do what, written apart from the code that decides it.
+pub spec fn is_job_for(crew: Crew, machines: Machines, worker: Worker, sock: Sock) -> Bool {
+  match worker {
     :knitter(chair) => {
-      knitter = crew.knitters[chair]
-      if result {
-        knitter.knows(sock.step)
-      } else {
-        not knitter.knows(sock.step) or knitter.duty != :free
+      knows_step = crew.knitters[chair].skills[Int(sock.step)].level > 0
+      match crew.knitters[chair].duty {
+        :free => knows_step
+        :posted(step) => knows_step and step == sock.step
+        :learning(_) => false
       }
     }
-    :machine(_) => not result or sock.step != :heel
+    :machine(:heel) | :machine(:foot) => false
+    :machine(step) => {
+      mark_needed = if step == :leg and sock.design.style == :fancy { 3 } else { 1 }
+      step == sock.step and machines.mark(step) >= mark_needed
+    }
   }
+}
+
+pub fn can_do(crew: Crew, machines: Machines, worker: Worker, sock: Sock) -> Bool {
+  claim result == is_job_for(crew, machines, worker, sock)
 
   match worker {
     :knitter(chair) => crew.knitters[chair].takes_on(sock.step)
@@ -41,6 +50,13 @@ claim every worker: Worker { workers.has(worker) }
 
 // Everyone who has a sock can do it, and nobody sits idle while one that they could do is waiting.
 pub fn is_shared_out(floor: Floor, crew: Crew, machines: Machines) -> Bool {
+  claim result == every worker: Worker {
+    match floor.in_hand.get(worker) {
+      some(held) => is_job_for(crew, machines, worker, held)
+      none => every sock in floor.waiting { not is_job_for(crew, machines, worker, sock) }
+    }
+  }
+
   floor.in_hand.all((worker, held) => can_do(crew, machines, worker, held))
     and workers.all(worker => needs_no_job(floor, crew, machines, worker))
 }

@@ -27,7 +27,11 @@ pub fn Knitter.founder(chair: Chair) -> Knitter {
 
 pub fn Knitter.skill(self, step: Step) -> Skill { @skills[Int(step)] }
 
-pub fn Knitter.knows(self, step: Step) -> Bool { @skill(step).is_known() }
+pub fn Knitter.knows(self, step: Step) -> Bool {
+  claim result == (@skills[Int(step)].level > 0)
+
+  @skill(step).is_known()
+}
 
 pub fn Knitter.lesson(self) -> Lesson? {
   if @duty is :learning(lesson) { lesson } else { none }

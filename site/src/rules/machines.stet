@@ -50,7 +50,11 @@ pub type Machines { marks: [Mark; 5] }
 
 pub Machines is Json
 
-pub fn Machines.new() -> Machines { Machines { marks: [0; 5] } }
+pub fn Machines.new() -> Machines {
+  claim every step: Step { result.mark(step) == 0 }
+
+  Machines { marks: [0; 5] }
+}
 
 pub fn Machines.mark(self, step: Step) -> Mark { @marks[Int(step)] }
 
@@ -70,7 +74,13 @@ pub fn Machines.at(self, step: Step) -> read Model? { find(step, @mark(step)) }
 
 pub fn Machines.next_for(self, step: Step) -> read Model? { find(step, @mark(step) + 1) }
 
-pub fn Machines.install(edit self, model: Model) { @marks[Int(model.step)] = model.mark }
+pub fn Machines.install(edit self, model: Model) {
+  claim every step: Step {
+    @mark(step) == if step == model.step { model.mark } else { old @mark(step) }
+  }
+
+  @marks[Int(model.step)] = model.mark
+}
 
 pub fn Machines.upkeep_per_season(self) -> Int {
   Step.all.sum(step => @at(step)?.upkeep_per_season else 0)

@@ -43,10 +43,14 @@ pub type Workshop {
   }
   // No decision of the player's changes a sock. Only time does.
   claim every pub method except [tick] { @floor.has_same_socks_as(old @floor) }
+  // A machine only ever arrives by being bought.
+  claim every pub method except [buy] { @machines == old @machines }
 
 pub Workshop is Json
 
 pub fn Workshop.new() -> Workshop {
+  claim result.machines == Machines()
+
   (crew, machines, mix) = (Crew(), Machines(), Mix(1))
   var floor = orders.opening_floor(mix)
   jobs.share_out(edit floor, crew, machines)
@@ -102,6 +106,18 @@ pub fn Workshop.can_buy(self, model: Model) -> Bool {
 pub fn Workshop.buy(edit self, step: Step) {
   // The bank lends for wages and wool, and never for machines.
   claim @books.purse >= min(0, old @books.purse)
+  claim if machines.find(step, old @machines.mark(step) + 1) is some(model)
+      and model.first_sold <= @year()
+      and model.price <= old @books.purse {
+    @machines.mark(step) == old @machines.mark(step) + 1
+      and @books.purse == old @books.purse - model.price
+  } else {
+    identical(self, old self)
+  }
+
+  claim every other: Step {
+    other == step or @machines.mark(other) == old @machines.mark(other)
+  }
 
   model = copy (@machines.next_for(step) else return)
   if not @can_buy(model) { return }
@@ -127,7 +143,8 @@ pub fn Workshop.tick(edit self) {
 
 // One tick of knitting and teaching. Returns the designs of the pairs that were finished.
 fn Workshop.work(edit self, edit news: List<News>) -> List<Design> {
-  claim @floor.follows(old @floor, @now) and @now == old @now
+  claim @now == old @now and @machines == old @machines
+  claim @floor.follows(old @floor, @now)
   claim loses_no_sock(old @floor, @floor, @crew, @machines, @now)
 
   finished = knit(edit @floor, edit @crew, edit @books, @machines, @now)
