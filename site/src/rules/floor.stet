@@ -39,6 +39,11 @@ pub spec fn Floor.holds_what_follows(self, before: Sock, now: Int) -> Bool {
   any sock: Sock { @holds(sock) and sock.follows(before, now) }
 }
 
+// Whether this worker already has this sock in hand, at this step.
+pub spec fn Floor.is_at_job(self, worker: Worker, sock: Sock) -> Bool {
+  @in_hand.get(worker) is some(held) and held.id == sock.id and held.step == sock.step
+}
+
 // What became of a worker's sock: they still have it, they've passed it on, or it was at the toe.
 pub spec fn Floor.has_kept(self, worker: Worker, held: Sock, now: Int) -> Bool {
   match @in_hand.get(worker) {

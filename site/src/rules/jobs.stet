@@ -1,6 +1,6 @@
 // Who does which job.
 import ./crew { Crew }
-import ./floor { Floor, Worker, chairs }
+import ./floor { Floor, Worker, chair_count }
 import ./machines { Machines }
 import ./sock { Sock, Step }
 
@@ -65,23 +65,103 @@ fn needs_no_job(floor: Floor, crew: Crew, machines: Machines, worker: Worker) ->
   floor.in_hand.has(worker) or floor.waiting.all(sock => not can_do(crew, machines, worker, sock))
 }
 
+// This worker hasn't passed this sock over: they can't do it, or they're still on the job that they
+// had before, or they've taken one that has waited at least as long.
+spec fn has_had_pick(
+  before: Floor,
+  after: Floor,
+  crew: Crew,
+  machines: Machines,
+  worker: Worker,
+  sock: Sock,
+) -> Bool {
+  if is_job_for(crew, machines, worker, sock) {
+    after.in_hand.get(worker) is some(own)
+      and (before.is_at_job(worker, own) or own.ready_since <= sock.ready_since)
+  }
+}
+
+spec fn rank(crew: Crew, worker: Worker) -> Int {
+  match worker {
+    :knitter(chair) => if crew.knitters[chair].duty is :posted(_) { 0 } else { 2 }
+    :machine(_) => 1
+  }
+}
+
+// Nobody has passed over a sock that's still waiting, or one that went to a worker of a later rank.
+pub spec fn went_in_turn(before: Floor, after: Floor, crew: Crew, machines: Machines) -> Bool {
+  every worker: Worker {
+    (every sock in after.waiting { has_had_pick(before, after, crew, machines, worker, sock) })
+      and every other, taken in after.in_hand {
+        if rank(crew, worker) < rank(crew, other) and not before.is_at_job(other, taken) {
+          has_had_pick(before, after, crew, machines, worker, taken)
+        }
+      }
+  }
+}
+
+// What's done to the floor before jobs are shared out doesn't matter, if it gives nobody a job.
+pub proof fn turns_count_from_earlier(
+  earlier: Floor,
+  before: Floor,
+  after: Floor,
+  crew: Crew,
+  machines: Machines,
+) {
+  require every worker, held in before.in_hand { earlier.is_at_job(worker, held) }
+  require went_in_turn(before, after, crew, machines)
+  claim every worker, held in after.in_hand {
+    if before.is_at_job(worker, held) { earlier.is_at_job(worker, held) }
+  }
+
+  claim went_in_turn(earlier, after, crew, machines)
+}
+
+// Nobody is made to drop a job that they can still do.
+spec fn interrupts_nobody(before: Floor, after: Floor, crew: Crew, machines: Machines) -> Bool {
+  every worker, held in before.in_hand {
+    if is_job_for(crew, machines, worker, held) { after.in_hand.get(worker) == held }
+  }
+}
+
 // Takes back the socks that people may no longer work on, and gives every free worker a job. When
 // several want the same sock, a posted knitter comes first, then a machine, then a free knitter.
 pub fn share_out(edit floor: Floor, crew: Crew, machines: Machines) {
   claim is_shared_out(floor, crew, machines)
   claim floor.has_same_socks_as(old floor)
+  claim went_in_turn(old floor, floor, crew, machines)
+
+  claim interrupts_nobody(old floor, floor, crew, machines)
 
   for at, worker in workers {
     invariant every other, held in floor.in_hand {
       if workers[..at].has(other) { can_do(crew, machines, other, held) }
     }
 
+    invariant every other, held in floor.in_hand { old floor.in_hand.get(other) == held }
+
+    invariant interrupts_nobody(old floor, floor, crew, machines)
+
     held = floor.in_hand.get(worker) else continue
     if not can_do(crew, machines, worker, held) { floor.put_down(worker) }
   }
 
-  for chair in chairs {
+  for chair in 0..chair_count {
+    invariant interrupts_nobody(old floor, floor, crew, machines)
     invariant every worker, held in floor.in_hand { can_do(crew, machines, worker, held) }
+    invariant every worker, held in floor.in_hand {
+      (old floor).is_at_job(worker, held) or rank(crew, worker) == 0
+    }
+
+    invariant every worker: Worker {
+      if rank(crew, worker) == 0 and worker is :knitter(done) and done < chair {
+        every sock in floor.waiting { has_had_pick(old floor, floor, crew, machines, worker, sock) }
+      }
+    }
+
+    invariant every worker, _ in floor.in_hand {
+      every sock in floor.waiting { has_had_pick(old floor, floor, crew, machines, worker, sock) }
+    }
 
     is_posted = crew.knitters[chair].duty is :posted(_)
     if is_posted { offer(edit floor, crew, machines, :knitter(chair)) }
@@ -89,7 +169,21 @@ pub fn share_out(edit floor: Floor, crew: Crew, machines: Machines) {
 
   for at, worker in workers {
     invariant every other, held in floor.in_hand { can_do(crew, machines, other, held) }
+    invariant interrupts_nobody(old floor, floor, crew, machines)
     invariant every other in workers[..at] { needs_no_job(floor, crew, machines, other) }
+    invariant every other: Worker {
+      if rank(crew, other) == 0 or workers[..at].has(other) or floor.in_hand.has(other) {
+        every sock in floor.waiting { has_had_pick(old floor, floor, crew, machines, other, sock) }
+      }
+    }
+
+    invariant every first: Worker {
+      every other, taken in floor.in_hand {
+        if rank(crew, first) < rank(crew, other) and not (old floor).is_at_job(other, taken) {
+          has_had_pick(old floor, floor, crew, machines, first, taken)
+        }
+      }
+    }
 
     offer(edit floor, crew, machines, worker)
   }

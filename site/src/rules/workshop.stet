@@ -41,6 +41,8 @@ pub type Workshop {
       if @crew.knows(step) { old @crew.knows(step) }
     }
   }
+  // Every job that's taken is the longest waiting one that the worker can do.
+  claim every pub method { jobs.went_in_turn(old @floor, @floor, @crew, @machines) }
   // No decision of the player's changes a sock. Only time does.
   claim every pub method except [tick] { @floor.has_same_socks_as(old @floor) }
   // A machine only ever arrives by being bought.
@@ -144,6 +146,7 @@ pub fn Workshop.tick(edit self) {
 // One tick of knitting and teaching. Returns the designs of the pairs that were finished.
 fn Workshop.work(edit self, edit news: List<News>) -> List<Design> {
   claim @now == old @now and @machines == old @machines
+  claim jobs.went_in_turn(old @floor, @floor, @crew, @machines)
   claim @floor.follows(old @floor, @now)
   claim loses_no_sock(old @floor, @floor, @crew, @machines, @now)
 
@@ -164,7 +167,10 @@ fn Workshop.work(edit self, edit news: List<News>) -> List<Design> {
 
   // Jobs are shared out last, so that a sock that was put down in this tick keeps its turn.
   @books.pay(:wool, wool_per_pair * orders.fill(edit @floor, @mix, @now))
+  spec filled = @floor
+  prove every worker, held in filled.in_hand { (old @floor).is_at_job(worker, held) }
   jobs.share_out(edit @floor, @crew, @machines)
+  proof jobs.turns_count_from_earlier(old @floor, filled, @floor, @crew, @machines)
   prove every sock: Sock {
     if knitted.holds(sock) {
       @floor.holds(sock) or is_beyond_saving(sock, @crew, @machines)
@@ -185,6 +191,7 @@ fn knit(
   claim floor.follows(old floor, now) and floor.socks_begun == old floor.socks_begun
   claim every sock in old floor.waiting { floor.waiting.has(sock) }
   claim every worker, held in old floor.in_hand { floor.has_kept(worker, held, now) }
+  claim every worker, held in floor.in_hand { (old floor).is_at_job(worker, held) }
   claim crew.has_gained_no_step(old crew)
 
   var finished = List<Design>()
@@ -217,6 +224,7 @@ fn teach(edit crew: Crew, now: Size, edit news: List<News>) {
 // Skills fade, and anyone who retires leaves their sock on the pile.
 fn grow_older(edit crew: Crew, edit floor: Floor, now: Size, edit news: List<News>) {
   claim floor.has_same_socks_as(old floor)
+  claim every worker, held in floor.in_hand { old floor.in_hand.get(worker) == held }
   claim crew.has_gained_no_step(old crew)
 
   crew.pass_season(now, edit news)
