@@ -5,6 +5,7 @@ import ./calendar
 import ./floor { Chair, chair_count, chairs }
 import ./knitter { Knitter, Lesson, seasons_to_learn }
 import ./news { News, Teaching }
+import ./skill { Skill }
 import ./sock { Step }
 
 pub type Crew { pub readonly knitters: List<Knitter> }
@@ -30,6 +31,18 @@ spec fn is_fairly_known(before: [Knitter], after: [Knitter], chair: Int, step: S
     was.duty is :learning(lesson) and lesson.step == step and before[lesson.teacher].knows(step)
   if now.knows(step) {
     was.knows(step) or was_taught or (is_newcomer and step != :heel)
+  }
+}
+
+pub spec fn Crew.skill(self, chair: Chair, step: Step) -> Skill {
+  @knitters[chair].skills[Int(step)]
+}
+
+// The same people, and the same lessons.
+pub spec fn Crew.has_same_seats_as(self, before: Crew) -> Bool {
+  every chair: Chair {
+    @knitters[chair].person == before.knitters[chair].person
+      and @knitters[chair].lesson() == before.knitters[chair].lesson()
   }
 }
 
@@ -129,8 +142,37 @@ pub fn Crew.give_lesson(edit self, chair: Chair, now: Int, edit news: List<News>
 
 // Fades the skills that aren't being used.
 pub fn Crew.pass_season(edit self, now: Int, edit news: List<News>) {
+  claim @has_same_seats_as(old self)
+  claim every chair: Chair {
+    every step: Step {
+      @skill(chair, step) == (old self).skill(chair, step).after_season(now)
+    }
+  }
+
   for chair in 0..chair_count {
-    for step in Step.all { @fade(chair, step, now, edit news) }
+    invariant @has_faded_up_to(old self, now, chair, 0)
+
+    for at, step in Step.all {
+      invariant @has_faded_up_to(old self, now, chair, at)
+
+      @fade(chair, step, now, edit news)
+    }
+  }
+}
+
+spec fn Crew.has_faded_up_to(
+  self,
+  before: Crew,
+  now: Int,
+  chairs_done: Int,
+  steps_done: Int,
+) -> Bool {
+  @has_same_seats_as(before) and every chair: Chair {
+    every step: Step {
+      was = before.skill(chair, step)
+      is_done = chair < chairs_done or (chair == chairs_done and Int(step) < steps_done)
+      @skill(chair, step) == if is_done { was.after_season(now) } else { was }
+    }
   }
 }
 

@@ -1,5 +1,5 @@
 // How good one knitter is at one step. It grows with practice, and fades without it.
-import ./calendar { ticks_per_season }
+import ./calendar { ticks_per_season, ticks_per_year }
 
 // A level is in hundredths of a percent, so that a single tick of practice counts for something.
 pub const mastery = 10_000
@@ -15,7 +15,21 @@ pub fn Skill.is_known(self) -> Bool { @level > 0 }
 
 pub fn Skill.percent(self) -> Int { Int(@level).ceil_div(100) }
 
+// The rule of fading, written apart from the code: a skill that has gone unused for half a year
+// loses two points at a season's end, and any other is left alone.
+pub spec fn Skill.after_season(self, now: Int) -> Skill {
+  is_unused = 2 * (now - @last_used) >= ticks_per_year
+  if is_unused { Skill { ..self, level: max(0, @level - 2 * mastery / 100) } } else { self }
+}
+
+pub spec fn Skill.is_practiced(self, before: Skill, now: Int) -> Bool {
+  (@level > before.level or @level == mastery)
+    and self == Skill { ..before, level: @level, last_used: now }
+}
+
 pub fn Skill.is_fading(self, now: Int) -> Bool {
+  claim result == (@after_season(now).level < @level)
+
   @is_known() and now - @last_used >= ticks_before_fading
 }
 
@@ -24,8 +38,7 @@ pub fn Skill.stitches_per_tick(self) -> Size { 50 + @level / 100 }
 
 // One tick of practice. It helps a beginner most, and can't teach a step from nothing.
 pub fn Skill.practice(edit self, now: Int) {
-  claim @is_known() == old @is_known()
-  claim if 0 < old @level < mastery { @level > old @level } else { @level == old @level }
+  claim if old @level > 0 { @is_practiced(old self, now) } else { self == old self }
   claim not @is_fading(now)
 
   if not @is_known() { return }
@@ -34,7 +47,7 @@ pub fn Skill.practice(edit self, now: Int) {
 }
 
 pub fn Skill.pass_season(edit self, now: Int) {
-  claim if old @is_fading(now) { @level < old @level } else { @level == old @level }
+  claim self == (old self).after_season(now)
 
   if @is_fading(now) { @level = max(0, @level - fade_per_season) }
 }
