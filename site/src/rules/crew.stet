@@ -10,6 +10,9 @@ import ./sock { Step }
 
 pub type Crew { pub readonly knitters: List<Knitter> }
   claim @knitters.size == chair_count
+  claim every chair in 0..chair_count { @knitters[chair].person.chair == chair }
+  // An apprentice has the step still to learn, from a teacher who has no other and isn't one too.
+  claim every chair in 0..chair_count { is_soundly_taught(@knitters, chair) }
   // Once nobody knows a step, nothing brings it back.
   claim every method {
     every step: Step {
@@ -23,6 +26,35 @@ pub type Crew { pub readonly knitters: List<Knitter> }
       every step: Step { is_fairly_known(old @knitters, @knitters, chair, step) }
     }
   }
+
+spec fn is_soundly_taught(knitters: [Knitter], pupil: Int) -> Bool {
+  require knitters.size == chair_count and 0 <= pupil < chair_count
+
+  if knitters[pupil].duty is :learning(lesson) {
+    knitters[pupil].skills[Int(lesson.step)].level == 0
+      and knitters[lesson.teacher].duty is not :learning(_)
+      and every other in 0..chair_count {
+        if knitters[other].duty is :learning(theirs) and theirs.teacher == lesson.teacher {
+          other == pupil
+        }
+      }
+  }
+}
+
+pub spec fn Crew.has_able_teachers(self) -> Bool {
+  every chair in 0..chair_count {
+    if @knitters[chair].duty is :learning(lesson) { @skill(lesson.teacher, lesson.step).level > 0 }
+  }
+}
+
+// The teachers have just used what they teach, so it won't fade.
+pub spec fn Crew.has_just_taught(self, now: Int) -> Bool {
+  every chair: Chair {
+    if @knitters[chair].duty is :learning(lesson) {
+      @skill(lesson.teacher, lesson.step).last_used == now
+    }
+  }
+}
 
 spec fn is_fairly_known(before: [Knitter], after: [Knitter], chair: Int, step: Step) -> Bool {
   (was, now) = (before[chair], after[chair])
@@ -97,11 +129,30 @@ pub fn Crew.stitches_per_tick(self, chair: Chair, step: Step) -> Size {
 // Why someone can't be apprenticed to a step.
 pub type Obstacle = already_knows | is_teaching | nobody_knows | teachers_are_busy
 
+spec fn Crew.is_available(self, teacher: Chair, pupil: Chair, step: Step) -> Bool {
+  @skill(teacher, step).level > 0
+    and @knitters[teacher].duty is not :learning(_)
+    and every other: Chair {
+      other == pupil or @knitters[other].lesson()?.teacher != teacher
+    }
+}
+
+pub spec fn Crew.could_learn(self, pupil: Chair, step: Step) -> Bool {
+  @skill(pupil, step).level == 0
+    and (every other: Chair { @knitters[other].lesson()?.teacher != pupil })
+    and any teacher: Chair { @is_available(teacher, pupil, step) }
+}
+
 // The most skilled person who could teach this knitter the step. A teacher has one apprentice at a
 // time, and isn't an apprentice too.
 pub fn Crew.teacher_for(self, pupil: Chair, step: Step) -> Chair fails Obstacle {
+  claim succeeds == @could_learn(pupil, step)
   claim if succeeds {
-    @knitters[result].knows(step) and not @knitters[pupil].knows(step)
+    @is_available(result, pupil, step) and every other: Chair {
+      if @is_available(other, pupil, step) {
+        @skill(other, step).level <= @skill(result, step).level
+      }
+    }
   }
 
   if @knitters[pupil].knows(step) { fail Obstacle.already_knows }
@@ -114,12 +165,15 @@ pub fn Crew.teacher_for(self, pupil: Chair, step: Step) -> Chair fails Obstacle 
 }
 
 fn Crew.can_teach(self, teacher: Chair, pupil: Chair, step: Step) -> Bool {
+  claim result == @is_available(teacher, pupil, step)
+
   has_room = (@pupil_of(teacher)?.person.chair else pupil) == pupil
   @knitters[teacher].knows(step) and @knitters[teacher].lesson() is none and has_room
 }
 
 pub fn Crew.apprentice(edit self, chair: Chair, step: Step) fails Obstacle {
-  claim if fails { identical(self, old self) }
+  claim succeeds == (old self).could_learn(chair, step)
+  claim if fails { identical(self, old self) } else { @knitters[chair].lesson()?.step == step }
 
   teacher = @teacher_for(chair, step)
   @knitters[chair].duty = :learning(Lesson { step, teacher })
@@ -188,6 +242,8 @@ fn Crew.fade(edit self, chair: Chair, step: Step, now: Int, edit news: List<News
 
 // Hands the chair to its family's next generation, if the year for that has come.
 pub fn Crew.retire_if_due(edit self, chair: Chair, now: Size, edit news: List<News>) {
+  claim if (old self).has_able_teachers() { @has_able_teachers() }
+
   person = @knitters[chair].person
   if person.retires_in() != calendar.year_at(now) { return }
   heir = person.heir() else panic("the last generation doesn't retire")

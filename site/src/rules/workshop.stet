@@ -35,6 +35,8 @@ pub type Workshop {
 }
   // Nobody works on a step that they don't know, or sits idle while they could be working.
   claim jobs.is_shared_out(@floor, @crew, @machines)
+  // Every apprentice's teacher still has the skill.
+  claim @crew.has_able_teachers()
   // A step that nobody knows stays lost, whatever the player does.
   claim every method {
     every step: Step {
@@ -85,12 +87,19 @@ pub fn Workshop.set_mix(edit self, mix: Mix) {
 }
 
 pub fn Workshop.set_free(edit self, chair: Chair) {
+  claim @crew.knitters[chair].duty == :free
+
   @crew.set_free(chair)
   jobs.share_out(edit @floor, @crew, @machines)
 }
 
 // Posts a knitter to a step that they know, or apprentices them to one that they don't.
 pub fn Workshop.assign(edit self, chair: Chair, step: Step) fails crew.Obstacle {
+  spec knows_step = (old @crew).skill(chair, step).level > 0
+  claim succeeds == (knows_step or (old @crew).could_learn(chair, step))
+  claim if succeeds and knows_step { @crew.knitters[chair].duty == :posted(step) }
+  claim if succeeds and not knows_step { @crew.knitters[chair].lesson()?.step == step }
+
   if @crew.knitters[chair].knows(step) {
     @crew.post(chair, step)
   } else {
@@ -192,7 +201,8 @@ fn knit(
   claim every sock in old floor.waiting { floor.waiting.has(sock) }
   claim every worker, held in old floor.in_hand { floor.has_kept(worker, held, now) }
   claim every worker, held in floor.in_hand { (old floor).is_at_job(worker, held) }
-  claim crew.has_gained_no_step(old crew)
+  claim crew.has_gained_no_step(old crew) and crew.has_same_seats_as(old crew)
+  claim if (old crew).has_able_teachers() { crew.has_able_teachers() }
 
   var finished = List<Design>()
   for at, worker in jobs.workers {
@@ -216,13 +226,17 @@ fn knit(
 }
 
 fn teach(edit crew: Crew, now: Size, edit news: List<News>) {
+  proved require crew.has_able_teachers()
   claim crew.has_gained_no_step(old crew)
+  claim crew.has_able_teachers() and crew.has_just_taught(now)
 
-  for chair in chairs { crew.give_lesson(chair, now, edit news) }
+  for chair in 0..chair_count { crew.give_lesson(chair, now, edit news) }
 }
 
 // Skills fade, and anyone who retires leaves their sock on the pile.
 fn grow_older(edit crew: Crew, edit floor: Floor, now: Size, edit news: List<News>) {
+  proved require crew.has_able_teachers() and crew.has_just_taught(now)
+  claim crew.has_able_teachers()
   claim floor.has_same_socks_as(old floor)
   claim every worker, held in floor.in_hand { old floor.in_hand.get(worker) == held }
   claim crew.has_gained_no_step(old crew)
