@@ -70,11 +70,22 @@ pub spec fn Crew.skill(self, chair: Chair, step: Step) -> Skill {
   @knitters[chair].skills[Int(step)]
 }
 
+pub spec fn Crew.teaches(self, teacher: Chair, step: Step) -> Bool {
+  any pupil: Chair { @knitters[pupil].lesson() == Lesson { step, teacher } }
+}
+
 // The same people, and the same lessons.
 pub spec fn Crew.has_same_seats_as(self, before: Crew) -> Bool {
   every chair: Chair {
     @knitters[chair].person == before.knitters[chair].person
       and @knitters[chair].lesson() == before.knitters[chair].lesson()
+  }
+}
+
+pub spec fn Crew.has_same_skills_as(self, before: Crew) -> Bool {
+  every chair: Chair {
+    @knitters[chair].person == before.knitters[chair].person
+      and @knitters[chair].skills == before.knitters[chair].skills
   }
 }
 
@@ -242,7 +253,20 @@ fn Crew.fade(edit self, chair: Chair, step: Step, now: Int, edit news: List<News
 
 // Hands the chair to its family's next generation, if the year for that has come.
 pub fn Crew.retire_if_due(edit self, chair: Chair, now: Size, edit news: List<News>) {
+  spec was = old @knitters[chair].person
+  spec is_due = was.retires_in() == calendar.year_at(now)
   claim if (old self).has_able_teachers() { @has_able_teachers() }
+  claim if is_due {
+    @knitters[chair].person.generation == was.generation + 1 and @skill(chair, :heel).level == 0
+  } else {
+    identical(self, old self)
+  }
+
+  claim every other: Chair {
+    other == chair
+      or (@knitters[other].person == old @knitters[other].person
+        and @knitters[other].skills == old @knitters[other].skills)
+  }
 
   person = @knitters[chair].person
   if person.retires_in() != calendar.year_at(now) { return }

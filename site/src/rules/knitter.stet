@@ -13,6 +13,15 @@ pub table seasons_to_learn(step: Step) -> Int {
   :cuff or :foot => 2
 }
 
+// One more tick of lessons has been had, and the last of them makes a beginner.
+pub spec fn is_studied(before: Skill, after: Skill, step: Step, now: Int) -> Bool {
+  if before.lesson_ticks + 1 >= seasons_to_learn(step) * ticks_per_season {
+    after == Skill { level: beginner, last_used: now }
+  } else {
+    after.level == 0 and after.lesson_ticks == before.lesson_ticks + 1
+  }
+}
+
 // A free knitter takes any job that they know, a posted one keeps to one step, and an apprentice
 // takes none.
 pub type Duty = free | posted(Step) | learning(Lesson)

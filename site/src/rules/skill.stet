@@ -22,6 +22,8 @@ pub spec fn Skill.after_season(self, now: Int) -> Skill {
   if is_unused { Skill { ..self, level: max(0, @level - 2 * mastery / 100) } } else { self }
 }
 
+pub spec fn Skill.used_at(self, now: Int) -> Skill { Skill { ..self, last_used: now } }
+
 pub spec fn Skill.is_practiced(self, before: Skill, now: Int) -> Bool {
   (@level > before.level or @level == mastery)
     and self == Skill { ..before, level: @level, last_used: now }

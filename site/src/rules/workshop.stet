@@ -4,13 +4,17 @@ import json { Json }
 import ./books { Books }
 import ./calendar { ticks_per_season, ticks_per_year }
 import ./crew { Crew }
-import ./floor { Chair, Floor, chair_count, chairs }
+import ./floor { Chair, Floor, chair_count }
 import ./history { Era }
 import ./jobs
 import ./machines { Machines, Model }
 import ./market { Market }
 import ./news { Entry, News }
 import ./orders { Mix }
+import ./promises {
+  has_grown_older, has_had_lessons, has_practiced, is_beyond_saving, loses_no_sock, retires_on_time,
+  treats_skills_fairly,
+}
 import ./sock { Design, Sock, Step, Style }
 
 pub const wool_per_pair = 4
@@ -45,8 +49,9 @@ pub type Workshop {
   }
   // Every job that's taken is the longest waiting one that the worker can do.
   claim every pub method { jobs.went_in_turn(old @floor, @floor, @crew, @machines) }
-  // No decision of the player's changes a sock. Only time does.
+  // No decision of the player's changes a sock or a skill. Only time does.
   claim every pub method except [tick] { @floor.has_same_socks_as(old @floor) }
+  claim every pub method except [tick] { @crew.has_same_skills_as(old @crew) }
   // A machine only ever arrives by being bought.
   claim every pub method except [buy] { @machines == old @machines }
 
@@ -140,6 +145,14 @@ pub fn Workshop.buy(edit self, step: Step) {
 
 // Moves time on by one tick, unless the workshop's story is over.
 pub fn Workshop.tick(edit self) {
+  claim if old @outcome() is not none {
+    identical(self, old self)
+  } else {
+    @now == old @now + 1
+      and treats_skills_fairly(old @floor, old @crew, @crew, @now)
+      and retires_on_time(old @crew, @crew, @now)
+  }
+
   claim @floor.follows(old @floor, @now)
   claim loses_no_sock(old @floor, @floor, @crew, @machines, @now)
 
@@ -155,6 +168,8 @@ pub fn Workshop.tick(edit self) {
 // One tick of knitting and teaching. Returns the designs of the pairs that were finished.
 fn Workshop.work(edit self, edit news: List<News>) -> List<Design> {
   claim @now == old @now and @machines == old @machines
+  claim treats_skills_fairly(old @floor, old @crew, @crew, @now)
+  claim retires_on_time(old @crew, @crew, @now)
   claim jobs.went_in_turn(old @floor, @floor, @crew, @machines)
   claim @floor.follows(old @floor, @now)
   claim loses_no_sock(old @floor, @floor, @crew, @machines, @now)
@@ -197,6 +212,8 @@ fn knit(
   machines: Machines,
   now: Size,
 ) -> List<Design> {
+  proved require jobs.is_shared_out(floor, crew, machines)
+  claim has_practiced(jobs.workers, old floor, old crew, crew, now)
   claim floor.follows(old floor, now) and floor.socks_begun == old floor.socks_begun
   claim every sock in old floor.waiting { floor.waiting.has(sock) }
   claim every worker, held in old floor.in_hand { floor.has_kept(worker, held, now) }
@@ -206,6 +223,7 @@ fn knit(
 
   var finished = List<Design>()
   for at, worker in jobs.workers {
+    invariant has_practiced(jobs.workers[..at], old floor, old crew, crew, now)
     invariant floor.follows(old floor, now) and floor.socks_begun == old floor.socks_begun
     invariant every sock in old floor.waiting { floor.waiting.has(sock) }
     invariant every other, held in old floor.in_hand { floor.has_kept(other, held, now) }
@@ -229,20 +247,28 @@ fn teach(edit crew: Crew, now: Size, edit news: List<News>) {
   proved require crew.has_able_teachers()
   claim crew.has_gained_no_step(old crew)
   claim crew.has_able_teachers() and crew.has_just_taught(now)
+  claim has_had_lessons(chair_count, old crew, crew, now)
 
-  for chair in 0..chair_count { crew.give_lesson(chair, now, edit news) }
+  for chair in 0..chair_count {
+    invariant has_had_lessons(chair, old crew, crew, now)
+
+    crew.give_lesson(chair, now, edit news)
+  }
 }
 
 // Skills fade, and anyone who retires leaves their sock on the pile.
 fn grow_older(edit crew: Crew, edit floor: Floor, now: Size, edit news: List<News>) {
   proved require crew.has_able_teachers() and crew.has_just_taught(now)
   claim crew.has_able_teachers()
+  claim has_grown_older(chair_count, old crew, crew, now)
   claim floor.has_same_socks_as(old floor)
   claim every worker, held in floor.in_hand { old floor.in_hand.get(worker) == held }
   claim crew.has_gained_no_step(old crew)
 
   crew.pass_season(now, edit news)
-  for chair in chairs {
+  for chair in 0..chair_count {
+    invariant has_grown_older(chair, old crew, crew, now)
+
     person = copy crew.knitters[chair].person
     crew.retire_if_due(chair, now, edit news)
     if crew.knitters[chair].person != person { floor.put_down(:knitter(chair)) }
@@ -251,33 +277,6 @@ fn grow_older(edit crew: Crew, edit floor: Floor, now: Size, edit news: List<New
 
 fn can_knit_fancy_legs(crew: Crew, machines: Machines) -> Bool {
   crew.knows(:leg) or machines.knits_patterns()
-}
-
-// An unfinished sock only leaves the floor from someone's hands at the toe, or because it needs a
-// fancy leg that nobody can knit.
-spec fn loses_no_sock(
-  before: Floor,
-  after: Floor,
-  crew: Crew,
-  machines: Machines,
-  now: Int,
-) -> Bool {
-  keeps_waiting = every sock in before.waiting {
-    after.holds(sock) or is_beyond_saving(sock, crew, machines)
-  }
-
-  keeps_waiting and every _, held in before.in_hand {
-    after.holds_what_follows(held, now)
-      or held.step == :toe
-      or is_beyond_saving(held, crew, machines)
-  }
-}
-
-spec fn is_beyond_saving(sock: Sock, crew: Crew, machines: Machines) -> Bool {
-  sock.design.style == :fancy
-    and Int(sock.step) <= Int(Step.leg)
-    and not crew.knows(:leg)
-    and machines.mark(:leg) < 3
 }
 
 // If such a sock could never be finished, it would take up room on the floor for good.

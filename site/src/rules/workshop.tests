@@ -1,4 +1,4 @@
-import ./floor { Worker }
+import ./floor { Worker, chairs }
 import ./players { Player, run_until }
 
 test "a season's wages and upkeep are paid at its end" {
