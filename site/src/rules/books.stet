@@ -29,7 +29,11 @@ pub fn Account.profit(self) -> Int {
   @takings - @costs()
 }
 
-pub fn Account.pairs(self) -> Int { @plain_pairs + @fancy_pairs }
+pub fn Account.pairs(self) -> Int {
+  claim result == sales_in(self)
+
+  @plain_pairs + @fancy_pairs
+}
 
 // The percentage of the year's handwork that went on one step.
 pub fn Account.hand_share(self, step: Step) -> Int {
@@ -69,10 +73,18 @@ pub Books is StandIn {
 
 pub fn Books.new() -> Books { Books {} }
 
-pub fn Books.pairs_sold(self) -> Int { @past.sum(account => account.pairs()) + @current.pairs() }
+pub spec fn Books.sales(self) -> Int { @past.sum(sales_in) + sales_in(@current) }
+
+spec fn sales_in(account: Account) -> Int { account.plain_pairs + account.fancy_pairs }
+
+pub fn Books.pairs_sold(self) -> Int {
+  claim result == @sales()
+
+  @past.sum(account => account.pairs()) + @current.pairs()
+}
 
 pub fn Books.sell_pair(edit self, style: Style, price: Int) {
-  claim @purse == old @purse + price and @pairs_sold() == old @pairs_sold() + 1
+  claim @purse == old @purse + price and @sales() == old @sales() + 1
 
   match style {
     :plain => @current.plain_pairs += 1

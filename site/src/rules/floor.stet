@@ -44,6 +44,11 @@ pub spec fn Floor.is_at_job(self, worker: Worker, sock: Sock) -> Bool {
   @in_hand.get(worker) is some(held) and held.id == sock.id and held.step == sock.step
 }
 
+// Someone is at the toe of a sock of this design.
+pub spec fn Floor.is_finishing(self, design: Design) -> Bool {
+  any _, held in @in_hand { held.step == :toe and held.design == design }
+}
+
 // What became of a worker's sock: they still have it, they've passed it on, or it was at the toe.
 pub spec fn Floor.has_kept(self, worker: Worker, held: Sock, now: Int) -> Bool {
   match @in_hand.get(worker) {
@@ -149,7 +154,10 @@ pub fn Floor.work(edit self, worker: Worker, stitches: Size, now: Int) -> Pair? 
     }
   }
 
-  claim if result is some(pair) { held is some(was) and pair.right.follows(was, now) }
+  claim if result is some(pair) {
+    held is some(was) and pair.right.follows(was, now) and was.step == :toe
+  }
+
   claim if held is some(was) { @has_kept(worker, was, now) } else { identical(self, old self) }
 
   claim @waiting.starts_with(old @waiting)

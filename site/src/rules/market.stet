@@ -35,7 +35,15 @@ fn Market.supply(self, style: Style, era: Era, machines: Size) -> Int {
   }
 }
 
+// It has this many more pairs of one style on the stalls, and as many as before of the other.
+pub spec fn Market.has_gained(self, before: Market, style: Style, pairs: Int) -> Bool {
+  gains = (@plain_glut - before.plain_glut, @fancy_glut - before.fancy_glut)
+  gains == if style == :plain { (pairs * one_pair, 0) } else { (0, pairs * one_pair) }
+}
+
 pub fn Market.add_pair(edit self, style: Style) {
+  claim @has_gained(old self, style, 1)
+
   match style {
     :plain => @plain_glut += one_pair
     :fancy => @fancy_glut += one_pair
@@ -59,6 +67,25 @@ pub proof fn flooding_never_raises_a_price(
   require quiet.plain_glut <= flooded.plain_glut and quiet.fancy_glut <= flooded.fancy_glut
   require few_machines <= more_machines
   claim flooded.price(style, era, more_machines) <= quiet.price(style, era, few_machines)
+}
+
+// A price that never moved would never rise, so these two say that it falls.
+pub proof fn a_glut_halves_a_price(flooded: Market, style: Style, era: Era) {
+  require era.mills == 0
+  require flooded.has_gained(Market {}, style, if style == :plain { 80 } else { 20 })
+  claim Market {}.price(style, era, 0) == max(1, top_price(style) * era.demand(style) / 100)
+  claim flooded.price(style, era, 0) == max(1, top_price(style) * era.demand(style) / 200)
+}
+
+pub proof fn a_machine_floods_like_two_pairs(
+  quiet: Market,
+  flooded: Market,
+  style: Style,
+  era: Era,
+  machines: u8,
+) {
+  require flooded.has_gained(quiet, style, 2)
+  claim quiet.price(style, era, Int(machines) + 1) == flooded.price(style, era, machines)
 }
 
 test "twenty fancy pairs halve their own price, and leave the plain price alone" {

@@ -49,9 +49,15 @@ pub type Workshop {
   }
   // Every job that's taken is the longest waiting one that the worker can do.
   claim every pub method { jobs.went_in_turn(old @floor, @floor, @crew, @machines) }
-  // No decision of the player's changes a sock or a skill. Only time does.
+  // No decision of the player's changes a sock, a skill or the stalls. Only time does.
   claim every pub method except [tick] { @floor.has_same_socks_as(old @floor) }
   claim every pub method except [tick] { @crew.has_same_skills_as(old @crew) }
+  claim every pub method except [tick] { @market == old @market and @now == old @now }
+  // Each pair is sold once, as it's finished, and nothing else brings money in.
+  claim every pub method {
+    pairs = @floor.pairs_made - old @floor.pairs_made
+    @books.sales() == old @books.sales() + pairs and (pairs > 0 or @books.purse <= old @books.purse)
+  }
   // A machine only ever arrives by being bought.
   claim every pub method except [buy] { @machines == old @machines }
 
@@ -71,6 +77,16 @@ pub fn Workshop.year(self) -> Int { calendar.year_at(@now) }
 pub fn Workshop.era(self) -> read Era { history.era_in(@year()) }
 
 pub fn Workshop.price(self, style: Style) -> Int {
+  // Every machine that has been bought counts against plain socks, and the last frame against
+  // fancy.
+  spec bought = @machines.mark(:cuff)
+    + @machines.mark(:leg)
+    + @machines.mark(:heel)
+    + @machines.mark(:foot)
+    + @machines.mark(:toe)
+  spec counted = if style == :plain { bought } else if @machines.mark(:leg) == 3 { 1 } else { 0 }
+  claim result == @market.price(style, history.era_in(calendar.year_at(@now)), counted)
+
   @market.price(style, @era(), @machines.count_for(style))
 }
 
@@ -78,6 +94,12 @@ pub fn Workshop.wages_per_season(self) -> Int { chair_count * history.wage_in(@b
 
 // No machine does a heel or a foot, so no sock can be finished once either is lost.
 pub fn Workshop.outcome(self) -> Outcome? {
+  spec can_finish = @crew.knows(:heel) and @crew.knows(:foot)
+  claim (result is none) == (can_finish and @books.purse >= -250 and calendar.year_at(@now) < 1930)
+  claim if result == :endured { can_finish and @books.purse >= -250 }
+  claim if result is some(:lost(step)) { not @crew.knows(step) }
+  claim if result == :bankrupt { @books.purse < -250 }
+
   if not @crew.knows(:heel) { return :lost(:heel) }
   if not @crew.knows(:foot) { return :lost(:foot) }
   if @books.purse < -credit_limit { return :bankrupt }
@@ -155,11 +177,21 @@ pub fn Workshop.tick(edit self) {
 
   claim @floor.follows(old @floor, @now)
   claim loses_no_sock(old @floor, @floor, @crew, @machines, @now)
+  claim never uses Books.sell_pair except [Workshop.sell]
+  claim before Workshop.sell(_, design) { (old @floor).is_finishing(design) }
 
   if @outcome() is not none { return }
   @now += 1
   var news = List<News>()
-  for design in @work(edit news) { @sell(design) }
+  finished = @work(edit news)
+  spec worked = self
+  for sold, design in finished {
+    invariant @books.sales() == worked.books.sales() + sold
+    invariant sold > 0 or @books.purse == worked.books.purse
+
+    @sell(design)
+  }
+
   if @now % ticks_per_season == 0 { @close_season() }
   if @now % ticks_per_year == 0 { @close_year(edit news) }
   for item in take news { @chronicle.push(Entry { tick: @now, news: item }) }
@@ -168,6 +200,9 @@ pub fn Workshop.tick(edit self) {
 // One tick of knitting and teaching. Returns the designs of the pairs that were finished.
 fn Workshop.work(edit self, edit news: List<News>) -> List<Design> {
   claim @now == old @now and @machines == old @machines
+  claim result.size == @floor.pairs_made - old @floor.pairs_made
+  claim every design in result { (old @floor).is_finishing(design) }
+  claim @books.sales() == old @books.sales() and @books.purse <= old @books.purse
   claim treats_skills_fairly(old @floor, old @crew, @crew, @now)
   claim retires_on_time(old @crew, @crew, @now)
   claim jobs.went_in_turn(old @floor, @floor, @crew, @machines)
@@ -214,6 +249,9 @@ fn knit(
 ) -> List<Design> {
   proved require jobs.is_shared_out(floor, crew, machines)
   claim has_practiced(jobs.workers, old floor, old crew, crew, now)
+  claim result.size == floor.pairs_made - old floor.pairs_made
+  claim every design in result { (old floor).is_finishing(design) }
+  claim books.sales() == old books.sales() and books.purse == old books.purse
   claim floor.follows(old floor, now) and floor.socks_begun == old floor.socks_begun
   claim every sock in old floor.waiting { floor.waiting.has(sock) }
   claim every worker, held in old floor.in_hand { floor.has_kept(worker, held, now) }
@@ -283,6 +321,16 @@ fn can_knit_fancy_legs(crew: Crew, machines: Machines) -> Bool {
 fn needs_fancy_leg(sock: Sock) -> Bool { sock.design.style == :fancy and sock.step is :cuff | :leg }
 
 fn Workshop.sell(edit self, design: Design) {
+  claim @books.purse == old @books.purse + old @price(design.style)
+  claim @books.sales() == old @books.sales() + 1
+  claim @market.has_gained(old @market, design.style, 1)
+  claim identical(self, Workshop {
+    ..old self,
+    books: @books,
+    market: @market,
+    latest_sales: @latest_sales,
+  })
+
   price = @price(design.style)
   @books.sell_pair(design.style, price)
   @market.add_pair(design.style)
@@ -291,12 +339,18 @@ fn Workshop.sell(edit self, design: Design) {
 }
 
 fn Workshop.close_season(edit self) {
+  claim @books.sales() == old @books.sales() and @books.purse < old @books.purse
+  claim identical(self, Workshop { ..old self, books: @books, market: @market })
+
   @books.pay(:wages, @wages_per_season())
   @books.pay(:upkeep, @machines.upkeep_per_season())
   @market.pass_season()
 }
 
 fn Workshop.close_year(edit self, edit news: List<News>) {
+  claim @books.sales() == old @books.sales() and @books.purse == old @books.purse
+  claim identical(self, Workshop { ..old self, books: @books })
+
   @books.close_year(@closing_price(:plain), @closing_price(:fancy))
   if @era().from == @year() { news.push(:new_era) }
 }
