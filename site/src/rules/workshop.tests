@@ -1,5 +1,6 @@
-import ./floor { Worker, chairs }
+import ./floor { chairs }
 import ./players { Player, run_until }
+import ./referee { tick_and_check }
 
 test "a season's wages and upkeep are paid at its end" {
   var shop = Workshop()
@@ -131,19 +132,4 @@ test "a sock that's put down at a retirement keeps its turn" {
   }
 
   while shop.outcome() is none { tick_and_check(edit shop) }
-}
-
-fn tick_and_check(edit shop: Workshop) {
-  before = copy shop.floor.in_hand
-  shop.tick()
-  expect shop.books.pairs_sold() == shop.floor.pairs_made
-  expect shop.floor.unfinished_count() <= 48
-  for worker, sock in shop.floor.in_hand {
-    if before.get(worker) is some(held) and held.id == sock.id and held.step == sock.step {
-      continue
-    }
-
-    older = shop.floor.waiting.filter(other => other.ready_since < sock.ready_since)
-    expect older.all(other => not jobs.can_do(shop.crew, shop.machines, worker, other))
-  }
 }

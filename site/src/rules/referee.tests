@@ -1,0 +1,195 @@
+// Looks at a workshop before and after a tick, and checks the rules that aren't proved.
+import ./books { Account, Expense }
+import ./calendar { ticks_per_season, ticks_per_year }
+import ./floor { Chair, Floor, Worker, chairs }
+import ./history
+import ./jobs
+import ./knitter { Lesson }
+import ./news { News, Teaching }
+import ./orders
+import ./skill { beginner, fade_per_season }
+import ./sock { Design, Sock, Step, Style }
+import ./workshop { Workshop }
+
+pub fn tick_and_check(edit shop: Workshop) {
+  before = copy shop
+  shop.tick()
+  if before.outcome() is not none { return }
+  check_turns(before, shop)
+  check_stitches(before, shop)
+  check_orders(before, shop)
+  check_sales(before, shop)
+  check_costs(before, shop)
+  check_people(before, shop)
+}
+
+pub fn check_until(edit shop: Workshop, tick: Int) {
+  while shop.now < tick and shop.outcome() is none { tick_and_check(edit shop) }
+}
+
+// An heir takes their own turn, and doesn't just carry on with their parent's sock.
+fn check_turns(before: Workshop, shop: Workshop) {
+  for worker, sock in shop.floor.in_hand {
+    is_newcomer = worker is :knitter(chair)
+      and shop.crew.knitters[chair].person != before.crew.knitters[chair].person
+    is_carrying_on = before.floor.in_hand.get(worker) is some(held)
+      and held.id == sock.id and held.step == sock.step
+    if is_carrying_on and not is_newcomer { continue }
+    older = shop.floor.waiting.filter(other => other.ready_since < sock.ready_since)
+    expect older.all(other => not jobs.can_do(shop.crew, shop.machines, worker, other))
+  }
+}
+
+fn speed_of(shop: Workshop, worker: Worker, step: Step) -> Int {
+  :knitter(chair) = worker else {
+    return shop.machines.at(step)?.stitches_per_tick() else panic("no machine")
+  }
+
+  alone = shop.crew.knitters[chair].skill(step).stitches_per_tick()
+  is_teaching = shop.crew.knitters.any(other => other.lesson()?.teacher == chair)
+  if is_teaching { alone / 2 } else { alone }
+}
+
+fn ends_step(shop: Workshop, worker: Worker, held: Sock) -> Bool {
+  held.stitches + speed_of(shop, worker, held.step) >= held.stitches_needed()
+}
+
+fn unfinished(floor: Floor) -> List<Sock> { floor.in_hand.values() + floor.waiting }
+
+// Each sock in hand gains just what its worker knits in a tick.
+fn check_stitches(before: Workshop, shop: Workshop) {
+  socks = unfinished(shop.floor)
+  for worker, held in before.floor.in_hand {
+    is_passed_on = ends_step(before, worker, held)
+    sock = socks.first_where(other => other.id == held.id) else {
+      is_finished = is_passed_on and held.step == :toe
+      expect is_finished or shop.floor.socks_unraveled > before.floor.socks_unraveled
+      continue
+    }
+
+    expected = if is_passed_on {
+      (Int(held.step) + 1, 0)
+    } else {
+      (Int(held.step), held.stitches + speed_of(before, worker, held.step))
+    }
+
+    expect (Int(sock.step), sock.stitches) == expected
+  }
+}
+
+// The floor is kept full, with matching pairs that can be finished.
+fn check_orders(before: Workshop, shop: Workshop) {
+  expect 47 <= shop.floor.unfinished_count() <= 48
+  if shop.floor.socks_begun > before.floor.socks_begun {
+    begun = unfinished(shop.floor).filter(sock => sock.id >= before.floor.socks_begun)
+    expect begun.size == shop.floor.socks_begun - before.floor.socks_begun
+    for sock in begun {
+      expect sock.design == orders.design_of_pair(sock.id / 2, shop.mix)
+      expect begun.count(other => other.id == sock.id) == 1
+    }
+  }
+
+  if shop.crew.knows(:leg) or shop.machines.mark(:leg) == 3 {
+    expect shop.mix == before.mix and shop.floor.socks_unraveled == before.floor.socks_unraveled
+  } else {
+    expect shop.mix == 0 and shop.floor.pile(:leg).all(sock => sock.design.style == :plain)
+  }
+}
+
+// The account that this tick went into, which has been closed if the tick ended a year.
+fn account_for(before: Workshop, shop: Workshop) -> read Account {
+  if shop.now % ticks_per_year == 0 { shop.books.past[before.books.past.size] } else { shop.books.current }
+}
+
+// A finished sock is sold with its match if that's on the line, and each pair floods the market for
+// the next.
+fn check_sales(before: Workshop, shop: Workshop) {
+  var line = before.floor.odd_socks.map(sock => sock.design)
+  var market = before.market, sales = List<(Design, Int)>()
+  for worker in jobs.workers {
+    held = before.floor.in_hand.get(worker) else continue
+    if held.step != :toe or not ends_step(before, worker, held) { continue }
+    at = line.find(held.design) else {
+      line.push(held.design)
+      continue
+    }
+
+    line.remove(at)
+    style = held.design.style
+    sales.push((held.design, market.price(style, shop.era(), shop.machines.count_for(style))))
+    market.add_pair(style)
+  }
+
+  if shop.now % ticks_per_season == 0 { market.pass_season() }
+  expect shop.floor.odd_socks.map(sock => sock.design) == line and shop.market == market
+  expect shop.books.pairs_sold() == shop.floor.pairs_made
+
+  (was, account) = (before.books.current, account_for(before, shop))
+  expect account.takings == was.takings + sales.sum(((_, price)) => price)
+  expect account.fancy_pairs == was.fancy_pairs + sales.count(((design, _)) => design.style == :fancy)
+  earlier = before.latest_sales.map(sale => (sale.design, sale.price))
+  expect shop.latest_sales.map(sale => (sale.design, sale.price)) == (earlier + sales).last_items(5)
+
+  if shop.now % ticks_per_year != 0 { return }
+  closing = [Style.plain, :fancy].map(style => market.price(style, before.era(), shop.machines.count_for(style)))
+  expect [account.plain_price, account.fancy_price] == closing
+}
+
+// Wool is paid for as it's used, and wages and upkeep at the rates of the season that has ended.
+fn check_costs(before: Workshop, shop: Workshop) {
+  wool = 2 * (shop.floor.socks_begun - before.floor.socks_begun)
+  seasons = if shop.now % ticks_per_season == 0 { 1 } else { 0 }
+  wages = seasons * 8 * history.wage_in(before.year())
+  upkeep = seasons * Step.all.sum(step => 2 * shop.machines.mark(step))
+
+  (was, account) = (before.books.current, account_for(before, shop))
+  paid = Expense.all.map(expense => account.spent_on(expense) - was.spent_on(expense))
+  expect paid == [wool, wages, upkeep, 0]
+  expect account.year == before.year() and shop.books.current.year == shop.year()
+  for step in Step.all {
+    hands = chairs.count(chair => before.floor.in_hand.get(:knitter(chair))?.step == step)
+    expect account.hand_ticks[Int(step)] == was.hand_ticks[Int(step)] + hands
+  }
+}
+
+// Nobody's duty changes without a reason, and the chronicle tells of each change.
+fn check_people(before: Workshop, shop: Workshop) {
+  told = shop.chronicle[before.chronicle.size..].map(entry => entry.news)
+  for chair in chairs {
+    (was, knitter) = (before.crew.knitters[chair], shop.crew.knitters[chair])
+    expect told.has(:retired(was.person)) == (knitter.person != was.person)
+    if knitter.person != was.person {
+      expect knitter.duty == :free and knitter.knows(:foot) == shop.crew.knows(:foot)
+      for step in [Step.cuff, :leg, :toe] {
+        if was.skill(step).level > fade_per_season { expect knitter.skill(step).level == beginner }
+      }
+
+      continue
+    }
+
+    for step in Step.all {
+      expect told.has(:forgot(was.person, step)) == (was.knows(step) and not knitter.knows(step))
+    }
+
+    match was.duty {
+      :free => expect knitter.duty == :free
+      :posted(step) => expect knitter.duty == if knitter.knows(step) { was.duty } else { :free }
+      :learning(lesson) => check_lesson(before, shop, chair, lesson, told)
+    }
+  }
+}
+
+fn check_lesson(before: Workshop, shop: Workshop, pupil: Chair, lesson: Lesson, told: [News]) {
+  (knitter, step) = (shop.crew.knitters[pupil], lesson.step)
+  teacher = before.crew.knitters[lesson.teacher].person
+  expect told.has(:learned(Teaching { pupil: knitter.person, teacher, step })) == knitter.knows(step)
+  if knitter.knows(step) {
+    expect knitter.duty == :free
+  } else if shop.crew.knitters[lesson.teacher].person == teacher {
+    expect knitter.lesson() == lesson
+  } else if told.has(:lost_teacher(knitter.person, step)) {
+    expect knitter.duty == :free and shop.crew.teacher_for(pupil, step) fails _
+  } else {
+    expect knitter.lesson()?.step == step
+  }
+}
