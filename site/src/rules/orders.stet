@@ -22,7 +22,10 @@ pub fn fill(edit floor: Floor, mix: Mix, now: Int) -> Int {
   claim identical(floor.in_hand, old floor.in_hand) and floor.odd_socks == old floor.odd_socks
   claim result >= 0 and floor.socks_begun == old floor.socks_begun + 2 * result
   claim floor.pairs_made == old floor.pairs_made
-  claim every sock in old floor.waiting { floor.waiting.has(sock) }
+  claim every sock: Sock {
+    if (old floor).holds(sock) { floor.holds(sock) }
+  }
+
   claim every sock in floor.waiting {
     (old floor.waiting).has(sock) or (sock.is_just_begun(now) and sock.id >= old floor.socks_begun)
   }

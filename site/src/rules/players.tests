@@ -27,7 +27,7 @@ pub fn Player.play_season(self, edit shop: Workshop) {
   run_until(edit shop, shop.now + calendar.ticks_per_season)
 }
 
-fn Player.decide(self, edit shop: Workshop) {
+pub fn Player.decide(self, edit shop: Workshop) {
   shop.set_mix(@mix)
   keep_taught(edit shop, :heel, @heel_turners)
   if @heel_turners > 0 and (@mix > 0 or @best_mark == 0) { keep_taught(edit shop, :leg, 2) }

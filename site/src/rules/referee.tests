@@ -33,7 +33,8 @@ fn check_turns(before: Workshop, shop: Workshop) {
     is_newcomer = worker is :knitter(chair)
       and shop.crew.knitters[chair].person != before.crew.knitters[chair].person
     is_carrying_on = before.floor.in_hand.get(worker) is some(held)
-      and held.id == sock.id and held.step == sock.step
+      and held.id == sock.id
+      and held.step == sock.step
     if is_carrying_on and not is_newcomer { continue }
     older = shop.floor.waiting.filter(other => other.ready_since < sock.ready_since)
     expect older.all(other => not jobs.can_do(shop.crew, shop.machines, worker, other))
@@ -98,7 +99,11 @@ fn check_orders(before: Workshop, shop: Workshop) {
 
 // The account that this tick went into, which has been closed if the tick ended a year.
 fn account_for(before: Workshop, shop: Workshop) -> read Account {
-  if shop.now % ticks_per_year == 0 { shop.books.past[before.books.past.size] } else { shop.books.current }
+  if shop.now % ticks_per_year == 0 {
+    shop.books.past[before.books.past.size]
+  } else {
+    shop.books.current
+  }
 }
 
 // A finished sock is sold with its match if that's on the line, and each pair floods the market for
@@ -126,12 +131,15 @@ fn check_sales(before: Workshop, shop: Workshop) {
 
   (was, account) = (before.books.current, account_for(before, shop))
   expect account.takings == was.takings + sales.sum(((_, price)) => price)
-  expect account.fancy_pairs == was.fancy_pairs + sales.count(((design, _)) => design.style == :fancy)
+  expect account.fancy_pairs
+    == was.fancy_pairs + sales.count(((design, _)) => design.style == :fancy)
   earlier = before.latest_sales.map(sale => (sale.design, sale.price))
   expect shop.latest_sales.map(sale => (sale.design, sale.price)) == (earlier + sales).last_items(5)
 
   if shop.now % ticks_per_year != 0 { return }
-  closing = [Style.plain, :fancy].map(style => market.price(style, before.era(), shop.machines.count_for(style)))
+  closing = [Style.plain, :fancy].map(
+    style => market.price(style, before.era(), shop.machines.count_for(style))
+  )
   expect [account.plain_price, account.fancy_price] == closing
 }
 
@@ -182,7 +190,8 @@ fn check_people(before: Workshop, shop: Workshop) {
 fn check_lesson(before: Workshop, shop: Workshop, pupil: Chair, lesson: Lesson, told: [News]) {
   (knitter, step) = (shop.crew.knitters[pupil], lesson.step)
   teacher = before.crew.knitters[lesson.teacher].person
-  expect told.has(:learned(Teaching { pupil: knitter.person, teacher, step })) == knitter.knows(step)
+  expect told.has(:learned(Teaching { pupil: knitter.person, teacher, step }))
+    == knitter.knows(step)
   if knitter.knows(step) {
     expect knitter.duty == :free
   } else if shop.crew.knitters[lesson.teacher].person == teacher {

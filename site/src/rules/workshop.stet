@@ -216,11 +216,18 @@ fn Workshop.work(edit self, edit news: List<News>) -> List<Design> {
   }
 
   teach(edit @crew, @now, edit news)
-  if @now % ticks_per_season == 0 {
-    grow_older(edit @crew, edit @floor, @now, edit news)
-    if not can_knit_fancy_legs(@crew, @machines) {
-      @mix = 0
-      @floor.unravel(needs_fancy_leg)
+  if @now % ticks_per_season == 0 { grow_older(edit @crew, edit @floor, @now, edit news) }
+
+  // The leg is lost at a season's end, but the cuffs that were then in hand come to the pile later.
+  if not can_knit_fancy_legs(@crew, @machines) {
+    @mix = 0
+    @floor.unravel(needs_fancy_leg)
+  }
+
+  spec unraveled = @floor
+  prove every sock: Sock {
+    if knitted.holds(sock) {
+      unraveled.holds(sock) or is_beyond_saving(sock, @crew, @machines)
     }
   }
 

@@ -105,23 +105,6 @@ test "the story ends if the foot is forgotten, even while someone can turn a hee
   expect shop.outcome() == Outcome.lost(:foot)
 }
 
-type Move = assign(Chair, Step) | set_free(Chair) | buy(Step) | mix(Mix) | wait(u8)
-
-test "whatever the player does, jobs go to the longest waiting and every pair is sold" (
-  moves: List<Move>,
-) {
-  var shop = Workshop()
-  for move in moves {
-    match move {
-      :assign(chair, step) => shop.assign(chair, step) catch _ { continue }
-      :set_free(chair) => shop.set_free(chair)
-      :buy(step) => shop.buy(step)
-      :mix(mix) => shop.set_mix(mix)
-      :wait(ticks) => for _ in 0..ticks { tick_and_check(edit shop) }
-    }
-  }
-}
-
 // In this game Agnes finishes a heel at the very tick that Martha retires with an older one in
 // hand.
 test "a sock that's put down at a retirement keeps its turn" {

@@ -1,0 +1,191 @@
+// Generated games, with the referee watching every tick.
+import json
+import random
+
+import ./advice { advise }
+import ./calendar { ticks_per_season, ticks_per_year }
+import ./floor { Chair }
+import ./orders { Mix }
+import ./players { Player, run_until }
+import ./referee { check_until }
+import ./sock { Step }
+import ./workshop { Outcome, Workshop }
+
+type Move = assign(Chair, Step) | set_free(Chair) | buy(Step) | mix(Mix) | wait(u8)
+
+fn make(edit shop: Workshop, move: Move) {
+  match move {
+    :assign(chair, step) => shop.assign(chair, step) catch _ { return }
+    :set_free(chair) => shop.set_free(chair)
+    :buy(step) => shop.buy(step)
+    :mix(mix) => shop.set_mix(mix)
+    :wait(ticks) => check_until(edit shop, shop.now + ticks)
+  }
+}
+
+// The page saves and gives advice at any point, so both have to work wherever a game stops.
+fn check_it_can_be_left(shop: Workshop) {
+  expect json.try_decode<Workshop>(json.encode(shop)) == shop
+  expect (advise(shop) == :story_is_over) == (shop.outcome() is not none)
+}
+
+test "whatever the player does, jobs go to the longest waiting and every pair is sold" (
+  moves: List<Move>,
+) {
+  var shop = Workshop()
+  for move in moves { make(edit shop, move) }
+  check_it_can_be_left(shop)
+}
+
+// Generated moves seldom last as long as four years, so they also begin a season before each of
+// these.
+type Turning =
+  | teacher_retires
+  | heel_is_lost
+  | steam_arrives
+  | toe_is_lost
+  | leg_is_lost
+  | bank_forecloses
+  | electricity_arrives
+  | last_handover
+  | story_ends
+
+fn season_before(player: Player, tick: Int) -> Workshop {
+  var shop = Workshop()
+  while shop.now < tick - ticks_per_season and shop.outcome() is none {
+    player.play_season(edit shop)
+  }
+
+  shop
+}
+
+// The frame does the plain legs, and those who could knit a fancy one are kept from it.
+fn forgetting_the_leg() -> Workshop {
+  player = Player { heel_turners: 5, mix: 0, best_mark: 2 }
+  var shop = player.play_until(1901)
+  while shop.outcome() is none {
+    for knitter in shop.crew.who_knows(:leg) {
+      if knitter.lesson() is none {
+        shop.assign(knitter.person.chair, if knitter.knows(:heel) { :heel } else { :foot })
+      }
+    }
+
+    var next = copy shop
+    run_until(edit next, shop.now + ticks_per_season)
+    if not next.crew.knows(:leg) { break }
+    shop = next
+  }
+
+  shop.set_mix(4)
+  shop
+}
+
+fn eve_of(turning: Turning) -> Workshop {
+  thriving = Player { heel_turners: 5, best_mark: 3 }
+  match turning {
+    :teacher_retires => {
+      var shop = season_before(Player {}, calendar.start_of(1886))
+      shop.assign(7, :heel)
+      shop
+    }
+    :heel_is_lost => season_before(Player { best_mark: 1 }, calendar.start_of(1896))
+    :steam_arrives => season_before(thriving, calendar.start_of(1896))
+    :toe_is_lost => season_before(thriving, 9000)
+    :leg_is_lost => forgetting_the_leg()
+    :bank_forecloses => {
+      player = Player { heel_turners: 2, mix: 0 }
+      season_before(player, player.play_until(1930).now)
+    }
+    :electricity_arrives => season_before(thriving, calendar.start_of(1912))
+    :last_handover => season_before(thriving, calendar.start_of(1926))
+    :story_ends => season_before(thriving, calendar.start_of(1930))
+  }
+}
+
+fn has_happened(turning: Turning, shop: Workshop) -> Bool {
+  match turning {
+    :teacher_retires => shop.crew.knitters[7].lesson()?.teacher == 2
+    :heel_is_lost => shop.outcome() == Outcome.lost(:heel)
+    :steam_arrives => shop.machines.mark(:leg) == 2
+    :toe_is_lost => not shop.crew.knows(:toe)
+    :leg_is_lost => shop.floor.socks_unraveled > 0
+    :bank_forecloses => shop.outcome() == :bankrupt
+    :electricity_arrives => shop.machines.mark(:leg) == 3
+    :last_handover => shop.crew.knitters.all(knitter => knitter.person.generation == 2)
+    :story_ends => shop.outcome() == :endured
+  }
+}
+
+// If the game is retuned, this says which of the starts no longer comes before what it's named for.
+test "each turning point comes a season after its eve" {
+  turning = Turning.all[each(0..Turning.all.size)]
+  var shop = eve_of(turning)
+  expect shop.outcome() is none and not has_happened(turning, shop)
+  check_until(edit shop, shop.now + ticks_per_season)
+  shop.buy(:leg)
+  expect has_happened(turning, shop)
+}
+
+test "fancy socks whose cuffs are in hand when the leg is lost don't wait at the leg" {
+  var shop = eve_of(:leg_is_lost)
+  run_until(edit shop, shop.now + ticks_per_season)
+  unraveled = shop.floor.socks_unraveled
+  fancy_cuffs =
+    shop.floor.in_hand.count((_, sock) => sock.design.style == :fancy and sock.step == :cuff)
+  expect fancy_cuffs > 0
+  for _ in 1..ticks_per_season {
+    shop.tick()
+    expect advise(shop) != :nobody_is_on(:leg)
+  }
+
+  expect shop.floor.socks_unraveled == unraveled + fancy_cuffs
+}
+
+test "the rules hold whatever the player does around a turning point" (
+  turning: Turning,
+  before: List<Move>,
+  after: List<Move>,
+) {
+  var shop = eve_of(turning)
+  turns_at = shop.now + ticks_per_season
+  for move in before { make(edit shop, move) }
+  check_until(edit shop, turns_at)
+  for move in after { make(edit shop, move) }
+  check_until(edit shop, shop.now + ticks_per_season)
+  check_it_can_be_left(shop)
+}
+
+// A whole game, in which a scripted player keeps things going and someone else meddles.
+fn play_meddled_game(seed: u32) -> Workshop {
+  var rng = random.new(seed), shop = Workshop()
+  player = Player { heel_turners: 2 + rng.below(5), best_mark: rng.below(4), mix: rng.below(3) }
+  while shop.outcome() is none {
+    player.decide(edit shop)
+    (chair, step) = (rng.below(8), Step.all[rng.below(5)])
+    move: Move = match rng.below(8) {
+      0 | 1 => :assign(chair, step)
+      2 => :buy(step)
+      3 => :mix(rng.below(5))
+      else => :set_free(chair)
+    }
+
+    make(edit shop, move)
+    check_until(edit shop, shop.now + 1 + rng.below(ticks_per_year / 2))
+  }
+
+  check_it_can_be_left(shop)
+  shop
+}
+
+test "the rules hold all through a game that's meddled with" (seed: u32) {
+  _ = play_meddled_game(seed)
+}
+
+test "meddled games reach the late years, and what only happens in them" {
+  games = List.filled_by(12, seed => play_meddled_game(u32(seed)))
+  news = games.flat_map(shop => shop.chronicle.map(entry => entry.news))
+  expect games.count(shop => shop.outcome() == :endured) >= 6
+  expect games.any(shop => shop.outcome() == :bankrupt)
+  expect news.count(item => item is :died_out(_)) >= 6
+  expect news.count(item => item == :bought(:leg, 3)) >= 3
+}
