@@ -5,7 +5,7 @@ import ./calendar
 import ./floor { Chair, chair_count, chairs }
 import ./knitter { Knitter, Lesson, seasons_to_learn }
 import ./news { News, Teaching }
-import ./skill { Skill }
+import ./skill { Skill, beginner }
 import ./sock { Step }
 
 pub type Crew { pub readonly knitters: List<Knitter> }
@@ -251,13 +251,24 @@ fn Crew.fade(edit self, chair: Chair, step: Step, now: Int, edit news: List<News
   if not @knows(step) { news.push(:died_out(step)) }
 }
 
+spec fn Crew.is_picked_up_at_home(self, chair: Chair, step: Step) -> Bool {
+  match step {
+    :heel => false
+    :foot => @knows(:foot)
+    :cuff | :leg | :toe => @skill(chair, step).level > 0
+  }
+}
+
 // Hands the chair to its family's next generation, if the year for that has come.
 pub fn Crew.retire_if_due(edit self, chair: Chair, now: Size, edit news: List<News>) {
   spec was = old @knitters[chair].person
   spec is_due = was.retires_in() == calendar.year_at(now)
   claim if (old self).has_able_teachers() { @has_able_teachers() }
   claim if is_due {
-    @knitters[chair].person.generation == was.generation + 1 and @skill(chair, :heel).level == 0
+    @knitters[chair].person.generation == was.generation + 1 and every step: Step {
+      @skill(chair, step).level
+        == if (old self).is_picked_up_at_home(chair, step) { beginner } else { 0 }
+    }
   } else {
     identical(self, old self)
   }
