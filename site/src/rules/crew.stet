@@ -215,8 +215,6 @@ pub fn Crew.pass_season(edit self, now: Int, edit news: List<News>) {
   }
 
   for chair in 0..chair_count {
-    invariant @has_faded_up_to(old self, now, chair, 0)
-
     for at, step in Step.all {
       invariant @has_faded_up_to(old self, now, chair, at)
 

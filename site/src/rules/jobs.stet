@@ -100,23 +100,6 @@ pub spec fn went_in_turn(before: Floor, after: Floor, crew: Crew, machines: Mach
   }
 }
 
-// What's done to the floor before jobs are shared out doesn't matter, if it gives nobody a job.
-pub proof fn turns_count_from_earlier(
-  earlier: Floor,
-  before: Floor,
-  after: Floor,
-  crew: Crew,
-  machines: Machines,
-) {
-  require every worker, held in before.in_hand { earlier.is_at_job(worker, held) }
-  require went_in_turn(before, after, crew, machines)
-  claim every worker, held in after.in_hand {
-    if before.is_at_job(worker, held) { earlier.is_at_job(worker, held) }
-  }
-
-  claim went_in_turn(earlier, after, crew, machines)
-}
-
 // Nobody is made to drop a job that they can still do.
 spec fn interrupts_nobody(before: Floor, after: Floor, crew: Crew, machines: Machines) -> Bool {
   every worker, held in before.in_hand {

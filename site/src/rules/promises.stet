@@ -66,7 +66,7 @@ pub spec fn retires_on_time(before: Crew, after: Crew, now: Size) -> Bool {
   }
 }
 
-// The rest are the three parts of a tick, each as far as its loop has got.
+// The rest are steps of the proof: the three parts of a tick, each as far as its loop has got.
 
 pub spec fn has_practiced(
   done: [Worker],

@@ -77,8 +77,7 @@ pub fn Workshop.year(self) -> Int { calendar.year_at(@now) }
 pub fn Workshop.era(self) -> read Era { history.era_in(@year()) }
 
 pub fn Workshop.price(self, style: Style) -> Int {
-  // Every machine that has been bought counts against plain socks, and the last frame against
-  // fancy.
+  // Every machine that's bought counts against plain socks, and only the last frame against fancy.
   spec bought = @machines.mark(:cuff)
     + @machines.mark(:leg)
     + @machines.mark(:heel)
@@ -187,7 +186,6 @@ pub fn Workshop.tick(edit self) {
   spec worked = self
   for sold, design in finished {
     invariant @books.sales() == worked.books.sales() + sold
-    invariant sold > 0 or @books.purse == worked.books.purse
 
     @sell(design)
   }
@@ -224,24 +222,19 @@ fn Workshop.work(edit self, edit news: List<News>) -> List<Design> {
     @floor.unravel(needs_fancy_leg)
   }
 
-  spec unraveled = @floor
-  prove every sock: Sock {
-    if knitted.holds(sock) {
-      unraveled.holds(sock) or is_beyond_saving(sock, @crew, @machines)
-    }
-  }
-
-  // Jobs are shared out last, so that a sock that was put down in this tick keeps its turn.
-  @books.pay(:wool, wool_per_pair * orders.fill(edit @floor, @mix, @now))
-  spec filled = @floor
-  prove every worker, held in filled.in_hand { (old @floor).is_at_job(worker, held) }
-  jobs.share_out(edit @floor, @crew, @machines)
-  proof jobs.turns_count_from_earlier(old @floor, filled, @floor, @crew, @machines)
+  // Unraveling is the only way in which a sock has left the floor since the knitting.
   prove every sock: Sock {
     if knitted.holds(sock) {
       @floor.holds(sock) or is_beyond_saving(sock, @crew, @machines)
     }
   }
+
+  // Jobs are shared out last, so that a sock that was put down in this tick keeps its turn.
+  @books.pay(:wool, wool_per_pair * orders.fill(edit @floor, @mix, @now))
+
+  // Nobody has been given a job so far, so every new one is one that share_out gives in turn.
+  prove every worker, held in @floor.in_hand { (old @floor).is_at_job(worker, held) }
+  jobs.share_out(edit @floor, @crew, @machines)
 
   finished
 }
