@@ -13,6 +13,16 @@ test "a workshop reads back just as it was saved" {
   expect json.try_decode<Workshop>(json.encode(shop)) == shop
 }
 
+// Jonas can't turn a heel, and Agnes is teaching Tom.
+test "a save isn't read if an apprentice's teacher lacks the skill, or has another apprentice" {
+  var shop = Workshop()
+  for pupil in [7, 4] { shop.assign(pupil, :heel) }
+  whole = json.encode(shop)
+  forged = whole.replace(`"teacher":0`, each(`"teacher":1`, `"teacher":2`))
+  expect json.try_decode<Workshop>(whole) == shop
+  expect json.try_decode<Workshop>(forged) is none
+}
+
 test "a reload brings back the same workshop, paused" {
   tab = open_game()
   tab.click("Buy the treadle ribber for £100")

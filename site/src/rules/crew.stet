@@ -271,6 +271,11 @@ pub fn Crew.retire_if_due(edit self, chair: Chair, now: Size, edit news: List<Ne
     identical(self, old self)
   }
 
+  // What they bring is fresh, so it doesn't begin to fade at once.
+  claim every step: Step {
+    if is_due and @skill(chair, step).level > 0 { @skill(chair, step).last_used == now }
+  }
+
   claim every other: Chair {
     other == chair
       or (@knitters[other].person == old @knitters[other].person

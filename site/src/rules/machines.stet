@@ -67,6 +67,9 @@ pub fn Machines.count_for(self, style: Style) -> Size {
 }
 
 pub fn find(step: Step, mark: Int) -> read Model? {
+  claim (result is not none) == (step is :cuff | :leg | :toe and 1 <= mark <= 3)
+  claim if result is some(model) { model.step == step and model.mark == mark }
+
   catalog.first_where(model => model.step == step and model.mark == mark)
 }
 
