@@ -36,34 +36,58 @@ It's written in Stet, whose pages are experimental, and it has only been tried i
 
 ## The rules, and how they're kept
 
-These are proved, for every call that returns.
+These are proved, for every call that returns. Those about ticks and decisions are claims on the
+whole workshop, in workshop.stet, and rest on the files that are named here.
 
 | Rule | Where, in site/src/rules |
 |-|-|
-| A sock begins at the cuff, and moves on one step at a time, just when that step's stitches are done. | sock.stet |
+| A sock begins at the cuff, and moves on one step at a time, just when that step's stitches are done. Its wait counts from the tick at which it reached its step. | sock.stet |
+| A tick changes only the socks that are in hand, each by at most one step, and none loses its design, its stitches or its turn within a step. No decision changes a sock. | floor.stet |
+| An unfinished sock only leaves the floor from the toe, or because it needs a fancy leg that nobody can knit. Every sock that was begun is counted as waiting, in hand, on the line, paired or unraveled. | floor.stet, promises.stet |
 | A pair is two finished socks of the same design, and no two that match are left on the line. | floor.stet |
-| Every sock that was begun is counted as waiting, in hand, on the line, paired or unraveled. | floor.stet |
-| A worker who's offered a job takes the longest waiting one that they can do. | floor.stet, jobs.stet |
-| After every tick and every decision, nobody holds a sock whose step they don't know, no machine holds a heel, and no free knitter is idle while a job that they know is waiting. | jobs.stet, workshop.stet |
-| A knitter learns a step only as the apprentice of someone who knows it. An heir may bring one from home, but never the heel. | crew.stet |
-| Once nobody knows a step, nothing that happens in that workshop brings it back. | crew.stet, workshop.stet |
-| Practice raises a known skill until it's mastered, a season lowers just the skills that have gone unused, and more skill is never slower. | skill.stet |
-| More machines, or more socks on the stalls, never raise a price, and a pair always fetches at least £1. | market.stet |
-| The purse is what it began with plus every year's profit, and buying a machine never overdraws it. | books.stet, workshop.stet |
+| There's one sale for each pair, in the tick that finishes it, and nothing else brings money in. A sale fetches the workshop's price at that moment, and adds a pair to the stalls. | workshop.stet |
+| A free knitter can do any step that they know, a posted one just their own, and an apprentice none. A machine does its own step once it's bought, never a heel or a foot, and a fancy leg only if it's the last frame. | jobs.stet |
+| After every tick and every decision, everyone who holds a sock can do it, and nobody is idle while one that they can do is waiting. | jobs.stet |
+| A worker who takes a job takes the longest waiting one that they can do. Posted knitters choose first, then machines, then free knitters. | jobs.stet |
+| Every apprentice has a teacher who still has the skill, has no other apprentice and isn't one. An apprenticeship is granted just when there's such a teacher and the pupil isn't teaching, and the most skilled teacher gets it. | crew.stet |
+| A knitter learns a step only as an apprentice, at the tick that completes their lessons. Once nobody knows a step, nothing that happens in that workshop brings it back. | promises.stet, crew.stet |
+| A chair goes to the next generation in the year that its knitter retires, and at no other time. The heir arrives as a beginner at just the steps given above, and never at the heel. | promises.stet, crew.stet |
+| A tick raises the skill that a knitter is using, until it's mastered. A season's end takes two points from every skill that hasn't been used or taught for half a year, and from no other. More skill is never slower. | promises.stet, skill.stet |
+| More machines, or more socks on the stalls, never raise a price, and a pair always fetches at least £1. With no mills or machines, 80 plain pairs or 20 fancy ones halve their price. | market.stet |
+| Each machine that's bought weighs on the plain price like two pairs on the stalls. Only the last frame does so on the fancy price. | market.stet, workshop.stet |
+| A machine arrives only by being bought, just when it's on sale and the purse can pay for it. The purse is what it began with plus every year's profit. | workshop.stet, books.stet |
+| The story ends just when the heel or the foot is lost, the debt is over £250, or it's 1930. Time then stops. | workshop.stet |
+
+The proofs stop at the rules. They take the calendar and the game's tables as given, such as the
+stitches in a step, the machines' prices, the eras and the years of retirement. They say nothing of
+numbers so large that they overflow.
 
 These are only tested.
 
-- That a tick puts those parts together rightly: that jobs are only handed out by such offers, that
-  each pair is sold once at the price shown, and that the right skills are practiced and faded.
-- That machines and sales do lower prices, and by how much.
-- Retirements, the choice of teachers, wages, the advice and the endings.
+- How many stitches a worker adds in a tick, how fast practice tells, and that a teacher is slowed.
+- That the floor is kept full, with matching pairs in the chosen mix, and that hopeless fancy socks do
+  get unraveled.
+- That a retiring knitter's sock goes back to the pile and not straight to their heir, that their
+  apprentice gets another teacher if there is one, and that nobody's duty changes without a reason.
+- That each sale is booked under its pair's own style, how the mills and the demand move prices, and
+  how the stalls clear.
+- The costs of wool, wages and upkeep, the yearly accounts, the chronicle, the advice and the epilogue.
 - The game's balance. Whole games are played in several ways, and the tests check that the heel's
   share of the handwork grows with each set of machines, and that machines need enough heel turners to pay.
 - Saving, and all that the page shows. Page tests read back its figures, piles and charts.
 
+referee.tests checks a tick's stitches, orders, sales, costs and duties, and games.tests has it watch every
+tick of generated games. Some begin in 1880, some a season before a turning point such as a teacher's
+retirement or the loss of a step, and some are whole games with a meddler. Two tests there fail if
+those games stop reaching what they're meant to.
+
+A saved game is checked as it's read, against the claims that describe a single moment, such as the
+count of socks and each apprentice's teacher. One that breaks them gives a new workshop.
+
 ## The code
 
 site/src/rules has the game itself, with no vars or views, and workshop.stet is the place to start.
+promises.stet says what a tick may do, in words that only the claims use.
 site/src/game.stet holds the game in progress, and site/src/views draws it.
 
 The page uses Stet's look, icons, dialogs, toasts, tabs, tooltips, shortcuts and data table. It leaves
