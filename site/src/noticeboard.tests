@@ -36,6 +36,24 @@ test "the clock stops while there's still time to save the heel, and once more a
   expect tab.count(css("#advice.urgent")) == 0
 }
 
+// Hannah retires in 1896, and Edith is the only other who has learned.
+test "the clock stops while there's still time if the heel's successor is forgetting it" {
+  set_time_limit(120s)
+  tab = open_saved(Player {}.play_until(1889))
+  tab.click("Apprentice Edith to heels")
+  play_until(tab, "Spring 1891")
+  tab.click("Post Edith to legs")
+  tab.click("Play")
+  wait(20s)
+  expect text(tab, "#date") == "Spring 1893"
+  expect text(tab, "#advice.urgent b") == "Edith has nearly forgotten how to turn a heel."
+
+  tab.click("Post Edith to heels")
+  expect tab.count(css("#advice.urgent")) == 0
+  play_until(tab, "Summer 1896")
+  expect text(tab, "#bench-heel .knowers") == "1 knows how"
+}
+
 test "posting every heel turner elsewhere is pointed out at once" {
   tab = open_game()
   for name in ["Martha", "Agnes", "Hannah"] { tab.click("Post {name} to legs") }
