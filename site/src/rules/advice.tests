@@ -1,4 +1,8 @@
+import random
+
+import ./floor { chairs }
 import ./players { Player, run_until }
+import ./workshop { Outcome }
 
 const hannah = Person { chair: 5, generation: 0 }
 const edith = 0
@@ -41,6 +45,50 @@ test "the advice calls the heel doomed from the very tick that it is" {
   shop.assign(edith, :heel)
   run_until(edit shop, calendar.start_of(1896))
   expect shop.crew.knows(:heel) == not is_doomed
+}
+
+// A workshop whose player taught someone the heel, pressed some skills and walked away.
+fn abandoned(seed: u32) -> Workshop {
+  var rng = random.new(seed)
+  player = Player { heel_turners: 1 + rng.below(2), best_mark: rng.below(2), mix: 2 }
+  var shop = player.play_until(1882 + rng.below(36))
+  _ = shop.assign(rng.below(8), :heel) catch _ { none }
+  run_until(edit shop, shop.now + rng.below(13) * calendar.ticks_per_season)
+  for knitter in copy shop.crew.knitters {
+    if rng.below(if knitter.knows(:heel) { 2 } else { 8 }) > 0 { continue }
+    shop.assign(knitter.person.chair, Step.all[rng.below(5)]) catch _ { continue }
+  }
+
+  shop
+}
+
+// Tries putting everyone who knows the heel to it, with each of the others as an apprentice.
+fn can_keep_heel_until(shop: Workshop, tick: Int) -> Bool {
+  chairs.any(pupil => {
+    var rescued = copy shop
+    for chair in chairs { rescued.set_free(chair) }
+    for turner in shop.crew.who_knows(:heel) { rescued.assign(turner.person.chair, :heel) }
+    rescued.assign(pupil, :heel)
+    run_until(edit rescued, tick)
+    rescued.crew.knows(:heel)
+  })
+}
+
+test "however the heel is lost, there was an urgent warning while it could still be saved" (
+  seed: u32,
+) {
+  var shop = abandoned(seed), last_chance: Workshop? = none
+  while shop.outcome() is none {
+    if advise(shop) is not :heel_is_doomed(_) { last_chance = shop }
+    run_until(edit shop, shop.now + calendar.ticks_per_season)
+  }
+
+  if shop.outcome() == Outcome.lost(:heel) and last_chance is some(earlier) {
+    warning = advise(earlier)
+    expect warning.is_urgent()
+    expect warning == heel_warning(earlier) or warning == :nobody_is_on(:heel)
+    expect can_keep_heel_until(earlier, shop.now)
+  }
 }
 
 test "a step that everyone has been posted away from is pointed out" {
