@@ -45,7 +45,7 @@ test "the clock stops while there's still time if the heel's successor is forget
   tab.click("Post Edith to legs")
   tab.click("Play")
   wait(20s)
-  expect text(tab, "#date") == "Spring 1893"
+  expect text(tab, "#date, #seat-0 .heel .figure") == "Summer 1893 | ↓14"
   expect text(tab, "#advice.urgent b") == "Edith has nearly forgotten how to turn a heel."
 
   tab.click("Post Edith to heels")

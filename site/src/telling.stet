@@ -20,6 +20,10 @@ pub fn counsel(advice: Advice, shop: Workshop) -> (Text, Text) {
       heel_leaves_with(person),
       "It takes two years to learn. Press Heel under someone who'll stay longer.",
     )
+    :heel_is_fading(person) => (
+      "{person.name()} has nearly forgotten how to turn a heel.",
+      "The workshop depends on it, so give {person.name()} heels to turn, or an apprentice.",
+    )
     :heel_is_doomed(person) => (heel_leaves_with(person), "There's no longer time to teach anyone.")
     :nobody_is_on(step) => (
       "Socks are waiting at the {step.name}, and nobody will take them.",

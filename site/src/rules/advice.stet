@@ -10,6 +10,7 @@ pub type Advice =
   | welcome
   | story_is_over
   | heel_is_leaving(Person)
+  | heel_is_fading(Person)
   | heel_is_doomed(Person)
   | nobody_is_on(Step)
   | deep_in_debt
@@ -21,7 +22,7 @@ pub type Advice =
 
 // The clock stops for these, so that nobody loses the game while they're looking away.
 pub fn Advice.is_urgent(self) -> Bool {
-  self is :heel_is_leaving(_) | :nobody_is_on(_) | :deep_in_debt
+  self is :heel_is_leaving(_) | :heel_is_fading(_) | :nobody_is_on(_) | :deep_in_debt
 }
 
 const years_of_warning = 4
@@ -53,7 +54,29 @@ fn bottleneck(shop: Workshop) -> Step? {
 }
 
 fn heel_warning(shop: Workshop) -> Advice? {
-  last = try shop.crew.who_knows(:heel).max_by(last_year)
+  turners = shop.crew.who_knows(:heel)
+  last = try turners.max_by(last_year)
+  warning = retirement_warning(shop, last)
+  if warning is some(:heel_is_doomed(_)) or not is_forgetting_heel(shop, last) { return warning }
+
+  // The forgetting doesn't matter yet if the heel is safe with somebody else.
+  fallback = turners.filter(knitter => not is_forgetting_heel(shop, knitter)).max_by(last_year)
+  if fallback is some(other) and retirement_warning(shop, other) is none { return warning }
+  :heel_is_fading(last.person)
+}
+
+// It looks a season ahead, since the last of a skill can go the first time that it fades.
+fn is_forgetting_heel(shop: Workshop, knitter: Knitter) -> Bool {
+  (skill, chair) = (knitter.skill(:heel), knitter.person.chair)
+  is_in_use = shop.floor.in_hand.get(:knitter(chair))?.step == :heel
+    or shop.crew.pupil_of(chair)?.lesson()?.step == :heel
+  skill.percent() <= nearly_forgotten_percent
+    and skill.is_fading(shop.now + calendar.ticks_per_season)
+    and not is_in_use
+}
+
+// What to say if the heel would leave with this knitter.
+fn retirement_warning(shop: Workshop, last: Knitter) -> Advice? {
   if last_year(last) > shop.year() + years_of_warning { return none }
 
   // An heir who has yet to arrive isn't counted on.
