@@ -62,6 +62,40 @@ test "posting every heel turner elsewhere is pointed out at once" {
   expect tab.count(css("#advice.urgent")) == 0
 }
 
+test "the clock stops for a trouble that was mended and has come back" {
+  tab = open_saved(Player { best_mark: 1 }.play_until(1885))
+  for name in ["Martha", "Agnes", "Hannah"] { tab.click("Post {name} to legs") }
+  tab.click("Play")
+  wait(30s)
+  expect text(tab, "#date") == "Summer 1885"
+
+  // Martha retires three seasons later.
+  tab.click("Post Martha to heels")
+  tab.click("Play")
+  wait(30s)
+  expect text(tab, "#date, #advice b")
+    == "Spring 1886 | Socks are waiting at the heel, and nobody will take them."
+}
+
+test "a warning about the heel doesn't hide other trouble" {
+  tab = open_saved(Player { mix: 4 }.play_until(1891))
+  tab.click("Play")
+  wait(30s)
+  expect text(tab, "#date") == "Spring 1892"
+  tab.click("Post Hannah to legs")
+
+  var stops = List<Text>()
+  while stops.size < 6 and tab.count(css(".ending")) == 0 {
+    tab.click("Play")
+    wait(30s)
+    stops.push(text(tab, "#advice b"))
+  }
+
+  expect stops.first() == "Socks are waiting at the heel, and nobody will take them."
+  expect stops.has("The workshop is deep in debt.")
+  expect text(tab, "#ending-title") == "The bank shuts the door"
+}
+
 test "the advice and the bench both point to the heel when it holds everything up" {
   set_time_limit(120s)
   tab = open_game()
