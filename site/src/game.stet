@@ -2,9 +2,9 @@
 import storage
 import widgets/toasts
 
-import ./rules/advice { Advice, advise }
 import ./rules/calendar
 import ./rules/floor { Chair }
+import ./rules/lookout { Lookout }
 import ./rules/orders { Mix }
 import ./rules/sock { Step }
 import ./rules/workshop { Workshop }
@@ -17,7 +17,6 @@ pub table Pace | label: Str | seasons_per_minute: Int {
 }
 
 const ticks_between_checkpoints = 5 * calendar.ticks_per_year
-const ticks_between_alarms = 6 * calendar.ticks_per_season
 
 live saved = storage.slot("workshop", Workshop(), on.outside_change: follow_other_tab())
 
@@ -28,10 +27,10 @@ pub var shop = @saved.value
 pub var pace = Pace.steady
 pub var is_playing = false
 
-// It's given afresh each season and after each decision. At every tick it would flicker.
-pub var advice = advise(@shop)
-var last_alarm: (Advice, Int)? = none
+// It looks round each season and after each decision. At every tick its advice would flicker.
+var lookout = Lookout(@shop)
 
+pub live advice = @lookout.advice
 pub live outcome = @shop.outcome()
 pub live is_running = @is_playing and @outcome is none
 
@@ -89,20 +88,19 @@ fn follow_other_tab() { resume_from(@saved.value) }
 fn resume_from(take workshop: Workshop) {
   @shop = workshop
   @is_playing = false
-  @advice = advise(@shop)
-  @last_alarm = none
+  @lookout = Lookout(@shop)
 }
 
 fn take_stock() {
-  @advice = advise(@shop)
+  @lookout.take_stock(@shop)
   @saved.set(@shop)
 }
 
 fn tick() {
   @shop.tick()
   if @outcome is none and @shop.now % calendar.ticks_per_season != 0 { return }
-  take_stock()
-  if @advice.is_urgent() { sound_alarm() }
+  @saved.set(@shop)
+  if @lookout.sounds_alarm(@shop) { stop_for_trouble() }
   if @shop.now % ticks_between_checkpoints == 0 { keep_checkpoint() }
 }
 
@@ -112,15 +110,7 @@ fn keep_checkpoint() {
   @checkpoints.set(earlier + [@shop])
 }
 
-// Stops the clock, unless it was stopped for the same reason not long ago.
-fn sound_alarm() {
-  if @last_alarm is some((reason, at))
-      and reason == @advice
-      and @shop.now < at + ticks_between_alarms {
-    return
-  }
-
-  @last_alarm = (@advice, @shop.now)
+fn stop_for_trouble() {
   @is_playing = false
 
   // The advice may be scrolled out of sight.
