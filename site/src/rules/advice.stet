@@ -32,9 +32,7 @@ const nearly_forgotten_percent = 15
 // The most pressing thing comes first.
 pub fn advise(shop: Workshop) -> Advice {
   if shop.outcome() is not none { return :story_is_over }
-  if heel_warning(shop) is some(warning) { return warning }
-  if stranded_step(shop) is some(step) { return :nobody_is_on(step) }
-  if shop.books.purse < -credit_limit / 3 { return :deep_in_debt }
+  if warnings(shop).first() is some(warning) { return warning }
   if shop.now == 0 { return :welcome }
   if Step.all.first_where(step => is_nearly_forgotten(shop, step)) is some(step) {
     return :nearly_forgotten(step)
@@ -45,6 +43,18 @@ pub fn advise(shop: Workshop) -> Advice {
   }
 
   if shop.machines.count_for(:plain) == 0 { :try_a_machine } else { :all_is_even }
+}
+
+// All that could end the story, with the most pressing first. Once the heel is doomed, nothing else
+// matters.
+pub fn warnings(shop: Workshop) -> List<Advice> {
+  var found = List<Advice>()
+  if shop.outcome() is not none { return found }
+  if heel_warning(shop) is some(warning) { found.push(warning) }
+  if found is [:heel_is_doomed(_)] { return found }
+  if stranded_step(shop) is some(step) { found.push(:nobody_is_on(step)) }
+  if shop.books.purse < -credit_limit / 3 { found.push(:deep_in_debt) }
+  found
 }
 
 // The step with by far the biggest pile, if there is one.
