@@ -108,6 +108,15 @@ test "the advice and the bench both point to the heel when it holds everything u
   expect text(tab, ".jammed h2") == "Heel"
 }
 
+test "the advice doesn't call for a machine that isn't made, or hands that have lost the art" {
+  tab = open_saved(Player { heel_turners: 6, mix: 0, best_mark: 3 }.play_until(1922))
+  tab.click("All")
+  play_until(tab, "Spring 1924")
+  expect text(tab, "#bench-leg .knowers, #bench-leg .offer") == "A lost art | There's none faster"
+  expect text(tab, "#advice b") == "The leg is holding everything up."
+  expect text(tab, "#advice span") == "A fancy leg takes twice as long, so knit fewer fancy socks."
+}
+
 test "the mills that the news tells of can be seen through the windows" {
   tab = open_saved(Player { heel_turners: 2 }.play_until(1900))
   expect text(tab, "#news li").starts_with("1900 The cycling craze is over. A third mill opens.")
