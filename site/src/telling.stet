@@ -2,8 +2,10 @@
 import ./rules/advice { Advice }
 import ./rules/calendar
 import ./rules/history
+import ./rules/knitter { Knitter }
 import ./rules/machines
 import ./rules/news { Entry }
+import ./rules/sock { Step }
 import ./rules/village { Person }
 import ./rules/workshop { Workshop, credit_limit }
 import ./words { pounds }
@@ -45,16 +47,7 @@ pub fn counsel(advice: Advice, shop: Workshop) -> (Text, Text) {
       "Fancy legs are piling up, and the frame can't knit them.",
       "Put more hands to legs, or knit fewer fancy socks.",
     )
-    :bottleneck(step) => (
-      "The {step.name} is holding everything up.",
-      if machines.is_made_for(step) {
-        "A faster machine or more hands there would clear the pile."
-      } else if shop.crew.knitters.all(knitter => knitter.knows(step)) {
-        "No machine can help, and everyone knows how already. Only practice will speed it up."
-      } else {
-        "No machine can help. Teach more people to {step.verb}, and keep them at it."
-      },
-    )
+    :bottleneck(step) => ("The {step.name} is holding everything up.", remedy(step, shop))
     :try_a_machine => (
       "With every step done by hand, the piles stay about even.",
       "Buy a machine, and see where the socks heap up instead.",
@@ -63,6 +56,30 @@ pub fn counsel(advice: Advice, shop: Workshop) -> (Text, Text) {
       "No one step is holding up the rest.",
       "It's a good time to see who retires next, and what they'll take with them.",
     )
+  }
+}
+
+// What could clear the pile at a step, of the things that are still open to the player.
+fn remedy(step: Step, shop: Workshop) -> Text {
+  if not machines.is_made_for(step) { return remedy_by_hand(step, shop.crew.knitters) }
+  is_on_sale = shop.machines.next_for(step) is some(model) and model.first_sold <= shop.year()
+  match (is_on_sale, shop.crew.knows(step)) {
+    (true, true) => "A faster machine or more hands there would clear the pile."
+    (true, false) => "Nobody can do it by hand, but a faster machine would clear the pile."
+    (false, true) => "There's no better machine to buy, so put more hands there."
+    _ if step == :leg and shop.mix > 0 =>
+      "A fancy leg takes twice as long, so knit fewer fancy socks."
+    else => "Nobody can do it by hand, and there's no better machine to buy."
+  }
+}
+
+fn remedy_by_hand(step: Step, knitters: [Knitter]) -> Text {
+  if knitters.all(knitter => knitter.takes_on(step)) {
+    "No machine can help, and everyone knows how already. Only practice will speed it up."
+  } else if knitters.all(knitter => knitter.knows(step)) {
+    "No machine can help, so put more hands there."
+  } else {
+    "No machine can help. Teach more people to {step.verb}, and keep them at it."
   }
 }
 
