@@ -1,7 +1,8 @@
 // What someone with only a keyboard can find out.
 import test_tabs { css, wait }
 
-import ./playing { open_game, text }
+import ./playing { open_game, open_saved, text }
+import ./rules/players { Player }
 
 with test_tabs
 
@@ -17,4 +18,16 @@ test "the keyboard finds what a machine does before it can be afforded, and what
 
   expect tips.any(tip => tip.starts_with("Does 40 legs a year"))
   expect tips.has("A fancy leg takes twice as long, and most frames can't knit one.")
+}
+
+test "Tab reaches everything that has a tooltip" {
+  set_time_limit(120s)
+  tab = open_saved(Player { heel_turners: 5, best_mark: 3 }.play_until(each(1880, 1896, 1915)))
+  var reached = 0
+  while tab.count(css(".records :focus")) == 0 {
+    tab.press("tab")
+    reached += tab.count(css("[data-tip]:focus"))
+  }
+
+  expect reached == tab.count(css("[data-tip]"))
 }
