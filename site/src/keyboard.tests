@@ -31,3 +31,10 @@ test "Tab reaches everything that has a tooltip" {
 
   expect reached == tab.count(css("[data-tip]"))
 }
+
+test "pressing Enter on a machine that can't be afforded buys nothing" {
+  tab = open_game()
+  tab.focus("Buy the treadle frame for £260")
+  tab.press("enter")
+  expect text(tab, "#purse") == "£120" and tab.count(css(".mark-1")) == 0
+}

@@ -40,7 +40,7 @@ p { margin: 0; color: var(--faint-ink); font-size: 0.78rem; line-height: 1.2 }
 }
 
 .offer button:hover { background: #2d5528 }
-.offer button:disabled { border: 1px dashed #b8a582; background: none; color: var(--faint-ink); opacity: 1 }
+.offer button:is(:disabled, [aria-disabled="true"]) { border: 1px dashed #b8a582; background: none; color: var(--faint-ink); opacity: 1 }
 
 section > svg { display: block; width: 100%; max-height: 150px; margin-top: auto }
 

@@ -78,11 +78,13 @@ view Offer(step: Step) {
     if game.shop.year() < model.first_sold {
       <p>"A faster one comes in {model.first_sold}"</p>
     } else {
+      // One that can't be afforded still takes the focus, so that its tip can be read.
       <button
         class="small"
         aria-label="Buy the {model.name} for {pounds(model.price)}"
         data-tip={sales_pitch(model)}
-        disabled={not game.shop.can_buy(model) or game.outcome is not none}
+        aria-disabled={not game.shop.can_buy(model)}
+        disabled={game.outcome is not none}
         on.click={buy()}
       >
         <span>"Buy {model.name}"</span>

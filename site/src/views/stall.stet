@@ -45,17 +45,13 @@ pub view Stall() {
 view MixChooser() {
   <div class="mix">
     if game.shop.can_make_fancy() {
-      <span
-        id="mix-label"
-        data-tip="A fancy leg takes twice as long, and most frames can't knit one."
-      >
-        "Fancy socks"
-      </span>
+      <span id="mix-label">"Fancy socks"</span>
       <div class="segmented" role="group" aria-labelledby="mix-label">
         for mix in mixes {
           <button
             class="small"
             aria-pressed={game.shop.mix == mix}
+            data-tip="A fancy leg takes twice as long, and most frames can't knit one."
             disabled={game.outcome is not none}
             on.click={game.set_mix(mix)}
           >
