@@ -96,6 +96,8 @@ pub fn Books.sell_pair(edit self, style: Style, price: Int) {
 }
 
 pub fn Books.pay(edit self, expense: Expense, amount: Int) {
+  // Otherwise a payment could bring money in.
+  proved require amount >= 0
   claim @purse == old @purse - amount
 
   @current.expenses[Int(expense)] += amount

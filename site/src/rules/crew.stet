@@ -89,6 +89,10 @@ pub spec fn Crew.has_same_skills_as(self, before: Crew) -> Bool {
   }
 }
 
+pub spec fn Crew.differs_only_at(self, before: Crew, chair: Chair) -> Bool {
+  every other: Chair { other == chair or @knitters[other] == before.knitters[other] }
+}
+
 pub spec fn Crew.has_gained_no_step(self, before: Crew) -> Bool {
   every step: Step {
     if @knows(step) { before.knows(step) }
@@ -154,17 +158,19 @@ pub spec fn Crew.could_learn(self, pupil: Chair, step: Step) -> Bool {
     and any teacher: Chair { @is_available(teacher, pupil, step) }
 }
 
+pub spec fn Crew.is_best_teacher(self, teacher: Chair, pupil: Chair, step: Step) -> Bool {
+  @is_available(teacher, pupil, step) and every other: Chair {
+    if @is_available(other, pupil, step) {
+      @skill(other, step).level <= @skill(teacher, step).level
+    }
+  }
+}
+
 // The most skilled person who could teach this knitter the step. A teacher has one apprentice at a
 // time, and isn't an apprentice too.
 pub fn Crew.teacher_for(self, pupil: Chair, step: Step) -> Chair fails Obstacle {
   claim succeeds == @could_learn(pupil, step)
-  claim if succeeds {
-    @is_available(result, pupil, step) and every other: Chair {
-      if @is_available(other, pupil, step) {
-        @skill(other, step).level <= @skill(result, step).level
-      }
-    }
-  }
+  claim if succeeds { @is_best_teacher(result, pupil, step) }
 
   if @knitters[pupil].knows(step) { fail Obstacle.already_knows }
   if not @knows(step) { fail Obstacle.nobody_knows }

@@ -53,6 +53,8 @@ pub type Workshop {
   claim every pub method except [tick] { @floor.has_same_socks_as(old @floor) }
   claim every pub method except [tick] { @crew.has_same_skills_as(old @crew) }
   claim every pub method except [tick] { @market == old @market and @now == old @now }
+  // A decision changes nobody's duty but that of the knitter whom it's about.
+  claim every pub method except [tick, assign, set_free] { @crew == old @crew }
   // Each pair is sold once, as it's finished, and nothing else brings money in.
   claim every pub method {
     pairs = @floor.pairs_made - old @floor.pairs_made
@@ -113,7 +115,7 @@ pub fn Workshop.set_mix(edit self, mix: Mix) {
 }
 
 pub fn Workshop.set_free(edit self, chair: Chair) {
-  claim @crew.knitters[chair].duty == :free
+  claim @crew.knitters[chair].duty == :free and @crew.differs_only_at(old @crew, chair)
 
   @crew.set_free(chair)
   jobs.share_out(edit @floor, @crew, @machines)
@@ -124,7 +126,13 @@ pub fn Workshop.assign(edit self, chair: Chair, step: Step) fails crew.Obstacle 
   spec knows_step = (old @crew).skill(chair, step).level > 0
   claim succeeds == (knows_step or (old @crew).could_learn(chair, step))
   claim if succeeds and knows_step { @crew.knitters[chair].duty == :posted(step) }
-  claim if succeeds and not knows_step { @crew.knitters[chair].lesson()?.step == step }
+  claim if succeeds and not knows_step {
+    @crew.knitters[chair].lesson() is some(lesson)
+      and lesson.step == step
+      and (old @crew).is_best_teacher(lesson.teacher, chair, step)
+  }
+
+  claim if fails { identical(self, old self) } else { @crew.differs_only_at(old @crew, chair) }
 
   if @crew.knitters[chair].knows(step) {
     @crew.post(chair, step)
