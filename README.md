@@ -19,6 +19,19 @@ It's written in Stet, whose pages are experimental, and it has only been tried i
     stet test           # runs the tests, some of which need Chromium
     stet release        # writes the site to site/dist
 
+## Questions for the owner
+
+- The brief says that skills leave with retiring workers, but only the heel does. An heir arrives at 30
+  in a step that their parent had at 2. Should a faded skill pass down weaker, or not at all?
+- The ending opens by itself, and its "Start again" erases the game and the years to go back to with
+  one press. "Go back" also replaces the game at once. Should they ask first, as the masthead does?
+- A save that can't be read gives a new workshop without a word. Should the page say so, and offer
+  the last fifth year?
+- The goal is to reach 1930 "with money in the purse", but owing up to £250 counts as lasting too.
+  Should it be a loss?
+- When the story ends partway through a year, the ledger and the charts leave that year out, so they
+  don't add up to the last purse. Should it have a row?
+
 ## Where the brief was silent
 
 - A knitter who's posted to a step isn't free for other steps, and waits if its pile is empty. When
@@ -32,6 +45,10 @@ It's written in Stet, whose pages are experimental, and it has only been tried i
 - If nobody and no machine can knit a fancy leg, the fancy socks that still need one are unraveled.
 - The story ends early if the heel or the foot is lost, or if the workshop owes over £250. You can
   then go back to one of the last few fifth years.
+- The clock stops at a season's end if the heel will retire within four years with no successor, if
+  the knitter whom it depends on is forgetting it, if nobody will take a waiting sock, or if the debt
+  is over £83. It stops again every year and a half while the trouble lasts, and sooner if one other
+  than debt was mended and comes back. Once the heel can't be saved, it doesn't stop for any of them.
 - Two tabs share one game. A tab stops its clock when the other saves.
 
 ## The rules, and how they're kept
@@ -50,6 +67,7 @@ whole workshop, in workshop.stet, and rest on the files that are named here.
 | After every tick and every decision, everyone who holds a sock can do it, and nobody is idle while one that they can do is waiting. | jobs.stet |
 | A worker who takes a job takes the longest waiting one that they can do. Posted knitters choose first, then machines, then free knitters. | jobs.stet |
 | Every apprentice has a teacher who still has the skill, has no other apprentice and isn't one. An apprenticeship is granted just when there's such a teacher and the pupil isn't teaching, and the most skilled teacher gets it. | crew.stet |
+| Posting, apprenticing or freeing a knitter changes nobody else's duty, and no other decision changes anyone's. | workshop.stet |
 | A knitter learns a step only as an apprentice, at the tick that completes their lessons. Once nobody knows a step, nothing that happens in that workshop brings it back. | promises.stet, crew.stet |
 | A chair goes to the next generation in the year that its knitter retires, and at no other time. The heir arrives as a beginner at just the steps given above, and never at the heel. | promises.stet, crew.stet |
 | A tick raises the skill that a knitter is using, until it's mastered. A season's end takes two points from every skill that hasn't been used or taught for half a year, and from no other. More skill is never slower. | promises.stet, skill.stet |
@@ -68,13 +86,16 @@ These are only tested.
 - That the floor is kept full, with matching pairs in the chosen mix, and that hopeless fancy socks do
   get unraveled.
 - That a retiring knitter's sock goes back to the pile and not straight to their heir, that their
-  apprentice gets another teacher if there is one, and that nobody's duty changes without a reason.
+  apprentice gets another teacher if there is one, and that a tick changes no duty without a reason.
 - That each sale is booked under its pair's own style, how the mills and the demand move prices, and
   how the stalls clear.
-- The costs of wool, wages and upkeep, the yearly accounts, the chronicle, the advice and the epilogue.
+- The costs of wool, wages and upkeep, the yearly accounts, the chronicle and the epilogue.
+- The advice and the alarms. Generated games check that the heel is never lost without a warning in
+  time, that the clock stops for every trouble, and that the remedy for a pile is one that's open.
 - The game's balance. Whole games are played in several ways, and the tests check that the heel's
   share of the handwork grows with each set of machines, and that machines need enough heel turners to pay.
-- Saving, and all that the page shows. Page tests read back its figures, piles and charts.
+- Saving, and all that the page shows. Page tests read back its figures, piles and charts, and Tab
+  to every tooltip.
 
 referee.tests checks a tick's stitches, orders, sales, costs and duties, and games.tests has it watch every
 tick of generated games. Some begin in 1880, some a season before a turning point such as a teacher's
