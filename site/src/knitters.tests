@@ -87,3 +87,22 @@ test "a knitter with nothing to do dozes" {
   play_until(tab, "Spring 1881")
   expect tab.count(css("#seat-0 .snore")) == 1 and tab.count(css("#seat-0 .sock")) == 0
 }
+
+test "what a parent has let fade comes down to their heir faded" {
+  set_time_limit(120s)
+  tab = open_game()
+  tab.click("Post Martha to heels")
+  play_until(tab, "Winter 1885")
+  expect text(tab, "#seat-0 .skill:not(.heel) .figure") == "↓16 | ↓21 | ↓16 | ↓26"
+  play_until(tab, "Spring 1886")
+  expect text(tab, "#seat-0 h3, #seat-0 .figure") == "Edith Alderson | 14 | 19 | learn | 30 | 24"
+}
+
+test "a skilled parent's heir arrives as a beginner" {
+  tab = open_saved(Player {}.play_until(1883))
+  play_until(tab, "Winter 1883")
+  figures = tab.texts(css("#seat-6 .figure")).filter_map(figure => figure.replace("↓", "").to_int())
+  expect figures.count(figure => figure > 60) == 4
+  play_until(tab, "Spring 1884")
+  expect text(tab, "#seat-6 h3, #seat-6 .figure") == "Clara Sedgwick | 30 | 30 | learn | 30 | 30"
+}
