@@ -5,7 +5,7 @@ import ./calendar
 import ./floor { Chair, chair_count, chairs }
 import ./knitter { Knitter, Lesson, seasons_to_learn }
 import ./news { News, Teaching }
-import ./skill { Skill, beginner }
+import ./skill { Skill }
 import ./sock { Step }
 
 pub type Crew { pub readonly knitters: List<Knitter> }
@@ -24,6 +24,14 @@ pub type Crew { pub readonly knitters: List<Knitter> }
   claim every method {
     every chair in 0..chair_count {
       every step: Step { is_fairly_known(old @knitters, @knitters, chair, step) }
+    }
+  }
+  // An heir never arrives better at a step than the person whom they picked it up from.
+  claim every method {
+    every chair: Chair {
+      @knitters[chair].person == old @knitters[chair].person or every step: Step {
+        (old self).could_pass_on(chair, step, @skill(chair, step).level)
+      }
     }
   }
 
@@ -255,11 +263,29 @@ fn Crew.fade(edit self, chair: Chair, step: Step, now: Int, edit news: List<News
   if not @knows(step) { news.push(:died_out(step)) }
 }
 
-spec fn Crew.is_picked_up_at_home(self, chair: Chair, step: Step) -> Bool {
+// Whether the heir to a chair can pick up a step from this knitter.
+spec fn can_pick_up_from(source: Chair, chair: Chair, step: Step) -> Bool {
   match step {
     :heel => false
-    :foot => @knows(:foot)
-    :cuff | :leg | :toe => @skill(chair, step).level > 0
+    :foot => true
+    :cuff | :leg | :toe => source == chair
+  }
+}
+
+// An heir has the best level of those whom they can pick the step up from, or 30 if that's lower.
+spec fn Crew.hands_down(self, chair: Chair, step: Step, level: Int) -> Bool {
+  has_source = any source: Chair {
+    can_pick_up_from(source, chair, step) and level == min(@skill(source, step).level, 3_000)
+  }
+
+  (level == 0 or has_source) and every source: Chair {
+    if can_pick_up_from(source, chair, step) { level >= min(@skill(source, step).level, 3_000) }
+  }
+}
+
+spec fn Crew.could_pass_on(self, chair: Chair, step: Step, level: Int) -> Bool {
+  level == 0 or any source: Chair {
+    can_pick_up_from(source, chair, step) and level <= @skill(source, step).level
   }
 }
 
@@ -270,8 +296,7 @@ pub fn Crew.retire_if_due(edit self, chair: Chair, now: Size, edit news: List<Ne
   claim if (old self).has_able_teachers() { @has_able_teachers() }
   claim if is_due {
     @knitters[chair].person.generation == was.generation + 1 and every step: Step {
-      @skill(chair, step).level
-        == if (old self).is_picked_up_at_home(chair, step) { beginner } else { 0 }
+      (old self).hands_down(chair, step, @skill(chair, step).level)
     }
   } else {
     identical(self, old self)

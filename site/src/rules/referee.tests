@@ -7,7 +7,7 @@ import ./jobs
 import ./knitter { Lesson }
 import ./news { News, Teaching }
 import ./orders
-import ./skill { beginner, fade_per_season }
+import ./skill { beginner }
 import ./sock { Design, Sock, Step, Style }
 import ./workshop { Workshop }
 
@@ -168,10 +168,7 @@ fn check_people(before: Workshop, shop: Workshop) {
     expect told.has(:retired(was.person)) == (knitter.person != was.person)
     if knitter.person != was.person {
       expect knitter.duty == :free and knitter.knows(:foot) == shop.crew.knows(:foot)
-      for step in [Step.cuff, :leg, :toe] {
-        if was.skill(step).level > fade_per_season { expect knitter.skill(step).level == beginner }
-      }
-
+      check_heir(before, shop, chair)
       continue
     }
 
@@ -185,6 +182,28 @@ fn check_people(before: Workshop, shop: Workshop) {
       :learning(lesson) => check_lesson(before, shop, chair, lesson, told)
     }
   }
+}
+
+fn check_heir(before: Workshop, shop: Workshop, chair: Chair) {
+  for step in Step.all {
+    shown = match step {
+      :heel => 0
+      :foot => chairs.map(other => level_at_seasons_end(before, other, :foot)).max() else 0
+      :cuff | :leg | :toe => level_at_seasons_end(before, chair, step)
+    }
+
+    expect shop.crew.knitters[chair].skill(step).level == min(shown, beginner)
+  }
+}
+
+// What a knitter's level comes to once the season's last tick has been worked, and skills have faded.
+fn level_at_seasons_end(before: Workshop, chair: Chair, step: Step) -> Int {
+  (knitter, now) = (before.crew.knitters[chair], before.now + 1)
+  if knitter.lesson()?.step == step and knitter.ticks_left_to_learn(step) == 1 { return beginner }
+  var skill = knitter.skill(step)
+  if before.floor.in_hand.get(:knitter(chair))?.step == step { skill.practice(now) }
+  if before.crew.pupil_of(chair)?.lesson()?.step != step { skill.pass_season(now) }
+  skill.level
 }
 
 fn check_lesson(before: Workshop, shop: Workshop, pupil: Chair, lesson: Lesson, told: [News]) {
