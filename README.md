@@ -21,8 +21,6 @@ It's written in Stet, whose pages are experimental, and it has only been tried i
 
 ## Questions for the owner
 
-- The brief says that skills leave with retiring workers, but only the heel does. An heir arrives at 30
-  in a step that their parent had at 2. Should a faded skill pass down weaker, or not at all?
 - The ending opens by itself, and its "Start again" erases the game and the years to go back to with
   one press. "Go back" also replaces the game at once. Should they ask first, as the masthead does?
 - A save that can't be read gives a new workshop without a word. Should the page say so, and offer
@@ -40,8 +38,10 @@ It's written in Stet, whose pages are experimental, and it has only been tried i
 - The workshop keeps up to 48 socks under way, and buys wool for a pair whenever there's room.
 - A teacher has one apprentice at a time, and knits at half speed. Lessons that are interrupted still
   count, and another teacher takes over from one who retires, if any is available.
-- An heir arrives as a beginner at whatever their parent still knew, and at the foot if anyone knows
-  it. Nobody arrives knowing the heel.
+- At the cuff, leg and toe, an heir arrives with their parent's level or 30, whichever is lower. At the
+  foot it's the best level in the workshop, the parent's included, or 30, whichever is lower. Levels
+  are taken after that season's fading, and the heir's skills are fresh. Nobody arrives knowing the
+  heel. A finished apprenticeship gives 30.
 - If nobody and no machine can knit a fancy leg, the fancy socks that still need one are unraveled.
 - The story ends early if the heel or the foot is lost, or if the workshop owes over £250. You can
   then go back to one of the last few fifth years.
@@ -69,7 +69,7 @@ whole workshop, in workshop.stet, and rest on the files that are named here.
 | Every apprentice has a teacher who still has the skill, has no other apprentice and isn't one. An apprenticeship is granted just when there's such a teacher and the pupil isn't teaching, and the most skilled teacher gets it. | crew.stet |
 | Posting, apprenticing or freeing a knitter changes nobody else's duty, and no other decision changes anyone's. | workshop.stet |
 | A knitter learns a step only as an apprentice, at the tick that completes their lessons. Once nobody knows a step, nothing that happens in that workshop brings it back. | promises.stet, crew.stet |
-| A chair goes to the next generation in the year that its knitter retires, and at no other time. The heir arrives as a beginner at just the steps given above, and never at the heel. | promises.stet, crew.stet |
+| A chair goes to the next generation in the year that its knitter retires, and at no other time. The heir arrives with just the levels given above, never better at a step than the person whom they picked it up from, and never knowing the heel. | promises.stet, crew.stet |
 | A tick raises the skill that a knitter is using, until it's mastered. A season's end takes two points from every skill that hasn't been used or taught for half a year, and from no other. More skill is never slower. | promises.stet, skill.stet |
 | More machines, or more socks on the stalls, never raise a price, and a pair always fetches at least £1. With no mills or machines, 80 plain pairs or 20 fancy ones halve their price. | market.stet |
 | Each machine that's bought weighs on the plain price like two pairs on the stalls. Only the last frame does so on the fancy price. | market.stet, workshop.stet |
@@ -85,6 +85,7 @@ These are only tested.
 - How many stitches a worker adds in a tick, how fast practice tells, and that a teacher is slowed.
 - That the floor is kept full, with matching pairs in the chosen mix, and that hopeless fancy socks do
   get unraveled.
+- That the levels which an heir picks up are those after that season's fading.
 - That a retiring knitter's sock goes back to the pile and not straight to their heir, that their
   apprentice gets another teacher if there is one, and that a tick changes no duty without a reason.
 - That each sale is booked under its pair's own style, how the mills and the demand move prices, and

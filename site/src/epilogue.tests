@@ -19,5 +19,5 @@ test "a workshop that lasts is told who still turns the heel, and what has been 
 }
 
 expect told(Player { heel_turners: 2, mix: 0 })
-  == "The bank shuts the door. The workshop owed £263. Edith and Florrie can still turn a heel, "
+  == "The bank shuts the door. The workshop owed £288. Edith and Florrie can still turn a heel, "
     + "but only for the family now."

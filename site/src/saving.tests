@@ -13,6 +13,16 @@ test "a workshop reads back just as it was saved" {
   expect json.try_decode<Workshop>(json.encode(shop)) == shop
 }
 
+// This was saved when every heir arrived at 30. Martha's cuff had faded to 14.
+const older_save: Str = embed "older_save.json"
+
+test "a game from before heirs could arrive with faded skills opens as it was saved" {
+  tab = open_game()
+  tab.store(:local, "workshop", older_save)
+  tab.reload()
+  expect text(tab, "#date, #seat-0 .figure") == "Spring 1886 | 30 | 30 | learn | 30 | 30"
+}
+
 // Jonas can't turn a heel, and Agnes is teaching Tom.
 test "a save isn't read if an apprentice's teacher lacks the skill, or has another apprentice" {
   var shop = Workshop()

@@ -5,7 +5,7 @@ import ./calendar
 import ./floor { Chair, chair_count, chairs }
 import ./knitter { Knitter, Lesson, seasons_to_learn }
 import ./news { News, Teaching }
-import ./skill { Skill }
+import ./skill { Level, Skill }
 import ./sock { Step }
 
 pub type Crew { pub readonly knitters: List<Knitter> }
@@ -121,6 +121,13 @@ pub fn Crew.knows(self, step: Step) -> Bool {
 
 pub fn Crew.who_knows(self, step: Step) -> List<Knitter> {
   @knitters.filter(knitter => knitter.knows(step))
+}
+
+fn Crew.best_level(self, step: Step) -> Level {
+  claim any chair: Chair { @skill(chair, step).level == result }
+  claim every chair: Chair { @skill(chair, step).level <= result }
+
+  @knitters.map(knitter => knitter.skill(step).level).max() else panic("the chairs are never empty")
 }
 
 // The generation that holds most of the chairs. When it's even, that's the younger one.
@@ -316,7 +323,7 @@ pub fn Crew.retire_if_due(edit self, chair: Chair, now: Size, edit news: List<Ne
   person = @knitters[chair].person
   if person.retires_in() != calendar.year_at(now) { return }
   heir = person.heir() else panic("the last generation doesn't retire")
-  @knitters[chair] = @knitters[chair].succeeded_by(heir, @knows(:foot), now)
+  @knitters[chair] = @knitters[chair].succeeded_by(heir, @best_level(:foot), now)
   news.push(:retired(person))
   @replace_teacher(chair, edit news)
 }

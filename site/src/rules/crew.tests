@@ -4,6 +4,7 @@ const agnes: Chair = 2
 const betty: Chair = 3
 const tom: Chair = 4
 const hannah: Chair = 5
+const nan: Chair = 6
 const polly: Chair = 7
 
 fn names(knitters: [Knitter]) -> List<Text> { knitters.map(knitter => knitter.person.name()) }
@@ -48,6 +49,17 @@ test "an heir begins at what their parent knew, but for the heel" {
   expect names(crew.knitters[..2]) == ["Edith", "Walter"]
   expect percents(crew.knitters[martha]) == [30, 30, 0, 30, 30]
   expect percents(crew.knitters[jonas]) == [30, 30, 0, 30, 0]
+}
+
+// Martha's skills begin at 60, 65, 85, 60 and 70, and Nan's at 55, 75, 0, 65 and 60. Nobody is
+// better at the foot than Nan.
+test "once every foot has faded, an heir gets the best that's left, even if it's their parent's" {
+  var crew = Crew(), news = List<News>()
+  for season in 2..=26 { crew.pass_season(season * 100, edit news) }
+  begin_year(edit crew, 1884, edit news)
+  expect percents(crew.knitters[nan]) == [5, 25, 0, 15, 10]
+  begin_year(edit crew, 1886, edit news)
+  expect percents(crew.knitters[martha]) == [10, 15, 0, 15, 20]
 }
 
 test "with no apprentices, the heel leaves with Hannah in 1896" {

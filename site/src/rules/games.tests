@@ -62,7 +62,7 @@ fn season_before(player: Player, tick: Int) -> Workshop {
 // The frame does the plain legs, and those who could knit a fancy one are kept from it.
 fn forgetting_the_leg() -> Workshop {
   player = Player { heel_turners: 5, mix: 0, best_mark: 2 }
-  var shop = player.play_until(1901)
+  var shop = player.play_until(1902)
   while shop.outcome() is none {
     for knitter in shop.crew.who_knows(:leg) {
       if knitter.lesson() is none {
@@ -90,7 +90,7 @@ fn eve_of(turning: Turning) -> Workshop {
     }
     :heel_is_lost => season_before(Player { best_mark: 1 }, calendar.start_of(1896))
     :steam_arrives => season_before(thriving, calendar.start_of(1896))
-    :toe_is_lost => season_before(thriving, 9000)
+    :toe_is_lost => season_before(thriving, 8800)
     :leg_is_lost => forgetting_the_leg()
     :bank_forecloses => {
       player = Player { heel_turners: 2, mix: 0 }

@@ -67,22 +67,22 @@ pub fn Knitter.takes_on(self, step: Step) -> Bool {
 }
 
 // Who takes over the chair. At home they've picked up the beginnings of what their parent still
-// knew, and the foot from any neighbor, but a heel is only ever learned in the workshop.
-pub fn Knitter.succeeded_by(self, heir: Person, foot_is_known: Bool, now: Int) -> Knitter {
+// knew, and the foot from whoever knits it best, but a heel is only ever learned in the workshop.
+pub fn Knitter.succeeded_by(self, heir: Person, best_foot: Level, now: Int) -> Knitter {
   claim not result.knows(:heel)
   claim every step: Step {
-    if result.knows(step) { @knows(step) or (step == :foot and foot_is_known) }
+    result.skill(step).level <= if step == :foot { best_foot } else { @skill(step).level }
   }
 
   claim every step: Step { result.skill(step).level <= beginner }
 
-  cuff = picked_up(@knows(:cuff), now)
-  leg = picked_up(@knows(:leg), now)
-  foot = picked_up(foot_is_known, now)
-  toe = picked_up(@knows(:toe), now)
+  cuff = picked_up(@skill(:cuff).level, now)
+  leg = picked_up(@skill(:leg).level, now)
+  foot = picked_up(best_foot, now)
+  toe = picked_up(@skill(:toe).level, now)
   Knitter { person: heir, skills: [cuff, leg, Skill {}, foot, toe] }
 }
 
-fn picked_up(was_shown: Bool, now: Int) -> Skill {
-  Skill { level: if was_shown { beginner } else { 0 }, last_used: now }
+fn picked_up(shown: Level, now: Int) -> Skill {
+  Skill { level: min(shown, beginner), last_used: now }
 }

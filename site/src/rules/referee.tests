@@ -196,7 +196,8 @@ fn check_heir(before: Workshop, shop: Workshop, chair: Chair) {
   }
 }
 
-// What a knitter's level comes to once the season's last tick has been worked, and skills have faded.
+// What a knitter's level comes to once the season's last tick has been worked, and skills have
+// faded.
 fn level_at_seasons_end(before: Workshop, chair: Chair, step: Step) -> Int {
   (knitter, now) = (before.crew.knitters[chair], before.now + 1)
   if knitter.lesson()?.step == step and knitter.ticks_left_to_learn(step) == 1 { return beginner }

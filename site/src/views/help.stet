@@ -24,8 +24,8 @@ pub view Help(on.close) {
         "while knitting at half speed. The heel takes two years. Once nobody knows a step, it's lost for good."
       </Topic>
       <Topic title="Generations">
-        "When a knitter retires, their child takes the chair. The child is a beginner at the foot, and "
-        "at whatever their parent still knew, but never at the heel."
+        "When a knitter retires, their child takes the chair. The child has their parent's skill at "
+        "the cuff, leg and toe, and the workshop's best at the foot, but no more than 30, and never the heel."
       </Topic>
       <Topic title="Machines">
         "There are machines for cuffs, legs and toes, with faster ones in 1896 and 1912. The neighbors "
