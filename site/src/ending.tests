@@ -53,3 +53,29 @@ test "starting again in the middle of a game asks first" {
   tab.click("Start afresh")
   expect text(tab, "#purse") == "£120" and tab.count(css(".mark-1")) == 0
 }
+
+test "the ending asks before it starts again or goes back, and declining changes nothing" {
+  set_time_limit(120s)
+  tab = open_game()
+  play_until(tab, "Spring 1896")
+  at_the_end =
+    "Spring 1896 | £834 | Look round | Go back to 1885 | Go back to 1890 | " + "Start again in 1880"
+
+  tab.click("Start again in 1880")
+  expect text(tab, "#date") == "Spring 1896"
+  expect tab.is_visible("This workshop, its records and every year to go back to will be gone.")
+  tab.click("Cancel")
+  tab.click("Go back to 1890")
+  expect tab.is_visible(
+    "All that has happened since Spring 1890 will be gone, with any later year to go back to."
+  )
+  tab.press("escape")
+  expect tab.count(css(".confirm")) == 0
+  expect text(tab, "#date, #purse, .ending footer button") == at_the_end
+  tab.reload()
+  expect text(tab, "#date, #purse, .ending footer button") == at_the_end
+
+  tab.click("Go back to 1890")
+  tab.click("Go back")
+  expect text(tab, "#date, #purse") == "Spring 1890 | £862" and tab.count(css("dialog")) == 0
+}
