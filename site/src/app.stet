@@ -15,6 +15,18 @@ import ./views/seat { Seat }
 import ./views/stall { Stall }
 import ./views/threads { Threads }
 
+// No game, and no year to go back to, is erased or replaced until the player has agreed to it.
+claim before game.start_again() { dialog.confirm returned true }
+claim before game.go_back_to(_) { dialog.confirm returned true }
+claim never uses game.resume_from except [game.start_again, game.go_back_to, game.follow_other_tab]
+
+claim never uses Storage.set except [
+  game.start_again,
+  game.go_back_to,
+  game.save,
+  game.keep_checkpoint,
+]
+
 view Page() {
   <div class="light game" class.running={game.is_running} on.keydown={keys.press(event)}>
     <Masthead/>

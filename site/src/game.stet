@@ -46,7 +46,7 @@ pub fn toggle_clock() {
 
 pub fn pause() {
   @is_playing = false
-  @saved.set(@shop)
+  save()
 }
 
 pub fn set_pace(chosen: Pace) { @pace = chosen }
@@ -74,12 +74,12 @@ pub fn set_mix(mix: Mix) {
 pub fn start_again() {
   @checkpoints.set([])
   resume_from(Workshop())
-  @saved.set(@shop)
+  save()
 }
 
 pub fn go_back_to(year: Int) {
   resume_from(@checkpoints.value.first_where(copied => copied.year() == year) else return)
-  @saved.set(@shop)
+  save()
 }
 
 // Two tabs would otherwise play two games, and each would save over the other.
@@ -91,15 +91,17 @@ fn resume_from(take workshop: Workshop) {
   @lookout = Lookout(@shop)
 }
 
+fn save() { @saved.set(@shop) }
+
 fn take_stock() {
   @lookout.take_stock(@shop)
-  @saved.set(@shop)
+  save()
 }
 
 fn tick() {
   @shop.tick()
   if @outcome is none and @shop.now % calendar.ticks_per_season != 0 { return }
-  @saved.set(@shop)
+  save()
   if @lookout.sounds_alarm(@shop) { stop_for_trouble() }
   if @shop.now % ticks_between_checkpoints == 0 { keep_checkpoint() }
 }
