@@ -21,8 +21,6 @@ It's written in Stet, whose pages are experimental, and it has only been tried i
 
 ## Questions for the owner
 
-- The ending opens by itself, and its "Start again" erases the game and the years to go back to with
-  one press. "Go back" also replaces the game at once. Should they ask first, as the masthead does?
 - A save that can't be read gives a new workshop without a word. Should the page say so, and offer
   the last fifth year?
 - The goal is to reach 1930 "with money in the purse", but owing up to £250 counts as lasting too.
@@ -45,11 +43,14 @@ It's written in Stet, whose pages are experimental, and it has only been tried i
 - If nobody and no machine can knit a fancy leg, the fancy socks that still need one are unraveled.
 - The story ends early if the heel or the foot is lost, or if the workshop owes over £250. You can
   then go back to one of the last few fifth years.
+- Starting again and going back both ask first, and say what will be lost. Declining, or pressing
+  Escape, changes nothing and leaves the ending open. No game, and no year to go back to, is erased
+  or replaced until the player has agreed to it.
 - The clock stops at a season's end if the heel will retire within four years with no successor, if
   the knitter whom it depends on is forgetting it, if nobody will take a waiting sock, or if the debt
   is over £83. It stops again every year and a half while the trouble lasts, and sooner if one other
   than debt was mended and comes back. Once the heel can't be saved, it doesn't stop for any of them.
-- Two tabs share one game. A tab stops its clock when the other saves.
+- Two tabs share one game. When one saves, the other stops its clock and withdraws any question.
 
 ## The rules, and how they're kept
 

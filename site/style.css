@@ -29,6 +29,7 @@ body {
 .toasts { --toasts-inset: 62px 1rem auto auto }
 
 h1, h2, h3 { margin: 0; font-family: var(--font-heading) }
+.confirm h2 { margin-bottom: 16px }
 
 .yarn-madder { --yarn: #c2493a; --dark-yarn: #7e2a20 }
 .yarn-indigo { --yarn: #41679f; --dark-yarn: #253d66 }

@@ -1,7 +1,7 @@
 // How a game ends, and begins again.
 import test_tabs { css, wait }
 
-import ./playing { open_game, play_until, text }
+import ./playing { open_ending, open_game, play_until, text }
 
 with test_tabs
 
@@ -25,6 +25,7 @@ test "with no apprentices the story ends in 1896, and nothing more can be done b
 
   tab.click("How it ended")
   tab.click("Start again in 1880")
+  tab.click("Start afresh")
   wait(10s)
   expect text(tab, "#date") == "Spring 1880" and text(tab, "#purse") == "£120"
   expect tab.count(css(".ending")) == 0 and tab.count(css(".heap .sock")) == 40
@@ -78,4 +79,14 @@ test "the ending asks before it starts again or goes back, and declining changes
   tab.click("Go back to 1890")
   tab.click("Go back")
   expect text(tab, "#date, #purse") == "Spring 1890 | £862" and tab.count(css("dialog")) == 0
+}
+
+test "pressing Enter twice at the ending doesn't agree to anything" {
+  tab = open_ending()
+  tab.focus(each("Start again in 1880", "Go back to 1890"))
+  tab.press("enter")
+  expect tab.count(css(".confirm")) == 1
+  tab.press("enter")
+  expect tab.count(css(".confirm")) == 0
+  expect text(tab, "#date, #ending-title") == "Spring 1896 | Nobody can turn a heel"
 }

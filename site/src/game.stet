@@ -1,5 +1,6 @@
 // The game in progress, the clock that drives it, and its place in the browser's storage.
 import storage
+import widgets/dialog
 import widgets/toasts
 
 import ./rules/calendar
@@ -71,19 +72,51 @@ pub fn set_mix(mix: Mix) {
   take_stock()
 }
 
-pub fn start_again() {
+pub action offer_fresh_start() {
+  skip if running
+
+  pause()
+  if await dialog.confirm(
+    "Start again in 1880?",
+    detail: "This workshop, its records and every year to go back to will be gone.",
+    accept: "Start afresh",
+    is_destructive: true,
+  ) {
+    start_again()
+  }
+}
+
+pub action offer_going_back(year: Int) {
+  skip if running
+
+  if await dialog.confirm(
+    "Go back to {year}?",
+    detail: "All that has happened since Spring {year} will be gone, with any later year to go back to.",
+    accept: "Go back",
+    is_destructive: true,
+  ) {
+    go_back_to(year)
+  }
+}
+
+fn start_again() {
   @checkpoints.set([])
   resume_from(Workshop())
   save()
 }
 
-pub fn go_back_to(year: Int) {
+fn go_back_to(year: Int) {
   resume_from(@checkpoints.value.first_where(copied => copied.year() == year) else return)
   save()
 }
 
 // Two tabs would otherwise play two games, and each would save over the other.
-fn follow_other_tab() { resume_from(@saved.value) }
+fn follow_other_tab() {
+  // A question that's still open was asked about the game that was here before.
+  offer_fresh_start.stop()
+  offer_going_back.stop()
+  resume_from(@saved.value)
+}
 
 fn resume_from(take workshop: Workshop) {
   @shop = workshop

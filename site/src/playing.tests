@@ -2,6 +2,7 @@
 import json
 import test_tabs { BrowserTab, becomes_true, css, open_tab, wait }
 
+import ./rules/players { Player }
 import ./rules/workshop { Workshop }
 
 // At four frames a second, a test can afford to play for decades.
@@ -30,5 +31,17 @@ pub fn open_saved(shop: Workshop) -> BrowserTab {
   tab = open_game()
   tab.store(:local, "workshop", json.encode(shop))
   tab.reload()
+  tab
+}
+
+// What's stored for these fifth years of a game with no decisions.
+pub fn checkpoints_for(years: [Int]) -> Text {
+  json.encode(years.map(year => Player {}.play_until(year)))
+}
+
+// Opens the page at the end of that game, in 1896.
+pub fn open_ending() -> BrowserTab {
+  tab = open_saved(Player {}.play_until(1896))
+  tab.store(:local, "checkpoints", checkpoints_for([1885, 1890, 1895]))
   tab
 }

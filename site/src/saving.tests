@@ -2,7 +2,7 @@
 import json
 import test_tabs { css, wait }
 
-import ./playing { open_game, open_saved, play_until, text }
+import ./playing { open_ending, open_game, open_saved, play_until, text }
 import ./rules/players { Player }
 import ./rules/workshop { Workshop }
 
@@ -77,6 +77,16 @@ test "two tabs keep one game, and the one that isn't being played stops its cloc
   expect text(first, "#date") == "Summer 1880" and first.is_visible("Play")
 }
 
+test "a question is withdrawn when another tab replaces the game that it was about" {
+  first = open_ending()
+  second = open_game()
+  first.click(each("Start again in 1880", "Go back to 1885"))
+  expect first.count(css(".confirm")) == 1
+  second.click("Go back to 1890")
+  second.click("Go back")
+  expect first.count(css(".confirm")) == 0 and text(first, "#date") == "Spring 1890"
+}
+
 test "after losing the heel, you can go back a few years and save it" {
   set_time_limit(120s)
   tab = open_saved(Player {}.play_until(1889))
@@ -84,6 +94,7 @@ test "after losing the heel, you can go back a few years and save it" {
   tab.reload()
   expect text(tab, ".ending footer button") == "Look round | Go back to 1890 | Start again in 1880"
   tab.click("Go back to 1890")
+  tab.click("Go back")
   tab.reload()
   expect text(tab, "#date") == "Spring 1890"
   tab.click("Apprentice Edith to heels")

@@ -1,6 +1,5 @@
 // The bar along the top: the date, the purse and the clock's controls.
 import icons { Icon }
-import widgets/dialog
 
 import ../game { Pace }
 import ../rules/calendar
@@ -75,25 +74,10 @@ view Extras() {
       class="ghost icon"
       aria-label="Start again"
       data-tip="Start again"
-      on.click={offer_fresh_start()}
+      on.click={game.offer_fresh_start()}
     >
       <Icon name={icons.rotate_ccw}/>
     </button>
   </div>
   if @shows_help { <Help on.close={@shows_help = false}/> }
-}
-
-action offer_fresh_start() {
-  skip if running
-
-  game.pause()
-  detail = "This workshop and its records will be gone."
-  if await dialog.confirm(
-    "Start again in 1880?",
-    detail: detail,
-    accept: "Start afresh",
-    is_destructive: true,
-  ) {
-    game.start_again()
-  }
 }
