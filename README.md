@@ -21,8 +21,6 @@ It's written in Stet, whose pages are experimental, and it has only been tried i
 
 ## Questions for the owner
 
-- A save that can't be read gives a new workshop without a word. Should the page say so, and offer
-  the last fifth year?
 - The goal is to reach 1930 "with money in the purse", but owing up to £250 counts as lasting too.
   Should it be a loss?
 - When the story ends partway through a year, the ledger and the charts leave that year out, so they
@@ -46,6 +44,10 @@ It's written in Stet, whose pages are experimental, and it has only been tried i
 - Starting again and going back both ask first, and say what will be lost. Declining, or pressing
   Escape, changes nothing and leaves the ending open. No game, and no year to go back to, is erased
   or replaced until the player has agreed to it.
+- If the saved game can't be read, the page says so, and offers to go on from the latest fifth year
+  that's kept, or to start afresh. If no fifth year can be read, it offers only the fresh start. Until
+  the player chooses, the clock doesn't run and nothing that's stored is overwritten. A first visit gets
+  no such message. A tab that still has the game open saves it as usual, which mends the save.
 - The clock stops at a season's end if the heel will retire within four years with no successor, if
   the knitter whom it depends on is forgetting it, if nobody will take a waiting sock, or if the debt
   is over £83. It stops again every year and a half while the trouble lasts, and sooner if one other
@@ -105,7 +107,7 @@ retirement or the loss of a step, and some are whole games with a meddler. Two t
 those games stop reaching what they're meant to.
 
 A saved game is checked as it's read, against the claims that describe a single moment, such as the
-count of socks and each apprentice's teacher. One that breaks them gives a new workshop.
+count of socks and each apprentice's teacher. One that breaks them counts as one that can't be read.
 
 ## The code
 

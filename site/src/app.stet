@@ -8,6 +8,7 @@ import ./keys
 import ./rules/floor { chairs }
 import ./rules/sock { Step }
 import ./views/bench { Bench }
+import ./views/lost_save { LostSave }
 import ./views/masthead { Masthead }
 import ./views/noticeboard { Noticeboard }
 import ./views/records { Records }
@@ -15,9 +16,15 @@ import ./views/seat { Seat }
 import ./views/stall { Stall }
 import ./views/threads { Threads }
 
+// The player has said yes to a question, or chosen what replaces a save that can't be read.
+spec fn has_agreed() -> Bool {
+  dialog.confirm returned true or game.give_up_lost_save returned true
+}
+
 // No game, and no year to go back to, is erased or replaced until the player has agreed to it.
-claim before game.start_again() { dialog.confirm returned true }
-claim before game.go_back_to(_) { dialog.confirm returned true }
+claim before game.start_again() { has_agreed() }
+claim before game.go_back_to(_) { has_agreed() }
+claim never uses game.give_up_lost_save except [LostSave]
 claim never uses game.resume_from except [game.start_again, game.go_back_to, game.follow_other_tab]
 
 claim never uses Storage.set except [
@@ -44,6 +51,7 @@ view Page() {
       </div>
       <Records/>
     </main>
+    if game.is_save_lost { <LostSave/> }
     <dialog.ConfirmDialog/>
     <toasts.ToastList/>
     <tooltips.Tooltips delay={600ms}/>

@@ -1,4 +1,5 @@
 // The game in progress, the clock that drives it, and its place in the browser's storage.
+import json
 import storage
 import widgets/dialog
 import widgets/toasts
@@ -17,9 +18,10 @@ pub table Pace | label: Str | seasons_per_minute: Int {
   flying       | "8×"       | 120
 }
 
+const save_key = "workshop"
 const ticks_between_checkpoints = 5 * calendar.ticks_per_year
 
-live saved = storage.slot("workshop", Workshop(), on.outside_change: follow_other_tab())
+live saved = storage.slot(save_key, Workshop(), on.outside_change: follow_other_tab())
 
 // Copies of the workshop from every fifth year, to go back to if it fails.
 live checkpoints = storage.slot("checkpoints", List<Workshop>())
@@ -28,18 +30,24 @@ pub var shop = @saved.value
 pub var pace = Pace.steady
 pub var is_playing = false
 
+// The saved game can't be read, and the player has yet to say what should take its place. It's a var
+// so that they can play on even if storage is too full to save their choice.
+pub var is_save_lost = @saved.is_unreadable
+
 // It looks round each season and after each decision. At every tick its advice would flicker.
 var lookout = Lookout(@shop)
 
 pub live advice = @lookout.advice
 pub live outcome = @shop.outcome()
-pub live is_running = @is_playing and @outcome is none
+pub live is_running = @is_playing and @outcome is none and not @is_save_lost
 
 // The latest few checkpoints that leave time to do things differently.
 pub live years_to_go_back_to = {
   years = @checkpoints.value.map(copied => copied.year()).filter(year => year <= @shop.year() - 3)
   years[max(0, years.size - 3)..].list()
 }
+
+pub live latest_fifth_year = @checkpoints.value.last()?.year()
 
 pub fn toggle_clock() {
   if @is_playing { pause() } else { @is_playing = true }
@@ -99,10 +107,22 @@ pub action offer_going_back(year: Int) {
   }
 }
 
+// Goes on from a fifth year, or with none, starts afresh.
+pub fn replace_lost_save(fifth_year: Int?) {
+  if not give_up_lost_save() { return }
+  if fifth_year is some(year) { go_back_to(year) } else { start_again() }
+}
+
+// Returns false if there's none to give up.
+fn give_up_lost_save() -> Bool { replace(edit @is_save_lost, false) }
+
 fn start_again() {
   @checkpoints.set([])
   resume_from(Workshop())
   save()
+
+  // The slot takes a save that can't be read for a new workshop, so it sees no change to write.
+  if @saved.is_unreadable { _ = Storage.set(:local, save_key, json.encode(@shop)) }
 }
 
 fn go_back_to(year: Int) {
@@ -115,6 +135,7 @@ fn follow_other_tab() {
   // A question that's still open was asked about the game that was here before.
   offer_fresh_start.stop()
   offer_going_back.stop()
+  @is_save_lost = @saved.is_unreadable
   resume_from(@saved.value)
 }
 
@@ -124,7 +145,9 @@ fn resume_from(take workshop: Workshop) {
   @lookout = Lookout(@shop)
 }
 
-fn save() { @saved.set(@shop) }
+fn save() {
+  if not @is_save_lost { @saved.set(@shop) }
+}
 
 fn take_stock() {
   @lookout.take_stock(@shop)

@@ -1,8 +1,9 @@
 // What happens when the saved game can't be read.
 import json
+import random
 import test_tabs { BrowserTab, css, wait }
 
-import ./playing { checkpoints_for, open_game, play_until, text }
+import ./playing { checkpoints_for, open_game, open_saved, play_until, text }
 import ./rules/players { Player }
 
 with test_tabs
@@ -14,6 +15,14 @@ fn question(tab: BrowserTab) -> Text { text(tab, ".lost-save h2, .lost-save butt
 fn cut_the_save_off(tab: BrowserTab) {
   whole = tab.stored(:local, "workshop") else panic("nothing was saved")
   tab.store(:local, "workshop", whole[..200])
+}
+
+fn open_stored(save: Str, checkpoints: Str) -> BrowserTab {
+  tab = open_game()
+  tab.store(:local, "checkpoints", checkpoints)
+  tab.store(:local, "workshop", save)
+  tab.reload()
+  tab
 }
 
 test "a save that's cut off is owned up to, and the game can go on from the last fifth year" {
@@ -52,35 +61,66 @@ test "a first visit gets no message" {
   expect tab.count(css("dialog")) == 0
 }
 
-type Damage = cut_off(u16) | start_missing(u16) | breaks_a_rule | another_shape
+test "going on keeps the years to go back to, and starting afresh says that it erases them" {
+  kept = checkpoints_for([1885, 1890])
+  (choice, left) = each(("Go on from 1890", kept[..]), ("Start afresh", "[]"))
+  tab = open_stored("", kept)
+  expect text(tab, ".lost-save p")
+    .ends_with("starting afresh also erases every year to go back to.")
+  tab.click(choice)
+  expect tab.stored(:local, "checkpoints") == left
+}
 
-fn damaged(damage: Damage) -> Text {
-  whole_save = json.encode(Player {}.play_until(1891))
-  match damage {
-    :cut_off(at) => whole_save[..Int(at) % whole_save.size]
-    :start_missing(at) => whole_save[1 + Int(at) % whole_save.size..]
-    :breaks_a_rule => whole_save.replace(`"pairs_made":`, `"pairs_made":1`)
-    :another_shape => `{"version":2}`
+test "the player can choose and play on even if storage is full" {
+  tab = open_stored("", checkpoints_for([1885]))
+  tab.set_storage_full(true)
+  (choice, date) = each(("Go on from 1885", "Autumn 1885"), ("Start afresh", "Autumn 1880"))
+  tab.click(choice)
+  play_until(tab, date)
+  expect question(tab) == ""
+}
+
+test "a choice in one tab answers for the other too" {
+  first = open_stored("", checkpoints_for([1885]))
+  second = open_game()
+  (choice, date) = each(("Go on from 1885", "Spring 1885"), ("Start afresh", "Spring 1880"))
+  second.click(choice)
+  expect question(first) == "" and text(first, "#date") == date
+}
+
+test "a tab that still has the game saves it as usual, which mends the save" {
+  first = open_saved(Player {}.play_until(1882))
+  cut_the_save_off(first)
+  second = open_game()
+  expect question(first) == "" and question(second) == "{message} | Start afresh"
+  play_until(first, "Summer 1882")
+  expect question(second) == "" and text(second, "#date") == "Summer 1882"
+}
+
+const kinds_of_damage = 4
+
+fn damaged_save(seed: u32) -> Text {
+  whole = json.encode(Player {}.play_until(1891))
+  var rng = random.new(seed)
+  match seed % kinds_of_damage {
+    0 => whole[..rng.below(whole.size)]
+    1 => whole[1 + rng.below(whole.size)..]
+    2 => whole.replace(`"pairs_made":`, "\"pairs_made\":{1 + rng.below(9)}")
+    else => "\{\"version\":{seed}}"
   }
 }
 
 // What someone might do instead of choosing.
 type Dither = press_play | press_escape | wait | reload | open_another_tab
 
-test "however the save is damaged, nothing runs or is overwritten until the player chooses" (
-  damage: Damage,
-  has_fifth_years: Bool,
-  dithers: [Dither; 4],
-) {
+test "however the save is damaged, nothing runs or is overwritten until the player chooses" {
   set_time_limit(120s)
-  save = damaged(damage)
+  save = damaged_save(u32(each(0..2 * kinds_of_damage)))
+  has_fifth_years = each(true, false)
   kept = if has_fifth_years { checkpoints_for([1885, 1890]) } else { "[]" }
   offers = if has_fifth_years { "Start afresh | Go on from 1890" } else { "Start afresh" }
-  tab = open_game()
-  tab.store(:local, "checkpoints", kept)
-  tab.store(:local, "workshop", save)
-  tab.reload()
-  for dither in dithers {
+  tab = open_stored(save, kept)
+  for dither in Dither.all {
     match dither {
       :press_play => tab.press("p")
       :press_escape => tab.press("escape")

@@ -55,7 +55,7 @@ test "a game that's left running is saved each season" {
   expect text(tab, "#date") == "Autumn 1880"
 }
 
-test "a save that's damaged, or breaks a rule, gives a new workshop" {
+test "a save that's damaged, or breaks a rule, gives a new workshop once the player agrees" {
   whole = json.encode(Player {}.play_until(1882))
   forged = whole.replace(`"pairs_made":26`, `"pairs_made":27`)
   expect forged != whole
@@ -63,6 +63,7 @@ test "a save that's damaged, or breaks a rule, gives a new workshop" {
   tab = open_game()
   tab.store(:local, "workshop", each(whole[..200].text(), forged))
   tab.reload()
+  tab.click("Start afresh")
   expect text(tab, "#date, #purse") == "Spring 1880 | £120"
 }
 
