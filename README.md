@@ -40,7 +40,7 @@ It's written in Stet, whose pages are experimental, and it has only been tried i
   heel. A finished apprenticeship gives 30.
 - If nobody and no machine can knit a fancy leg, the fancy socks that still need one are unraveled.
 - The story ends early if the heel or the foot is lost, or if the workshop owes over £250. You can
-  then go back to one of the last few fifth years.
+  then go back to one of the last few fifth years, which erases those after it.
 - Starting again and going back both ask first, and say what will be lost. Declining, or pressing
   Escape, changes nothing and leaves the ending open. No game, and no year to go back to, is erased
   or replaced until the player has agreed to it.

@@ -127,6 +127,7 @@ fn start_again() {
 
 fn go_back_to(year: Int) {
   resume_from(@checkpoints.value.first_where(copied => copied.year() == year) else return)
+  @checkpoints.set(@checkpoints.value.filter(copied => copied.year() <= year))
   save()
 }
 
@@ -162,7 +163,7 @@ fn tick() {
   if @shop.now % ticks_between_checkpoints == 0 { keep_checkpoint() }
 }
 
-// Any later ones are from before the player went back, and are dropped.
+// An older save may have later ones, from before the player went back, and those are dropped.
 fn keep_checkpoint() {
   earlier = @checkpoints.value.filter(copied => copied.now < @shop.now)
   @checkpoints.set(earlier + [@shop])

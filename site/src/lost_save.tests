@@ -3,7 +3,7 @@ import json
 import random
 import test_tabs { BrowserTab, css, wait }
 
-import ./playing { checkpoints_for, open_game, open_saved, play_until, text }
+import ./playing { checkpoints_for, open_ending, open_game, open_saved, play_until, text }
 import ./rules/players { Player }
 
 with test_tabs
@@ -69,6 +69,15 @@ test "going on keeps the years to go back to, and starting afresh says that it e
     .ends_with("starting afresh also erases every year to go back to.")
   tab.click(choice)
   expect tab.stored(:local, "checkpoints") == left
+}
+
+test "a year that the player has gone back from isn't offered" {
+  tab = open_ending()
+  tab.click("Go back to 1885")
+  tab.click("Go back")
+  cut_the_save_off(tab)
+  tab.reload()
+  expect question(tab) == "{message} | Start afresh | Go on from 1885"
 }
 
 test "the player can choose and play on even if storage is full" {
