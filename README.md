@@ -108,6 +108,7 @@ those games stop reaching what they're meant to.
 
 A saved game is checked as it's read, against the claims that describe a single moment, such as the
 count of socks and each apprentice's teacher. One that breaks them counts as one that can't be read.
+The fifth years are checked one by one, but they're stored as one list, and are all lost if that's cut off.
 
 ## The code
 

@@ -24,7 +24,7 @@ const ticks_between_checkpoints = 5 * calendar.ticks_per_year
 live saved = storage.slot(save_key, Workshop(), on.outside_change: follow_other_tab())
 
 // Copies of the workshop from every fifth year, to go back to if it fails.
-live checkpoints = storage.slot("checkpoints", List<Workshop>())
+live checkpoints = storage.slot("checkpoints", List<Workshop>(), from_text: read_checkpoints)
 
 pub var shop = @saved.value
 pub var pace = Pace.steady
@@ -167,6 +167,14 @@ fn tick() {
 fn keep_checkpoint() {
   earlier = @checkpoints.value.filter(copied => copied.now < @shop.now)
   @checkpoints.set(earlier + [@shop])
+}
+
+// One that can't be read is left out, so that it doesn't take the others with it.
+fn read_checkpoints(text: Str) -> List<Workshop>? {
+  json.decode_saved<List<Workshop>>(text) catch _ {
+    copies = try json.try_decode<List<json.RawJson>>(text)
+    copies.filter_map(copied => json.try_decode<Workshop>(copied.text()))
+  }
 }
 
 fn stop_for_trouble() {

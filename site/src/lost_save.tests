@@ -71,6 +71,16 @@ test "going on keeps the years to go back to, and starting afresh says that it e
   expect tab.stored(:local, "checkpoints") == left
 }
 
+test "a fifth year that can't be read isn't offered, and doesn't hide one that can" {
+  both = checkpoints_for([1885, 1890])
+  (kept, offers) = each(
+    (both.replace(`"now":4000`, `"now":-1`), "Start afresh | Go on from 1885"),
+    (both.replace(`"now":2000`, `"now":-1`), "Start afresh | Go on from 1890"),
+    (both[..200].text(), "Start afresh"),
+  )
+  expect question(open_stored("", kept)) == "{message} | {offers}"
+}
+
 test "a year that the player has gone back from isn't offered" {
   tab = open_ending()
   tab.click("Go back to 1885")
