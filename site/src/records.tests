@@ -1,7 +1,7 @@
 // The charts and tables below the workshop.
-import test_tabs { css }
+import test_tabs { BrowserTab, css }
 
-import ./playing { open_game, play_until, text }
+import ./playing { open_ending, open_game, play_until, text }
 
 with test_tabs
 
@@ -43,13 +43,16 @@ test "the yearly charts are empty at first, and then draw each year that has clo
   expect tab.attribute(css(".line.fancy-socks"), "points") == "62,27 62,27 68,27"
 }
 
+fn ledger_rows(tab: BrowserTab) -> List<Text> {
+  tab.texts(css("tbody td")).chunks(8).map(row => row.join(" "))
+}
+
 test "the ledger has a row for each year, newest first, and agrees with the purse" {
   tab = open_game()
   tab.click("Ledger")
   expect tab.is_visible("The first year's account is written up when it ends.")
   play_until(tab, "Spring 1882")
-  expect tab.texts(css("tbody td")).chunks(8).map(row => row.join(" "))
-    == ["1881 13 2 £557 £60 £384 £0 £113", "1880 6 5 £486 £44 £384 £0 £58"]
+  expect ledger_rows(tab) == ["1881 13 2 £557 £60 £384 £0 £113", "1880 6 5 £486 £44 £384 £0 £58"]
   expect text(tab, "#purse, #profit") == "£291 | £113"
 }
 
@@ -59,6 +62,37 @@ test "the ledger counts a machine's price and its upkeep" {
   tab.click("Ledger")
   play_until(tab, "Spring 1881")
   expect tab.texts(css("tbody td"))[6] == "£108"
+}
+
+test "the year that sank the workshop is in the ledger and the purse's chart, and nowhere else" {
+  tab = open_game()
+  tab.click("Buy the treadle ribber for £100")
+  for name in ["Martha", "Agnes", "Hannah"] { tab.click("Post {name} to legs") }
+  tab.click("Ledger")
+  play_until(tab, "Summer 1881")
+  expect text(tab, "tbody td:first-child") == "1880"
+  play_until(tab, "Winter 1881")
+  expect text(tab, "#purse, #profit, #ending-title") == "−£292 | −£118 | The bank shuts the door"
+  tab.click("Look round")
+  expect ledger_rows(tab)[0] == "1881 (part year) 0 0 £0 £0 £288 £6 −£294"
+  expect text(tab, "tbody td:last-child") == "−£294 | −£118"
+
+  // The chart runs from £500 at 10 to −£500 at 160, so £120 is at 67, £2 at 84 and −£292 at 128.
+  tab.click("Charts")
+  expect tab.attribute(css(".line.purse"), "points") == "56,67 56,67 62,84 68,128"
+  expect tab.count(css(".share")) == 5
+  for line in [".line.plain-socks", ".line.fancy-socks"] {
+    points = tab.attribute(css(line), "points") else panic("a line has no points")
+    expect points.words().list().map(point => point.cut(',').0.text()) == ["62", "62"]
+  }
+}
+
+test "a story that ends at the turn of a year has no part year" {
+  tab = open_ending()
+  tab.click("Look round")
+  tab.click("Ledger")
+  expect text(tab, "#date, #purse") == "Spring 1896 | £834"
+  expect tab.texts(css("tbody td:first-child")) == List.filled_by(16, at => "{1895 - at}")
 }
 
 test "the chronicle lists what has happened, newest first" {
