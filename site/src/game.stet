@@ -30,8 +30,8 @@ pub var shop = @saved.value
 pub var pace = Pace.steady
 pub var is_playing = false
 
-// The saved game can't be read, and the player has yet to say what should take its place. It's a var
-// so that they can play on even if storage is too full to save their choice.
+// The saved game can't be read, and the player has yet to say what should take its place. It's a
+// var so that they can play on even if storage is too full to save their choice.
 pub var is_save_lost = @saved.is_unreadable
 
 // It looks round each season and after each decision. At every tick its advice would flicker.

@@ -1,7 +1,7 @@
 // The whole workshop, what the player can do to it, and how time passes there.
 import json { Json }
 
-import ./books { Books }
+import ./books { Account, Books }
 import ./calendar { ticks_per_season, ticks_per_year }
 import ./crew { Crew }
 import ./floor { Chair, Floor, chair_count }
@@ -62,6 +62,14 @@ pub type Workshop {
   }
   // A machine only ever arrives by being bought.
   claim every pub method except [buy] { @machines == old @machines }
+  // However the story ends, and whatever is done afterward, the ledger explains the purse.
+  claim every pub method {
+    if old @has_whole_ledger_if_over() { @has_whole_ledger_if_over() }
+  }
+
+spec fn Workshop.has_whole_ledger_if_over(self) -> Bool {
+  @outcome() is none or @books.purse == 120 + @ledger().sum(account => account.profit())
+}
 
 pub Workshop is Json
 
@@ -107,6 +115,8 @@ pub fn Workshop.outcome(self) -> Outcome? {
   if @year() >= calendar.last_year { return :endured }
   none
 }
+
+pub fn Workshop.ledger(self) -> List<Account> { @books.past }
 
 pub fn Workshop.can_make_fancy(self) -> Bool { can_knit_fancy_legs(@crew, @machines) }
 

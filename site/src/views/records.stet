@@ -33,7 +33,7 @@ pub view Records() {
     <tabs.Panel id="records">
       match @shown {
         :charts => <Charts/>
-        :ledger => <Ledger accounts={game.shop.books.past}/>
+        :ledger => <Ledger accounts={game.shop.ledger()}/>
         :chronicle => <Chronicle entries={game.shop.chronicle}/>
       }
     </tabs.Panel>
@@ -74,7 +74,7 @@ view Charts() {
       <PriceChart accounts={@accounts}/>
     </Figure>
     <Figure title="The purse" caption="After wool, wages and machines.">
-      <PurseChart accounts={@accounts}/>
+      <PurseChart accounts={game.shop.ledger()}/>
     </Figure>
   </div>
 }
