@@ -23,8 +23,6 @@ It's written in Stet, whose pages are experimental, and it has only been tried i
 
 - The goal is to reach 1930 "with money in the purse", but owing up to £250 counts as lasting too.
   Should it be a loss?
-- When the story ends partway through a year, the ledger and the charts leave that year out, so they
-  don't add up to the last purse. Should it have a row?
 
 ## Where the brief was silent
 
@@ -41,6 +39,9 @@ It's written in Stet, whose pages are experimental, and it has only been tried i
 - If nobody and no machine can knit a fancy leg, the fancy socks that still need one are unraveled.
 - The story ends early if the heel or the foot is lost, or if the workshop owes over £250. You can
   then go back to one of the last few fifth years, which erases those after it.
+- When the story ends partway through a year, the ledger has a row for it, marked as a part year, and
+  the purse's chart ends at the last purse. The other two charts and "Last year's profit" keep to
+  whole years. There's no such row while the story goes on, or if it ends at the turn of a year.
 - Starting again and going back both ask first, and say what will be lost. Declining, or pressing
   Escape, changes nothing and leaves the ending open. No game, and no year to go back to, is erased
   or replaced until the player has agreed to it.
@@ -76,7 +77,8 @@ whole workshop, in workshop.stet, and rest on the files that are named here.
 | A tick raises the skill that a knitter is using, until it's mastered. A season's end takes two points from every skill that hasn't been used or taught for half a year, and from no other. More skill is never slower. | promises.stet, skill.stet |
 | More machines, or more socks on the stalls, never raise a price, and a pair always fetches at least £1. With no mills or machines, 80 plain pairs or 20 fancy ones halve their price. | market.stet |
 | Each machine that's bought weighs on the plain price like two pairs on the stalls. Only the last frame does so on the fancy price. | market.stet, workshop.stet |
-| A machine arrives only by being bought, just when it's on sale and the purse can pay for it. The purse is what it began with plus every year's profit. | workshop.stet, books.stet |
+| A machine arrives only by being bought, just when it's on sale, the purse can pay for it and the story isn't over. | workshop.stet |
+| The purse is what it began with plus every year's profit. Once the story has ended, £120 plus the profits in the ledger is exactly the purse. | workshop.stet, books.stet |
 | The story ends just when the heel or the foot is lost, the debt is over £250, or it's 1930. Time then stops. | workshop.stet |
 
 The proofs stop at the rules. They take the calendar and the game's tables as given, such as the

@@ -57,7 +57,7 @@ pub type Books {
   // Every pound is accounted for.
   claim @purse == opening_purse + @past.sum(balance) + balance(@current)
 
-spec fn balance(account: Account) -> Int { account.takings - account.expenses.sum() }
+pub spec fn balance(account: Account) -> Int { account.takings - account.expenses.sum() }
 
 // Only the accounts are saved, so a saved purse can't disagree with them.
 pub Books is StandIn {

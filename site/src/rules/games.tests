@@ -23,10 +23,16 @@ fn make(edit shop: Workshop, move: Move) {
   }
 }
 
-// The page saves and gives advice at any point, so both have to work wherever a game stops.
+// The page saves, advises and shows the ledger at any point, so all have to work wherever a game
+// stops.
 fn check_it_can_be_left(shop: Workshop) {
   expect json.try_decode<Workshop>(json.encode(shop)) == shop
   expect (advise(shop) == :story_is_over) == (shop.outcome() is not none)
+  if shop.outcome() is none {
+    expect shop.ledger().size == shop.now / ticks_per_year
+  } else {
+    expect shop.ledger().size == Int(shop.now).ceil_div(ticks_per_year)
+  }
 }
 
 test "whatever the player does, jobs go to the longest waiting and every pair is sold" (

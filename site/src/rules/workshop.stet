@@ -1,7 +1,7 @@
 // The whole workshop, what the player can do to it, and how time passes there.
 import json { Json }
 
-import ./books { Account, Books }
+import ./books { Account, Books, balance }
 import ./calendar { ticks_per_season, ticks_per_year }
 import ./crew { Crew }
 import ./floor { Chair, Floor, chair_count }
@@ -68,7 +68,7 @@ pub type Workshop {
   }
 
 spec fn Workshop.has_whole_ledger_if_over(self) -> Bool {
-  @outcome() is none or @books.purse == 120 + @ledger().sum(account => account.profit())
+  @outcome() is none or @books.purse == 120 + @ledger().sum(balance)
 }
 
 pub Workshop is Json
@@ -116,7 +116,15 @@ pub fn Workshop.outcome(self) -> Outcome? {
   none
 }
 
-pub fn Workshop.ledger(self) -> List<Account> { @books.past }
+// The year that the story ended partway through, if it did.
+pub fn Workshop.part_year(self) -> Int? {
+  if @outcome() is not none and @now % ticks_per_year != 0 { @books.current.year } else { none }
+}
+
+// The account of each whole year, and of any part year.
+pub fn Workshop.ledger(self) -> List<Account> {
+  if @part_year() is none { @books.past } else { @books.past + [@books.current] }
+}
 
 pub fn Workshop.can_make_fancy(self) -> Bool { can_knit_fancy_legs(@crew, @machines) }
 
@@ -154,14 +162,15 @@ pub fn Workshop.assign(edit self, chair: Chair, step: Step) fails crew.Obstacle 
 }
 
 pub fn Workshop.can_buy(self, model: Model) -> Bool {
-  model.first_sold <= @year() and model.price <= @books.purse
+  @outcome() is none and model.first_sold <= @year() and model.price <= @books.purse
 }
 
-// Buys the next machine for a step, if it's on sale and the purse allows.
+// Buys the next machine for a step, if it's on sale, the purse allows and the story isn't over.
 pub fn Workshop.buy(edit self, step: Step) {
   // The bank lends for wages and wool, and never for machines.
   claim @books.purse >= min(0, old @books.purse)
   claim if machines.find(step, old @machines.mark(step) + 1) is some(model)
+      and old @outcome() is none
       and model.first_sold <= @year()
       and model.price <= old @books.purse {
     @machines.mark(step) == old @machines.mark(step) + 1
@@ -367,6 +376,7 @@ fn Workshop.close_season(edit self) {
 
 fn Workshop.close_year(edit self, edit news: List<News>) {
   claim @books.sales() == old @books.sales() and @books.purse == old @books.purse
+  claim balance(@books.current) == 0
   claim identical(self, Workshop { ..old self, books: @books })
 
   @books.close_year(@closing_price(:plain), @closing_price(:fancy))

@@ -1,4 +1,4 @@
-// The charts of the years that have closed. They share one frame, which spans the whole game.
+// The charts of the yearly accounts. They share one frame, which spans the whole game.
 import ../rules/books { Account }
 import ../rules/calendar { first_year, last_year }
 import ../rules/sock { Step }
@@ -93,7 +93,7 @@ pub view PurseChart(accounts: List<Account>) {
   live purses = books.purses(accounts)
   live scale = Scale.around(@purses, 500)
 
-  <Frame label="The purse at each year's end" scale={@scale} is_money={true}>
+  <Frame label="The purse after each year in the ledger" scale={@scale} is_money={true}>
     <polyline class="line purse" points={points(first_year, @purses, @scale)}/>
   </Frame>
 }

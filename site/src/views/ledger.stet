@@ -31,7 +31,7 @@ fn row_for(account: Account) -> Row {
   }
 }
 
-pub view Ledger(accounts: List<Account>) {
+pub view Ledger(accounts: List<Account>, part_year: Int?) {
   live columns = [
     data_table.column("year", "Year"),
     data_table.column("plain", "Plain pairs", numeric: true),
@@ -53,6 +53,7 @@ pub view Ledger(accounts: List<Account>) {
   >
     view cell(row, field) {
       match field {
+        "year" if row.year == part_year => "{row.year} (part year)"
         "year" => "{row.year}"
         "plain" => "{row.plain}"
         "fancy" => "{row.fancy}"

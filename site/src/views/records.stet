@@ -33,7 +33,7 @@ pub view Records() {
     <tabs.Panel id="records">
       match @shown {
         :charts => <Charts/>
-        :ledger => <Ledger accounts={game.shop.ledger()}/>
+        :ledger => <Ledger accounts={game.shop.ledger()} part_year={game.shop.part_year()}/>
         :chronicle => <Chronicle entries={game.shop.chronicle}/>
       }
     </tabs.Panel>
