@@ -1,7 +1,8 @@
 // The charts and tables below the workshop.
 import test_tabs { BrowserTab, css }
 
-import ./playing { open_ending, open_game, play_until, text }
+import ./playing { open_ending, open_game, open_saved, play_until, text }
+import ./rules/players { Player }
 
 with test_tabs
 
@@ -93,6 +94,13 @@ test "a story that ends at the turn of a year has no part year" {
   tab.click("Ledger")
   expect text(tab, "#date, #purse") == "Spring 1896 | £834"
   expect tab.texts(css("tbody td:first-child")) == List.filled_by(16, at => "{1895 - at}")
+}
+
+test "the ledger's last figures stand clear of its edge" {
+  tab = open_saved(Player {}.play_until(1881))
+  tab.click("Ledger")
+  (row, figure) = (tab.bounding_box(css("tbody tr:has(b)")), tab.bounding_box(css("tbody b")))
+  expect row.x + row.width - (figure.x + figure.width) >= 10.0
 }
 
 test "the chronicle lists what has happened, newest first" {

@@ -47,6 +47,7 @@ pub view Ledger(accounts: List<Account>, part_year: Int?) {
 
   <data_table.Table
     table={@table}
+    class="ledger"
     label="Ledger"
     empty="The first year's account is written up when it ends."
     style.max-height="28rem"

@@ -1,0 +1,1 @@
+.ledger :global(:is(th, td):last-child) { padding-inline-end: 12px }
