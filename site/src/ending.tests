@@ -1,7 +1,8 @@
 // How a game ends, and begins again.
 import test_tabs { css, wait }
 
-import ./playing { open_ending, open_game, play_until, text }
+import ./playing { open_ending, open_game, open_saved, play_until, text }
+import ./rules/players { lasting_with }
 
 with test_tabs
 
@@ -89,4 +90,21 @@ test "pressing Enter twice at the ending doesn't agree to anything" {
   tab.press("enter")
   expect tab.count(css(".confirm")) == 0
   expect text(tab, "#date, #ending-title") == "Spring 1896 | Nobody can turn a heel"
+}
+
+test "the goal is to keep the workshop open" {
+  expect text(open_game(), "#advice b")
+    == "Keep the workshop open until 1930, with someone who can still turn a heel."
+}
+
+test "a workshop that lasts is told what it owes, if it owes anything" {
+  story =
+    "Peggy and Stanley can still turn a heel. It came down from Hannah to Florrie to Peggy to "
+      + "Stanley. The village could still make a whole sock by hand."
+  (purse, ending) = each(
+    (-76, "Hanging by a thread | The workshop is still open, though it owes £76. {story}"),
+    (0, "Making ends meet | {story}"),
+  )
+  tab = open_saved(lasting_with(purse))
+  expect text(tab, "#date, #ending-title, .story") == "Spring 1930 | {ending}"
 }

@@ -1,4 +1,6 @@
 // Ways of playing a whole game, with which the tests check that the game rewards what it should.
+import json
+
 import ./calendar
 import ./floor { chairs }
 import ./orders { Mix }
@@ -52,4 +54,14 @@ fn buy_machines(edit shop: Workshop, best_mark: Int) {
   for step in [Step.leg, :cuff, :toe] {
     if shop.machines.mark(step) < best_mark { shop.buy(step) }
   }
+}
+
+// A workshop that has reached 1930, with its first year's takings altered to leave this purse.
+pub fn lasting_with(purse: Int) -> Workshop {
+  shop = Player { heel_turners: 2, mix: 2 }.play_until(1930)
+  first = shop.books.past[0]
+  whole = json.encode(shop)
+  (before, some(after)) = whole.cut_text("\"takings\":{first.takings}") else panic("no takings")
+  text = "{before}\"takings\":{first.takings + purse - shop.books.purse}{after}"
+  json.try_decode<Workshop>(text) else panic("the altered game can't be read")
 }
