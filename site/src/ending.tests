@@ -2,7 +2,7 @@
 import test_tabs { css, wait }
 
 import ./playing { open_ending, open_game, open_saved, play_until, text }
-import ./rules/players { lasting_with }
+import ./rules/players { in_1930_with }
 
 with test_tabs
 
@@ -105,6 +105,6 @@ test "a workshop that lasts is told what it owes, if it owes anything" {
     (-76, "Hanging by a thread | The workshop is still open, though it owes £76. {story}"),
     (0, "Making ends meet | {story}"),
   )
-  tab = open_saved(lasting_with(purse))
+  tab = open_saved(in_1930_with(purse))
   expect text(tab, "#date, #ending-title, .story") == "Spring 1930 | {ending}"
 }

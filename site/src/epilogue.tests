@@ -1,4 +1,4 @@
-import ./rules/players { Player }
+import ./rules/players { Player, in_1930_with }
 
 fn told(player: Player) -> Text {
   shop = player.play_until(1930)
@@ -21,3 +21,12 @@ test "a workshop that lasts is told who still turns the heel, and what has been 
 expect told(Player { heel_turners: 2, mix: 0 })
   == "The bank shuts the door. The workshop owed £288. Edith and Florrie can still turn a heel, "
     + "but only for the family now."
+
+test "in 1930 a workshop lasts unless the bank has shut it, and its story gives any debt" {
+  purse = each(-1000, -250, -125, 0, 2000, 10_000) + each(-1, 0, 1)
+  shop = in_1930_with(purse)
+  outcome = shop.outcome() else panic("the game didn't end")
+  expect outcome == if purse >= -250 { :endured } else { :bankrupt }
+  sums = story(outcome, shop).words().list().filter(word => word.contains("£")).join(" ")
+  expect sums == if purse < 0 { "£{(-purse).with_commas()}." } else { "" }
+}

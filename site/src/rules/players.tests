@@ -57,7 +57,7 @@ fn buy_machines(edit shop: Workshop, best_mark: Int) {
 }
 
 // A workshop that has reached 1930, with its first year's takings altered to leave this purse.
-pub fn lasting_with(purse: Int) -> Workshop {
+pub fn in_1930_with(purse: Int) -> Workshop {
   shop = Player { heel_turners: 2, mix: 2 }.play_until(1930)
   first = shop.books.past[0]
   whole = json.encode(shop)
