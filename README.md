@@ -1,8 +1,8 @@
 # Who Turns the Heel
 
 A game about a village sock workshop, from 1880 to 1930. Each machine that you buy makes the
-handwork that's left matter more, and no machine can turn a heel. Reach 1930 with money in the purse
-and someone who still can. A whole game takes 13 minutes at ordinary speed.
+handwork that's left matter more, and no machine can turn a heel. Keep the workshop open until 1930,
+with someone who can still turn one. A whole game takes 13 minutes at ordinary speed.
 
 - **Press Play,** or P. The keys 1, 2 and 3 set the speed. The clock stops by itself for trouble.
 - **Buy machines** at the cuff, leg and toe benches, and watch where the socks heap up next.
@@ -19,11 +19,6 @@ It's written in Stet, whose pages are experimental, and it has only been tried i
     stet test           # runs the tests, some of which need Chromium
     stet release        # writes the site to site/dist
 
-## Questions for the owner
-
-- The goal is to reach 1930 "with money in the purse", but owing up to £250 counts as lasting too.
-  Should it be a loss?
-
 ## Where the brief was silent
 
 - A knitter who's posted to a step isn't free for other steps, and waits if its pile is empty. When
@@ -39,6 +34,8 @@ It's written in Stet, whose pages are experimental, and it has only been tried i
 - If nobody and no machine can knit a fancy leg, the fancy socks that still need one are unraveled.
 - The story ends early if the heel or the foot is lost, or if the workshop owes over £250. You can
   then go back to one of the last few fifth years, which erases those after it.
+- A workshop that reaches 1930 in debt has lasted, since the bank hasn't shut it. The ending's story
+  says how much it owes.
 - When the story ends partway through a year, the ledger has a row for it, marked as a part year, and
   the purse's chart ends at the last purse. The other two charts and "Last year's profit" keep to
   whole years. There's no such row while the story goes on, or if it ends at the turn of a year.

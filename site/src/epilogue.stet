@@ -22,7 +22,8 @@ table standing(purse: Int) -> Str {
 
 pub fn story(outcome: Outcome, shop: Workshop) -> Text {
   match outcome {
-    :endured => "{heel_turners(shop)} can still turn a heel. {descent(shop)} {lost_arts(shop)}"
+    :endured => debt(shop.books.purse)
+      + "{heel_turners(shop)} can still turn a heel. {descent(shop)} {lost_arts(shop)}"
     :lost(:heel) => {
       last = lineage.heel_spans(shop.chronicle).max_by(span => span.until else 0)
       "{last?.person.full_name() else "Somebody"} was the last who knew. {left_waiting(shop, :heel)}"
@@ -30,6 +31,14 @@ pub fn story(outcome: Outcome, shop: Workshop) -> Text {
     :lost(step) => "It was the easy part, so nobody kept it up. {left_waiting(shop, step)}"
     :bankrupt => "The workshop owed {pounds(-shop.books.purse)}. {heel_turners(shop)} can still "
       + "turn a heel, but only for the family now."
+  }
+}
+
+fn debt(purse: Int) -> Text {
+  if purse < 0 {
+    "The workshop is still open, though it owes {pounds(-purse)}. "
+  } else {
+    ""
   }
 }
 

@@ -14,7 +14,7 @@ import ./words { pounds }
 pub fn counsel(advice: Advice, shop: Workshop) -> (Text, Text) {
   match advice {
     :welcome => (
-      "Reach {calendar.last_year} with money in the purse, and someone who can still turn a heel.",
+      "Keep the workshop open until {calendar.last_year}, with someone who can still turn a heel.",
       "Buy machines at the benches, press a knitter's skill to post or apprentice them, and press Play.",
     )
     :story_is_over => ("The workshop's story ended in {shop.year()}.", "Its records are below.")
