@@ -78,8 +78,12 @@ whole workshop, in workshop.stet, and rest on the files that are named here.
 | The purse is what it began with plus every year's profit. Once the story has ended, £120 plus the profits in the ledger is exactly the purse. | workshop.stet, books.stet |
 | The story ends just when the heel or the foot is lost, the debt is over £250, or it's 1930. Time then stops. | workshop.stet |
 
-The proofs stop at the rules. They take the calendar and the game's tables as given, such as the
-stitches in a step, the machines' prices, the eras and the years of retirement. They say nothing of
+One rule is proved of the page, in site/src/app.stet. It only starts again or goes back once the player
+has said yes to a question, or from the dialog about a save that can't be read. Nothing else writes to
+storage, apart from saving the game and keeping its fifth years.
+
+Otherwise the proofs stop at the rules. They take the calendar and the game's tables as given, such as
+the stitches in a step, the machines' prices, the eras and the years of retirement. They say nothing of
 numbers so large that they overflow.
 
 These are only tested.
@@ -97,6 +101,8 @@ These are only tested.
   time, that the clock stops for every trouble, and that the remedy for a pile is one that's open.
 - The game's balance. Whole games are played in several ways, and the tests check that the heel's
   share of the handwork grows with each set of machines, and that machines need enough heel turners to pay.
+- That the ledger has a part year only when the story ended partway through one.
+- What each question says, and that a save that can't be read is left alone until the player chooses.
 - Saving, and all that the page shows. Page tests read back its figures, piles and charts, and Tab
   to every tooltip.
 
