@@ -91,7 +91,8 @@ These are only tested.
 - How many stitches a worker adds in a tick, how fast practice tells, and that a teacher is slowed.
 - That the floor is kept full, with matching pairs in the chosen mix, and that hopeless fancy socks do
   get unraveled.
-- That the levels which an heir picks up are those after that season's fading.
+- That the levels which an heir picks up are those after that season's fading, and that the rest of
+  that tick leaves them alone.
 - That a retiring knitter's sock goes back to the pile and not straight to their heir, that their
   apprentice gets another teacher if there is one, and that a tick changes no duty without a reason.
 - That each sale is booked under its pair's own style, how the mills and the demand move prices, and
