@@ -4,11 +4,13 @@ A game about a village sock workshop, from 1880 to 1930. Each machine that you b
 handwork that's left matter more, and no machine can turn a heel. Keep the workshop open until 1930,
 with someone who can still turn one. A whole game takes 13 minutes at ordinary speed.
 
-- **Press Play,** or P. The keys 1, 2 and 3 set the speed. The clock stops by itself for trouble.
+- **Press Play,** or P. The keys 1, 2 and 3 set the speed. The clock stops by itself for trouble,
+  and for an offer.
 - **Buy machines** at the cuff, leg and toe benches, and watch where the socks heap up next.
 - **Press a knitter's skill** to keep them to that step, or to apprentice them if they don't know it.
   Press it again to free them.
 - **Choose how many socks are fancy** at the market.
+- **Accept a customer's order,** or play on and let the offer lapse.
 
 The game is saved in the browser each season. Nothing in it is random.
 
@@ -19,11 +21,42 @@ It's written in Stet, whose pages are experimental, and it has only been tried i
     stet test           # runs the tests, some of which need Chromium
     stet release        # writes the site to site/dist
 
+## Orders
+
+Ten customers each make one offer, and site/src/rules/customers.stet has their terms.
+
+- An offer stands for its whole year, and the clock stops as it arrives. Accepting is final. It's
+  refused, with the reason, if the workshop can't make such socks or the story is over.
+- An open order is short while its deliveries, plus the matching socks under way or on the line, come
+  to fewer pairs than it asks. Each new pair is for the short order that's due soonest and can still be
+  made, and takes the place and the turn of the pair that the mix would have given.
+- A finished pair that matches an open order goes to it at once, at the order's price. It counts in the
+  ledger's pairs and takings, and never reaches the stalls. The last one closes the order.
+- At the end of its due year, after that moment's deliveries, an unfilled order closes, and each missing
+  pair costs its price. An order that isn't yet due when the story ends costs nothing.
+- Hand-knitted socks match only each other, and no machine takes one. One that still needs a step that
+  nobody knows is unraveled, though its order stays open. On the stalls they count as fancy.
+- Lasting to 1930 with £22,000 or more is "By royal appointment".
+- Saves and fifth years from before there were orders open with nothing accepted.
+
+These were decided where the ticket was silent.
+
+- The workshop can make a sock if, for each step, someone knows it or a machine that it owns can do it,
+  whoever is posted where. A refusal names every step that's in the way.
+- "Those under way" could mean all pairs or the matching ones, so an offer shows both.
+- No pair is begun for an order at the moment when it falls due.
+- A hopeless hand-knitted sock is unraveled at once, even in someone's hands. A finished one whose match
+  was unraveled stays on the line.
+- An order that falls due at the very moment when the story ends is forfeited.
+- The advice suggests no machine for a pile that has any hand-knitted sock in it, and no first machine
+  while any are under way.
+- A delivery shows among the last pairs sold, marked as an order's.
+
 ## Where the brief was silent
 
 - A knitter who's posted to a step isn't free for other steps, and waits if its pile is empty. When
   several want the same sock, a posted knitter comes first, then a machine, then a free knitter.
-- Socks match if they have the same style and the same yarn.
+- Socks match if they have the same style and the same yarn, and both or neither are hand-knitted.
 - The workshop keeps up to 48 socks under way, and buys wool for a pair whenever there's room.
 - A teacher has one apprentice at a time, and knits at half speed. Lessons that are interrupted still
   count, and another teacher takes over from one who retires, if any is available.
