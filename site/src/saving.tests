@@ -23,6 +23,19 @@ test "a game from before heirs could arrive with faded skills opens as it was sa
   expect text(tab, "#date, #seat-0 .figure") == "Spring 1886 | 30 | 30 | learn | 30 | 30"
 }
 
+// This was saved before there were orders, in a game with no decisions.
+const save_before_orders: Str = embed "save_before_orders.json"
+
+test "a game from before orders opens as it was saved" {
+  expect json.try_decode<Workshop>(save_before_orders) == played_to_summer_1885()
+}
+
+fn played_to_summer_1885() -> Workshop {
+  var shop = Player {}.play_until(1885)
+  Player {}.play_season(edit shop)
+  shop
+}
+
 // Jonas can't turn a heel, and Agnes is teaching Tom.
 test "a save isn't read if an apprentice's teacher lacks the skill, or has another apprentice" {
   var shop = Workshop()
