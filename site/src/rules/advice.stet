@@ -123,5 +123,5 @@ fn waits_on_fancy_legs(shop: Workshop, step: Step) -> Bool {
   pile = shop.floor.pile(step)
   step == :leg
     and shop.machines.mark(:leg) > 0
-    and 2 * pile.count(sock => not shop.machines.can_do(sock)) > pile.size
+    and 2 * pile.count(sock => not shop.machines.can_do(step, sock.design)) > pile.size
 }

@@ -25,7 +25,7 @@ pub type Floor {
     == @waiting.size + @in_hand.size + @odd_socks.size + 2 * @pairs_made + @socks_unraveled
   // Only finished socks hang on the line, and no two of them would make a pair.
   claim every sock in @odd_socks { sock.is_finished() }
-  // allow(slow-guard): the line has room for one sock of each of ten designs.
+  // allow(slow-guard): the line has room for one sock of each of thirteen designs.
   claim every later in 0..@odd_socks.size {
     every earlier in 0..later { @odd_socks[earlier].design != @odd_socks[later].design }
   }

@@ -67,3 +67,10 @@ test "unraveling takes only the hopeless socks" {
   floor.unravel(sock => sock.design.style == :fancy)
   expect floor.waiting.map(sock => sock.design) == [red] and floor.socks_unraveled == 1
 }
+
+test "a hand-knitted sock matches only another that's hand-knitted" {
+  var floor = Floor()
+  by_hand = Design { ..fancy_red, is_hand_knitted: true }
+  expect make(edit floor, fancy_red) is none and make(edit floor, by_hand) is none
+  expect make(edit floor, by_hand).map(pair => (pair.left.id, pair.right.id)) == some((1, 2))
+}

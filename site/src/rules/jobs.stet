@@ -18,7 +18,7 @@ pub spec fn is_job_for(crew: Crew, machines: Machines, worker: Worker, sock: Soc
     :machine(:heel) | :machine(:foot) => false
     :machine(step) => {
       mark_needed = if step == :leg and sock.design.style == :fancy { 3 } else { 1 }
-      step == sock.step and machines.mark(step) >= mark_needed
+      step == sock.step and machines.mark(step) >= mark_needed and not sock.design.is_hand_knitted
     }
   }
 }
@@ -28,7 +28,7 @@ pub fn can_do(crew: Crew, machines: Machines, worker: Worker, sock: Sock) -> Boo
 
   match worker {
     :knitter(chair) => crew.knitters[chair].takes_on(sock.step)
-    :machine(step) => sock.step == step and machines.can_do(sock)
+    :machine(step) => sock.step == step and machines.can_do(step, sock.design)
   }
 }
 

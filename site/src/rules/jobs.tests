@@ -41,3 +41,14 @@ test "a knitter who's posted elsewhere hands their sock on" {
   share_out(edit floor, crew, Machines())
   expect floor.in_hand.keys() == [:knitter(1)]
 }
+
+test "no machine takes a hand-knitted sock, though it takes a fancy one at the same step" {
+  var bought = Machines()
+  step = each(Step.cuff, :leg, :toe)
+  bought.install(machines.find(step, 3) else panic("there's no such machine"))
+  for is_hand_knitted in [true, false] {
+    var sock = Sock(0, Design { style: :fancy, yarn: :moss, is_hand_knitted }, 0)
+    while sock.step != step { sock.knit(10_000, 0) }
+    expect can_do(Crew(), bought, :machine(step), sock) == not is_hand_knitted
+  }
+}

@@ -1,7 +1,7 @@
 // The machines that can be bought. Each step has at most one, and a faster mark replaces it.
 import json { Json }
 
-import ./sock { Sock, Step, Style }
+import ./sock { Design, Step, Style }
 
 // Mark 0 is no machine at all.
 pub type Mark = Int where 0 <= it <= 3
@@ -92,11 +92,12 @@ pub fn Machines.upkeep_per_season(self) -> Int {
 // Only the last leg frame can follow a pattern. Until then, a fancy leg is knitted by hand.
 pub fn Machines.knits_patterns(self) -> Bool { @mark(:leg) == 3 }
 
-pub fn Machines.can_do(self, sock: Sock) -> Bool {
-  claim if sock.step == :heel { not result }
+pub fn Machines.can_do(self, step: Step, design: Design) -> Bool {
+  claim if step == :heel or design.is_hand_knitted { not result }
 
-  is_fancy_leg = sock.step == :leg and sock.design.style == :fancy
-  is_made_for(sock.step) and @mark(sock.step) > 0 and (@knits_patterns() or not is_fancy_leg)
+  if design.is_hand_knitted { return false }
+  is_fancy_leg = step == :leg and design.style == :fancy
+  is_made_for(step) and @mark(step) > 0 and (@knits_patterns() or not is_fancy_leg)
 }
 
 test "each step that has machines has three, and each is faster than the last" {

@@ -8,7 +8,7 @@ import ./machines { Machines }
 import ./sock { Sock, Step }
 
 // An unfinished sock only leaves the floor from someone's hands at the toe, or because it needs a
-// fancy leg that nobody can knit.
+// fancy leg that nobody can knit, or is hand-knitted and needs a step that nobody knows.
 pub spec fn loses_no_sock(
   before: Floor,
   after: Floor,
@@ -28,6 +28,11 @@ pub spec fn loses_no_sock(
 }
 
 pub spec fn is_beyond_saving(sock: Sock, crew: Crew, machines: Machines) -> Bool {
+  if sock.design.is_hand_knitted
+      and any step: Step { Int(step) >= Int(sock.step) and not crew.knows(step) } {
+    return true
+  }
+
   sock.design.style == :fancy
     and Int(sock.step) <= Int(Step.leg)
     and not crew.knows(:leg)

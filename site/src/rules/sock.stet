@@ -21,7 +21,7 @@ fn Step.stitches(self, style: Style) -> Int {
 }
 
 // Two socks match if they have the same design.
-pub data Design { style: Style, yarn: Yarn }
+pub data Design { style: Style, yarn: Yarn, is_hand_knitted: Bool = false }
 
 pub type Sock {
   pub readonly id: Int,

@@ -39,6 +39,10 @@ pub type Workshop {
 }
   // Nobody works on a step that they don't know, or sits idle while they could be working.
   claim jobs.is_shared_out(@floor, @crew, @machines)
+  // No machine ever works on a hand-knitted sock.
+  claim every worker, held in @floor.in_hand {
+    worker is :knitter(_) or not held.design.is_hand_knitted
+  }
   // Every apprentice's teacher still has the skill.
   claim @crew.has_able_teachers()
   // A step that nobody knows stays lost, whatever the player does.
@@ -241,7 +245,10 @@ fn Workshop.work(edit self, edit news: List<News>) -> List<Design> {
   }
 
   teach(edit @crew, @now, edit news)
-  if @now % ticks_per_season == 0 { grow_older(edit @crew, edit @floor, @now, edit news) }
+  if @now % ticks_per_season == 0 {
+    grow_older(edit @crew, edit @floor, @now, edit news)
+    unravel_hand_knitted(edit @floor, @crew)
+  }
 
   // The leg is lost at a season's end, but the cuffs that were then in hand come to the pile later.
   if not can_knit_fancy_legs(@crew, @machines) {
@@ -338,6 +345,20 @@ fn grow_older(edit crew: Crew, edit floor: Floor, now: Size, edit news: List<New
     crew.retire_if_due(chair, now, edit news)
     if crew.knitters[chair].person != person { floor.put_down(:knitter(chair)) }
   }
+}
+
+// Takes away the hand-knitted socks that can no longer be finished, even from someone's hands.
+fn unravel_hand_knitted(edit floor: Floor, crew: Crew) {
+  for worker in jobs.workers {
+    held = floor.in_hand.get(worker) else continue
+    if needs_lost_art(held, crew) { floor.put_down(worker) }
+  }
+
+  floor.unravel(sock => needs_lost_art(sock, crew))
+}
+
+fn needs_lost_art(sock: Sock, crew: Crew) -> Bool {
+  sock.design.is_hand_knitted and Step.all[Int(sock.step)..].any(step => not crew.knows(step))
 }
 
 fn can_knit_fancy_legs(crew: Crew, machines: Machines) -> Bool {

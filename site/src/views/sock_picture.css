@@ -6,6 +6,7 @@
 .fancy .pattern { display: inline }
 .fancy .cuff { fill: var(--cream) }
 .fancy .winding { stroke: var(--cream); stroke-width: 1.4 }
+.hand-knitted :is(.heel, .toe), .bow { fill: #ffd23f }
 
 .icon-of-step { flex: none; width: 24px; height: 32px }
 .icon-of-step path { fill: var(--paper); stroke: var(--faint-ink); stroke-linejoin: round }

@@ -20,12 +20,12 @@ pub view GrowingSock(sock: Sock) {
   // A row or two is always drawn, so that a sock that has just been cast on can be seen.
   live done = max(0.2, F64(sock.stitches) / F64(sock.stitches_needed()))
 
-  <g class="sock yarn-{sock.design.yarn.name}" class.fancy={sock.design.style == :fancy}>
+  <Wool design={sock.design}>
     for part in Part.all[..Int(sock.step)] { <Piece part={part}/> }
     <g transform={growth(Part.all[Int(sock.step)], @done)}>
       <Piece part={Part.all[Int(sock.step)]}/>
     </g>
-  </g>
+  </Wool>
 }
 
 fn growth(part: Part, done: F64) -> Text {
@@ -39,12 +39,24 @@ fn growth(part: Part, done: F64) -> Text {
 
 // One that hasn't been begun is a ball of wool.
 pub view StillSock(design: Design, steps_done: Int) {
-  <g class="sock yarn-{design.yarn.name}" class.fancy={design.style == :fancy}>
+  <Wool design={design}>
     if steps_done == 0 {
       <circle class="ball" cx="7" cy="7" r="9"/>
       <path class="winding" d="M0 2q9 1 13 11M-1.5 6.5q7 1 10.5 9M4-1q8 2 11.5 9"/>
     }
     for part in Part.all[..steps_done] { <Piece part={part}/> }
+  </Wool>
+}
+
+// Gives a sock its colors, and ties a bow on one that's hand-knitted.
+view Wool(design: Design, children: view()) {
+  <g
+    class="sock yarn-{design.yarn.name}"
+    class.fancy={design.style == :fancy}
+    class.hand-knitted={design.is_hand_knitted}
+  >
+    children()
+    if design.is_hand_knitted { <path class="bow" d="M7 2l-9-5v10zl9-5v10z"/> }
   </g>
 }
 

@@ -66,12 +66,15 @@ view MixChooser() {
 }
 
 view OddSocks() {
+  // Ten fit side by side, and any more have to overlap.
+  live spacing = 280 / max(10, game.shop.floor.odd_socks.size)
+
   <path class="line" d="M-150-2Q150 28 450-2"/>
   if game.shop.floor.odd_socks.is_empty() {
     <text class="note" x="150" y="38">"Odd socks wait here for a match"</text>
   }
   for at, sock in game.shop.floor.odd_socks key sock.id {
-    <g class="odd" style.translate="{18 + 28 * at}px 12px">
+    <g class="odd" style.translate="{18 + @spacing * at}px 12px">
       <g class="swinging">
         <StillSock design={sock.design} steps_done={Step.all.size}/>
         <rect class="peg" x="5.5" y="-5" width="3" height="9" rx="1"/>
