@@ -1,6 +1,7 @@
 // The advice and the news, in words.
 import ./rules/advice { Advice }
 import ./rules/calendar
+import ./rules/customers { Customer }
 import ./rules/history
 import ./rules/knitter { Knitter }
 import ./rules/machines
@@ -100,5 +101,15 @@ pub fn report(entry: Entry) -> Text {
     :bought(step, mark) =>
       "The {machines.find(step, mark)?.name else "machine"} comes up on the carrier's cart."
     :new_era => history.era_in(calendar.year_at(entry.tick)).headline
+    :accepted(customer) => "{order_from(customer)} for {goods(customer)} is accepted."
   }
+}
+
+fn order_from(customer: Customer) -> Text {
+  if customer.title.ends_with("s") { "{customer.title}' order" } else { "{customer.title}'s order" }
+}
+
+pub fn goods(customer: Customer) -> Text {
+  by_hand = if customer.by_hand { "hand-knitted " } else { "" }
+  "{customer.pairs} pairs of {by_hand}{customer.style.name} {customer.yarn.name}"
 }

@@ -2,7 +2,7 @@
 import ./crew { Crew }
 import ./floor { Floor, Worker, chair_count }
 import ./machines { Machines }
-import ./sock { Sock, Step }
+import ./sock { Design, Sock, Step }
 
 // Who may do what, written apart from the code that decides it.
 pub spec fn is_job_for(crew: Crew, machines: Machines, worker: Worker, sock: Sock) -> Bool {
@@ -30,6 +30,20 @@ pub fn can_do(crew: Crew, machines: Machines, worker: Worker, sock: Sock) -> Boo
     :knitter(chair) => crew.knitters[chair].takes_on(sock.step)
     :machine(step) => sock.step == step and machines.can_do(step, sock.design)
   }
+}
+
+// A step of such a sock that no knitter knows, and no machine in the workshop can do.
+pub spec fn is_missing(crew: Crew, machines: Machines, design: Design, step: Step) -> Bool {
+  mark_needed = if step == :leg and design.style == :fancy { 3 } else { 1 }
+  has_machine = step is :cuff | :leg | :toe and machines.mark(step) >= mark_needed
+  not crew.knows(step) and (design.is_hand_knitted or not has_machine)
+}
+
+// The steps that keep the workshop from making such socks, whoever is posted where.
+pub fn missing_steps(crew: Crew, machines: Machines, design: Design) -> List<Step> {
+  claim every step: Step { result.has(step) == is_missing(crew, machines, design, step) }
+
+  Step.all.filter(step => not crew.knows(step) and not machines.can_do(step, design))
 }
 
 pub fn stitches_per_tick(crew: Crew, machines: Machines, worker: Worker, step: Step) -> Size {

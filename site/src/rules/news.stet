@@ -1,4 +1,5 @@
-// The things that happen to people and machines, which the workshop remembers.
+// The things that happen to people, machines and orders, which the workshop remembers.
+import ./customers { Customer }
 import ./machines { Mark }
 import ./sock { Step }
 import ./village { Person }
@@ -13,5 +14,6 @@ pub type News =
   | retired(Person)
   | bought(step: Step, mark: Mark)
   | new_era
+  | accepted(Customer)
 
 pub data Entry { tick: Size, news: News }

@@ -4,12 +4,14 @@ import json { Json }
 import ./books { Account, Books, balance }
 import ./calendar { ticks_per_season, ticks_per_year }
 import ./crew { Crew }
+import ./customers { Customer }
 import ./floor { Chair, Floor, chair_count }
 import ./history { Era }
 import ./jobs
 import ./machines { Machines, Model }
 import ./market { Market }
 import ./news { Entry, News }
+import ./order_book { Order, OrderBook }
 import ./orders { Mix }
 import ./promises {
   has_grown_older, has_had_lessons, has_practiced, is_beyond_saving, loses_no_sock, retires_on_time,
@@ -26,6 +28,9 @@ pub data Sale { key number: Int, design: Design, price: Int }
 
 pub type Outcome = endured | lost(Step) | bankrupt
 
+// Why an order can't be accepted.
+pub type Refusal = not_on_offer | story_is_over | cannot_make(missing: List<Step>)
+
 pub type Workshop {
   pub readonly now: Size = 0,
   pub readonly floor: Floor,
@@ -34,6 +39,7 @@ pub type Workshop {
   pub readonly market: Market = Market {},
   pub readonly books: Books,
   pub readonly mix: Mix,
+  pub readonly order_book: OrderBook = OrderBook(),
   pub readonly latest_sales: List<Sale> = [],
   pub readonly chronicle: List<Entry> = [],
 }
@@ -66,6 +72,8 @@ pub type Workshop {
   }
   // A machine only ever arrives by being bought.
   claim every pub method except [buy] { @machines == old @machines }
+  // No decision changes an order, so accepting is final.
+  claim every pub method except [tick, accept] { @order_book == old @order_book }
   // However the story ends, and whatever is done afterward, the ledger explains the purse.
   claim every pub method {
     if old @has_whole_ledger_if_over() { @has_whole_ledger_if_over() }
@@ -193,6 +201,46 @@ pub fn Workshop.buy(edit self, step: Step) {
   @machines.install(model)
   @chronicle.push(Entry { tick: @now, news: :bought(step, model.mark) })
   jobs.share_out(edit @floor, @crew, @machines)
+}
+
+// This year's offer, until it's accepted.
+pub fn Workshop.offer(self) -> Customer? {
+  claim every customer: Customer {
+    (result == customer) == (customer.offered == calendar.year_at(@now) and not @order_book.has(customer))
+  }
+
+  customer = try customers.offering_in(@year())
+  if @order_book.has(customer) { none } else { customer }
+}
+
+pub fn Workshop.refusal(self, customer: Customer) -> Refusal? {
+  spec can_make = every step: Step { not jobs.is_missing(@crew, @machines, customer.design(), step) }
+  claim (result is none) == (@offer() == customer and @outcome() is none and can_make)
+  claim if result == :not_on_offer { @offer() != customer }
+  claim if result == :story_is_over { @outcome() is not none }
+  claim if result is some(:cannot_make(steps)) {
+    every step: Step { steps.has(step) == jobs.is_missing(@crew, @machines, customer.design(), step) }
+  }
+
+  if @offer() != customer { return :not_on_offer }
+  if @outcome() is not none { return :story_is_over }
+  missing = jobs.missing_steps(@crew, @machines, customer.design())
+  if missing.is_empty() { none } else { :cannot_make(missing) }
+}
+
+// Takes a customer's order, unless there's a reason to refuse it.
+pub fn Workshop.accept(edit self, customer: Customer) {
+  claim if old @refusal(customer) is none {
+    @order_book.orders == old @order_book.orders + [Order { customer }]
+  } else {
+    identical(self, old self)
+  }
+
+  claim identical(self, Workshop { ..old self, order_book: @order_book, chronicle: @chronicle })
+
+  if @refusal(customer) is not none { return }
+  @order_book.add(customer)
+  @chronicle.push(Entry { tick: @now, news: :accepted(customer) })
 }
 
 // Moves time on by one tick, unless the workshop's story is over.
