@@ -102,6 +102,7 @@ pub fn report(entry: Entry) -> Text {
       "The {machines.find(step, mark)?.name else "machine"} comes up on the carrier's cart."
     :new_era => history.era_in(calendar.year_at(entry.tick)).headline
     :accepted(customer) => "{order_from(customer)} for {goods(customer)} is accepted."
+    :filled(customer) => "{order_from(customer)} is filled, and has brought in {pounds(customer.pairs * customer.price)}."
   }
 }
 

@@ -87,6 +87,13 @@ pub fn Floor.pile(self, step: Step) -> List<Sock> { @waiting.filter(sock => sock
 
 pub fn Floor.unfinished_count(self) -> Int { @waiting.size + @in_hand.size }
 
+// The socks of this design that are under way or on the line.
+pub fn Floor.count_of(self, design: Design) -> Int {
+  @waiting.count(sock => sock.design == design)
+    + @in_hand.count((_, sock) => sock.design == design)
+    + @odd_socks.count(sock => sock.design == design)
+}
+
 // Puts the wool for one sock in the first pile.
 pub fn Floor.begin_sock(edit self, design: Design, now: Int) {
   claim @waiting == old @waiting + [Sock(old @socks_begun, design, now)]

@@ -15,5 +15,6 @@ pub type News =
   | bought(step: Step, mark: Mark)
   | new_era
   | accepted(Customer)
+  | filled(Customer)
 
 pub data Entry { tick: Size, news: News }

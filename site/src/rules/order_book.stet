@@ -2,8 +2,13 @@
 import json { Json }
 
 import ./customers { Customer }
+import ./sock { Design }
 
-pub data Order { key customer: Customer }
+pub data Order { key customer: Customer, delivered: Size = 0 } where delivered <= customer.pairs
+
+pub fn Order.is_filled(self) -> Bool { @delivered == @customer.pairs }
+
+pub fn Order.is_open(self) -> Bool { not @is_filled() }
 
 pub type OrderBook { pub readonly orders: List<Order> = [] }
   // No offer is accepted twice.
@@ -27,4 +32,11 @@ pub fn OrderBook.add(edit self, customer: Customer) {
   claim @orders == old @orders + [Order { customer }]
 
   @orders.push(Order { customer })
+}
+
+// Gives a finished pair to the open order that it matches, if any, and returns that order.
+pub fn OrderBook.deliver(edit self, design: Design) -> Order? {
+  at = try @orders.find_where(order => order.is_open() and order.customer.design() == design)
+  @orders[at] = Order { ..@orders[at], delivered: @orders[at].delivered + 1 }
+  @orders[at]
 }

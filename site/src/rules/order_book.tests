@@ -1,12 +1,27 @@
-import ./calendar { start_of }
+import ./calendar { season_at, start_of, year_at }
 import ./jobs
 import ./players { Player, run_until }
+import ./news { News }
+import ./sock { Sock }
 import ./workshop { Refusal, Workshop }
 
 fn accept_on_arrival(edit shop: Workshop, customer: Customer) {
   run_until(edit shop, start_of(customer.offered))
   shop.accept(customer)
   expect shop.order_book.has(customer)
+}
+
+fn date_of(shop: Workshop, news: News) -> Text? {
+  entry = try shop.chronicle.first_where(entry => entry.news == news)
+  "{season_at(entry.tick).title} {year_at(entry.tick)}"
+}
+
+// Moves on a tick, and returns one sock of each pair that it begins.
+fn begin_pairs(edit shop: Workshop) -> List<Sock> {
+  first_id = shop.floor.socks_begun
+  shop.tick()
+  socks = shop.floor.waiting + shop.floor.in_hand.values()
+  socks.filter(sock => sock.id >= first_id and sock.id % 2 == 0).sorted_by(sock => sock.id)
 }
 
 test "an offer stands from the first tick of its year to the last" {
@@ -55,4 +70,41 @@ test "no order is accepted once the story is over" {
   for chair in [0, 2, 5] { shop.assign(chair, :leg) }
   run_until(edit shop, start_of(1882))
   expect shop.offer() == :vicar and shop.refusal(:vicar) == :story_is_over
+}
+
+test "the vicar's order uses the socks under way, and its pairs never reach the stalls" {
+  var shop = Workshop(), begun_for_it = 0, takings = 0
+  accept_on_arrival(edit shop, :vicar)
+  moss = Customer.vicar.design()
+  expect shop.floor.count_of(moss) == 8
+  while shop.order_book.orders[0].is_open() {
+    before = copy shop
+    is_short = 2 * before.order_book.orders[0].delivered + before.floor.count_of(moss) < 12
+    begun = begin_pairs(edit shop)
+    if is_short { begun_for_it += begun.count(sock => sock.design == moss) }
+    if shop.order_book == before.order_book { continue }
+    takings += shop.books.current.takings - before.books.current.takings
+    expect shop.market == before.market
+  }
+
+  expect begun_for_it == 2 and takings == 300
+  expect date_of(shop, :filled(:vicar)) == "Winter 1882"
+  run_until(edit shop, start_of(1884))
+  expect shop.books.purse == 532
+}
+
+test "the Hall's order goes before the school's, and the ribber takes none of its cuffs" {
+  var shop = Workshop(), begun = List<Sock>()
+  shop.buy(:cuff)
+  for customer in [Customer.school, :hall] { accept_on_arrival(edit shop, customer) }
+  while shop.year() < 1889 {
+    begun.append(begin_pairs(edit shop))
+    expect shop.floor.in_hand.get(:machine(:cuff))?.design != Customer.hall.design()
+  }
+
+  expect begun[..6].all(sock => sock.design == Customer.hall.design())
+  expect begun.count(sock => sock.design.is_hand_knitted) == 6
+  expect date_of(shop, :filled(:hall)) == "Spring 1887"
+  expect date_of(shop, :filled(:school)) == "Winter 1888"
+  expect shop.books.purse == 2349
 }

@@ -1,5 +1,6 @@
 // Which socks the workshop begins.
 import ./floor { Floor, Worker }
+import ./order_book { Order }
 import ./sock { Design, Sock, Step, Yarn }
 
 // The workshop always has this many socks under way, so they heap up wherever it's slowest.
@@ -17,8 +18,22 @@ pub fn design_of_pair(number: Int, mix: Mix) -> Design {
   Design { style: if is_fancy { :fancy } else { :plain }, yarn: Yarn.all[number.floor_mod(5)] }
 }
 
+// The pairs that were finished in this tick have left the floor, and are about to be delivered.
+fn is_short(order: Order, floor: Floor, finished: [Design]) -> Bool {
+  design = order.customer.design()
+  delivered = order.delivered + finished.count(pair => pair == design)
+  2 * delivered + floor.count_of(design) < 2 * order.customer.pairs
+}
+
+// The short order that's due soonest takes the place, and the turn, of the mix's next pair.
+fn next_design(floor: Floor, orders: [Order], finished: [Design], mix: Mix) -> Design {
+  short = orders.filter(order => is_short(order, floor, finished))
+  soonest = short.min_by(order => order.customer.due)
+  soonest?.customer.design() else design_of_pair(floor.socks_begun / 2, mix)
+}
+
 // Begins pairs until the floor is full, and returns how many.
-pub fn fill(edit floor: Floor, mix: Mix, now: Int) -> Int {
+pub fn fill(edit floor: Floor, orders: [Order], finished: [Design], mix: Mix, now: Int) -> Int {
   claim identical(floor.in_hand, old floor.in_hand) and floor.odd_socks == old floor.odd_socks
   claim result >= 0 and floor.socks_begun == old floor.socks_begun + 2 * result
   claim floor.pairs_made == old floor.pairs_made
@@ -32,7 +47,7 @@ pub fn fill(edit floor: Floor, mix: Mix, now: Int) -> Int {
 
   pairs = max(0, floor_space - floor.unfinished_count()) / 2
   for _ in 0..pairs {
-    design = design_of_pair(floor.socks_begun / 2, mix)
+    design = next_design(floor, orders, finished, mix)
     floor.begin_sock(design, now)
     floor.begin_sock(design, now)
   }

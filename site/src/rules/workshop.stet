@@ -24,7 +24,8 @@ pub const credit_limit = 250
 
 const sales_remembered = 5
 
-pub data Sale { key number: Int, design: Design, price: Int }
+// A pair with no customer went to the stalls.
+pub data Sale { key number: Int, design: Design, price: Int, customer: Customer? = none }
 
 pub type Outcome = endured | lost(Step) | bankrupt
 
@@ -256,7 +257,7 @@ pub fn Workshop.tick(edit self) {
   claim @floor.follows(old @floor, @now)
   claim loses_no_sock(old @floor, @floor, @crew, @machines, @now)
   claim never uses Books.sell_pair except [Workshop.sell]
-  claim before Workshop.sell(_, design) { (old @floor).is_finishing(design) }
+  claim before Workshop.sell(_, design, _) { (old @floor).is_finishing(design) }
 
   if @outcome() is not none { return }
   @now += 1
@@ -266,7 +267,7 @@ pub fn Workshop.tick(edit self) {
   for sold, design in finished {
     invariant @books.sales() == worked.books.sales() + sold
 
-    @sell(design)
+    @sell(design, edit news)
   }
 
   if @now % ticks_per_season == 0 { @close_season() }
@@ -312,7 +313,8 @@ fn Workshop.work(edit self, edit news: List<News>) -> List<Design> {
   }
 
   // Jobs are shared out last, so that a sock that was put down in this tick keeps its turn.
-  @books.pay(:wool, wool_per_pair * orders.fill(edit @floor, @mix, @now))
+  workable = workable_orders(@order_book, @crew, @machines)
+  @books.pay(:wool, wool_per_pair * orders.fill(edit @floor, workable, finished, @mix, @now))
 
   // Nobody has been given a job so far, so every new one is one that share_out gives in turn.
   prove every worker, held in @floor.in_hand { (old @floor).is_at_job(worker, held) }
@@ -409,6 +411,13 @@ fn needs_lost_art(sock: Sock, crew: Crew) -> Bool {
   sock.design.is_hand_knitted and Step.all[Int(sock.step)..].any(step => not crew.knows(step))
 }
 
+// The open orders whose socks can still be made.
+fn workable_orders(book: OrderBook, crew: Crew, machines: Machines) -> List<Order> {
+  book.orders.filter(order => {
+    order.is_open() and jobs.missing_steps(crew, machines, order.customer.design()).is_empty()
+  })
+}
+
 fn can_knit_fancy_legs(crew: Crew, machines: Machines) -> Bool {
   crew.knows(:leg) or machines.knits_patterns()
 }
@@ -416,21 +425,36 @@ fn can_knit_fancy_legs(crew: Crew, machines: Machines) -> Bool {
 // If such a sock could never be finished, it would take up room on the floor for good.
 fn needs_fancy_leg(sock: Sock) -> Bool { sock.design.style == :fancy and sock.step is :cuff | :leg }
 
-fn Workshop.sell(edit self, design: Design) {
-  claim @books.purse == old @books.purse + old @price(design.style)
+// A pair goes to the open order that it matches, or else to the stalls.
+fn Workshop.sell(edit self, design: Design, edit news: List<News>) {
+  spec is_ordered = any order in old @order_book.orders {
+    order.is_open() and order.customer.design() == design
+  }
+
   claim @books.sales() == old @books.sales() + 1
-  claim @market.has_gained(old @market, design.style, 1)
+  claim if not is_ordered {
+    @books.purse == old @books.purse + old @price(design.style)
+      and @market.has_gained(old @market, design.style, 1)
+      and @order_book == old @order_book
+  }
+
   claim identical(self, Workshop {
     ..old self,
     books: @books,
     market: @market,
+    order_book: @order_book,
     latest_sales: @latest_sales,
   })
 
-  price = @price(design.style)
+  taker = @order_book.deliver(design)
+  price = taker?.customer.price else @price(design.style)
   @books.sell_pair(design.style, price)
-  @market.add_pair(design.style)
-  @latest_sales.push(Sale { number: @books.pairs_sold(), design, price })
+  match taker {
+    some(order) => if order.is_filled() { news.push(:filled(order.customer)) }
+    none => @market.add_pair(design.style)
+  }
+
+  @latest_sales.push(Sale { number: @books.pairs_sold(), design, price, customer: taker?.customer })
   if @latest_sales.size > sales_remembered { @latest_sales.remove(0) }
 }
 
