@@ -103,6 +103,7 @@ pub fn report(entry: Entry) -> Text {
     :new_era => history.era_in(calendar.year_at(entry.tick)).headline
     :accepted(customer) => "{order_from(customer)} for {goods(customer)} is accepted."
     :filled(customer) => "{order_from(customer)} is filled, and has brought in {pounds(customer.pairs * customer.price)}."
+    :missed(customer, pairs) => "{order_from(customer)} is missed by {pairs.with_noun("pair", "pairs")}, which costs {pounds(pairs * customer.price)}."
   }
 }
 

@@ -12,6 +12,7 @@ pub data Account {
   fancy_pairs: Int = 0,
   takings: Int = 0,
   expenses: [Int; 4] = [0; 4],
+  forfeits: Int = 0,
   // The ticks that knitters spent on each step. Machines' time isn't counted.
   hand_ticks: [Int; 5] = [0; 5],
   // The prices at the year's end.
@@ -21,7 +22,7 @@ pub data Account {
 
 pub fn Account.spent_on(self, expense: Expense) -> Int { @expenses[Int(expense)] }
 
-pub fn Account.costs(self) -> Int { @expenses.sum() }
+pub fn Account.costs(self) -> Int { @expenses.sum() + @forfeits }
 
 pub fn Account.profit(self) -> Int {
   claim result == balance(self)
@@ -57,7 +58,7 @@ pub type Books {
   // Every pound is accounted for.
   claim @purse == opening_purse + @past.sum(balance) + balance(@current)
 
-pub spec fn balance(account: Account) -> Int { account.takings - account.expenses.sum() }
+pub spec fn balance(account: Account) -> Int { account.takings - account.expenses.sum() - account.forfeits }
 
 // Only the accounts are saved, so a saved purse can't disagree with them.
 pub Books is StandIn {
@@ -101,6 +102,14 @@ pub fn Books.pay(edit self, expense: Expense, amount: Int) {
   claim @purse == old @purse - amount
 
   @current.expenses[Int(expense)] += amount
+  @purse -= amount
+}
+
+pub fn Books.pay_forfeit(edit self, amount: Int) {
+  proved require amount >= 0
+  claim @purse == old @purse - amount and @current.forfeits == old @current.forfeits + amount
+
+  @current.forfeits += amount
   @purse -= amount
 }
 

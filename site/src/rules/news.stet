@@ -16,5 +16,6 @@ pub type News =
   | new_era
   | accepted(Customer)
   | filled(Customer)
+  | missed(customer: Customer, pairs: Size)
 
 pub data Entry { tick: Size, news: News }

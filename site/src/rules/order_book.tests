@@ -3,7 +3,7 @@ import ./jobs
 import ./players { Player, run_until }
 import ./news { News }
 import ./sock { Sock }
-import ./workshop { Refusal, Workshop }
+import ./workshop { Outcome, Refusal, Workshop }
 
 fn accept_on_arrival(edit shop: Workshop, customer: Customer) {
   run_until(edit shop, start_of(customer.offered))
@@ -107,4 +107,43 @@ test "the Hall's order goes before the school's, and the ribber takes none of it
   expect date_of(shop, :filled(:hall)) == "Spring 1887"
   expect date_of(shop, :filled(:school)) == "Winter 1888"
   expect shop.books.purse == 2349
+}
+
+test "the school's order is missed by seven pairs, and later ones go to the stalls" {
+  var shop = Workshop()
+  accept_on_arrival(edit shop, :school)
+  run_until(edit shop, start_of(1889) - 1)
+  expect shop.order_book.orders[0].is_open()
+  shop.tick()
+  expect shop.order_book.orders == [Order { customer: :school, delivered: 53, forfeited: 7 }]
+  account = copy shop.books.past[8]
+  expect (account.year, account.forfeits, account.profit()) == (1888, 280, -160)
+  expect shop.books.purse == 901 and date_of(shop, :missed(:school, 7)) == "Spring 1889"
+
+  run_until(edit shop, start_of(1889) + 100)
+  expect shop.latest_sales.any(
+    sale => sale.design == Customer.school.design() and sale.customer is none
+  )
+  run_until(edit shop, start_of(1890))
+  expect shop.books.purse == 987 and shop.order_book.orders[0].delivered == 53
+}
+
+test "a forfeit can sink the workshop" {
+  var shop = Workshop()
+  accept_on_arrival(edit shop, :school)
+  for chair in [0, 2] { shop.assign(chair, :leg) }
+  run_until(edit shop, start_of(1930))
+  expect shop.order_book.orders[0].delivered == 31 and shop.books.past[8].forfeits == 1160
+  expect shop.outcome() == :bankrupt and shop.now == start_of(1889) and shop.books.purse == -766
+  expect shop.ledger().size == 9 and shop.part_year() is none
+  expect shop.ledger().sum(account => account.profit()) == -886
+}
+
+test "an order that isn't yet due when the story ends costs nothing" {
+  var shop = Workshop()
+  accept_on_arrival(edit shop, :cyclists)
+  run_until(edit shop, start_of(1930))
+  expect shop.outcome() == Outcome.lost(:heel) and shop.now == start_of(1896)
+  expect shop.order_book.orders == [Order { customer: :cyclists, delivered: 5 }]
+  expect shop.ledger().all(account => account.forfeits == 0) and shop.books.purse == 1022
 }

@@ -271,7 +271,11 @@ pub fn Workshop.tick(edit self) {
   }
 
   if @now % ticks_per_season == 0 { @close_season() }
-  if @now % ticks_per_year == 0 { @close_year(edit news) }
+  if @now % ticks_per_year == 0 {
+    @pay_forfeits(edit news)
+    @close_year(edit news)
+  }
+
   for item in take news { @chronicle.push(Entry { tick: @now, news: item }) }
 }
 
@@ -313,7 +317,7 @@ fn Workshop.work(edit self, edit news: List<News>) -> List<Design> {
   }
 
   // Jobs are shared out last, so that a sock that was put down in this tick keeps its turn.
-  workable = workable_orders(@order_book, @crew, @machines)
+  workable = workable_orders(@order_book, @crew, @machines, @year())
   @books.pay(:wool, wool_per_pair * orders.fill(edit @floor, workable, finished, @mix, @now))
 
   // Nobody has been given a job so far, so every new one is one that share_out gives in turn.
@@ -411,10 +415,10 @@ fn needs_lost_art(sock: Sock, crew: Crew) -> Bool {
   sock.design.is_hand_knitted and Step.all[Int(sock.step)..].any(step => not crew.knows(step))
 }
 
-// The open orders whose socks can still be made.
-fn workable_orders(book: OrderBook, crew: Crew, machines: Machines) -> List<Order> {
+// The open orders whose socks can still be made, apart from any that falls due in this very tick.
+fn workable_orders(book: OrderBook, crew: Crew, machines: Machines, year: Int) -> List<Order> {
   book.orders.filter(order => {
-    order.is_open() and jobs.missing_steps(crew, machines, order.customer.design()).is_empty()
+    order.is_open() and not order.is_overdue(year) and jobs.missing_steps(crew, machines, order.customer.design()).is_empty()
   })
 }
 
@@ -465,6 +469,17 @@ fn Workshop.close_season(edit self) {
   @books.pay(:wages, @wages_per_season())
   @books.pay(:upkeep, @machines.upkeep_per_season())
   @market.pass_season()
+}
+
+// The clock already shows the new year, but the old one's account is still open.
+fn Workshop.pay_forfeits(edit self, edit news: List<News>) {
+  claim @books.sales() == old @books.sales() and @books.purse <= old @books.purse
+  claim identical(self, Workshop { ..old self, books: @books, order_book: @order_book })
+
+  for order in @order_book.close_overdue(@year()) {
+    @books.pay_forfeit(order.forfeit())
+    news.push(:missed(order.customer, order.missing()))
+  }
 }
 
 fn Workshop.close_year(edit self, edit news: List<News>) {

@@ -13,6 +13,7 @@ data Row {
   wool: Int,
   wages: Int,
   machines: Int,
+  forfeits: Int,
   profit: Int,
 }
 
@@ -27,6 +28,7 @@ fn row_for(account: Account) -> Row {
     wool: account.spent_on(:wool),
     wages: account.spent_on(:wages),
     machines: account.spent_on(:machines) + account.spent_on(:upkeep),
+    forfeits: account.forfeits,
     profit: account.profit(),
   }
 }
@@ -40,6 +42,7 @@ pub view Ledger(accounts: List<Account>, part_year: Int?) {
     data_table.column("wool", "Wool", numeric: true),
     data_table.column("wages", "Wages", numeric: true),
     data_table.column("machines", "Machines", numeric: true),
+    data_table.column("forfeits", "Forfeits", numeric: true),
     data_table.column("profit", "Profit", numeric: true),
   ]
   live rows = accounts.map(row_for).reversed()
@@ -62,6 +65,7 @@ pub view Ledger(accounts: List<Account>, part_year: Int?) {
         "wool" => "{pounds(row.wool)}"
         "wages" => "{pounds(row.wages)}"
         "machines" => "{pounds(row.machines)}"
+        "forfeits" => "{pounds(row.forfeits)}"
         else => <b class.danger={row.profit < 0}>{pounds(row.profit)}</b>
       }
     }

@@ -73,7 +73,7 @@ view Charts() {
     <Figure title="What a pair fetches" caption="Machines and a glut of sales both push it down.">
       <PriceChart accounts={@accounts}/>
     </Figure>
-    <Figure title="The purse" caption="After wool, wages and machines.">
+    <Figure title="The purse" caption="After wool, wages, machines and forfeits.">
       <PurseChart accounts={game.shop.ledger()}/>
     </Figure>
   </div>
