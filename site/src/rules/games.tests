@@ -4,14 +4,15 @@ import random
 
 import ./advice { advise }
 import ./calendar { ticks_per_season, ticks_per_year }
+import ./customers { Customer }
 import ./floor { Chair }
 import ./orders { Mix }
-import ./players { Player, run_until }
+import ./players { Player, post_away_from, run_until, with_rusty }
 import ./referee { check_until }
 import ./sock { Step }
 import ./workshop { Outcome, Workshop }
 
-type Move = assign(Chair, Step) | set_free(Chair) | buy(Step) | mix(Mix) | wait(u8)
+type Move = assign(Chair, Step) | set_free(Chair) | buy(Step) | mix(Mix) | accept | wait(u8)
 
 fn make(edit shop: Workshop, move: Move) {
   match move {
@@ -19,6 +20,7 @@ fn make(edit shop: Workshop, move: Move) {
     :set_free(chair) => shop.set_free(chair)
     :buy(step) => shop.buy(step)
     :mix(mix) => shop.set_mix(mix)
+    :accept => if shop.offer() is some(customer) { shop.accept(customer) }
     :wait(ticks) => check_until(edit shop, shop.now + ticks)
   }
 }
@@ -70,12 +72,7 @@ fn forgetting_the_leg() -> Workshop {
   player = Player { heel_turners: 5, mix: 0, best_mark: 2 }
   var shop = player.play_until(1902)
   while shop.outcome() is none {
-    for knitter in shop.crew.who_knows(:leg) {
-      if knitter.lesson() is none {
-        shop.assign(knitter.person.chair, if knitter.knows(:heel) { :heel } else { :foot })
-      }
-    }
-
+    post_away_from(edit shop, :leg)
     var next = copy shop
     run_until(edit next, shop.now + ticks_per_season)
     if not next.crew.knows(:leg) { break }
@@ -162,9 +159,15 @@ test "the rules hold whatever the player does around a turning point" (
 }
 
 // A whole game, in which a scripted player keeps things going and someone else meddles.
-fn play_meddled_game(seed: u32) -> Workshop {
+fn play_meddled_game(seed: u32, accepts: [Customer] = []) -> Workshop {
   var rng = random.new(seed), shop = Workshop()
-  player = Player { heel_turners: 2 + rng.below(5), best_mark: rng.below(4), mix: rng.below(3) }
+  player = Player {
+    heel_turners: 2 + rng.below(5),
+    best_mark: rng.below(4),
+    mix: rng.below(3),
+    accepts,
+  }
+
   while shop.outcome() is none {
     player.decide(edit shop)
     (chair, step) = (rng.below(8), Step.all[rng.below(5)])
@@ -194,4 +197,51 @@ test "meddled games reach the late years, and what only happens in them" {
   expect games.any(shop => shop.outcome() == :bankrupt)
   expect news.count(item => item is :died_out(_)) >= 6
   expect news.count(item => item == :bought(:leg, 3)) >= 3
+}
+
+// Each offer is as likely as not to be accepted.
+fn play_game_with_orders(seed: u32) -> Workshop {
+  play_meddled_game(
+    seed,
+    accepts: Customer.all.filter(customer => (seed >> Int(customer)) & 1 == 1),
+  )
+}
+
+test "the rules hold all through a game with orders" (seed: u32) { _ = play_game_with_orders(seed) }
+
+test "games with orders reach every customer, and fill, miss and refuse orders" {
+  games = List.filled_by(12, seed => play_game_with_orders(u32(1023 + 1024 * seed)))
+  news = games.flat_map(shop => shop.chronicle.map(entry => entry.news))
+  expect Customer.all.all(customer => news.has(:accepted(customer)))
+  expect news.count(item => item is :filled(_)) >= 20
+  expect news.count(item => item is :missed(_, _)) >= 20
+  expect news.any(item => item is :missed(customer, _) and customer.by_hand)
+  expect games.any(shop => shop.year() > 1903 and not shop.order_book.has(:bond_street))
+}
+
+// A workshop that has just accepted a hand-knitted order, and has nearly forgotten one step.
+fn losing_a_step(step: Step, ticks_on: u8) -> Workshop {
+  player = Player { heel_turners: 4, mix: 0, best_mark: 3, accepts: Customer.all.list() }
+  var shop = player.play_until(1922)
+  shop.accept(:tailor)
+  run_until(edit shop, shop.now + ticks_on)
+  post_away_from(edit shop, step)
+  with_rusty(shop, step, 2)
+}
+
+test "the rules hold when a step is lost partway through a hand-knitted order" (
+  step: Step,
+  ticks_on: u8,
+  moves: List<Move>,
+) {
+  var shop = losing_a_step(step, ticks_on)
+  for move in moves { make(edit shop, move) }
+  check_until(edit shop, calendar.start_of(1926))
+  check_it_can_be_left(shop)
+}
+
+test "losing the leg or the toe there unravels hand-knitted socks" {
+  var shop = losing_a_step(each(Step.leg, :toe), 200)
+  check_until(edit shop, calendar.start_of(1926))
+  expect shop.floor.socks_unraveled > 0
 }

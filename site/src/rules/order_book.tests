@@ -1,7 +1,8 @@
 import ./calendar { season_at, start_of, year_at }
 import ./jobs
-import ./players { Player, run_until }
+import ./players { Player, losing_the_toe, run_until }
 import ./news { News }
+import ./referee { check_until }
 import ./sock { Sock }
 import ./workshop { Outcome, Refusal, Workshop }
 
@@ -147,3 +148,48 @@ test "an order that isn't yet due when the story ends costs nothing" {
   expect shop.order_book.orders == [Order { customer: :cyclists, delivered: 5 }]
   expect shop.ledger().all(account => account.forfeits == 0) and shop.books.purse == 1022
 }
+
+test "once the toe is lost, Bond Street's socks are unraveled and its order waits to be forfeited" {
+  var shop = losing_the_toe()
+  design = Customer.bond_street.design()
+  expect shop.floor.count_of(design) == 12 and shop.crew.knows(:toe)
+  check_until(edit shop, start_of(1905) + 300)
+  expect not shop.crew.knows(:toe) and shop.order_book.orders[0].is_open()
+  left = shop.floor.odd_socks.count(sock => sock.design == design)
+  expect shop.floor.socks_unraveled == 12 - left
+  while shop.year() < 1907 {
+    expect begin_pairs(edit shop).all(sock => not sock.design.is_hand_knitted)
+  }
+
+  expect shop.order_book.orders == [Order { customer: :bond_street, delivered: 4, forfeited: 6 }]
+  expect shop.books.past.last().map(account => (account.year, account.forfeits))
+    == some((1906, 1200))
+}
+
+test "orders reward the later machines, and a workshop that fills them all can reach £22,000" {
+  purses = [1, 3].map(best_mark => {
+    player = Player { heel_turners: 4, mix: 0, best_mark, accepts: Customer.all.list() }
+    player.play_until(1930).books.purse
+  })
+
+  expect purses[0] < 10_000 and purses[1] >= 22_000
+}
+
+// The ticket's table, written out apart from the game's.
+expect Customer.all.map(customer => {
+  by_hand = if customer.by_hand { " by hand" } else { "" }
+  socks = "{customer.pairs} {customer.style.name} {customer.yarn.name}{by_hand}"
+  "{customer.offered} {customer.due} {customer.title} {socks} {customer.price}"
+})
+  == [
+    "1881 1883 The vicar 6 plain moss 50",
+    "1884 1888 The school 60 plain indigo 40",
+    "1885 1887 The Hall 6 fancy heather by hand 120",
+    "1893 1896 The cyclists 30 fancy mustard 80",
+    "1898 1901 The railway 100 plain indigo 40",
+    "1903 1906 Bond Street 10 fancy madder by hand 200",
+    "1908 1911 The colliery 100 plain heather 40",
+    "1914 1917 The army 130 plain moss 50",
+    "1921 1927 The store 120 fancy mustard 60",
+    "1922 1925 The Prince's tailor 10 fancy indigo by hand 350",
+  ]

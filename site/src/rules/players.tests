@@ -1,8 +1,10 @@
 // Ways of playing a whole game, with which the tests check that the game rewards what it should.
-import json
+import json { Json }
 
 import ./calendar
+import ./customers { Customer }
 import ./floor { chairs }
+import ./knitter { Knitter }
 import ./orders { Mix }
 import ./sock { Step }
 import ./workshop { Workshop }
@@ -12,6 +14,7 @@ pub data Player {
   heel_turners: Int = 0,
   best_mark: Int = 0,
   mix: Mix = 1,
+  accepts: List<Customer> = [],
 }
 
 pub fn run_until(edit shop: Workshop, tick: Int) {
@@ -34,6 +37,7 @@ pub fn Player.decide(self, edit shop: Workshop) {
   keep_taught(edit shop, :heel, @heel_turners)
   if @heel_turners > 0 and (@mix > 0 or @best_mark == 0) { keep_taught(edit shop, :leg, 2) }
   buy_machines(edit shop, @best_mark)
+  for customer in @accepts { shop.accept(customer) }
 }
 
 // Those who retire within four years don't count, and there's one apprentice at a time.
@@ -64,4 +68,38 @@ pub fn in_1930_with(purse: Int) -> Workshop {
   (before, some(after)) = whole.cut_text("\"takings\":{first.takings}") else panic("no takings")
   text = "{before}\"takings\":{first.takings + purse - shop.books.purse}{after}"
   json.try_decode<Workshop>(text) else panic("the altered game can't be read")
+}
+
+// Keeps everyone who knows a step to another, so that they forget it.
+pub fn post_away_from(edit shop: Workshop, step: Step) {
+  for knitter in shop.crew.who_knows(step) {
+    if knitter.lesson() is none {
+      shop.assign(knitter.person.chair, if knitter.knows(:heel) { :heel } else { :foot })
+    }
+  }
+}
+
+// It's written just as a crew is.
+data Seats is Json { knitters: List<Knitter> }
+
+// The same workshop, but with nobody better at a step than this percentage.
+pub fn with_rusty(shop: Workshop, step: Step, percent: u8) -> Workshop {
+  var knitters = shop.crew.knitters
+  for edit knitter in knitters {
+    knitter.skills[Int(step)].level = min(knitter.skill(step).level, 100 * Int(percent))
+  }
+
+  text = json.encode(shop).replace(json.encode(shop.crew), json.encode(Seats { knitters }))
+  json.try_decode<Workshop>(text) else panic("the altered game can't be read")
+}
+
+// In Spring 1905 this workshop has delivered four of Bond Street's pairs, and is losing the toe.
+pub fn losing_the_toe() -> Workshop {
+  var shop = Player { heel_turners: 5, mix: 0, best_mark: 2 }.play_until(1903)
+  shop.accept(:bond_street)
+  while shop.order_book.orders[0].delivered < 4 { shop.tick() }
+  post_away_from(edit shop, :toe)
+  run_until(edit shop, calendar.start_of(1905))
+  post_away_from(edit shop, :toe)
+  with_rusty(shop, :toe, 2)
 }

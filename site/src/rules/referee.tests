@@ -17,8 +17,10 @@ pub fn tick_and_check(edit shop: Workshop) {
   if before.outcome() is not none { return }
   check_turns(before, shop)
   check_stitches(before, shop)
-  check_orders(before, shop)
+  check_new_pairs(before, shop)
+  check_unraveling(before, shop)
   check_sales(before, shop)
+  check_closings(before, shop)
   check_costs(before, shop)
   check_people(before, shop)
 }
@@ -78,23 +80,55 @@ fn check_stitches(before: Workshop, shop: Workshop) {
   }
 }
 
-// The floor is kept full, with matching pairs that can be finished.
-fn check_orders(before: Workshop, shop: Workshop) {
+fn can_make(shop: Workshop, design: Design) -> Bool {
+  Step.all.all(step => {
+    marks_needed = if step == :leg and design.style == :fancy { 3 } else { 1 }
+    shop.crew.knows(step) or (not design.is_hand_knitted and shop.machines.mark(step) >= marks_needed)
+  })
+}
+
+// The floor is kept full, with matching pairs for the short order that's due soonest, or else in
+// the mix. The orders are taken as they stand after the tick's deliveries and forfeits.
+fn check_new_pairs(before: Workshop, shop: Workshop) {
   expect 47 <= shop.floor.unfinished_count() <= 48
-  if shop.floor.socks_begun > before.floor.socks_begun {
-    begun = unfinished(shop.floor).filter(sock => sock.id >= before.floor.socks_begun)
-    expect begun.size == shop.floor.socks_begun - before.floor.socks_begun
-    for sock in begun {
-      expect sock.design == orders.design_of_pair(sock.id / 2, shop.mix)
-      expect begun.count(other => other.id == sock.id) == 1
+  if shop.floor.socks_begun == before.floor.socks_begun { return }
+  socks = unfinished(shop.floor) + shop.floor.odd_socks
+  begun = socks.filter(sock => sock.id >= before.floor.socks_begun)
+  expect begun.size == shop.floor.socks_begun - before.floor.socks_begun
+  for sock in begun {
+    earlier = socks.filter(other => other.id / 2 < sock.id / 2)
+    var expected = orders.design_of_pair(sock.id / 2, shop.mix)
+    for order in shop.order_book.orders.sorted_by(order => -order.customer.due) {
+      design = order.customer.design()
+      in_sight = order.delivered + earlier.count(other => other.design == design) / 2
+      is_short = order.forfeited == 0 and in_sight < order.customer.pairs
+      if is_short and can_make(shop, design) { expected = design }
     }
+
+    expect sock.design == expected and begun.count(other => other.id == sock.id) == 1
+  }
+}
+
+fn is_hopeless_by_hand(shop: Workshop, design: Design, next_step: Int) -> Bool {
+  design.is_hand_knitted and Step.all[next_step..].any(step => not shop.crew.knows(step))
+}
+
+// Just the socks that can't be finished are unraveled. A fancy one waits until it's on a pile.
+fn check_unraveling(before: Workshop, shop: Workshop) {
+  expect not unfinished(shop.floor).any(sock => is_hopeless_by_hand(shop, sock.design, Int(sock.step)))
+  if not shop.crew.knows(:leg) and shop.machines.mark(:leg) < 3 {
+    expect shop.mix == 0 and shop.floor.pile(:leg).all(sock => sock.design.style == :plain)
+    return
   }
 
-  if shop.crew.knows(:leg) or shop.machines.mark(:leg) == 3 {
-    expect shop.mix == before.mix and shop.floor.socks_unraveled == before.floor.socks_unraveled
-  } else {
-    expect shop.mix == 0 and shop.floor.pile(:leg).all(sock => sock.design.style == :plain)
+  expect shop.mix == before.mix
+  var hopeless = before.floor.waiting.count(sock => is_hopeless_by_hand(shop, sock.design, Int(sock.step)))
+  for worker, held in before.floor.in_hand {
+    next_step = Int(held.step) + if ends_step(before, worker, held) { 1 } else { 0 }
+    if is_hopeless_by_hand(shop, held.design, next_step) { hopeless += 1 }
   }
+
+  expect shop.floor.socks_unraveled == before.floor.socks_unraveled + hopeless
 }
 
 // The account that this tick went into, which has been closed if the tick ended a year.
@@ -106,11 +140,12 @@ fn account_for(before: Workshop, shop: Workshop) -> read Account {
   }
 }
 
-// A finished sock is sold with its match if that's on the line, and each pair floods the market for
-// the next.
+// A finished sock is sold with its match if that's on the line. A pair that no order takes floods
+// the market for the next.
 fn check_sales(before: Workshop, shop: Workshop) {
   var line = before.floor.odd_socks.map(sock => sock.design)
   var market = before.market, sales = List<(Design, Int)>()
+  var delivered = before.order_book.orders.map(order => Int(order.delivered))
   for worker in jobs.workers {
     held = before.floor.in_hand.get(worker) else continue
     if held.step != :toe or not ends_step(before, worker, held) { continue }
@@ -120,6 +155,16 @@ fn check_sales(before: Workshop, shop: Workshop) {
     }
 
     line.remove(at)
+    taker = before.order_book.orders.find_last_where(order => {
+      order.customer.design() == held.design and before.year() <= order.customer.due
+    })
+
+    if taker is some(place) and delivered[place] < before.order_book.orders[place].customer.pairs {
+      delivered[place] += 1
+      sales.push((held.design, before.order_book.orders[place].customer.price))
+      continue
+    }
+
     style = held.design.style
     sales.push((held.design, market.price(style, shop.era(), shop.machines.count_for(style))))
     market.add_pair(style)
@@ -127,6 +172,7 @@ fn check_sales(before: Workshop, shop: Workshop) {
 
   if shop.now % ticks_per_season == 0 { market.pass_season() }
   expect shop.floor.odd_socks.map(sock => sock.design) == line and shop.market == market
+  expect shop.order_book.orders.map(order => Int(order.delivered)) == delivered
   expect shop.books.pairs_sold() == shop.floor.pairs_made
 
   (was, account) = (before.books.current, account_for(before, shop))
@@ -141,6 +187,26 @@ fn check_sales(before: Workshop, shop: Workshop) {
     style => market.price(style, before.era(), shop.machines.count_for(style))
   )
   expect [account.plain_price, account.fancy_price] == closing
+}
+
+// An order closes with its last pair or at the end of its due year, and the chronicle tells of it.
+fn check_closings(before: Workshop, shop: Workshop) {
+  var forfeits = 0, closings = List<News>()
+  for at, order in shop.order_book.orders {
+    (was, customer) = (before.order_book.orders[at], order.customer)
+    missing = customer.pairs - order.delivered
+    expect order.forfeited == if shop.year() > customer.due { missing } else { 0 }
+    if missing == 0 and order.delivered > was.delivered { closings.push(:filled(customer)) }
+    if missing > 0 and shop.now == calendar.start_of(customer.due + 1) {
+      forfeits += missing * customer.price
+      closings.push(:missed(customer, missing))
+    }
+  }
+
+  expect account_for(before, shop).forfeits == before.books.current.forfeits + forfeits
+  told = shop.chronicle[before.chronicle.size..].map(entry => entry.news)
+  expect told.count(news => news is :filled(_) | :missed(_, _)) == closings.size
+  expect closings.all(news => told.has(news))
 }
 
 // Wool is paid for as it's used, and wages and upkeep at the rates of the season that has ended.
