@@ -20,6 +20,9 @@
   --gain: #3c6b35;
 }
 
+/* The focus is scrolled clear of the orders, which lie along the foot of the window. */
+#orders ~ * :focus { scroll-margin-bottom: 15rem }
+
 body {
   background: var(--paper);
   font-variant-numeric: tabular-nums;

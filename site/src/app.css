@@ -2,7 +2,7 @@
 .game { --motion: paused; --background: var(--paper); min-height: 100dvh; background: var(--paper); color: var(--ink) }
 .running { --motion: running }
 
-main { max-width: 1440px; margin: 0 auto; padding: 0 16px 48px }
+main { display: flex; flex-direction: column; max-width: 1440px; margin: 0 auto; padding: 0 16px 48px }
 
 .room {
   overflow: hidden;

@@ -11,6 +11,7 @@ import ./views/bench { Bench }
 import ./views/lost_save { LostSave }
 import ./views/masthead { Masthead }
 import ./views/noticeboard { Noticeboard }
+import ./views/order_board { OrderBoard }
 import ./views/records { Records }
 import ./views/seat { Seat }
 import ./views/stall { Stall }
@@ -39,6 +40,7 @@ view Page() {
     <Masthead/>
     <main>
       <Noticeboard/>
+      <OrderBoard/>
       <div class="room">
         <div class="benches">
           for step in Step.all { <Bench step={step}/> }

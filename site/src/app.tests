@@ -1,6 +1,6 @@
 import test_tabs { css, wait }
 
-import ./playing { open_game, open_saved, text }
+import ./playing { open_game, open_saved, play_until, text }
 import ./rules/players { Player }
 
 with test_tabs
@@ -18,11 +18,11 @@ test "the clock waits for Play, and a season takes four seconds" {
 }
 
 test "at the top speed a year takes two seconds" {
-  tab = open_game()
+  tab = open_saved(Player {}.play_until(1881))
   tab.click("8×")
   tab.click("Play")
   wait(4300ms)
-  expect text(tab, "#date") == "Spring 1882"
+  expect text(tab, "#date") == "Spring 1883"
 }
 
 test "each pile has as many socks drawn as it says, all through a year" {
@@ -49,9 +49,7 @@ test "all eight founders begin with a sock in hand, and a thread to its pile" {
 test "Nan's daughter takes her chair in 1884" {
   tab = open_game()
   expect text(tab, "#seat-6 h3, #seat-6 .soon") == "Nan Sedgwick | Retires in 1884"
-  tab.click("8×")
-  tab.click("Play")
-  wait(8300ms)
+  play_until(tab, "Spring 1884")
   expect text(tab, "#seat-6 h3, #seat-6 .retires") == "Clara Sedgwick | Retires in 1905"
   expect tab.count(css("#seat-6 .soon")) == 0
 }

@@ -5,6 +5,7 @@ import widgets/dialog
 import widgets/toasts
 
 import ./rules/calendar
+import ./rules/customers { Customer }
 import ./rules/floor { Chair }
 import ./rules/lookout { Lookout }
 import ./rules/orders { Mix }
@@ -77,6 +78,11 @@ pub fn buy(step: Step) {
 
 pub fn set_mix(mix: Mix) {
   @shop.set_mix(mix)
+  take_stock()
+}
+
+pub fn accept(customer: Customer) {
+  @shop.accept(customer)
   take_stock()
 }
 
@@ -160,6 +166,7 @@ fn tick() {
   if @outcome is none and @shop.now % calendar.ticks_per_season != 0 { return }
   save()
   if @lookout.sounds_alarm(@shop) { stop_for_trouble() }
+  if @shop.new_offer() is some(customer) { stop_for_offer(customer) }
   if @shop.now % ticks_between_checkpoints == 0 { keep_checkpoint() }
 }
 
@@ -182,6 +189,11 @@ fn stop_for_trouble() {
 
   // The advice may be scrolled out of sight.
   toasts.show("The clock has stopped. {telling.counsel(@advice, @shop).0}", kind: :warning)
+}
+
+fn stop_for_offer(customer: Customer) {
+  @is_playing = false
+  toasts.show("The clock has stopped for an offer: {telling.goods(customer)}.")
 }
 
 task keep_time {

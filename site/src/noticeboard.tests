@@ -1,10 +1,19 @@
 // The advice, the news, and the clock stopping for trouble.
-import test_tabs { css, wait }
+import test_tabs { BrowserTab, css, wait }
 
 import ./playing { open_game, open_saved, play_until, text }
 import ./rules/players { Player }
 
 with test_tabs
+
+// Presses Play this many times, and returns the date at which the clock stopped each time.
+fn stops_in(tab: BrowserTab, presses: Int) -> List<Text> {
+  List.filled_by(presses, _ => {
+    tab.click("Play")
+    wait(20s)
+    text(tab, "#date")
+  })
+}
 
 test "the news tells of mills, retirements and purchases" {
   set_time_limit(120s)
@@ -23,13 +32,12 @@ test "the clock stops while there's still time to save the heel, and once more a
   set_time_limit(120s)
   tab = open_game()
   tab.click("8×")
-  tab.click("Play")
-  wait(40s)
-  expect text(tab, "#date") == "Spring 1892"
+  expect stops_in(tab, 4) == ["Spring 1881", "Spring 1884", "Spring 1885", "Spring 1892"]
   expect text(tab, "#advice.urgent b")
     == "When Hannah retires in 1896, nobody will know how to turn a heel."
+  expect stops_in(tab, 1) == ["Spring 1893"]
   tab.click("Play")
-  wait(6s)
+  wait(4s)
   expect text(tab, "#date") == "Autumn 1893"
   expect text(tab, ".toast").starts_with("The clock has stopped. When Hannah retires in 1896")
   tab.click("Apprentice Edith to heels")
@@ -43,8 +51,7 @@ test "the clock stops while there's still time if the heel's successor is forget
   tab.click("Apprentice Edith to heels")
   play_until(tab, "Spring 1891")
   tab.click("Post Edith to legs")
-  tab.click("Play")
-  wait(20s)
+  expect stops_in(tab, 2) == ["Spring 1893", "Summer 1893"]
   expect text(tab, "#date, #seat-0 .heel .figure") == "Summer 1893 | ↓14"
   expect text(tab, "#advice.urgent b") == "Edith has nearly forgotten how to turn a heel."
 

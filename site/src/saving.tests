@@ -26,8 +26,20 @@ test "a game from before heirs could arrive with faded skills opens as it was sa
 // This was saved before there were orders, in a game with no decisions.
 const save_before_orders: Str = embed "save_before_orders.json"
 
-test "a game from before orders opens as it was saved" {
+test "a game or a fifth year from before orders opens as it was saved, with nothing accepted" {
   expect json.try_decode<Workshop>(save_before_orders) == played_to_summer_1885()
+
+  tab = open_game()
+  is_fifth_year = each(false, true)
+  tab.store(:local, "checkpoints", "[{save_before_orders}]")
+  tab.store(:local, "workshop", if is_fifth_year { "" } else { save_before_orders })
+  tab.reload()
+  if is_fifth_year { tab.click("Go on from 1885") }
+  expect text(tab, "#date, #purse, #orders h2")
+    == "Summer 1885 | £526 | The Hall: 6 pairs of hand-knitted fancy heather at £120 each"
+  expect tab.count(css(".order")) == 0
+  tab.click("Ledger")
+  expect tab.texts(css("tbody td:nth-child(8)")) == ["£0", "£0", "£0", "£0", "£0"]
 }
 
 fn played_to_summer_1885() -> Workshop {

@@ -8,8 +8,8 @@ import ./rules/machines
 import ./rules/news { Entry }
 import ./rules/sock { Step }
 import ./rules/village { Person }
-import ./rules/workshop { Workshop, credit_limit }
-import ./words { pounds }
+import ./rules/workshop { Refusal, Workshop, credit_limit }
+import ./words { listed, pounds }
 
 // A short sentence that says what's the matter, and another that says what to do.
 pub fn counsel(advice: Advice, shop: Workshop) -> (Text, Text) {
@@ -114,4 +114,24 @@ fn order_from(customer: Customer) -> Text {
 pub fn goods(customer: Customer) -> Text {
   by_hand = if customer.by_hand { "hand-knitted " } else { "" }
   "{customer.pairs} pairs of {by_hand}{customer.style.name} {customer.yarn.name}"
+}
+
+pub fn excuse(refusal: Refusal, customer: Customer) -> Text {
+  reason = match refusal {
+    :not_on_offer => "It isn't on offer."
+    :story_is_over => "The workshop's story is over."
+    :cannot_make(missing) => lack_of(missing, customer)
+  }
+
+  "This can't be accepted. {reason}"
+}
+
+// Why a customer's socks can't be made.
+pub fn lack_of(missing: [Step], customer: Customer) -> Text {
+  lost = listed(missing.map(step => step.verb.text()), "or")
+  if customer.by_hand {
+    "Nobody can {lost} by hand."
+  } else {
+    "Nobody can {lost}, and no machine here can for these socks."
+  }
 }

@@ -58,7 +58,9 @@ pub type Books {
   // Every pound is accounted for.
   claim @purse == opening_purse + @past.sum(balance) + balance(@current)
 
-pub spec fn balance(account: Account) -> Int { account.takings - account.expenses.sum() - account.forfeits }
+pub spec fn balance(account: Account) -> Int {
+  account.takings - account.expenses.sum() - account.forfeits
+}
 
 // Only the accounts are saved, so a saved purse can't disagree with them.
 pub Books is StandIn {

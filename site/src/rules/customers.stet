@@ -2,17 +2,18 @@
 import ./sock { Design, Style, Yarn }
 
 // An offer stands for the year in which it's made, and an order falls due at the end of its year.
-pub table Customer | title: Str | offered: Int | due: Int | pairs: Size | style: Style | yarn: Yarn | by_hand: Bool | price: Size {
-  vicar | "The vicar" | 1881 | 1883 | 6 | :plain | :moss | false | 50
-  school | "The school" | 1884 | 1888 | 60 | :plain | :indigo | false | 40
-  hall | "The Hall" | 1885 | 1887 | 6 | :fancy | :heather | true | 120
-  cyclists | "The cyclists" | 1893 | 1896 | 30 | :fancy | :mustard | false | 80
-  railway | "The railway" | 1898 | 1901 | 100 | :plain | :indigo | false | 40
-  bond_street | "Bond Street" | 1903 | 1906 | 10 | :fancy | :madder | true | 200
-  colliery | "The colliery" | 1908 | 1911 | 100 | :plain | :heather | false | 40
-  army | "The army" | 1914 | 1917 | 130 | :plain | :moss | false | 50
-  store | "The store" | 1921 | 1927 | 120 | :fancy | :mustard | false | 60
-  tailor | "The Prince's tailor" | 1922 | 1925 | 10 | :fancy | :indigo | true | 350
+pub table Customer | title: Str | offered: Int | due: Int | pairs: Size | style: Style | yarn: Yarn
+    | by_hand: Bool | price: Size {
+  vicar       | "The vicar"           | 1881 | 1883 | 6   | :plain | :moss    | false | 50
+  school      | "The school"          | 1884 | 1888 | 60  | :plain | :indigo  | false | 40
+  hall        | "The Hall"            | 1885 | 1887 | 6   | :fancy | :heather | true  | 120
+  cyclists    | "The cyclists"        | 1893 | 1896 | 30  | :fancy | :mustard | false | 80
+  railway     | "The railway"         | 1898 | 1901 | 100 | :plain | :indigo  | false | 40
+  bond_street | "Bond Street"         | 1903 | 1906 | 10  | :fancy | :madder  | true  | 200
+  colliery    | "The colliery"        | 1908 | 1911 | 100 | :plain | :heather | false | 40
+  army        | "The army"            | 1914 | 1917 | 130 | :plain | :moss    | false | 50
+  store       | "The store"           | 1921 | 1927 | 120 | :fancy | :mustard | false | 60
+  tailor      | "The Prince's tailor" | 1922 | 1925 | 10  | :fancy | :indigo  | true  | 350
 }
 
 // A hand-knitted pair that reaches the stalls counts as fancy.

@@ -83,7 +83,8 @@ fn check_stitches(before: Workshop, shop: Workshop) {
 fn can_make(shop: Workshop, design: Design) -> Bool {
   Step.all.all(step => {
     marks_needed = if step == :leg and design.style == :fancy { 3 } else { 1 }
-    shop.crew.knows(step) or (not design.is_hand_knitted and shop.machines.mark(step) >= marks_needed)
+    shop.crew.knows(step)
+      or (not design.is_hand_knitted and shop.machines.mark(step) >= marks_needed)
   })
 }
 
@@ -115,14 +116,16 @@ fn is_hopeless_by_hand(shop: Workshop, design: Design, next_step: Int) -> Bool {
 
 // Just the socks that can't be finished are unraveled. A fancy one waits until it's on a pile.
 fn check_unraveling(before: Workshop, shop: Workshop) {
-  expect not unfinished(shop.floor).any(sock => is_hopeless_by_hand(shop, sock.design, Int(sock.step)))
+  expect not unfinished(shop.floor)
+    .any(sock => is_hopeless_by_hand(shop, sock.design, Int(sock.step)))
   if not shop.crew.knows(:leg) and shop.machines.mark(:leg) < 3 {
     expect shop.mix == 0 and shop.floor.pile(:leg).all(sock => sock.design.style == :plain)
     return
   }
 
   expect shop.mix == before.mix
-  var hopeless = before.floor.waiting.count(sock => is_hopeless_by_hand(shop, sock.design, Int(sock.step)))
+  var hopeless =
+    before.floor.waiting.count(sock => is_hopeless_by_hand(shop, sock.design, Int(sock.step)))
   for worker, held in before.floor.in_hand {
     next_step = Int(held.step) + if ends_step(before, worker, held) { 1 } else { 0 }
     if is_hopeless_by_hand(shop, held.design, next_step) { hopeless += 1 }

@@ -207,20 +207,31 @@ pub fn Workshop.buy(edit self, step: Step) {
 // This year's offer, until it's accepted.
 pub fn Workshop.offer(self) -> Customer? {
   claim every customer: Customer {
-    (result == customer) == (customer.offered == calendar.year_at(@now) and not @order_book.has(customer))
+    (result == customer)
+      == (customer.offered == calendar.year_at(@now) and not @order_book.has(customer))
   }
 
   customer = try customers.offering_in(@year())
   if @order_book.has(customer) { none } else { customer }
 }
 
+// The offer that has arrived at this very tick, unless the story has ended with it.
+pub fn Workshop.new_offer(self) -> Customer? {
+  if @now % ticks_per_year == 0 and @outcome() is none { @offer() } else { none }
+}
+
 pub fn Workshop.refusal(self, customer: Customer) -> Refusal? {
-  spec can_make = every step: Step { not jobs.is_missing(@crew, @machines, customer.design(), step) }
+  spec can_make = every step: Step {
+    not jobs.is_missing(@crew, @machines, customer.design(), step)
+  }
+
   claim (result is none) == (@offer() == customer and @outcome() is none and can_make)
   claim if result == :not_on_offer { @offer() != customer }
   claim if result == :story_is_over { @outcome() is not none }
   claim if result is some(:cannot_make(steps)) {
-    every step: Step { steps.has(step) == jobs.is_missing(@crew, @machines, customer.design(), step) }
+    every step: Step {
+      steps.has(step) == jobs.is_missing(@crew, @machines, customer.design(), step)
+    }
   }
 
   if @offer() != customer { return :not_on_offer }
@@ -418,7 +429,9 @@ fn needs_lost_art(sock: Sock, crew: Crew) -> Bool {
 // The open orders whose socks can still be made, apart from any that falls due in this very tick.
 fn workable_orders(book: OrderBook, crew: Crew, machines: Machines, year: Int) -> List<Order> {
   book.orders.filter(order => {
-    order.is_open() and not order.is_overdue(year) and jobs.missing_steps(crew, machines, order.customer.design()).is_empty()
+    order.is_open()
+      and not order.is_overdue(year)
+      and jobs.missing_steps(crew, machines, order.customer.design()).is_empty()
   })
 }
 

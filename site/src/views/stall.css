@@ -23,6 +23,7 @@ section > svg { display: block; width: 100%; max-height: 150px; margin-top: auto
 .peg { fill: var(--oak) }
 .note { fill: var(--faint-ink); font: italic 12px var(--font-heading); text-anchor: middle }
 .takings { fill: var(--gain); font-size: 12px; font-weight: 700; text-anchor: middle }
+.ordered { fill: var(--faint-ink); font: italic 12px var(--font-heading); text-anchor: middle }
 
 .odd, .sale { transition: translate 0.3s }
 .swinging { transform-origin: 7px 0; animation: swing 0.9s ease-out }

@@ -95,6 +95,7 @@ view LatestSales() {
           <StillSock design={sale.design} steps_done={Step.all.size}/>
         </g>
         <text class="takings" x="13" y="-5">"+{pounds(sale.price)}"</text>
+        if sale.customer is not none { <text class="ordered" x="13" y="-17">"order"</text> }
       </g>
     </g>
   }

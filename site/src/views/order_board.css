@@ -1,0 +1,39 @@
+/* It comes last and sticks, so it's always in sight, and nothing moves when it appears. */
+#orders {
+  position: sticky;
+  bottom: 0;
+  z-index: 4;
+  order: 1;
+  display: flex;
+  flex-wrap: wrap;
+  gap: 1px;
+  overflow: hidden;
+  border: 2px solid var(--dark-oak);
+  border-radius: 10px;
+  outline: none;
+  background: var(--rule);
+  box-shadow: 0 -2px 10px #33261c40;
+}
+
+#offer, .order { display: flex; align-items: center; gap: 4px 12px; padding: 5px 12px }
+#offer { flex: 1 1 100%; background: #fbe7a6 }
+.order { flex: 1 1 20rem; background: var(--cream) }
+
+svg { flex: none; width: 26px }
+#offer svg { width: 38px }
+h2 { font-size: 1.1rem; line-height: 1.2; text-wrap: wrap }
+p { margin: 0; color: var(--ink); font-size: 0.85rem; line-height: 1.25 }
+.terms { flex: 1 }
+.output { color: var(--faint-ink) }
+.answer { display: flex; align-items: center; justify-content: space-between; gap: 12px; max-width: 20rem }
+.answer button { flex: none }
+.trouble { color: var(--alarm); font-weight: 700 }
+
+@media (max-width: 620px) {
+  #offer, .order { flex-wrap: wrap; gap: 4px 8px; padding-inline: 8px }
+  .order > div { flex: 1 }
+  #offer svg { width: 26px }
+  h2 { font-size: 1rem }
+  p { font-size: 0.8rem }
+  .answer { flex: 1 1 100%; max-width: none }
+}
