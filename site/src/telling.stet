@@ -46,7 +46,15 @@ pub fn counsel(advice: Advice, shop: Workshop) -> (Text, Text) {
     )
     :fancy_legs_pile_up => (
       "Fancy legs are piling up, and the frame can't knit them.",
-      "Put more hands to legs, or knit fewer fancy socks.",
+      if has_fancy_order(shop) {
+        "An order needs them, so put more hands to legs."
+      } else {
+        "Put more hands to legs, or knit fewer fancy socks."
+      },
+    )
+    :hand_knitting_piles_up(step) => (
+      "The {step.name} is holding everything up.",
+      "Hand-knitted socks are waiting there, and they need more hands.",
     )
     :bottleneck(step) => ("The {step.name} is holding everything up.", remedy(step, shop))
     :try_a_machine => (
@@ -60,6 +68,11 @@ pub fn counsel(advice: Advice, shop: Workshop) -> (Text, Text) {
   }
 }
 
+// Such an order is knitted whatever the mix, so a lower mix may not help.
+fn has_fancy_order(shop: Workshop) -> Bool {
+  shop.order_book.orders.any(order => order.is_open() and order.customer.style == :fancy)
+}
+
 // What could clear the pile at a step, of the things that are still open to the player.
 fn remedy(step: Step, shop: Workshop) -> Text {
   if not machines.is_made_for(step) { return remedy_by_hand(step, shop.crew.knitters) }
@@ -68,7 +81,7 @@ fn remedy(step: Step, shop: Workshop) -> Text {
     (true, true) => "A faster machine or more hands there would clear the pile."
     (true, false) => "Nobody can do it by hand, but a faster machine would clear the pile."
     (false, true) => "There's no better machine to buy, so put more hands there."
-    _ if step == :leg and shop.mix > 0 =>
+    _ if step == :leg and shop.mix > 0 and not has_fancy_order(shop) =>
       "A fancy leg takes twice as long, so knit fewer fancy socks."
     else => "Nobody can do it by hand, and there's no better machine to buy."
   }

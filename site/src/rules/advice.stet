@@ -2,6 +2,7 @@
 import ./calendar
 import ./jobs
 import ./knitter { Knitter }
+import ./machines
 import ./sock { Step }
 import ./village { Person }
 import ./workshop { Workshop, credit_limit }
@@ -16,6 +17,7 @@ pub type Advice =
   | deep_in_debt
   | nearly_forgotten(Step)
   | fancy_legs_pile_up
+  | hand_knitting_piles_up(Step)
   | bottleneck(Step)
   | try_a_machine
   | all_is_even
@@ -39,10 +41,12 @@ pub fn advise(shop: Workshop) -> Advice {
   }
 
   if bottleneck(shop) is some(step) {
+    if waits_on_hand_knitting(shop, step) { return :hand_knitting_piles_up(step) }
     return if waits_on_fancy_legs(shop, step) { :fancy_legs_pile_up } else { :bottleneck(step) }
   }
 
-  if shop.machines.count_for(:plain) == 0 { :try_a_machine } else { :all_is_even }
+  wants_a_machine = shop.machines.count_for(:plain) == 0 and not is_hand_knitting(shop)
+  if wants_a_machine { :try_a_machine } else { :all_is_even }
 }
 
 // All that could end the story, with the most pressing first. Once the heel is doomed, nothing else
@@ -117,6 +121,17 @@ fn is_nearly_forgotten(shop: Workshop, step: Step) -> Bool {
     and skills.all(
       skill => skill.is_fading(shop.now) and skill.percent() <= nearly_forgotten_percent
     )
+}
+
+// At the heel and the foot every sock is knitted by hand, so the usual advice holds.
+fn waits_on_hand_knitting(shop: Workshop, step: Step) -> Bool {
+  machines.is_made_for(step) and shop.floor.pile(step).any(sock => sock.design.is_hand_knitted)
+}
+
+fn is_hand_knitting(shop: Workshop) -> Bool {
+  shop.floor.waiting.any(sock => sock.design.is_hand_knitted)
+    or shop.floor.in_hand.any((_, sock) => sock.design.is_hand_knitted)
+    or shop.order_book.orders.any(order => order.is_open() and order.customer.by_hand)
 }
 
 fn waits_on_fancy_legs(shop: Workshop, step: Step) -> Bool {
