@@ -71,7 +71,8 @@ test "reading the rules stops the clock" {
   tab.click("How to play")
   tab.press("p")
   wait(10s)
-  expect tab.is_visible("Apprentices")
+  expect tab.is_visible("Apprentices") and tab.is_visible("Orders")
+  expect tab.has_text(css(".help"), "Some orders will need every step done by hand")
   tab.click("Back to the workshop")
   expect text(tab, "#date") == "Spring 1880" and not tab.is_visible("Apprentices")
 }

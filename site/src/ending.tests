@@ -2,7 +2,7 @@
 import test_tabs { css, wait }
 
 import ./playing { open_ending, open_game, open_saved, play_until, text }
-import ./rules/players { in_1930_with }
+import ./rules/players { Player, in_1930_with }
 
 with test_tabs
 
@@ -107,4 +107,14 @@ test "a workshop that lasts is told what it owes, if it owes anything" {
   )
   tab = open_saved(in_1930_with(purse))
   expect text(tab, "#date, #ending-title, .story") == "Spring 1930 | {ending}"
+}
+
+test "lasting with £22,000 is by royal appointment" {
+  (purse, title) = each((21_999, "The best socks in England"), (22_000, "By royal appointment"))
+  expect text(open_saved(in_1930_with(purse)), "#ending-title") == title
+}
+
+test "the ending says so if no order was filled" {
+  tab = open_saved(Player { accepts: [:cyclists] }.play_until(1930))
+  expect text(tab, "#date, #purse, .orders-filled") == "Spring 1896 | £1,022 | No order was filled."
 }

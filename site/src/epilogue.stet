@@ -13,11 +13,12 @@ pub fn title(outcome: Outcome, shop: Workshop) -> Text {
 }
 
 table standing(purse: Int) -> Str {
-  ..0          => "Hanging by a thread"
-  0..2000      => "Making ends meet"
-  2000..6000   => "A going concern"
-  6000..10_000 => "The pride of the valley"
-  else         => "The best socks in England"
+  ..0            => "Hanging by a thread"
+  0..2000        => "Making ends meet"
+  2000..6000     => "A going concern"
+  6000..10_000   => "The pride of the valley"
+  10_000..22_000 => "The best socks in England"
+  else           => "By royal appointment"
 }
 
 pub fn story(outcome: Outcome, shop: Workshop) -> Text {
@@ -31,6 +32,14 @@ pub fn story(outcome: Outcome, shop: Workshop) -> Text {
     :lost(step) => "It was the easy part, so nobody kept it up. {left_waiting(shop, step)}"
     :bankrupt => "The workshop owed {pounds(-shop.books.purse)}. {heel_turners(shop)} can still "
       + "turn a heel, but only for the family now."
+  }
+}
+
+pub fn orders_filled(shop: Workshop) -> Text {
+  match shop.order_book.orders.count(order => order.is_filled()) {
+    0 => "No order was filled."
+    1 => "One order was filled."
+    count => "{count} orders were filled."
   }
 }
 

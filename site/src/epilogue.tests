@@ -1,3 +1,4 @@
+import ./rules/customers { Customer }
 import ./rules/players { Player, in_1930_with }
 
 fn told(player: Player) -> Text {
@@ -29,4 +30,12 @@ test "in 1930 a workshop lasts unless the bank has shut it, and its story gives 
   expect outcome == if purse >= -250 { :endured } else { :bankrupt }
   sums = story(outcome, shop).words().list().filter(word => word.contains("£")).join(" ")
   expect sums == if purse < 0 { "£{(-purse).with_commas()}." } else { "" }
+}
+
+test "the ending counts the orders that were filled, and not those that were missed or left open" {
+  some_missed = Player { accepts: [:vicar, :school, :cyclists] }.play_until(1930)
+  expect some_missed.order_book.orders.size == 3
+  expect orders_filled(some_missed) == "One order was filled."
+  all_filled = Player { heel_turners: 4, mix: 0, best_mark: 3, accepts: Customer.all.list() }
+  expect orders_filled(all_filled.play_until(1930)) == "10 orders were filled."
 }

@@ -4,7 +4,7 @@
 .washing path { stroke: var(--faint-ink) }
 
 h2 { margin: 8px 0; outline: none; font-size: 2rem; font-style: italic }
-.story { max-width: 42rem; margin: 0 auto; color: var(--ink); font: 1.1rem/1.45 var(--font-heading); text-wrap: balance }
+.story, .orders-filled { max-width: 42rem; margin: 0 auto; color: var(--ink); font: 1.1rem/1.45 var(--font-heading); text-wrap: balance }
 
 dl { display: flex; flex-wrap: wrap; justify-content: center; gap: 8px 40px; margin: 20px 0 }
 dt { color: var(--faint-ink); font-size: 0.8rem; font-weight: 400 }

@@ -17,6 +17,7 @@ pub view Ending(outcome: Outcome, on.close) {
     <WashingLine steps_done={if outcome is :lost(step) { Int(step) } else { Step.all.size }}/>
     <h2 id="ending-title" tabindex="-1" autofocus>{epilogue.title(outcome, @shop)}</h2>
     <p class="story">{epilogue.story(outcome, @shop)}</p>
+    <p class="orders-filled">{epilogue.orders_filled(@shop)}</p>
     <dl>
       <div><dt>"Lasted until"</dt><dd>"{@shop.year()}"</dd></div>
       <div><dt>"Purse"</dt><dd>{pounds(@shop.books.purse)}</dd></div>

@@ -35,6 +35,15 @@ pub view Help(on.close) {
         "Wool is {pounds(wool_per_pair)} a pair, and wages are due each season. Fancy socks usually fetch more, but "
         "their market is soon flooded. The workshop shuts if it owes over {pounds(credit_limit)}, or if the heel or the foot is lost."
       </Topic>
+      <Topic title="Orders">
+        "A customer's offer stands for a year, and accepting is final. New pairs go to the order that's due "
+        "soonest, whatever the mix, but queue behind those under way. Each pair that matches fetches the order's "
+        "price, and each that's missing at the end of the due year costs as much."
+      </Topic>
+      <Topic title="Hand-knitted socks">
+        "Some orders will need every step done by hand, so keep the old skills alive. These socks wear a gold bow, "
+        "and no machine takes one. Any that still needs a step that nobody knows is unraveled, though its order stays open."
+      </Topic>
     </div>
     <shortcuts.Sheet commands={keys.commands}/>
     <footer><button class="primary" on.click={on.close()}>"Back to the workshop"</button></footer>
