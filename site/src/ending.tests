@@ -118,3 +118,13 @@ test "the ending says so if no order was filled" {
   tab = open_saved(Player { accepts: [:cyclists] }.play_until(1930))
   expect text(tab, "#date, #purse, .orders-filled") == "Spring 1896 | £1,022 | No order was filled."
 }
+
+// The chart is 1,104 units wide, and its text is 14.5 high.
+test "the ending's line of the heel has text of at least 12px, on a phone too" {
+  tab = open_ending()
+  tab.resize(each(360, 1024, 1280), 800)
+  expect 14.5 * tab.bounding_box(css(".ending .lineage")).width / 1104.0 >= 12.0
+  for (kind, words) in [(".name", "Martha"), (".surname", "Alderson"), (".year", "1880")] {
+    expect tab.bounding_box(css(".ending {kind}", text: words)).height >= 13.0
+  }
+}

@@ -115,3 +115,16 @@ test "the chronicle lists what has happened, newest first" {
     "1880 Martha has taught Tom to seam a toe.",
   ]
 }
+
+test "each name in the line of the heel is on a plate that's drawn over the curves" {
+  set_time_limit(120s)
+  tab = open_saved(Player { heel_turners: 6, best_mark: 3 }.play_until(1929))
+  expect tab.count(css(".lesson")) > 10 and tab.count(css(".named ~ path")) == 0
+  names = tab.texts(css(".name"))
+  expect names.size == 24
+  for at in 1..=names.size {
+    plate = tab.bounding_box(css(".lineage > g:nth-of-type({at}) rect"))
+    name = tab.bounding_box(css(".lineage > g:nth-of-type({at}) text"))
+    expect plate.x < name.x and name.x + name.width < plate.x + plate.width
+  }
+}

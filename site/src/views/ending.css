@@ -1,4 +1,4 @@
-.ending { width: min(920px, 100vw - 16px); max-width: none; background: var(--paper); color: var(--ink); text-align: center }
+.ending { width: min(1080px, 100vw - 16px); max-width: none; background: var(--paper); color: var(--ink); text-align: center }
 
 .washing { display: block; width: min(100%, 460px); margin: 0 auto }
 .washing path { stroke: var(--faint-ink) }

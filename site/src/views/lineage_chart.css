@@ -1,12 +1,14 @@
 .scroller { overflow-x: auto }
-svg { display: block; width: 100%; min-width: 820px }
+
+/* At its narrowest, its text is drawn 12px high. */
+svg { display: block; width: 100%; min-width: 920px; font-size: 14.5px }
 path { fill: none; stroke-linecap: round }
 
 .rule { stroke: var(--rule) }
 .today { stroke: var(--ink); stroke-dasharray: 2 4 }
-.year { fill: var(--faint-ink); font-size: 12px; text-anchor: middle }
-.surname { fill: var(--faint-ink); font: italic 14px var(--font-heading); text-anchor: end }
-.name { fill: var(--ink); font: 13px var(--font-heading) }
+.year { fill: var(--faint-ink); text-anchor: middle }
+.surname { fill: var(--faint-ink); font: italic 1em var(--font-heading); text-anchor: end }
+.name { fill: var(--ink); font: 1em var(--font-heading) }
 
 .generation-0 { fill: #ecdfc1 }
 .generation-1 { fill: #e0e4cc }

@@ -7,6 +7,7 @@ import ../rules/village { Generation, Person }
 const left = 80
 const year_width = 20
 const row_height = 30
+const letter_width = 7
 const generations: [Generation; 3] = [0, 1, 2]
 
 fn x_at(tick: Int) -> Int { left + tick * year_width / calendar.ticks_per_year }
@@ -26,12 +27,7 @@ pub view LineageChart(spans: List<Span>, now: Int) {
       <path class="today" d="M{x_at(now)} 18V264"/>
       for at, span in spans key at { <Thread span={span} now={now}/> }
       for chair in chairs {
-        for generation in generations {
-          person = Person { chair, generation }
-          <text class="name" x={x_at(start_of(person.arrives_in())) + 7} y={y_of(chair) - 6}>
-            {person.name()}
-          </text>
-        }
+        for generation in generations { <Name person={Person { chair, generation }}/> }
       }
     </svg>
   </div>
@@ -53,6 +49,17 @@ view Family(chair: Chair) {
       rx="5"
     />
   }
+}
+
+// A name is on a plate, so that any curve passes behind it.
+view Name(person: Person) {
+  live start = x_at(start_of(person.arrives_in()))
+  live y = y_of(person.chair)
+
+  <g class="named">
+    <rect class="generation-{person.generation}" x={@start + 3} y={@y - 19} width={14 + letter_width * person.name().size} height="16" rx="3"/>
+    <text class="name" x={@start + 7} y={@y - 6}>{person.name()}</text>
+  </g>
 }
 
 // The dotted part is the time that they have left to pass it on.
