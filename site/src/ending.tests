@@ -128,3 +128,12 @@ test "the ending's line of the heel has text of at least 12px, on a phone too" {
     expect tab.bounding_box(css(".ending {kind}", text: words)).height >= 13.0
   }
 }
+
+test "How it ended doesn't cover the advice" {
+  tab = open_ending()
+  tab.resize(each(320, 390, 700, 1280), 800)
+  tab.click("Look round")
+  (board, advice) = (tab.bounding_box(css("#advice")), tab.bounding_box(css("#advice p")))
+  expect advice.x + advice.width < tab.bounding_box("How it ended").x
+  expect advice.height <= board.height
+}

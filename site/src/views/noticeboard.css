@@ -10,6 +10,7 @@
 #advice b { display: block; font: 700 1.05rem/1.25 var(--font-heading) }
 
 .reopen { grid-area: 1 / 1; z-index: 1; place-self: center end; margin-inline-end: 12px }
+#advice:has(+ .reopen) { padding-inline-end: 144px }
 
 #news { display: grid; align-content: safe center; gap: 2px; margin: 0; border: 1px solid var(--rule); font-size: 0.82rem; list-style: none }
 #news li { display: flex; gap: 8px; margin: 0; border-radius: 3px; animation: fresh 3s }
