@@ -128,3 +128,10 @@ test "each name in the line of the heel is on a plate that's drawn over the curv
     expect plate.x < name.x and name.x + name.width < plate.x + plate.width
   }
 }
+
+test "the ledger's nine columns fit a small laptop" {
+  tab = open_saved(Player {}.play_until(1890))
+  tab.resize(1024, 700)
+  tab.click("Ledger")
+  expect tab.bounding_box(css("thead")).width <= tab.bounding_box(css(".records")).width
+}

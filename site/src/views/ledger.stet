@@ -34,15 +34,16 @@ fn row_for(account: Account) -> Row {
 }
 
 pub view Ledger(accounts: List<Account>, part_year: Int?) {
+  // Some are narrowed, so that the profit is in sight on a small laptop.
   live columns = [
     data_table.column("year", "Year"),
     data_table.column("plain", "Plain pairs", numeric: true),
     data_table.column("fancy", "Fancy pairs", numeric: true),
-    data_table.column("takings", "Takings", numeric: true),
-    data_table.column("wool", "Wool", numeric: true),
-    data_table.column("wages", "Wages", numeric: true),
+    data_table.column("takings", "Takings", width: 104, numeric: true),
+    data_table.column("wool", "Wool", width: 84, numeric: true),
+    data_table.column("wages", "Wages", width: 96, numeric: true),
     data_table.column("machines", "Machines", numeric: true),
-    data_table.column("forfeits", "Forfeits", numeric: true),
+    data_table.column("forfeits", "Forfeits", width: 104, numeric: true),
     data_table.column("profit", "Profit", numeric: true),
   ]
   live rows = accounts.map(row_for).reversed()
