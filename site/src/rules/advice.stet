@@ -33,6 +33,11 @@ const nearly_forgotten_percent = 15
 
 // The most pressing thing comes first.
 pub fn advise(shop: Workshop) -> Advice {
+  // This is the advice that calls for a faster machine.
+  claim if result is :bottleneck(step) and step is :cuff | :leg | :toe {
+    every sock in shop.floor.waiting { sock.step != step or not sock.design.is_hand_knitted }
+  }
+
   if shop.outcome() is not none { return :story_is_over }
   if warnings(shop).first() is some(warning) { return warning }
   if shop.now == 0 { return :welcome }

@@ -13,6 +13,7 @@ pub type Mix = Int where 0 <= it <= 4
 pub fn design_of_pair(number: Int, mix: Mix) -> Design {
   claim if mix == 0 { result.style == :plain }
   claim if mix == 4 { result.style == :fancy }
+  claim not result.is_hand_knitted
 
   is_fancy = [0, 2, 1, 3][number.floor_mod(4)] < mix
   Design { style: if is_fancy { :fancy } else { :plain }, yarn: Yarn.all[number.floor_mod(5)] }
@@ -27,6 +28,18 @@ fn is_short(order: Order, floor: Floor, finished: [Design]) -> Bool {
 
 // The short order that's due soonest takes the place, and the turn, of the mix's next pair.
 fn next_design(floor: Floor, orders: [Order], finished: [Design], mix: Mix) -> Design {
+  claim if orders.any(order => is_short(order, floor, finished)) {
+    any chosen in orders {
+      result == chosen.customer.design()
+        and is_short(chosen, floor, finished)
+        and every other in orders {
+          if is_short(other, floor, finished) { chosen.customer.due <= other.customer.due }
+        }
+    }
+  } else {
+    result == design_of_pair(floor.socks_begun / 2, mix)
+  }
+
   short = orders.filter(order => is_short(order, floor, finished))
   soonest = short.min_by(order => order.customer.due)
   soonest?.customer.design() else design_of_pair(floor.socks_begun / 2, mix)

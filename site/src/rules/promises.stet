@@ -1,10 +1,11 @@
-// What a tick may do to the socks and the skills. These are only for the claims in workshop.stet,
-// and are written from the rules, apart from the code that keeps them.
+// What a tick may do to the socks, the skills and the orders. These are only for the claims in
+// workshop.stet, and are written from the rules, apart from the code that keeps them.
 import ./calendar { ticks_per_season }
 import ./crew { Crew }
 import ./floor { Chair, Floor, Worker }
 import ./knitter { Lesson, is_studied }
 import ./machines { Machines }
+import ./order_book { OrderBook }
 import ./sock { Sock, Step }
 
 // An unfinished sock only leaves the floor from someone's hands at the toe, or because it needs a
@@ -28,15 +29,16 @@ pub spec fn loses_no_sock(
 }
 
 pub spec fn is_beyond_saving(sock: Sock, crew: Crew, machines: Machines) -> Bool {
-  if sock.design.is_hand_knitted
-      and any step: Step { Int(step) >= Int(sock.step) and not crew.knows(step) } {
-    return true
-  }
-
-  sock.design.style == :fancy
+  lacks_fancy_leg = sock.design.style == :fancy
     and Int(sock.step) <= Int(Step.leg)
     and not crew.knows(:leg)
     and machines.mark(:leg) < 3
+  lacks_fancy_leg or is_lost_by_hand(sock, crew)
+}
+
+pub spec fn is_lost_by_hand(sock: Sock, crew: Crew) -> Bool {
+  sock.design.is_hand_knitted
+    and any step: Step { Int(step) >= Int(sock.step) and not crew.knows(step) }
 }
 
 // A skill is practiced if it's knitted, kept if it's taught, studied if it's being learned, and
@@ -68,6 +70,24 @@ pub spec fn retires_on_time(before: Crew, after: Crew, now: Size) -> Bool {
     (was, person) = (before.knitters[chair].person, after.knitters[chair].person)
     is_due = now % ticks_per_season == 0 and was.retires_in() == calendar.year_at(now)
     person.generation == was.generation + if is_due { 1 } else { 0 }
+  }
+}
+
+// An order takes pairs only while it's open, and only when a matching sock is being finished. It
+// never loses one, and forfeits only once its due year is over.
+pub spec fn treats_orders_fairly(
+  floor: Floor,
+  before: OrderBook,
+  after: OrderBook,
+  now: Size,
+) -> Bool {
+  after.orders.size == before.orders.size and every at, was in before.orders {
+    order = after.orders[at]
+    order.customer == was.customer
+      and order.delivered >= was.delivered
+      and (was.is_open() or order == was)
+      and (order.delivered == was.delivered or floor.is_finishing(was.customer.design()))
+      and (order.forfeited == was.forfeited or calendar.year_at(now) > was.customer.due)
   }
 }
 

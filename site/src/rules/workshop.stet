@@ -14,8 +14,8 @@ import ./news { Entry, News }
 import ./order_book { Order, OrderBook }
 import ./orders { Mix }
 import ./promises {
-  has_grown_older, has_had_lessons, has_practiced, is_beyond_saving, loses_no_sock, retires_on_time,
-  treats_skills_fairly,
+  has_grown_older, has_had_lessons, has_practiced, is_beyond_saving, is_lost_by_hand, loses_no_sock,
+  retires_on_time, treats_orders_fairly, treats_skills_fairly,
 }
 import ./sock { Design, Sock, Step, Style }
 
@@ -75,6 +75,10 @@ pub type Workshop {
   claim every pub method except [buy] { @machines == old @machines }
   // No decision changes an order, so accepting is final.
   claim every pub method except [tick, accept] { @order_book == old @order_book }
+  // No order stays open after its due year.
+  claim every pub method {
+    if old @has_nothing_overdue() { @has_nothing_overdue() }
+  }
   // However the story ends, and whatever is done afterward, the ledger explains the purse.
   claim every pub method {
     if old @has_whole_ledger_if_over() { @has_whole_ledger_if_over() }
@@ -84,10 +88,16 @@ spec fn Workshop.has_whole_ledger_if_over(self) -> Bool {
   @outcome() is none or @books.purse == 120 + @ledger().sum(balance)
 }
 
+spec fn Workshop.has_nothing_overdue(self) -> Bool {
+  every order in @order_book.orders {
+    not order.is_open() or calendar.year_at(@now) <= order.customer.due
+  }
+}
+
 pub Workshop is Json
 
 pub fn Workshop.new() -> Workshop {
-  claim result.machines == Machines()
+  claim result.machines == Machines() and result.order_book.orders.is_empty()
 
   (crew, machines, mix) = (Crew(), Machines(), Mix(1))
   var floor = orders.opening_floor(mix)
@@ -267,7 +277,11 @@ pub fn Workshop.tick(edit self) {
 
   claim @floor.follows(old @floor, @now)
   claim loses_no_sock(old @floor, @floor, @crew, @machines, @now)
+  claim treats_orders_fairly(old @floor, old @order_book, @order_book, @now)
   claim never uses Books.sell_pair except [Workshop.sell]
+  claim never uses Market.add_pair except [Workshop.sell]
+  claim never uses OrderBook.deliver except [Workshop.sell]
+  claim never uses Books.pay_forfeit except [Workshop.pay_forfeits]
   claim before Workshop.sell(_, design, _) { (old @floor).is_finishing(design) }
 
   if @outcome() is not none { return }
@@ -277,6 +291,7 @@ pub fn Workshop.tick(edit self) {
   spec worked = self
   for sold, design in finished {
     invariant @books.sales() == worked.books.sales() + sold
+    invariant treats_orders_fairly(old @floor, old @order_book, @order_book, old @now)
 
     @sell(design, edit news)
   }
@@ -292,7 +307,7 @@ pub fn Workshop.tick(edit self) {
 
 // One tick of knitting and teaching. Returns the designs of the pairs that were finished.
 fn Workshop.work(edit self, edit news: List<News>) -> List<Design> {
-  claim @now == old @now and @machines == old @machines
+  claim @now == old @now and @machines == old @machines and @order_book == old @order_book
   claim result.size == @floor.pairs_made - old @floor.pairs_made
   claim every design in result { (old @floor).is_finishing(design) }
   claim @books.sales() == old @books.sales() and @books.purse <= old @books.purse
@@ -309,8 +324,10 @@ fn Workshop.work(edit self, edit news: List<News>) -> List<Design> {
   }
 
   teach(edit @crew, @now, edit news)
+  prove if @now % ticks_per_season != 0 { treats_skills_fairly(old @floor, old @crew, @crew, @now) }
   if @now % ticks_per_season == 0 {
     grow_older(edit @crew, edit @floor, @now, edit news)
+    prove treats_skills_fairly(old @floor, old @crew, @crew, @now)
     unravel_hand_knitted(edit @floor, @crew)
   }
 
@@ -328,7 +345,7 @@ fn Workshop.work(edit self, edit news: List<News>) -> List<Design> {
   }
 
   // Jobs are shared out last, so that a sock that was put down in this tick keeps its turn.
-  workable = workable_orders(@order_book, @crew, @machines, @year())
+  workable = workable_orders(@order_book, @crew, @machines, calendar.year_at(@now))
   @books.pay(:wool, wool_per_pair * orders.fill(edit @floor, workable, finished, @mix, @now))
 
   // Nobody has been given a job so far, so every new one is one that share_out gives in turn.
@@ -414,7 +431,21 @@ fn grow_older(edit crew: Crew, edit floor: Floor, now: Size, edit news: List<New
 
 // Takes away the hand-knitted socks that can no longer be finished, even from someone's hands.
 fn unravel_hand_knitted(edit floor: Floor, crew: Crew) {
+  claim every sock: Sock {
+    if floor.holds(sock) { (old floor).holds(sock) }
+  }
+
+  claim every sock: Sock {
+    if (old floor).holds(sock) { floor.holds(sock) or needs_lost_art(sock, crew) }
+  }
+
+  claim every worker, held in floor.in_hand { old floor.in_hand.get(worker) == held }
+  claim floor.socks_begun == old floor.socks_begun and floor.pairs_made == old floor.pairs_made
+
   for worker in jobs.workers {
+    invariant floor.has_same_socks_as(old floor)
+    invariant every other, held in floor.in_hand { old floor.in_hand.get(other) == held }
+
     held = floor.in_hand.get(worker) else continue
     if needs_lost_art(held, crew) { floor.put_down(worker) }
   }
@@ -423,6 +454,8 @@ fn unravel_hand_knitted(edit floor: Floor, crew: Crew) {
 }
 
 fn needs_lost_art(sock: Sock, crew: Crew) -> Bool {
+  claim result == is_lost_by_hand(sock, crew)
+
   sock.design.is_hand_knitted and Step.all[Int(sock.step)..].any(step => not crew.knows(step))
 }
 
@@ -449,7 +482,14 @@ fn Workshop.sell(edit self, design: Design, edit news: List<News>) {
   }
 
   claim @books.sales() == old @books.sales() + 1
-  claim if not is_ordered {
+  claim if is_ordered {
+    @market == old @market and any at, order in old @order_book.orders {
+      order.is_open()
+        and order.customer.design() == design
+        and @order_book.has_delivered_to(old @order_book, at)
+        and @books.purse == old @books.purse + order.customer.price
+    }
+  } else {
     @books.purse == old @books.purse + old @price(design.style)
       and @market.has_gained(old @market, design.style, 1)
       and @order_book == old @order_book
@@ -484,10 +524,20 @@ fn Workshop.close_season(edit self) {
   @market.pass_season()
 }
 
+spec fn cost_of_missing(order: Order) -> Int {
+  (order.customer.pairs - order.delivered) * order.customer.price
+}
+
 // The clock already shows the new year, but the old one's account is still open.
 fn Workshop.pay_forfeits(edit self, edit news: List<News>) {
   claim @books.sales() == old @books.sales() and @books.purse <= old @books.purse
   claim identical(self, Workshop { ..old self, books: @books, order_book: @order_book })
+  claim @order_book.has_closed_overdue(old @order_book, @year())
+
+  spec owed =
+    (old @order_book.orders).filter(order => order.is_overdue(old @year())).sum(cost_of_missing)
+  claim @books.purse == old @books.purse - owed
+  claim @books.current.forfeits == old @books.current.forfeits + owed
 
   for order in @order_book.close_overdue(@year()) {
     @books.pay_forfeit(order.forfeit())

@@ -57,7 +57,14 @@ view Name(person: Person) {
   live y = y_of(person.chair)
 
   <g class="named">
-    <rect class="generation-{person.generation}" x={@start + 3} y={@y - 19} width={14 + letter_width * person.name().size} height="16" rx="3"/>
+    <rect
+      class="generation-{person.generation}"
+      x={@start + 3}
+      y={@y - 19}
+      width={14 + letter_width * person.name().size}
+      height="16"
+      rx="3"
+    />
     <text class="name" x={@start + 7} y={@y - 6}>{person.name()}</text>
   </g>
 }
