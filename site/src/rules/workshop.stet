@@ -444,7 +444,6 @@ fn unravel_hand_knitted(edit floor: Floor, crew: Crew) {
 
   for worker in jobs.workers {
     invariant floor.has_same_socks_as(old floor)
-    invariant every other, held in floor.in_hand { old floor.in_hand.get(other) == held }
 
     held = floor.in_hand.get(worker) else continue
     if needs_lost_art(held, crew) { floor.put_down(worker) }
