@@ -49,8 +49,10 @@ These were decided where the ticket was silent.
   was unraveled stays on the line.
 - An order that falls due at the very moment when the story ends is forfeited.
 - The advice suggests no machine for a pile that has any hand-knitted sock in it, and no first machine
-  while any are under way.
+  while any are under way or on order. Nor does it suggest fewer fancy socks while an order calls for them.
 - A delivery shows among the last pairs sold, marked as an order's.
+- Offers and open orders lie along the foot of the window. Accept doesn't ask again.
+- The chronicle dates a missed order to the spring after its due year, as that's when it closes.
 
 ## Where the brief was silent
 
@@ -94,10 +96,14 @@ whole workshop, in workshop.stet, and rest on the files that are named here.
 |-|-|
 | A sock begins at the cuff, and moves on one step at a time, just when that step's stitches are done. Its wait counts from the tick at which it reached its step. | sock.stet |
 | A tick changes only the socks that are in hand, each by at most one step, and none loses its design, its stitches or its turn within a step. No decision changes a sock. | floor.stet |
-| An unfinished sock only leaves the floor from the toe, or because it needs a fancy leg that nobody can knit. Every sock that was begun is counted as waiting, in hand, on the line, paired or unraveled. | floor.stet, promises.stet |
+| An unfinished sock only leaves the floor from the toe, or because it needs a fancy leg that nobody can knit, or is hand-knitted and needs a step that nobody knows. Every sock that was begun is counted as waiting, in hand, on the line, paired or unraveled. | floor.stet, promises.stet |
 | A pair is two finished socks of the same design, and no two that match are left on the line. | floor.stet |
-| There's one sale for each pair, in the tick that finishes it, and nothing else brings money in. A sale fetches the workshop's price at that moment, and adds a pair to the stalls. | workshop.stet |
-| A free knitter can do any step that they know, a posted one just their own, and an apprentice none. A machine does its own step once it's bought, never a heel or a foot, and a fancy leg only if it's the last frame. | jobs.stet |
+| There's one sale for each pair, in the tick that finishes it, and nothing else brings money in. If an open order matches the pair, the sale gives that one order one pair, at its price, and leaves the stalls alone. Otherwise it fetches the workshop's price at that moment, and adds a pair to the stalls. | workshop.stet |
+| An order is accepted just when it's this year's offer, it hasn't been accepted, the story isn't over and a knitter or a machine can do each step. A refusal's reason is true. No other decision changes an order. | workshop.stet, jobs.stet |
+| An order takes only matching pairs, only while it's open, and never more than it asked. Once it's closed it never changes, and its deliveries and forfeited pairs add up to exactly what it asked. | order_book.stet, promises.stet |
+| An order forfeits nothing until its due year is over, and is never open after that. Each missing pair then takes its price from the purse, as a forfeit. | workshop.stet, order_book.stet |
+| No machine ever holds a hand-knitted sock, and only a sock that's held is worked on. | workshop.stet, jobs.stet |
+| A free knitter can do any step that they know, a posted one just their own, and an apprentice none. A machine does its own step once it's bought, never a heel, a foot or a hand-knitted sock, and a fancy leg only if it's the last frame. | jobs.stet |
 | After every tick and every decision, everyone who holds a sock can do it, and nobody is idle while one that they can do is waiting. | jobs.stet |
 | A worker who takes a job takes the longest waiting one that they can do. Posted knitters choose first, then machines, then free knitters. | jobs.stet |
 | Every apprentice has a teacher who still has the skill, has no other apprentice and isn't one. An apprenticeship is granted just when there's such a teacher and the pupil isn't teaching, and the most skilled teacher gets it. | crew.stet |
@@ -116,14 +122,19 @@ has said yes to a question, or from the dialog about a save that can't be read. 
 storage, apart from saving the game and keeping its fifth years.
 
 Otherwise the proofs stop at the rules. They take the calendar and the game's tables as given, such as
-the stitches in a step, the machines' prices, the eras and the years of retirement. They say nothing of
+the stitches in a step, the machines' prices, the eras, the customers' terms and the years of retirement. They say nothing of
 numbers so large that they overflow.
 
 These are only tested.
 
 - How many stitches a worker adds in a tick, how fast practice tells, and that a teacher is slowed.
-- That the floor is kept full, with matching pairs in the chosen mix, and that hopeless fancy socks do
-  get unraveled.
+- That the floor is kept full, with matching pairs for the right order or else in the chosen mix, and
+  that hopeless fancy and hand-knitted socks do get unraveled. Picking the soonest due of the short
+  orders is proved, but finding those that are short and can still be made is only tested.
+- That a player who accepts nothing has the same socks, skills and purse as before. Four whole games are
+  compared, season by season, with a record that was made before there were orders.
+- That a forfeit goes in its due year's row of the ledger, after that moment's deliveries, and that the
+  clock stops for each offer.
 - That the levels which an heir picks up are those after that season's fading, and that the rest of
   that tick leaves them alone.
 - That a retiring knitter's sock goes back to the pile and not straight to their heir, that their
@@ -132,18 +143,20 @@ These are only tested.
   how the stalls clear.
 - The costs of wool, wages and upkeep, the yearly accounts, the chronicle and the epilogue.
 - The advice and the alarms. Generated games check that the heel is never lost without a warning in
-  time, that the clock stops for every trouble, and that the remedy for a pile is one that's open.
+  time, that the clock stops for every trouble, that the remedy for a pile is one that's open, and that
+  it's never a machine for hand-knitted socks.
 - The game's balance. Whole games are played in several ways, and the tests check that the heel's
-  share of the handwork grows with each set of machines, and that machines need enough heel turners to pay.
+  share of the handwork grows with each set of machines, that machines need enough heel turners to pay,
+  and that filling every order can reach £22,000.
 - That the ledger has a part year only when the story ended partway through one.
 - What each question says, and that a save that can't be read is left alone until the player chooses.
 - Saving, and all that the page shows. Page tests read back its figures, piles and charts, and Tab
   to every tooltip.
 
-referee.tests checks a tick's stitches, orders, sales, costs and duties, and games.tests has it watch every
+referee.tests checks a tick's stitches, new pairs, sales, orders, costs and duties, and games.tests has it watch every
 tick of generated games. Some begin in 1880, some a season before a turning point such as a teacher's
-retirement or the loss of a step, and some are whole games with a meddler. Two tests there fail if
-those games stop reaching what they're meant to.
+retirement or the loss of a step, and some are whole games with a meddler, with orders or without.
+Four tests there fail if those games stop reaching what they're meant to.
 
 A saved game is checked as it's read, against the claims that describe a single moment, such as the
 count of socks and each apprentice's teacher. One that breaks them counts as one that can't be read.
@@ -152,10 +165,12 @@ The fifth years are checked one by one, but they're stored as one list, and are 
 ## The code
 
 site/src/rules has the game itself, with no vars or views, and workshop.stet is the place to start.
+order_book.stet has the accepted orders, and orders.stet chooses which pairs to begin.
 promises.stet says what a tick may do, in words that only the claims use.
 site/src/game.stet holds the game in progress, and site/src/views draws it.
 
 The page uses Stet's look, icons, dialogs, toasts, tabs, tooltips, shortcuts and data table. It leaves
 out extra/sortable, since the knitters have no order to change, and one press both posts and
-apprentices them where dragging would need a board of its own. Stet has no part for charts, so those
-are drawn by hand.
+apprentices them where dragging would need a board of its own. An offer isn't a dialog or a toast, since
+it has to stand for a year while the game is played, and the open orders are at most two cards, so they
+aren't a table. Stet has no part for charts, so those are drawn by hand.
