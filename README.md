@@ -5,12 +5,13 @@ handwork that's left matter more, and no machine can turn a heel. Keep the works
 with someone who can still turn one. A whole game takes 13 minutes at ordinary speed.
 
 - **Press Play,** or P. The keys 1, 2 and 3 set the speed. The clock stops by itself for trouble,
-  and for an offer.
+  for an offer, and for an order's last winter.
 - **Buy machines** at the cuff, leg and toe benches, and watch where the socks heap up next.
 - **Press a knitter's skill** to keep them to that step, or to apprentice them if they don't know it.
   Press it again to free them.
 - **Choose how many socks are fancy** at the market.
 - **Accept a customer's order,** or play on and let the offer lapse.
+- **Send pairs to the mill** if an order falls behind.
 
 The game is saved in the browser each season. Nothing in it is random.
 
@@ -27,9 +28,9 @@ Ten customers each make one offer, and site/src/rules/customers.stet has their t
 
 - An offer stands for its whole year, and the clock stops as it arrives. Accepting is final. It's
   refused, with the reason, if the workshop can't make such socks or the story is over.
-- An open order is short while its deliveries, plus the matching socks under way or on the line, come
-  to fewer pairs than it asks. Each new pair is for the short order that's due soonest and can still be
-  made, and takes the place and the turn of the pair that the mix would have given.
+- An open order is short while its deliveries, the mill's included, plus the matching socks under way or
+  on the line, come to fewer pairs than it asks. Each new pair is for the short order that's due soonest
+  and can still be made, and takes the place and the turn of the pair that the mix would have given.
 - A finished pair that matches an open order goes to it at once, at the order's price. It counts in the
   ledger's pairs and takings, and never reaches the stalls. The last one closes the order.
 - At the end of its due year, after that moment's deliveries, an unfilled order closes, and each missing
@@ -53,6 +54,36 @@ These were decided where the ticket was silent.
 - A delivery shows among the last pairs sold, marked as an order's.
 - Offers and open orders lie along the foot of the window. Accept doesn't ask again.
 - The chronicle dates a missed order to the spring after its due year, as that's when it closes.
+
+## The mill
+
+**A question for the owner: should the mill take hand-knitted orders?** It doesn't. The ticket gives every
+open order the button, and doesn't list this refusal. But the mill knits by machine, and two older rules
+must always hold: no machine ever works on a hand-knitted sock, and an order takes only matching pairs.
+So the button is refused, with that reason, for the Hall, Bond Street and the Prince's tailor.
+
+- An open order's button sends five pairs to the mill, or all that are missing if that's fewer. The mill
+  knits any style and yarn, whatever the workshop knows or owns.
+- Those pairs are delivered at once. They count toward the order and can fill it, and it shows how many
+  came from the mill. The workshop pays half the order's price for each, in the ledger's Mill column.
+- They aren't in the workshop's pairs or takings, or in what the chronicle says that the order brought
+  in. The stalls and the socks under way are untouched.
+- It's refused, with the reason, before the first mill opens in 1887, if the purse can't pay, or once
+  the story is over.
+- If an order is still open when the winter of its due year begins, the clock stops, and the page gives
+  its missing pairs and forfeit.
+- When a forfeit sinks the workshop, the ending names the order and the sum.
+- Saves and fifth years from before this open with nothing from the mill.
+
+These were decided where the ticket was silent.
+
+- A purse that can't pay for the whole batch gets no smaller one. One that has just enough can be emptied.
+- Of several reasons to refuse, the page gives the one that lasts longest: the story's end, then
+  hand-knitting, then that there's no mill yet, then the purse.
+- The button doesn't ask again, and a press isn't in the chronicle unless it fills the order.
+- The clock stops for an order's last winter even if the mill can't help, or the socks under way would
+  fill it in time. The order goes on giving its missing pairs and forfeit all that winter.
+- A forfeit has sunk the workshop if the bank shuts it at that moment, and wouldn't have without it.
 
 ## Where the brief was silent
 
