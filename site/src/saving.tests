@@ -48,6 +48,24 @@ fn played_to_summer_1885() -> Workshop {
   shop
 }
 
+// This was saved in Summer 1887, before the mill took orders, with the school's accepted.
+const save_before_mill: Str = embed "save_before_mill.json"
+
+test "a game or a fifth year from before the mill opens with its order as it was" {
+  var shop = Player { accepts: [:school] }.play_until(1887)
+  Player {}.play_season(edit shop)
+  expect json.try_decode<Workshop>(save_before_mill) == shop
+
+  tab = open_game()
+  is_fifth_year = each(false, true)
+  tab.store(:local, "checkpoints", "[{save_before_mill}]")
+  tab.store(:local, "workshop", if is_fifth_year { "" } else { save_before_mill })
+  tab.reload()
+  if is_fifth_year { tab.click("Go on from 1887") }
+  expect text(tab, "#date") == "Summer 1887"
+  expect tab.is_visible("26 of 60 delivered · Due end of 1888 · Forfeit £1,360")
+}
+
 // Jonas can't turn a heel, and Agnes is teaching Tom.
 test "a save isn't read if an apprentice's teacher lacks the skill, or has another apprentice" {
   var shop = Workshop()

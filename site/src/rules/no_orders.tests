@@ -1,7 +1,9 @@
-// A player who accepts nothing has the game that there was before orders.
+// A player who accepts nothing has the game that there was before orders, and one who sends nothing
+// has the game that there was before the mill took any.
 import codec
 import sha256 { Sha256 }
 
+import ./customers { Customer }
 import ./players { Player }
 import ./workshop { Workshop }
 
@@ -43,5 +45,22 @@ test "a player who accepts nothing has the same socks, skills and purse as befor
     "1930 1331 3489872640e5",
     "1930 5067 ce2004255e2f",
     "1930 7714 5f3d7e0f015d",
+  ]
+}
+
+// These were recorded from the game as it was before pairs could be sent to the mill.
+test "a player who sends nothing to the mill has the same socks, skills and purse as before" {
+  everyone = Customer.all.list()
+  players = [
+    Player { accepts: [:vicar, :school, :cyclists] },
+    Player { heel_turners: 2, mix: 2, accepts: everyone },
+    Player { heel_turners: 4, best_mark: 1, mix: 0, accepts: everyone },
+    Player { heel_turners: 4, best_mark: 3, mix: 0, accepts: everyone },
+  ]
+  expect players.map(fingerprint) == [
+    "1896 1214 afb275cca4ff",
+    "1902 -522 32b4bee3b003",
+    "1930 8582 57ba5517c6c6",
+    "1930 23229 21a043e5f61f",
   ]
 }
