@@ -12,6 +12,7 @@ pub data Account {
   fancy_pairs: Int = 0,
   takings: Int = 0,
   expenses: [Int; 4] = [0; 4],
+  paid_to_mill: Int = 0,
   forfeits: Int = 0,
   // The ticks that knitters spent on each step. Machines' time isn't counted.
   hand_ticks: [Int; 5] = [0; 5],
@@ -22,7 +23,7 @@ pub data Account {
 
 pub fn Account.spent_on(self, expense: Expense) -> Int { @expenses[Int(expense)] }
 
-pub fn Account.costs(self) -> Int { @expenses.sum() + @forfeits }
+pub fn Account.costs(self) -> Int { @expenses.sum() + @paid_to_mill + @forfeits }
 
 pub fn Account.profit(self) -> Int {
   claim result == balance(self)
@@ -59,7 +60,7 @@ pub type Books {
   claim @purse == opening_purse + @past.sum(balance) + balance(@current)
 
 pub spec fn balance(account: Account) -> Int {
-  account.takings - account.expenses.sum() - account.forfeits
+  account.takings - account.expenses.sum() - account.paid_to_mill - account.forfeits
 }
 
 // Only the accounts are saved, so a saved purse can't disagree with them.
@@ -104,6 +105,13 @@ pub fn Books.pay(edit self, expense: Expense, amount: Int) {
   claim @purse == old @purse - amount
 
   @current.expenses[Int(expense)] += amount
+  @purse -= amount
+}
+
+pub fn Books.pay_mill(edit self, amount: Int) {
+  proved require amount >= 0
+
+  @current.paid_to_mill += amount
   @purse -= amount
 }
 

@@ -19,6 +19,9 @@ pub table Customer | title: Str | offered: Int | due: Int | pairs: Size | style:
 // A hand-knitted pair that reaches the stalls counts as fancy.
 claim every customer: Customer { customer.style == :fancy or not customer.by_hand }
 
+// The mill charges half the price, which never needs rounding.
+claim every customer: Customer { customer.price % 2 == 0 }
+
 // There are no ties to break: two offers never share a year, and two orders never fall due together
 // or want the same socks at the same time.
 claim every first: Customer {

@@ -45,6 +45,8 @@ pub const eras: List<Era> = [
   },
 ]
 
+pub const first_mill_year = eras.first_where(era => era.mills > 0)?.from else panic("no mill opens")
+
 pub fn era_in(year: Int) -> read Era { eras.last_where(era => era.from <= year) else eras[0] }
 
 // What one knitter is paid for a season.

@@ -4,22 +4,35 @@ import json { Json }
 import ./customers { Customer }
 import ./sock { Design }
 
-// No pair is forfeited until the order closes, and then every missing one is.
-pub data Order { key customer: Customer, delivered: Size = 0, forfeited: Size = 0 }
-  where delivered <= customer.pairs and (forfeited == 0 or forfeited == customer.pairs - delivered)
+pub const pairs_per_batch = 5
 
-pub fn Order.is_filled(self) -> Bool { @delivered == @customer.pairs }
+// No pair is forfeited until the order closes, and then every missing one is.
+pub data Order {
+  key customer: Customer,
+  // The workshop's own pairs.
+  delivered: Size = 0,
+  from_mill: Size = 0,
+  forfeited: Size = 0,
+}
+  where delivered + from_mill <= customer.pairs
+    and (forfeited == 0 or forfeited == customer.pairs - delivered - from_mill)
+
+// The pairs that the customer has had, whoever knitted them.
+pub fn Order.received(self) -> Size { @delivered + @from_mill }
+
+pub fn Order.is_filled(self) -> Bool { @received() == @customer.pairs }
 
 pub fn Order.is_open(self) -> Bool {
-  // Once it's closed, its deliveries and forfeited pairs add up to exactly what it asked.
-  claim (not result) == (@delivered + @forfeited == @customer.pairs)
+  // Once it's closed, the workshop's deliveries, the mill's and the forfeited pairs add up to
+  // exactly what it asked.
+  claim (not result) == (@delivered + @from_mill + @forfeited == @customer.pairs)
 
   not @is_filled() and @forfeited == 0
 }
 
 pub fn Order.is_overdue(self, year: Int) -> Bool { @is_open() and @customer.due < year }
 
-pub fn Order.missing(self) -> Size { @customer.pairs - @delivered }
+pub fn Order.missing(self) -> Size { @customer.pairs - @received() }
 
 // What it costs if no more pairs are delivered.
 pub fn Order.forfeit(self) -> Int {
@@ -27,6 +40,11 @@ pub fn Order.forfeit(self) -> Int {
 
   @missing() * @customer.price
 }
+
+// The pairs that would go to the mill next.
+pub fn Order.batch(self) -> Size { min(pairs_per_batch, @missing()) }
+
+pub fn Order.batch_cost(self) -> Int { @batch() * (@customer.price / 2) }
 
 pub type OrderBook { pub readonly orders: List<Order> = [] }
   // No offer is accepted twice.
@@ -40,6 +58,7 @@ pub spec fn OrderBook.has_delivered_to(self, before: OrderBook, place: Int) -> B
   @orders.size == before.orders.size and every at, was in before.orders {
     @orders[at].customer == was.customer
       and @orders[at].forfeited == was.forfeited
+      and @orders[at].from_mill == was.from_mill
       and @orders[at].delivered == was.delivered + if at == place { 1 } else { 0 }
   }
 }
@@ -51,8 +70,13 @@ pub spec fn OrderBook.has_closed_overdue(self, before: OrderBook, year: Int) -> 
     falls_due = was.is_open() and was.customer.due < year
     @orders[at].customer == was.customer
       and @orders[at].delivered == was.delivered
+      and @orders[at].from_mill == was.from_mill
       and @orders[at].forfeited
-        == if falls_due { was.customer.pairs - was.delivered } else { was.forfeited }
+        == if falls_due {
+          was.customer.pairs - was.delivered - was.from_mill
+        } else {
+          was.forfeited
+        }
   }
 }
 
@@ -66,6 +90,10 @@ pub fn OrderBook.has(self, customer: Customer) -> Bool {
   @orders.any(order => order.customer == customer)
 }
 
+pub fn OrderBook.find(self, customer: Customer) -> Order? {
+  @orders.first_where(order => order.customer == customer)
+}
+
 pub fn OrderBook.add(edit self, customer: Customer) {
   proved require not @has(customer)
   claim @orders == old @orders + [Order { customer }]
@@ -77,6 +105,13 @@ pub fn OrderBook.add(edit self, customer: Customer) {
 pub fn OrderBook.deliver(edit self, design: Design) -> Order? {
   at = try @orders.find_where(order => order.is_open() and order.customer.design() == design)
   @orders[at] = Order { ..@orders[at], delivered: @orders[at].delivered + 1 }
+  @orders[at]
+}
+
+// Gives a customer's open order its next batch from the mill, and returns that order.
+pub fn OrderBook.deliver_from_mill(edit self, customer: Customer) -> Order {
+  at = @orders.find_where(order => order.customer == customer) else panic("there's no such order")
+  @orders[at] = Order { ..@orders[at], from_mill: @orders[at].from_mill + @orders[at].batch() }
   @orders[at]
 }
 

@@ -22,7 +22,7 @@ pub fn design_of_pair(number: Int, mix: Mix) -> Design {
 // The pairs that were finished in this tick have left the floor, and are about to be delivered.
 fn is_short(order: Order, floor: Floor, finished: [Design]) -> Bool {
   design = order.customer.design()
-  delivered = order.delivered + finished.count(pair => pair == design)
+  delivered = order.received() + finished.count(pair => pair == design)
   2 * delivered + floor.count_of(design) < 2 * order.customer.pairs
 }
 

@@ -60,9 +60,22 @@ fn buy_machines(edit shop: Workshop, best_mark: Int) {
   }
 }
 
-// A workshop that has reached 1930, with its first year's takings altered to leave this purse.
+pub fn winter_of(year: Int) -> Int { calendar.start_of(year) + 3 * calendar.ticks_per_season }
+
+// A game whose only decision was to accept the school's order as it arrived.
+pub fn school_at(tick: Int) -> Workshop {
+  var shop = Player {}.play_until(1884)
+  shop.accept(:school)
+  run_until(edit shop, tick)
+  shop
+}
+
 pub fn in_1930_with(purse: Int) -> Workshop {
-  shop = Player { heel_turners: 2, mix: 2 }.play_until(1930)
+  with_purse(Player { heel_turners: 2, mix: 2 }.play_until(1930), purse)
+}
+
+// The same workshop, with its first year's takings altered to leave this purse.
+pub fn with_purse(shop: Workshop, purse: Int) -> Workshop {
   first = shop.books.past[0]
   whole = json.encode(shop)
   (before, some(after)) = whole.cut_text("\"takings\":{first.takings}") else panic("no takings")

@@ -74,7 +74,7 @@ pub spec fn retires_on_time(before: Crew, after: Crew, now: Size) -> Bool {
 }
 
 // An order takes pairs only while it's open, and only when a matching sock is being finished. It
-// never loses one, and forfeits only once its due year is over.
+// never loses one, gets none from the mill unasked, and forfeits only once its due year is over.
 pub spec fn treats_orders_fairly(
   floor: Floor,
   before: OrderBook,
@@ -85,6 +85,7 @@ pub spec fn treats_orders_fairly(
     order = after.orders[at]
     order.customer == was.customer
       and order.delivered >= was.delivered
+      and order.from_mill == was.from_mill
       and (was.is_open() or order == was)
       and (order.delivered == was.delivered or floor.is_finishing(was.customer.design()))
       and (order.forfeited == was.forfeited or calendar.year_at(now) > was.customer.due)

@@ -32,6 +32,14 @@ pub type Outcome = endured | lost(Step) | bankrupt
 // Why an order can't be accepted.
 pub type Refusal = not_on_offer | story_is_over | cannot_make(missing: List<Step>)
 
+// Why no pairs can be sent to the mill.
+pub type MillRefusal =
+  | not_open
+  | story_is_over
+  | is_hand_knitted
+  | no_mill_yet
+  | cannot_pay(cost: Int)
+
 pub type Workshop {
   pub readonly now: Size = 0,
   pub readonly floor: Floor,
@@ -73,8 +81,8 @@ pub type Workshop {
   }
   // A machine only ever arrives by being bought.
   claim every pub method except [buy] { @machines == old @machines }
-  // No decision changes an order, so accepting is final.
-  claim every pub method except [tick, accept] { @order_book == old @order_book }
+  // No other decision changes an order, so accepting is final.
+  claim every pub method except [tick, accept, send_to_mill] { @order_book == old @order_book }
   // No order stays open after its due year.
   claim every pub method {
     if old @has_nothing_overdue() { @has_nothing_overdue() }
@@ -263,6 +271,28 @@ pub fn Workshop.accept(edit self, customer: Customer) {
   if @refusal(customer) is not none { return }
   @order_book.add(customer)
   @chronicle.push(Entry { tick: @now, news: :accepted(customer) })
+}
+
+// Of several reasons, it gives the one that lasts longest.
+pub fn Workshop.mill_refusal(self, customer: Customer) -> MillRefusal? {
+  order = @order_book.find(customer) else return :not_open
+  if not order.is_open() { return :not_open }
+  if @outcome() is not none { return :story_is_over }
+
+  // The mill has only machines, and no machine ever works on a hand-knitted sock.
+  if customer.by_hand { return :is_hand_knitted }
+  if @year() < history.first_mill_year { return :no_mill_yet }
+  if order.batch_cost() > @books.purse { :cannot_pay(order.batch_cost()) } else { none }
+}
+
+// Pays the mill to deliver a batch of a customer's order, unless there's a reason to refuse.
+pub fn Workshop.send_to_mill(edit self, customer: Customer) {
+  order = copy (@order_book.find(customer) else return)
+  if @mill_refusal(customer) is not none { return }
+  @books.pay_mill(order.batch_cost())
+  if @order_book.deliver_from_mill(customer).is_filled() {
+    @chronicle.push(Entry { tick: @now, news: :filled(customer) })
+  }
 }
 
 // Moves time on by one tick, unless the workshop's story is over.
@@ -524,7 +554,7 @@ fn Workshop.close_season(edit self) {
 }
 
 spec fn cost_of_missing(order: Order) -> Int {
-  (order.customer.pairs - order.delivered) * order.customer.price
+  (order.customer.pairs - order.delivered - order.from_mill) * order.customer.price
 }
 
 // The clock already shows the new year, but the old one's account is still open.
