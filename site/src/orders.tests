@@ -72,7 +72,7 @@ test "a missed order is in the news, and its forfeit is in the ledger" {
     == "1889 The school's order is missed by 7 pairs, which costs £280."
   tab.click("Ledger")
   (heads, row) = (tab.texts(css("thead th")), tab.texts(css("tbody td")))
-  expect (heads[7], row[0], row[7], row[8]) == ("Forfeits", "1888", "£280", "−£160")
+  expect (heads[8], row[0], row[8], row[9]) == ("Forfeits", "1888", "£280", "−£160")
 }
 
 test "an offer that can't be accepted says why" {

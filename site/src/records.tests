@@ -45,7 +45,7 @@ test "the yearly charts are empty at first, and then draw each year that has clo
 }
 
 fn ledger_rows(tab: BrowserTab) -> List<Text> {
-  tab.texts(css("tbody td")).chunks(9).map(row => row.join(" "))
+  tab.texts(css("tbody td")).chunks(10).map(row => row.join(" "))
 }
 
 test "the ledger has a row for each year, newest first, and agrees with the purse" {
@@ -54,7 +54,7 @@ test "the ledger has a row for each year, newest first, and agrees with the purs
   expect tab.is_visible("The first year's account is written up when it ends.")
   play_until(tab, "Spring 1882")
   expect ledger_rows(tab)
-    == ["1881 13 2 £557 £60 £384 £0 £0 £113", "1880 6 5 £486 £44 £384 £0 £0 £58"]
+    == ["1881 13 2 £557 £60 £384 £0 £0 £0 £113", "1880 6 5 £486 £44 £384 £0 £0 £0 £58"]
   expect text(tab, "#purse, #profit") == "£291 | £113"
 }
 
@@ -76,7 +76,7 @@ test "the year that sank the workshop is in the ledger and the purse's chart, an
   play_until(tab, "Winter 1881")
   expect text(tab, "#purse, #profit, #ending-title") == "−£292 | −£118 | The bank shuts the door"
   tab.click("Look round")
-  expect ledger_rows(tab)[0] == "1881 (part year) 0 0 £0 £0 £288 £6 £0 −£294"
+  expect ledger_rows(tab)[0] == "1881 (part year) 0 0 £0 £0 £288 £6 £0 £0 −£294"
   expect text(tab, "tbody td:last-child") == "−£294 | −£118"
 
   // The chart runs from £500 at 10 to −£500 at 160, so £120 is at 67, £2 at 84 and −£292 at 128.
@@ -129,7 +129,7 @@ test "each name in the line of the heel is on a plate that's drawn over the curv
   }
 }
 
-test "the ledger's nine columns fit a small laptop" {
+test "the ledger's ten columns fit a small laptop" {
   tab = open_saved(Player {}.play_until(1890))
   tab.resize(1024, 700)
   tab.click("Ledger")

@@ -39,7 +39,9 @@ test "a game or a fifth year from before orders opens as it was saved, with noth
     == "Summer 1885 | £526 | The Hall: 6 pairs of hand-knitted fancy heather at £120 each"
   expect tab.count(css(".order")) == 0
   tab.click("Ledger")
-  expect tab.texts(css("tbody td:nth-child(8)")) == ["£0", "£0", "£0", "£0", "£0"]
+  for column in [8, 9] {
+    expect tab.texts(css("tbody td:nth-child({column})")) == ["£0", "£0", "£0", "£0", "£0"]
+  }
 }
 
 fn played_to_summer_1885() -> Workshop {

@@ -6,6 +6,7 @@ import ./rules/history
 import ./rules/knitter { Knitter }
 import ./rules/machines
 import ./rules/news { Entry }
+import ./rules/order_book { OrderBook }
 import ./rules/sock { Step }
 import ./rules/village { Person }
 import ./rules/workshop { Refusal, Workshop, credit_limit }
@@ -102,7 +103,7 @@ fn heel_leaves_with(person: Person) -> Text {
   "When {person.name()} retires in {year}, nobody will know how to turn a heel."
 }
 
-pub fn report(entry: Entry) -> Text {
+pub fn report(entry: Entry, book: OrderBook) -> Text {
   match entry.news {
     :learned(lesson) =>
       "{lesson.teacher.name()} has taught {lesson.pupil.name()} to {lesson.step.verb}."
@@ -115,7 +116,11 @@ pub fn report(entry: Entry) -> Text {
       "The {machines.find(step, mark)?.name else "machine"} comes up on the carrier's cart."
     :new_era => history.era_in(calendar.year_at(entry.tick)).headline
     :accepted(customer) => "{order_from(customer)} for {goods(customer)} is accepted."
-    :filled(customer) => "{order_from(customer)} is filled, and has brought in {pounds(customer.pairs * customer.price)}."
+    :filled(customer) => {
+      // The customer paid the mill for the rest.
+      order = book.find(customer) else panic("an order was filled without being accepted")
+      "{order_from(customer)} is filled, and has brought in {pounds(order.delivered * customer.price)}."
+    }
     :missed(customer, pairs) => "{order_from(customer)} is missed by {pairs.with_noun("pair", "pairs")}, which costs {pounds(pairs * customer.price)}."
   }
 }

@@ -13,6 +13,7 @@ data Row {
   wool: Int,
   wages: Int,
   machines: Int,
+  mill: Int,
   forfeits: Int,
   profit: Int,
 }
@@ -28,23 +29,25 @@ fn row_for(account: Account) -> Row {
     wool: account.spent_on(:wool),
     wages: account.spent_on(:wages),
     machines: account.spent_on(:machines) + account.spent_on(:upkeep),
+    mill: account.paid_to_mill,
     forfeits: account.forfeits,
     profit: account.profit(),
   }
 }
 
 pub view Ledger(accounts: List<Account>, part_year: Int?) {
-  // Some are narrowed, so that the profit is in sight on a small laptop.
+  // They're narrowed, so that the profit is in sight on a small laptop.
   live columns = [
     data_table.column("year", "Year"),
-    data_table.column("plain", "Plain pairs", numeric: true),
-    data_table.column("fancy", "Fancy pairs", numeric: true),
-    data_table.column("takings", "Takings", width: 104, numeric: true),
-    data_table.column("wool", "Wool", width: 84, numeric: true),
-    data_table.column("wages", "Wages", width: 96, numeric: true),
-    data_table.column("machines", "Machines", numeric: true),
-    data_table.column("forfeits", "Forfeits", width: 104, numeric: true),
-    data_table.column("profit", "Profit", numeric: true),
+    data_table.column("plain", "Plain pairs", width: 108, numeric: true),
+    data_table.column("fancy", "Fancy pairs", width: 116, numeric: true),
+    data_table.column("takings", "Takings", width: 96, numeric: true),
+    data_table.column("wool", "Wool", width: 80, numeric: true),
+    data_table.column("wages", "Wages", width: 88, numeric: true),
+    data_table.column("machines", "Machines", width: 104, numeric: true),
+    data_table.column("mill", "Mill", width: 84, numeric: true),
+    data_table.column("forfeits", "Forfeits", width: 96, numeric: true),
+    data_table.column("profit", "Profit", width: 96, numeric: true),
   ]
   live rows = accounts.map(row_for).reversed()
   live table = data_table.table(@rows, row => "{row.year}", @columns, is_paged: false)
@@ -66,6 +69,7 @@ pub view Ledger(accounts: List<Account>, part_year: Int?) {
         "wool" => "{pounds(row.wool)}"
         "wages" => "{pounds(row.wages)}"
         "machines" => "{pounds(row.machines)}"
+        "mill" => "{pounds(row.mill)}"
         "forfeits" => "{pounds(row.forfeits)}"
         else => <b class.danger={row.profit < 0}>{pounds(row.profit)}</b>
       }

@@ -26,7 +26,7 @@ pub view Noticeboard() {
         <li key={entry.tick}>
           <b>"{calendar.year_at(entry.tick)}"</b>
           " "
-          <span>{telling.report(entry)}</span>
+          <span>{telling.report(entry, game.shop.order_book)}</span>
         </li>
       }
     </ul>

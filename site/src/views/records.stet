@@ -6,6 +6,7 @@ import ../rules/books { Account }
 import ../rules/calendar
 import ../rules/lineage
 import ../rules/news { Entry }
+import ../rules/order_book { OrderBook }
 import ../telling
 import ./charts { HandworkChart, PriceChart, PurseChart }
 import ./ledger { Ledger }
@@ -34,20 +35,20 @@ pub view Records() {
       match @shown {
         :charts => <Charts/>
         :ledger => <Ledger accounts={game.shop.ledger()} part_year={game.shop.part_year()}/>
-        :chronicle => <Chronicle entries={game.shop.chronicle}/>
+        :chronicle => <Chronicle entries={game.shop.chronicle} book={game.shop.order_book}/>
       }
     </tabs.Panel>
   </section>
 }
 
-view Chronicle(entries: List<Entry>) {
+view Chronicle(entries: List<Entry>, book: OrderBook) {
   if entries.is_empty() {
     <p class="empty">"Nothing has happened yet that's worth writing down."</p>
   }
   <ol class="chronicle">
     for at, entry in reverse entries key at {
       <li class.minor={entry.news is :forgot(_, _)}>
-        <b>"{calendar.year_at(entry.tick)}"</b>" "<span>{telling.report(entry)}</span>
+        <b>"{calendar.year_at(entry.tick)}"</b>" "<span>{telling.report(entry, book)}</span>
       </li>
     }
   </ol>
@@ -73,7 +74,7 @@ view Charts() {
     <Figure title="What a pair fetches" caption="Machines and a glut of sales both push it down.">
       <PriceChart accounts={@accounts}/>
     </Figure>
-    <Figure title="The purse" caption="After wool, wages, machines and forfeits.">
+    <Figure title="The purse" caption="After wool, wages, machines, the mill and forfeits.">
       <PurseChart accounts={game.shop.ledger()}/>
     </Figure>
   </div>
