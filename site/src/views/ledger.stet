@@ -36,18 +36,18 @@ fn row_for(account: Account) -> Row {
 }
 
 pub view Ledger(accounts: List<Account>, part_year: Int?) {
-  // They're narrowed, so that the profit is in sight on a small laptop.
+  // Some are narrowed, so that the profit is in sight on a small laptop.
   live columns = [
     data_table.column("year", "Year"),
-    data_table.column("plain", "Plain pairs", width: 108, numeric: true),
-    data_table.column("fancy", "Fancy pairs", width: 116, numeric: true),
-    data_table.column("takings", "Takings", width: 96, numeric: true),
-    data_table.column("wool", "Wool", width: 80, numeric: true),
+    data_table.column("plain", "Plain pairs", numeric: true),
+    data_table.column("fancy", "Fancy pairs", numeric: true),
+    data_table.column("takings", "Takings", width: 92, numeric: true),
+    data_table.column("wool", "Wool", width: 76, numeric: true),
     data_table.column("wages", "Wages", width: 88, numeric: true),
     data_table.column("machines", "Machines", width: 104, numeric: true),
-    data_table.column("mill", "Mill", width: 84, numeric: true),
-    data_table.column("forfeits", "Forfeits", width: 96, numeric: true),
-    data_table.column("profit", "Profit", width: 96, numeric: true),
+    data_table.column("mill", "Mill", width: 76, numeric: true),
+    data_table.column("forfeits", "Forfeits", width: 92, numeric: true),
+    data_table.column("profit", "Profit", width: 90, numeric: true),
   ]
   live rows = accounts.map(row_for).reversed()
   live table = data_table.table(@rows, row => "{row.year}", @columns, is_paged: false)
