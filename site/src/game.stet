@@ -86,6 +86,11 @@ pub fn accept(customer: Customer) {
   take_stock()
 }
 
+pub fn send_to_mill(customer: Customer) {
+  @shop.send_to_mill(customer)
+  take_stock()
+}
+
 pub action offer_fresh_start() {
   skip if running
 

@@ -1,11 +1,18 @@
 // The mill, as the page shows it.
-import test_tabs { css }
+import test_tabs { BrowserTab, css }
 
-import ./playing { open_saved, play_until, text }
+import ./playing { open_game, open_saved, play_until, text }
 import ./rules/calendar { start_of }
-import ./rules/players { school_at, winter_of }
+import ./rules/customers { Customer }
+import ./rules/players { Player, school_at, winter_of }
 
 with test_tabs
+
+const five_for_the_school = "Send 5 pairs to the mill for £100"
+
+fn check_refused(tab: BrowserTab, button: Str, reason: Str) {
+  expect tab.is_disabled(button) and tab.is_visible(reason)
+}
 
 test "what the mill was paid has a column in the ledger, and isn't among the pairs or takings" {
   var shop = school_at(winter_of(1888))
@@ -30,4 +37,95 @@ test "the chronicle leaves the mill's pairs out of what an order brought in" {
   tab.click("Chronicle")
   told = "1888 The school's order is filled, and has brought in £1,920."
   expect tab.texts(css("#news li"))[1] == told and tab.texts(css(".chronicle li"))[0] == told
+}
+
+test "the button is refused until the first mill opens, and can then be pressed again" {
+  check_refused(
+    open_saved(school_at(winter_of(1886))),
+    five_for_the_school,
+    "No mill opens until 1887.",
+  )
+
+  tab = open_saved(school_at(start_of(1887)))
+  expect text(tab, "#purse, .to-mill span") == "£833 | "
+  expect tab.is_visible("22 of 60 delivered · Due end of 1888 · Forfeit £1,520")
+  for _ in 0..2 { tab.click(five_for_the_school) }
+  expect text(tab, "#purse") == "£633"
+  expect tab.is_visible("32 of 60 delivered, 10 by the mill · Due end of 1888 · Forfeit £1,120")
+}
+
+test "a press is saved at once, and leaves the market alone" {
+  tab = open_saved(school_at(winter_of(1888)))
+  market = text(tab, "#stall")
+  tab.click(five_for_the_school)
+  if each(false, true) { tab.reload() }
+  expect text(tab, "#purse, #pairs-sold") == "£997 | 122 pairs sold"
+  expect tab.is_visible("53 of 60 delivered, 5 by the mill · Due end of 1888 · Forfeit £280")
+  expect text(tab, "#stall") == market and market.contains("£34") and market.contains("£57")
+}
+
+test "the last press sends just what's missing, and the ending counts the order as filled" {
+  set_time_limit(120s)
+  tab = open_saved(school_at(winter_of(1888)))
+  for _ in 0..2 { tab.click(five_for_the_school) }
+  tab.click("Send 2 pairs to the mill for £40")
+  expect text(tab, "#purse") == "£857" and tab.count(css("#orders")) == 0
+  play_until(tab, "Spring 1896")
+  expect text(tab, ".orders-filled") == "One order was filled."
+}
+
+test "the button is refused once the purse can't pay, and the keys still work" {
+  tab = open_saved(Player {}.play_until(1884))
+  for control in ["Accept", "Post Martha to legs", "Post Agnes to legs"] { tab.click(control) }
+  play_until(tab, "Winter 1888")
+  for _ in 0..4 { tab.click(five_for_the_school) }
+  expect text(tab, "#purse") == "£18"
+  check_refused(tab, five_for_the_school, "The purse can't pay £100.")
+  tab.press("p")
+  expect tab.is_visible("Pause")
+}
+
+test "the button is refused once the story is over" {
+  tab = open_saved(Player {}.play_until(1893))
+  tab.click("Accept")
+  tab.click("Send 5 pairs to the mill for £200")
+  expect text(tab, "#purse") == "£832"
+  play_until(tab, "Spring 1896")
+  tab.click("Look round")
+  expect text(tab, "#purse") == "£822"
+  expect tab.is_visible("10 of 30 delivered, 5 by the mill · Due end of 1896 · No forfeit")
+  check_refused(tab, "Send 5 pairs to the mill for £200", "The workshop's story is over.")
+}
+
+test "a hand-knitted order's button is refused, while the order beside it can use the mill" {
+  tab = open_saved(Player { accepts: [:school, :hall] }.play_until(1887))
+  expect text(tab, ".to-mill span") == " | The mill can't knit by hand."
+  expect tab.count(css(".to-mill button:disabled[aria-describedby=mill-note-hall]")) == 1
+  hall = tab.texts(css(".order"))[1]
+  tab.click(five_for_the_school)
+  expect tab.texts(css(".order"))[0].contains("5 by the mill")
+    and tab.texts(css(".order"))[1] == hall
+}
+
+test "two tabs that take turns at the button pay for each batch once" {
+  first = open_saved(school_at(winter_of(1888)))
+  second = open_game()
+  first.click(five_for_the_school)
+  second.click(five_for_the_school)
+  first.click("Send 2 pairs to the mill for £40")
+  for tab in [first, second] {
+    expect text(tab, "#purse") == "£857" and tab.count(css("#orders")) == 0
+  }
+}
+
+test "one press too many can't land on Accept" {
+  set_time_limit(120s)
+  player = Player { heel_turners: 4, mix: 0, best_mark: 3, accepts: Customer.all.list() }
+  tab = open_saved(player.play_until(1922))
+  for width in [360, 700, 1280] {
+    tab.resize(width, 800)
+    button = tab.bounding_box(css(".to-mill button"))
+    expect button.x + button.width <= tab.bounding_box("Accept").x
+    expect not tab.overflows_horizontally(css("#orders"))
+  }
 }

@@ -53,7 +53,7 @@ fn played_to_summer_1885() -> Workshop {
 // This was saved in Summer 1887, before the mill took orders, with the school's accepted.
 const save_before_mill: Str = embed "save_before_mill.json"
 
-test "a game or a fifth year from before the mill opens with its order as it was" {
+test "a game or a fifth year from before the mill opens with its order as it was, and can use it" {
   var shop = Player { accepts: [:school] }.play_until(1887)
   Player {}.play_season(edit shop)
   expect json.try_decode<Workshop>(save_before_mill) == shop
@@ -66,6 +66,9 @@ test "a game or a fifth year from before the mill opens with its order as it was
   if is_fifth_year { tab.click("Go on from 1887") }
   expect text(tab, "#date") == "Summer 1887"
   expect tab.is_visible("26 of 60 delivered · Due end of 1888 · Forfeit £1,360")
+  tab.click("Send 5 pairs to the mill for £100")
+  expect tab.is_visible("31 of 60 delivered, 5 by the mill · Due end of 1888 · Forfeit £1,160")
+  expect text(tab, "#purse") == "£{shop.books.purse - 100}"
 }
 
 // Jonas can't turn a heel, and Agnes is teaching Tom.

@@ -9,7 +9,7 @@ import ./rules/news { Entry }
 import ./rules/order_book { OrderBook }
 import ./rules/sock { Step }
 import ./rules/village { Person }
-import ./rules/workshop { Refusal, Workshop, credit_limit }
+import ./rules/workshop { MillRefusal, Refusal, Workshop, credit_limit }
 import ./words { listed, pounds }
 
 // A short sentence that says what's the matter, and another that says what to do.
@@ -142,6 +142,16 @@ pub fn excuse(refusal: Refusal, customer: Customer) -> Text {
   }
 
   "This can't be accepted. {reason}"
+}
+
+pub fn mill_excuse(refusal: MillRefusal) -> Text {
+  match refusal {
+    :not_open => "The order isn't open."
+    :story_is_over => "The workshop's story is over."
+    :is_hand_knitted => "The mill can't knit by hand."
+    :no_mill_yet => "No mill opens until {history.first_mill_year}."
+    :cannot_pay(cost) => "The purse can't pay {pounds(cost)}."
+  }
 }
 
 // Why a customer's socks can't be made.

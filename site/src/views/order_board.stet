@@ -67,13 +67,35 @@ view OpenOrder(order: Order) {
     <div>
       <p><b>{@customer.title}</b>": {telling.goods(@customer)} at {pounds(@customer.price)}"</p>
       <p>
-        "{order.delivered} of {@customer.pairs} delivered · Due end of {@customer.due} · "
+        "{order.received()} of {@customer.pairs} delivered"
+        if order.from_mill > 0 { ", {order.from_mill} by the mill" }
+        " · Due end of {@customer.due} · "
         if game.outcome is none { "Forfeit {pounds(order.forfeit())}" } else { "No forfeit" }
       </p>
       if game.outcome is none and not @missing.is_empty() {
         <p class="trouble">"No more can be begun. {telling.lack_of(@missing, @customer)}"</p>
       }
+      <MillButton order={order}/>
     </div>
+  </div>
+}
+
+// It's at the left, since an offer takes a filled order's place, and one press too many mustn't
+// land on Accept.
+view MillButton(order: Order) {
+  live refusal = game.shop.mill_refusal(order.customer)
+  live note_id: HtmlName = "mill-note-{order.customer.name}"
+
+  <div class="to-mill">
+    <button
+      class="small"
+      aria-describedby={@note_id}
+      disabled={@refusal is not none}
+      on.click={game.send_to_mill(order.customer)}
+    >
+      "Send {order.batch().with_noun("pair", "pairs")} to the mill for {pounds(order.batch_cost())}"
+    </button>
+    <span id={@note_id}>if @refusal is some(reason) { {telling.mill_excuse(reason)} }</span>
   </div>
 }
 
