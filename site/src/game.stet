@@ -8,6 +8,7 @@ import ./rules/calendar
 import ./rules/customers { Customer }
 import ./rules/floor { Chair }
 import ./rules/lookout { Lookout }
+import ./rules/order_book { Order }
 import ./rules/orders { Mix }
 import ./rules/sock { Step }
 import ./rules/workshop { Workshop }
@@ -172,6 +173,7 @@ fn tick() {
   save()
   if @lookout.sounds_alarm(@shop) { stop_for_trouble() }
   if @shop.new_offer() is some(customer) { stop_for_offer(customer) }
+  if @shop.newly_due_order() is some(order) { stop_for_order(order) }
   if @shop.now % ticks_between_checkpoints == 0 { keep_checkpoint() }
 }
 
@@ -199,6 +201,11 @@ fn stop_for_trouble() {
 fn stop_for_offer(customer: Customer) {
   @is_playing = false
   toasts.show("The clock has stopped for an offer: {telling.goods(customer)}.")
+}
+
+fn stop_for_order(order: Order) {
+  @is_playing = false
+  toasts.show("The clock has stopped. {telling.last_call(order)}", kind: :warning)
 }
 
 task keep_time {

@@ -1,10 +1,10 @@
 // The mill, as the page shows it.
-import test_tabs { BrowserTab, css }
+import test_tabs { BrowserTab, css, wait }
 
 import ./playing { open_game, open_saved, play_until, text }
 import ./rules/calendar { start_of }
 import ./rules/customers { Customer }
-import ./rules/players { Player, school_at, winter_of }
+import ./rules/players { Player, run_until, school_at, winter_of }
 
 with test_tabs
 
@@ -128,4 +128,50 @@ test "one press too many can't land on Accept" {
     expect button.x + button.width <= tab.bounding_box("Accept").x
     expect not tab.overflows_horizontally(css("#orders"))
   }
+}
+
+test "the clock stops once, as the last winter of an open order begins" {
+  tab = open_saved(school_at(start_of(1887)))
+  tab.click("8×")
+  tab.click("Play")
+  wait(4s)
+  expect text(tab, "#date, #purse, .play") == "Winter 1888 | £1,097 | Play"
+  expect text(tab, ".toast").starts_with(
+    "The clock has stopped. The school's order is due this winter, with 12 pairs missing and a forfeit of £480."
+  )
+
+  // The order still says so once the toast has gone.
+  tab.reload()
+  expect tab.texts(css(".order p"))[1..] == [
+    "48 of 60 delivered · Due end of 1888 · Forfeit £480",
+    "Due this winter, with 12 pairs missing.",
+  ]
+  tab.click(five_for_the_school)
+  expect text(tab, ".order .trouble") == "Due this winter, with 7 pairs missing."
+  tab.click("Play")
+  wait(5s)
+  expect text(tab, "#date, .play") == "Spring 1889 | Pause"
+}
+
+test "the clock doesn't stop for an order that has been filled" {
+  var shop = school_at(winter_of(1888) - 10)
+  for _ in 0..3 { shop.send_to_mill(:school) }
+  tab = open_saved(shop)
+  tab.click("Play")
+  wait(2s)
+  expect text(tab, "#date, .play") == "Winter 1888 | Pause"
+}
+
+test "the clock stops for an order that the mill can't take, and not for the one beside it" {
+  var shop = school_at(start_of(1885))
+  shop.accept(:hall)
+  for chair in [0, 2] { shop.assign(chair, :foot) }
+  run_until(edit shop, winter_of(1887) - 10)
+  tab = open_saved(shop)
+  expect tab.count(css(".order")) == 2 and tab.count(css(".order .trouble")) == 0
+  tab.click("Play")
+  wait(2s)
+  expect text(tab, "#date, .play") == "Winter 1887 | Play"
+  expect text(tab, ".toast").contains("The Hall's order is due this winter, with 1 pair missing")
+  expect text(tab, ".order:has(.trouble) b") == "The Hall"
 }

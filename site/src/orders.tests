@@ -168,7 +168,7 @@ test "an offer moves nothing when it arrives, and nor does accepting it" {
 test "the orders never hide a knitter's button that has the focus" {
   set_time_limit(120s)
   tab = open_saved(Player { accepts: [:school] }.play_until(1885))
-  tab.resize(390, 800)
+  tab.resize(each(360, 390), 800)
   tab.focus("Post Martha to cuffs")
   while tab.count(css(".seats :focus")) == 1 {
     button = tab.bounding_box(css(".seats :focus"))

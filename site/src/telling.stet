@@ -6,7 +6,7 @@ import ./rules/history
 import ./rules/knitter { Knitter }
 import ./rules/machines
 import ./rules/news { Entry }
-import ./rules/order_book { OrderBook }
+import ./rules/order_book { Order, OrderBook }
 import ./rules/sock { Step }
 import ./rules/village { Person }
 import ./rules/workshop { MillRefusal, Refusal, Workshop, credit_limit }
@@ -132,6 +132,11 @@ fn order_from(customer: Customer) -> Text {
 pub fn goods(customer: Customer) -> Text {
   by_hand = if customer.by_hand { "hand-knitted " } else { "" }
   "{customer.pairs} pairs of {by_hand}{customer.style.name} {customer.yarn.name}"
+}
+
+pub fn last_call(order: Order) -> Text {
+  "{order_from(order.customer)} is due this winter, with {order.missing().with_noun("pair", "pairs")} "
+    + "missing and a forfeit of {pounds(order.forfeit())}."
 }
 
 pub fn excuse(refusal: Refusal, customer: Customer) -> Text {

@@ -273,6 +273,17 @@ pub fn Workshop.accept(edit self, customer: Customer) {
   @chronicle.push(Entry { tick: @now, news: :accepted(customer) })
 }
 
+// The order that's still open in the winter of its due year, unless the story is over.
+pub fn Workshop.order_due_this_winter(self) -> Order? {
+  if @outcome() is not none or calendar.season_at(@now) != :winter { return none }
+  @order_book.orders.first_where(order => order.is_open() and order.customer.due == @year())
+}
+
+// That order, if the winter has begun at this very tick.
+pub fn Workshop.newly_due_order(self) -> Order? {
+  if @now % ticks_per_season == 0 { @order_due_this_winter() } else { none }
+}
+
 // Of several reasons, it gives the one that lasts longest.
 pub fn Workshop.mill_refusal(self, customer: Customer) -> MillRefusal? {
   order = @order_book.find(customer) else return :not_open

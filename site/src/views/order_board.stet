@@ -75,6 +75,9 @@ view OpenOrder(order: Order) {
       if game.outcome is none and not @missing.is_empty() {
         <p class="trouble">"No more can be begun. {telling.lack_of(@missing, @customer)}"</p>
       }
+      if game.shop.order_due_this_winter() == order {
+        <p class="trouble">"Due this winter, with {order.missing().with_noun("pair", "pairs")} missing."</p>
+      }
       <MillButton order={order}/>
     </div>
   </div>
