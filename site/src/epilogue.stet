@@ -2,6 +2,7 @@
 import ./rules/lineage
 import ./rules/sock { Step }
 import ./rules/workshop { Outcome, Workshop }
+import ./telling
 import ./words { listed, pounds }
 
 pub fn title(outcome: Outcome, shop: Workshop) -> Text {
@@ -30,7 +31,8 @@ pub fn story(outcome: Outcome, shop: Workshop) -> Text {
       "{last?.person.full_name() else "Somebody"} was the last who knew. {left_waiting(shop, :heel)}"
     }
     :lost(step) => "It was the easy part, so nobody kept it up. {left_waiting(shop, step)}"
-    :bankrupt => "The workshop owed {pounds(-shop.books.purse)}. {heel_turners(shop)} can still "
+    :bankrupt => fatal_forfeit(shop)
+      + "The workshop owed {pounds(-shop.books.purse)}. {heel_turners(shop)} can still "
       + "turn a heel, but only for the family now."
   }
 }
@@ -41,6 +43,11 @@ pub fn orders_filled(shop: Workshop) -> Text {
     1 => "One order was filled."
     count => "{count} orders were filled."
   }
+}
+
+fn fatal_forfeit(shop: Workshop) -> Text {
+  order = shop.sunk_by() else return ""
+  "{telling.order_from(order.customer)} was missed, and its forfeit of {pounds(order.forfeit())} was too much. "
 }
 
 fn debt(purse: Int) -> Text {

@@ -1,5 +1,6 @@
+import ./rules/calendar { start_of }
 import ./rules/customers { Customer }
-import ./rules/players { Player, in_1930_with }
+import ./rules/players { Player, in_1930_with, run_until, school_at, with_purse }
 
 fn told(player: Player) -> Text {
   shop = player.play_until(1930)
@@ -38,4 +39,21 @@ test "the ending counts the orders that were filled, and not those that were mis
   expect orders_filled(some_missed) == "One order was filled."
   all_filled = Player { heel_turners: 4, mix: 0, best_mark: 3, accepts: Customer.all.list() }
   expect orders_filled(all_filled.play_until(1930)) == "10 orders were filled."
+}
+
+// The school's order has just forfeited £280.
+test "a forfeit is blamed just when the bank would otherwise have let the workshop go on" {
+  (purse, is_blamed) = each((-251, true), (-530, true), (-531, false))
+  shop = with_purse(school_at(start_of(1889)), purse)
+  blame = "The school's order was missed, and its forfeit of £280 was too much. "
+  expect story(:bankrupt, shop)
+    .starts_with("{if is_blamed { blame } else { "" }}The workshop owed £{-purse}.")
+}
+
+test "a forfeit that the workshop outlived isn't blamed when wages sink it" {
+  var shop = with_purse(school_at(start_of(1889)), -250)
+  expect shop.outcome() is none and shop.sunk_by() is none
+  for chair in 0..8 { shop.assign(chair, :cuff) }
+  run_until(edit shop, start_of(1890))
+  expect shop.outcome() == :bankrupt and story(:bankrupt, shop).starts_with("The workshop owed")
 }

@@ -74,15 +74,21 @@ test "the last press sends just what's missing, and the ending counts the order 
   expect text(tab, ".orders-filled") == "One order was filled."
 }
 
-test "the button is refused once the purse can't pay, and the keys still work" {
+test "the button is refused once the purse can't pay, and the ending names the forfeit that follows" {
   tab = open_saved(Player {}.play_until(1884))
   for control in ["Accept", "Post Martha to legs", "Post Agnes to legs"] { tab.click(control) }
   play_until(tab, "Winter 1888")
   for _ in 0..4 { tab.click(five_for_the_school) }
   expect text(tab, "#purse") == "£18"
   check_refused(tab, five_for_the_school, "The purse can't pay £100.")
+
   tab.press("p")
-  expect tab.is_visible("Pause")
+  wait(2s)
+  expect text(tab, "#date, #purse, #ending-title")
+    == "Spring 1889 | −£366 | The bank shuts the door"
+  expect text(tab, ".story").starts_with(
+    "The school's order was missed, and its forfeit of £360 was too much. The workshop owed £366."
+  )
 }
 
 test "the button is refused once the story is over" {

@@ -125,7 +125,7 @@ pub fn report(entry: Entry, book: OrderBook) -> Text {
   }
 }
 
-fn order_from(customer: Customer) -> Text {
+pub fn order_from(customer: Customer) -> Text {
   if customer.title.ends_with("s") { "{customer.title}' order" } else { "{customer.title}'s order" }
 }
 

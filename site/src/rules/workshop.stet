@@ -147,6 +147,15 @@ pub fn Workshop.outcome(self) -> Outcome? {
   none
 }
 
+// The order whose forfeit has sunk the workshop, if the bank would otherwise have let it go on.
+pub fn Workshop.sunk_by(self) -> Order? {
+  if @outcome() != :bankrupt { return none }
+  @order_book.orders.first_where(order => {
+    @now == calendar.start_of(order.customer.due + 1)
+      and @books.purse + order.forfeit() >= -credit_limit
+  })
+}
+
 // The year that the story ended partway through, if it did.
 pub fn Workshop.part_year(self) -> Int? {
   if @outcome() is not none and @now % ticks_per_year != 0 { @books.current.year } else { none }

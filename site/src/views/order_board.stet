@@ -76,7 +76,9 @@ view OpenOrder(order: Order) {
         <p class="trouble">"No more can be begun. {telling.lack_of(@missing, @customer)}"</p>
       }
       if game.shop.order_due_this_winter() == order {
-        <p class="trouble">"Due this winter, with {order.missing().with_noun("pair", "pairs")} missing."</p>
+        <p class="trouble">
+          "Due this winter, with {order.missing().with_noun("pair", "pairs")} missing."
+        </p>
       }
       <MillButton order={order}/>
     </div>
@@ -98,7 +100,9 @@ view MillButton(order: Order) {
     >
       "Send {order.batch().with_noun("pair", "pairs")} to the mill for {pounds(order.batch_cost())}"
     </button>
-    <span id={@note_id}>if @refusal is some(reason) { {telling.mill_excuse(reason)} }</span>
+    <span id={@note_id}>
+      if @refusal is some(reason) { {telling.mill_excuse(reason)} }
+    </span>
   </div>
 }
 
