@@ -73,6 +73,10 @@ test "reading the rules stops the clock" {
   wait(10s)
   expect tab.is_visible("Apprentices") and tab.is_visible("Orders")
   expect tab.has_text(css(".help"), "Some orders will need every step done by hand")
+  expect tab.has_text(
+    css(".help"),
+    "From 1887, the mill will knit an order's missing pairs at once, 5 at a time",
+  )
   tab.click("Back to the workshop")
   expect text(tab, "#date") == "Spring 1880" and not tab.is_visible("Apprentices")
 }

@@ -3,6 +3,8 @@ import widgets/dialog
 import widgets/shortcuts
 
 import ../keys
+import ../rules/history { first_mill_year }
+import ../rules/order_book { pairs_per_batch }
 import ../rules/workshop { credit_limit, wool_per_pair }
 import ../words { pounds }
 
@@ -43,6 +45,11 @@ pub view Help(on.close) {
       <Topic title="Hand-knitted socks">
         "Some orders will need every step done by hand, so keep the old skills alive. These socks wear a gold bow, "
         "and no machine takes one. Any that still needs a step that nobody knows is unraveled, though its order stays open."
+      </Topic>
+      <Topic title="The mill">
+        "From {first_mill_year}, the mill will knit an order's missing pairs at once, {pairs_per_batch} at a time, unless they're "
+        "hand-knitted. You pay half the order's price for each, and earn nothing on them, but escape their forfeit. "
+        "The clock stops if an order is still open in its last winter."
       </Topic>
     </div>
     <shortcuts.Sheet commands={keys.commands}/>
