@@ -8,11 +8,18 @@ import ./customers { Customer }
 import ./floor { Chair }
 import ./orders { Mix }
 import ./players { Player, post_away_from, run_until, with_rusty }
-import ./referee { check_until }
+import ./referee { check_until, send_and_check }
 import ./sock { Step }
 import ./workshop { Outcome, Workshop }
 
-type Move = assign(Chair, Step) | set_free(Chair) | buy(Step) | mix(Mix) | accept | wait(u8)
+type Move =
+  | assign(Chair, Step)
+  | set_free(Chair)
+  | buy(Step)
+  | mix(Mix)
+  | accept
+  | send_to_mill
+  | wait(u8)
 
 fn make(edit shop: Workshop, move: Move) {
   match move {
@@ -21,6 +28,7 @@ fn make(edit shop: Workshop, move: Move) {
     :buy(step) => shop.buy(step)
     :mix(mix) => shop.set_mix(mix)
     :accept => if shop.offer() is some(customer) { shop.accept(customer) }
+    :send_to_mill => for customer in Customer.all { send_and_check(edit shop, customer) }
     :wait(ticks) => check_until(edit shop, shop.now + ticks)
   }
 }
@@ -159,7 +167,7 @@ test "the rules hold whatever the player does around a turning point" (
 }
 
 // A whole game, in which a scripted player keeps things going and someone else meddles.
-fn play_meddled_game(seed: u32, accepts: [Customer] = []) -> Workshop {
+fn play_meddled_game(seed: u32, accepts: [Customer] = [], uses_mill: Bool = false) -> Workshop {
   var rng = random.new(seed), shop = Workshop()
   player = Player {
     heel_turners: 2 + rng.below(5),
@@ -179,6 +187,7 @@ fn play_meddled_game(seed: u32, accepts: [Customer] = []) -> Workshop {
     }
 
     make(edit shop, move)
+    while uses_mill and rng.below(5) < 2 { make(edit shop, :send_to_mill) }
     check_until(edit shop, shop.now + 1 + rng.below(ticks_per_year / 2))
   }
 
@@ -200,10 +209,11 @@ test "meddled games reach the late years, and what only happens in them" {
 }
 
 // Each offer is as likely as not to be accepted.
-fn play_game_with_orders(seed: u32) -> Workshop {
+fn play_game_with_orders(seed: u32, uses_mill: Bool = false) -> Workshop {
   play_meddled_game(
     seed,
     accepts: Customer.all.filter(customer => (seed >> Int(customer)) & 1 == 1),
+    uses_mill: uses_mill,
   )
 }
 
@@ -217,6 +227,20 @@ test "games with orders reach every customer, and fill, miss and refuse orders" 
   expect news.count(item => item is :missed(_, _)) >= 20
   expect news.any(item => item is :missed(customer, _) and customer.by_hand)
   expect games.any(shop => shop.year() > 1903 and not shop.order_book.has(:bond_street))
+}
+
+test "the rules hold all through a game that uses the mill" (seed: u32) {
+  _ = play_game_with_orders(seed, uses_mill: true)
+}
+
+test "in games that use the mill, it helps with every order that it can, and some are still missed" {
+  games =
+    List.filled_by(12, seed => play_game_with_orders(u32(1023 + 1024 * seed), uses_mill: true))
+  helped = games.flat_map(shop => shop.order_book.orders.filter(order => order.from_mill > 0))
+  expect Customer.all.filter(customer => helped.any(order => order.customer == customer))
+    == [:school, :cyclists, :railway, :colliery, :army, :store]
+  expect helped.count(order => order.from_mill % 5 != 0) >= 5
+  expect helped.count(order => order.forfeited > 0) >= 5
 }
 
 // A workshop that has just accepted a hand-knitted order, and has nearly forgotten one step.

@@ -1,11 +1,13 @@
 // Looks at a workshop before and after a tick, and checks the rules that aren't proved.
 import ./books { Account, Expense }
 import ./calendar { ticks_per_season, ticks_per_year }
+import ./customers { Customer }
 import ./floor { Chair, Floor, Worker, chairs }
 import ./history
 import ./jobs
 import ./knitter { Lesson }
 import ./news { News, Teaching }
+import ./order_book { Order }
 import ./orders
 import ./skill { beginner }
 import ./sock { Design, Sock, Step, Style }
@@ -21,12 +23,41 @@ pub fn tick_and_check(edit shop: Workshop) {
   check_unraveling(before, shop)
   check_sales(before, shop)
   check_closings(before, shop)
+  check_last_winter(shop)
   check_costs(before, shop)
   check_people(before, shop)
 }
 
 pub fn check_until(edit shop: Workshop, tick: Int) {
   while shop.now < tick and shop.outcome() is none { tick_and_check(edit shop) }
+}
+
+// Presses an order's button, and checks what comes of it.
+pub fn send_and_check(edit shop: Workshop, customer: Customer) {
+  before = copy shop
+  shop.send_to_mill(customer)
+  was = before.order_book.orders.first_where(order => order.customer == customer)
+  missing = was.map(order => customer.pairs - order.delivered - order.from_mill) else 0
+  pairs = if before.year() > customer.due { 0 } else { min(5, missing) }
+  cost = pairs * customer.price / 2
+  is_allowed = pairs > 0
+    and not customer.by_hand
+    and before.era().mills > 0
+    and cost <= before.books.purse
+    and before.outcome() is none
+  expect (before.mill_refusal(customer) is none) == is_allowed
+  if not is_allowed {
+    expect shop == before
+    return
+  }
+
+  expect shop.order_book.find(customer)
+    == was.map(order => Order { ..order, from_mill: order.from_mill + pairs })
+  account = before.books.current
+  expect shop.books.current == Account { ..account, paid_to_mill: account.paid_to_mill + cost }
+  told = shop.chronicle[before.chronicle.size..].map(entry => entry.news)
+  expect told.size == (if pairs == missing { 1 } else { 0 })
+    and told.all(news => news == :filled(customer))
 }
 
 // An heir takes their own turn, and doesn't just carry on with their parent's sock.
@@ -101,7 +132,8 @@ fn check_new_pairs(before: Workshop, shop: Workshop) {
     var expected = orders.design_of_pair(sock.id / 2, shop.mix)
     for order in shop.order_book.orders.sorted_by(order => -order.customer.due) {
       design = order.customer.design()
-      in_sight = order.delivered + earlier.count(other => other.design == design) / 2
+      in_sight =
+        order.delivered + order.from_mill + earlier.count(other => other.design == design) / 2
       is_short = order.forfeited == 0 and in_sight < order.customer.pairs
       if is_short and can_make(shop, design) { expected = design }
     }
@@ -148,7 +180,7 @@ fn account_for(before: Workshop, shop: Workshop) -> read Account {
 fn check_sales(before: Workshop, shop: Workshop) {
   var line = before.floor.odd_socks.map(sock => sock.design)
   var market = before.market, sales = List<(Design, Int)>()
-  var delivered = before.order_book.orders.map(order => Int(order.delivered))
+  var delivered = before.order_book.orders.map(order => order.delivered + order.from_mill)
   for worker in jobs.workers {
     held = before.floor.in_hand.get(worker) else continue
     if held.step != :toe or not ends_step(before, worker, held) { continue }
@@ -175,7 +207,7 @@ fn check_sales(before: Workshop, shop: Workshop) {
 
   if shop.now % ticks_per_season == 0 { market.pass_season() }
   expect shop.floor.odd_socks.map(sock => sock.design) == line and shop.market == market
-  expect shop.order_book.orders.map(order => Int(order.delivered)) == delivered
+  expect shop.order_book.orders.map(order => order.delivered + order.from_mill) == delivered
   expect shop.books.pairs_sold() == shop.floor.pairs_made
 
   (was, account) = (before.books.current, account_for(before, shop))
@@ -197,7 +229,7 @@ fn check_closings(before: Workshop, shop: Workshop) {
   var forfeits = 0, closings = List<News>()
   for at, order in shop.order_book.orders {
     (was, customer) = (before.order_book.orders[at], order.customer)
-    missing = customer.pairs - order.delivered
+    missing = customer.pairs - order.delivered - was.from_mill
     expect order.forfeited == if shop.year() > customer.due { missing } else { 0 }
     if missing == 0 and order.delivered > was.delivered { closings.push(:filled(customer)) }
     if missing > 0 and shop.now == calendar.start_of(customer.due + 1) {
@@ -212,6 +244,17 @@ fn check_closings(before: Workshop, shop: Workshop) {
   expect closings.all(news => told.has(news))
 }
 
+// The clock stops at the first tick of an order's last winter, if it's open and the story goes on.
+fn check_last_winter(shop: Workshop) {
+  due = shop.order_book.orders.first_where(order => {
+    shop.now == calendar.start_of(order.customer.due + 1) - ticks_per_season
+      and order.delivered + order.from_mill < order.customer.pairs
+      and shop.outcome() is none
+  })
+
+  expect shop.newly_due_order() == due
+}
+
 // Wool is paid for as it's used, and wages and upkeep at the rates of the season that has ended.
 fn check_costs(before: Workshop, shop: Workshop) {
   wool = 2 * (shop.floor.socks_begun - before.floor.socks_begun)
@@ -221,7 +264,7 @@ fn check_costs(before: Workshop, shop: Workshop) {
 
   (was, account) = (before.books.current, account_for(before, shop))
   paid = Expense.all.map(expense => account.spent_on(expense) - was.spent_on(expense))
-  expect paid == [wool, wages, upkeep, 0]
+  expect paid == [wool, wages, upkeep, 0] and account.paid_to_mill == was.paid_to_mill
   expect account.year == before.year() and shop.books.current.year == shop.year()
   for step in Step.all {
     hands = chairs.count(chair => before.floor.in_hand.get(:knitter(chair))?.step == step)
