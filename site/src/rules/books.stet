@@ -108,8 +108,18 @@ pub fn Books.pay(edit self, expense: Expense, amount: Int) {
   @purse -= amount
 }
 
+// This much has gone from the purse to the mill in this year's account, and nothing else has
+// changed.
+pub spec fn Books.has_paid_mill(self, before: Books, amount: Int) -> Bool {
+  @purse == before.purse - amount
+    and @past == before.past
+    and @current.paid_to_mill == before.current.paid_to_mill + amount
+    and @current == Account { ..before.current, paid_to_mill: @current.paid_to_mill }
+}
+
 pub fn Books.pay_mill(edit self, amount: Int) {
   proved require amount >= 0
+  claim @has_paid_mill(old self, amount)
 
   @current.paid_to_mill += amount
   @purse -= amount

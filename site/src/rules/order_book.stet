@@ -63,6 +63,21 @@ pub spec fn OrderBook.has_delivered_to(self, before: OrderBook, place: Int) -> B
   }
 }
 
+// This customer's order has had this many more pairs from the mill, and nothing else has changed.
+pub spec fn OrderBook.has_had_from_mill(
+  self,
+  before: OrderBook,
+  customer: Customer,
+  pairs: Int,
+) -> Bool {
+  @orders.size == before.orders.size and every at, was in before.orders {
+    @orders[at].customer == was.customer
+      and @orders[at].delivered == was.delivered
+      and @orders[at].forfeited == was.forfeited
+      and @orders[at].from_mill == was.from_mill + if was.customer == customer { pairs } else { 0 }
+  }
+}
+
 // Each order that was open and due before this year has forfeited its missing pairs, and nothing
 // else has changed.
 pub spec fn OrderBook.has_closed_overdue(self, before: OrderBook, year: Int) -> Bool {
@@ -91,6 +106,9 @@ pub fn OrderBook.has(self, customer: Customer) -> Bool {
 }
 
 pub fn OrderBook.find(self, customer: Customer) -> Order? {
+  claim (result is none) == not @has(customer)
+  claim every order in @orders { (result == order) == (order.customer == customer) }
+
   @orders.first_where(order => order.customer == customer)
 }
 

@@ -1,11 +1,12 @@
-// What a tick may do to the socks, the skills and the orders. These are only for the claims in
-// workshop.stet, and are written from the rules, apart from the code that keeps them.
+// What a tick may do to the socks, the skills and the orders, and the mill's terms. These are only
+// for the claims in workshop.stet, and are written from the rules, apart from the code that keeps
+// them.
 import ./calendar { ticks_per_season }
 import ./crew { Crew }
 import ./floor { Chair, Floor, Worker }
 import ./knitter { Lesson, is_studied }
 import ./machines { Machines }
-import ./order_book { OrderBook }
+import ./order_book { Order, OrderBook }
 import ./sock { Sock, Step }
 
 // An unfinished sock only leaves the floor from someone's hands at the toe, or because it needs a
@@ -91,6 +92,13 @@ pub spec fn treats_orders_fairly(
       and (order.forfeited == was.forfeited or calendar.year_at(now) > was.customer.due)
   }
 }
+
+// The mill takes five pairs, or all that are missing if that's fewer, for half the order's price.
+pub spec fn mill_pairs(order: Order) -> Int {
+  min(5, order.customer.pairs - order.delivered - order.from_mill)
+}
+
+pub spec fn mill_cost(order: Order) -> Int { mill_pairs(order) * order.customer.price / 2 }
 
 // The rest are steps of the proof: the three parts of a tick, each as far as its loop has got.
 

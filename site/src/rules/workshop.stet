@@ -15,7 +15,7 @@ import ./order_book { Order, OrderBook }
 import ./orders { Mix }
 import ./promises {
   has_grown_older, has_had_lessons, has_practiced, is_beyond_saving, is_lost_by_hand, loses_no_sock,
-  retires_on_time, treats_orders_fairly, treats_skills_fairly,
+  mill_cost, mill_pairs, retires_on_time, treats_orders_fairly, treats_skills_fairly,
 }
 import ./sock { Design, Sock, Step, Style }
 
@@ -295,6 +295,20 @@ pub fn Workshop.newly_due_order(self) -> Order? {
 
 // Of several reasons, it gives the one that lasts longest.
 pub fn Workshop.mill_refusal(self, customer: Customer) -> MillRefusal? {
+  spec open = @order_book.find(customer) is some(found) and found.is_open()
+  spec cost = if @order_book.find(customer) is some(found) { mill_cost(found) } else { 0 }
+  spec has_mill = calendar.year_at(@now) >= 1887
+  claim (result is none)
+    == (open and @outcome() is none and not customer.by_hand and has_mill and cost <= @books.purse)
+  claim match result {
+    none => true
+    some(:not_open) => not open
+    some(:story_is_over) => @outcome() is not none
+    some(:is_hand_knitted) => customer.by_hand
+    some(:no_mill_yet) => not has_mill
+    some(:cannot_pay(asked)) => asked == cost and cost > @books.purse
+  }
+
   order = @order_book.find(customer) else return :not_open
   if not order.is_open() { return :not_open }
   if @outcome() is not none { return :story_is_over }
@@ -307,6 +321,28 @@ pub fn Workshop.mill_refusal(self, customer: Customer) -> MillRefusal? {
 
 // Pays the mill to deliver a batch of a customer's order, unless there's a reason to refuse.
 pub fn Workshop.send_to_mill(edit self, customer: Customer) {
+  // It never brings money in, and never puts the workshop in debt, or deeper in it.
+  claim min(0, old @books.purse) <= @books.purse <= old @books.purse
+
+  // The mill's machines never knit for a hand-knitted order, and a closed order never changes.
+  claim every at, was in old @order_book.orders {
+    if was.customer.by_hand or not was.is_open() { @order_book.orders[at] == was }
+  }
+
+  claim if old @mill_refusal(customer) is none and old @order_book.find(customer) is some(was) {
+    @order_book.has_had_from_mill(old @order_book, customer, mill_pairs(was))
+      and @books.has_paid_mill(old @books, mill_cost(was))
+  } else {
+    identical(self, old self)
+  }
+
+  claim identical(self, Workshop {
+    ..old self,
+    books: @books,
+    order_book: @order_book,
+    chronicle: @chronicle,
+  })
+
   order = copy (@order_book.find(customer) else return)
   if @mill_refusal(customer) is not none { return }
   @books.pay_mill(order.batch_cost())
