@@ -130,9 +130,12 @@ whole workshop, in workshop.stet, and rest on the files that are named here.
 | An unfinished sock only leaves the floor from the toe, or because it needs a fancy leg that nobody can knit, or is hand-knitted and needs a step that nobody knows. Every sock that was begun is counted as waiting, in hand, on the line, paired or unraveled. | floor.stet, promises.stet |
 | A pair is two finished socks of the same design, and no two that match are left on the line. | floor.stet |
 | There's one sale for each pair, in the tick that finishes it, and nothing else brings money in. If an open order matches the pair, the sale gives that one order one pair, at its price, and leaves the stalls alone. Otherwise it fetches the workshop's price at that moment, and adds a pair to the stalls. | workshop.stet |
-| An order is accepted just when it's this year's offer, it hasn't been accepted, the story isn't over and a knitter or a machine can do each step. A refusal's reason is true. No other decision changes an order. | workshop.stet, jobs.stet |
-| An order takes only matching pairs, only while it's open, and never more than it asked. Once it's closed it never changes, and its deliveries and forfeited pairs add up to exactly what it asked. | order_book.stet, promises.stet |
+| An order is accepted just when it's this year's offer, it hasn't been accepted, the story isn't over and a knitter or a machine can do each step. A refusal's reason is true. No decision but accepting and sending to the mill changes an order. | workshop.stet, jobs.stet |
+| An order takes only matching pairs, only while it's open, and never more than it asked. Once it's closed it never changes, and the workshop's deliveries, the mill's and its forfeited pairs add up to exactly what it asked. | order_book.stet, promises.stet |
 | An order forfeits nothing until its due year is over, and is never open after that. Each missing pair then takes its price from the purse, as a forfeit. | workshop.stet, order_book.stet |
+| Pairs go to the mill just when the order is open and isn't hand-knitted, it's 1887 or later, the purse can pay and the story isn't over. A refusal's reason is true, and a refusal changes nothing. | workshop.stet |
+| Sending gives that one order five pairs, or all that are missing if that's fewer, and takes half the order's price for each from the purse, in the current account's column for the mill. Only the chronicle changes besides, so the pairs, takings, stalls and socks don't. No pair comes from the mill in any other way. | workshop.stet, promises.stet |
+| Sending to the mill never brings money in, and never puts the workshop in debt, or deeper in it. | workshop.stet |
 | No machine ever holds a hand-knitted sock, and only a sock that's held is worked on. | workshop.stet, jobs.stet |
 | A free knitter can do any step that they know, a posted one just their own, and an apprentice none. A machine does its own step once it's bought, never a heel, a foot or a hand-knitted sock, and a fancy leg only if it's the last frame. | jobs.stet |
 | After every tick and every decision, everyone who holds a sock can do it, and nobody is idle while one that they can do is waiting. | jobs.stet |
@@ -164,8 +167,12 @@ These are only tested.
   orders is proved, but finding those that are short and can still be made is only tested.
 - That a player who accepts nothing has the same socks, skills and purse as before. Four whole games are
   compared, season by season, with a record that was made before there were orders.
-- That a forfeit goes in its due year's row of the ledger, after that moment's deliveries, and that the
-  clock stops for each offer.
+- That a player who sends nothing to the mill does too. Four games with orders are compared in the same
+  way, with a record from before the mill took any.
+- That a forfeit goes in its due year's row of the ledger, after that moment's deliveries, and a payment
+  to the mill in the row of its own year.
+- That the clock stops for each offer and for an open order's last winter, which of several reasons the
+  mill's refusal gives, what the chronicle says that an order brought in, and which forfeit the ending names.
 - That the levels which an heir picks up are those after that season's fading, and that the rest of
   that tick leaves them alone.
 - That a retiring knitter's sock goes back to the pile and not straight to their heir, that their
@@ -184,10 +191,11 @@ These are only tested.
 - Saving, and all that the page shows. Page tests read back its figures, piles and charts, and Tab
   to every tooltip.
 
-referee.tests checks a tick's stitches, new pairs, sales, orders, costs and duties, and games.tests has it watch every
-tick of generated games. Some begin in 1880, some a season before a turning point such as a teacher's
-retirement or the loss of a step, and some are whole games with a meddler, with orders or without.
-Four tests there fail if those games stop reaching what they're meant to.
+referee.tests checks a tick's stitches, new pairs, sales, orders, costs and duties, and each press of
+the mill's button, and games.tests has it watch every tick of generated games. Some begin in 1880, some
+a season before a turning point such as a teacher's retirement or the loss of a step, and some are whole
+games with a meddler, with orders or without, and some of those use the mill. Five tests there fail if
+those games stop reaching what they're meant to.
 
 A saved game is checked as it's read, against the claims that describe a single moment, such as the
 count of socks and each apprentice's teacher. One that breaks them counts as one that can't be read.
@@ -197,7 +205,7 @@ The fifth years are checked one by one, but they're stored as one list, and are 
 
 site/src/rules has the game itself, with no vars or views, and workshop.stet is the place to start.
 order_book.stet has the accepted orders, and orders.stet chooses which pairs to begin.
-promises.stet says what a tick may do, in words that only the claims use.
+promises.stet says what a tick may do, and what the mill charges, in words that only the claims use.
 site/src/game.stet holds the game in progress, and site/src/views draws it.
 
 The page uses Stet's look, icons, dialogs, toasts, tabs, tooltips, shortcuts and data table. It leaves
