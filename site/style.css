@@ -21,7 +21,8 @@
 }
 
 /* The focus is scrolled clear of the orders, which lie along the foot of the window. */
-#orders ~ * :focus { scroll-margin-bottom: 19rem }
+#orders ~ * :focus { scroll-margin-bottom: 15rem }
+@media (max-width: 620px) { #orders ~ * :focus { scroll-margin-bottom: 19rem } }
 
 body {
   background: var(--paper);
