@@ -181,3 +181,13 @@ test "the clock stops for an order that the mill can't take, and not for the one
   expect text(tab, ".toast").contains("The Hall's order is due this winter, with 1 pair missing")
   expect text(tab, ".order:has(.trouble) b") == "The Hall"
 }
+
+test "the dearest order can go to the mill whole, and then brings in nothing" {
+  set_time_limit(120s)
+  var shop = Player { heel_turners: 4, mix: 0, best_mark: 3 }.play_until(1921)
+  shop.accept(:store)
+  tab = open_saved(shop)
+  for _ in 0..24 { tab.click("Send 5 pairs to the mill for £150") }
+  expect text(tab, "#purse") == "£{(shop.books.purse - 3600).with_commas()}"
+  expect tab.texts(css("#news li"))[1] == "1921 The store's order is filled, and has brought in £0."
+}
