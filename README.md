@@ -120,46 +120,51 @@ These were decided where the ticket was silent.
 
 ## The rules, and how they're kept
 
-These are proved, for every call that returns. Those about ticks and decisions are claims on the
-whole workshop, in workshop.stet, and rest on the files that are named here.
+The rules in this table are proved, apart from the gaps that are named in it and below it. Time passes in
+*ticks*, 100 to a season. A *decision* is something that the player does, such as buying a machine.
+A sock's *design* is its style, its yarn and whether it's hand-knitted.
 
 | Rule | Where, in site/src/rules |
 |-|-|
 | A sock begins at the cuff, and moves on one step at a time, just when that step's stitches are done. Its wait counts from the tick at which it reached its step. | sock.stet |
-| A tick changes only the socks that are in hand, each by at most one step, and none loses its design, its stitches or its turn within a step. No decision changes a sock. | floor.stet |
-| An unfinished sock only leaves the floor from the toe, or because it needs a fancy leg that nobody can knit, or is hand-knitted and needs a step that nobody knows. Every sock that was begun is counted as waiting, in hand, on the line, paired or unraveled. | floor.stet, promises.stet |
+| Only a sock that's in hand is worked on, and it goes on by at most one step in a tick. It never changes its design, or loses stitches or its place in the queue partway through a step. No decision changes a sock. | floor.stet |
+| A sock is only unraveled if it needs a fancy leg that nobody can knit, or is hand-knitted and needs a step that nobody knows. That's proved until work on its toe begins, and only tested from there. Every sock that was begun is counted as waiting, in hand, on the line, paired or unraveled. | floor.stet, promises.stet |
 | A pair is two finished socks of the same design, and no two that match are left on the line. | floor.stet |
-| There's one sale for each pair, in the tick that finishes it, and nothing else brings money in. If an open order matches the pair, the sale gives that one order one pair, at its price, and leaves the stalls alone. Otherwise it fetches the workshop's price at that moment, and adds a pair to the stalls. | workshop.stet |
+| There's one sale for each pair, in the tick that finishes it, and nothing else brings money in. If an open order matches the pair, it goes to that one order, at the order's price, and leaves the stalls alone. Otherwise it goes to the stalls, at the market's price at that moment. | workshop.stet |
 | An order is accepted just when it's this year's offer, it hasn't been accepted, the story isn't over and a knitter or a machine can do each step. A refusal's reason is true. No decision but accepting and sending to the mill changes an order. | workshop.stet, jobs.stet |
 | An order takes only matching pairs, only while it's open, and never more than it asked. Once it's closed it never changes, and the workshop's deliveries, the mill's and its forfeited pairs add up to exactly what it asked. | order_book.stet, promises.stet |
-| An order forfeits nothing until its due year is over, and is never open after that. Each missing pair then takes its price from the purse, as a forfeit. | workshop.stet, order_book.stet |
+| An order forfeits nothing until its due year is over, and is never open after that. Each missing pair then costs its price. The sum is proved, but that every missed order is charged is only tested. | workshop.stet, order_book.stet |
 | Pairs go to the mill just when the order is open and isn't hand-knitted, it's 1887 or later, the purse can pay and the story isn't over. A refusal's reason is true, and a refusal changes nothing. | workshop.stet |
-| Sending gives that one order five pairs, or all that are missing if that's fewer, and takes half the order's price for each from the purse, in the current account's column for the mill. Only the chronicle changes besides, so the pairs, takings, stalls and socks don't. No pair comes from the mill in any other way. | workshop.stet, promises.stet |
+| Sending to the mill gives that one order five pairs, or all that are missing if that's fewer. Each costs half the order's price, which is booked as paid to the mill. The workshop's own pairs, takings, stalls and socks don't change. No pair comes from the mill in any other way. | workshop.stet, promises.stet |
 | Sending to the mill never brings money in, and never puts the workshop in debt, or deeper in it. | workshop.stet |
-| No machine ever holds a hand-knitted sock, and only a sock that's held is worked on. | workshop.stet, jobs.stet |
+| No machine ever works on a hand-knitted sock. | workshop.stet, jobs.stet |
 | A free knitter can do any step that they know, a posted one just their own, and an apprentice none. A machine does its own step once it's bought, never a heel, a foot or a hand-knitted sock, and a fancy leg only if it's the last frame. | jobs.stet |
 | After every tick and every decision, everyone who holds a sock can do it, and nobody is idle while one that they can do is waiting. | jobs.stet |
 | A worker who takes a job takes the longest waiting one that they can do. Posted knitters choose first, then machines, then free knitters. | jobs.stet |
-| Every apprentice has a teacher who still has the skill, has no other apprentice and isn't one. An apprenticeship is granted just when there's such a teacher and the pupil isn't teaching, and the most skilled teacher gets it. | crew.stet |
+| Every apprentice has a teacher who still has the skill, has no other apprentice and isn't an apprentice too. A knitter can be apprenticed just when there's such a teacher and they aren't teaching anyone, and they get the most skilled one. | crew.stet |
 | Posting, apprenticing or freeing a knitter changes nobody else's duty, and no other decision changes anyone's. | workshop.stet |
 | A knitter learns a step only as an apprentice, at the tick that completes their lessons. Once nobody knows a step, nothing that happens in that workshop brings it back. | promises.stet, crew.stet |
-| A chair goes to the next generation in the year that its knitter retires, and at no other time. The heir arrives with just the levels given above, never better at a step than the person whom they picked it up from, and never knowing the heel. | promises.stet, crew.stet |
+| A chair goes to the next generation in the year that its knitter retires, and at no other time. The heir arrives with the levels under "Where the brief was silent", never better at a step than the person whom they picked it up from, and never knowing the heel. | promises.stet, crew.stet |
 | A tick raises the skill that a knitter is using, until it's mastered. A season's end takes two points from every skill that hasn't been used or taught for half a year, and from no other. More skill is never slower. | promises.stet, skill.stet |
 | More machines, or more socks on the stalls, never raise a price, and a pair always fetches at least £1. With no mills or machines, 80 plain pairs or 20 fancy ones halve their price. | market.stet |
-| Each machine that's bought weighs on the plain price like two pairs on the stalls. Only the last frame does so on the fancy price. | market.stet, workshop.stet |
+| Each machine that's bought lowers the plain price as two more pairs on the stalls would. Only the last frame does that to the fancy price. | market.stet, workshop.stet |
 | A machine arrives only by being bought, just when it's on sale, the purse can pay for it and the story isn't over. | workshop.stet |
 | The purse is what it began with plus every year's profit. Once the story has ended, £120 plus the profits in the ledger is exactly the purse. | workshop.stet, books.stet |
 | The story ends just when the heel or the foot is lost, the debt is over £250, or it's 1930. Time then stops. | workshop.stet |
 
-One rule is proved of the page, in site/src/app.stet. It only starts again or goes back once the player
-has said yes to a question, or from the dialog about a save that can't be read. Nothing else writes to
-storage, apart from saving the game and keeping its fifth years.
+The rules on sales, orders and hand-knitting share a gap. It's only tested that a sale is booked as the
+very pair that was finished, and that an order's socks have the design that its customer asked for. So
+the proofs alone wouldn't stop a machine-made pair from going to a hand-knitted order.
 
-Otherwise the proofs stop at the rules. They take the calendar and the game's tables as given, such as
-the stitches in a step, the machines' prices, the eras, the customers' terms and the years of retirement. They say nothing of
-numbers so large that they overflow.
+One rule is proved of the page, in site/src/app.stet: "Start again" and "Go back" erase nothing until the
+player has said yes to a question, or has chosen what replaces a save that can't be read. That no other
+control erases the game is only tested, since nothing is proved about what an ordinary save writes.
 
-These are only tested.
+The proofs take the calendar and the game's tables as given, such as the stitches in a step, the
+machines' prices, the eras, the customers' terms and the years of retirement. They don't rule out a
+crash, as from a number so large that it overflows.
+
+These are only tested too.
 
 - How many stitches a worker adds in a tick, how fast practice tells, and that a teacher is slowed.
 - That the floor is kept full, with matching pairs for the right order or else in the chosen mix, and
@@ -177,8 +182,7 @@ These are only tested.
   that tick leaves them alone.
 - That a retiring knitter's sock goes back to the pile and not straight to their heir, that their
   apprentice gets another teacher if there is one, and that a tick changes no duty without a reason.
-- That each sale is booked under its pair's own style, how the mills and the demand move prices, and
-  how the stalls clear.
+- How the mills and the demand move prices, and how the stalls clear.
 - The costs of wool, wages and upkeep, the yearly accounts, the chronicle and the epilogue.
 - The advice and the alarms. Generated games check that the heel is never lost without a warning in
   time, that the clock stops for every trouble, that the remedy for a pile is one that's open, and that
@@ -188,8 +192,8 @@ These are only tested.
   and that filling every order can reach £22,000.
 - That the ledger has a part year only when the story ended partway through one.
 - What each question says, and that a save that can't be read is left alone until the player chooses.
-- Saving, and all that the page shows. Page tests read back its figures, piles and charts, and Tab
-  to every tooltip.
+- Saving, what each button does, and all that the page shows. Page tests read back its figures, piles
+  and charts, and Tab to every tooltip.
 
 referee.tests checks a tick's stitches, new pairs, sales, orders, costs and duties, and each press of
 the mill's button, and games.tests has it watch every tick of generated games. Some begin in 1880, some
