@@ -2,7 +2,8 @@
 import json
 import test_tabs { BrowserTab, becomes_true, css, open_tab, wait }
 
-import ./rules/players { Player }
+import ./rules/calendar
+import ./rules/players { Player, run_until }
 import ./rules/workshop { Workshop }
 
 // At four frames a second, a test can afford to play for decades.
@@ -44,4 +45,44 @@ pub fn open_ending() -> BrowserTab {
   tab = open_saved(Player {}.play_until(1896))
   tab.store(:local, "checkpoints", checkpoints_for([1885, 1890, 1895]))
   tab
+}
+
+// Opens this player's game, and leaves it running at 1× about a tenth of a second before the tick.
+pub fn play_up_to(player: Player, tick: Int) -> BrowserTab {
+  var shop = player.play_until(calendar.year_at(tick - 1))
+  player.decide(edit shop)
+  run_until(edit shop, tick - 2)
+  tab = open_saved(shop)
+  tab.set_frame_rate(60)
+  tab.click("Play")
+  tab
+}
+
+pub fn wait_for_date(tab: BrowserTab, date: Str) {
+  expect becomes_true(5s, () => text(tab, "#date") == date)
+}
+
+pub type Means = mouse | finger | space | enter
+
+// Begins a press on a button.
+pub fn hold(tab: BrowserTab, button: Str, means: Means) {
+  match means {
+    :mouse => {
+      tab.hover(button)
+      tab.pointer_down()
+    }
+    :finger => tab.finger_down(button, 10.0, 10.0)
+    :space | :enter => {
+      tab.focus(button)
+      tab.key_down(means.name)
+    }
+  }
+}
+
+pub fn let_go(tab: BrowserTab, means: Means) {
+  match means {
+    :mouse => tab.pointer_up()
+    :finger => tab.finger_up()
+    :space | :enter => tab.key_up(means.name)
+  }
 }
