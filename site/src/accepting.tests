@@ -1,8 +1,12 @@
 // Which presses of Accept count, when an offer has only just arrived.
+import json
 import test_tabs { BrowserTab, css, wait }
 
-import ./playing { Means, hold, let_go, play_up_to, text, wait_for_date }
+import ./playing {
+  Means, Timing, hold, let_go, open_ending, open_saved, play_up_to, text, wait_for_date,
+}
 import ./rules/calendar { start_of }
+import ./rules/customers { Customer }
 import ./rules/players { Player }
 
 with test_tabs
@@ -47,4 +51,65 @@ test "a click as the vicar's offer appears does nothing, and after a reload ther
   tab.reload()
   tab.click("Accept")
   expect accepted(tab) == "The vicar"
+}
+
+// The ways in which an offer can come onto a page that's already open. In the first three it takes
+// another's place.
+table Arrival      | customer: Customer {
+  after_the_school | :hall
+  after_the_store  | :tailor
+  from_another_tab | :hall
+  on_its_own       | :vicar
+  by_going_back    | :hall
+}
+
+fn open_before(arrival: Arrival) -> BrowserTab {
+  tab = match arrival {
+    :from_another_tab => open_saved(Player {}.play_until(1884))
+    :by_going_back => open_ending()
+    else => play_up_to(Player { heel_turners: 4, mix: 2 }, start_of(arrival.customer.offered))
+  }
+
+  tab.set_frame_rate(60)
+  tab
+}
+
+fn bring_about(tab: BrowserTab, arrival: Arrival) {
+  match arrival {
+    :from_another_tab => tab.store(:local, "workshop", json.encode(Player {}.play_until(1885)))
+    :by_going_back => for button in ["Go back to 1885", "Go back"] { tab.click(button) }
+    else => wait_for_date(tab, "Spring {arrival.customer.offered}")
+  }
+
+  expect text(tab, "#offer h2").starts_with(arrival.customer.title)
+}
+
+test "however an offer arrives, a press accepts it just if it began half a second later" (
+  arrival: Arrival,
+  means: Means,
+  timing: Timing,
+) {
+  set_time_limit(120s)
+  tab = open_before(arrival)
+  bring_about(tab, arrival)
+  wait(timing.delay())
+  hold(tab, "Accept", means)
+  wait(timing.length())
+  let_go(tab, means)
+  expect accepted(tab) == if timing.delay() >= 500ms { arrival.customer.title } else { "" }
+}
+
+// Enter is left out, since it accepts the first offer as soon as it goes down.
+test "a press that began on an earlier offer accepts nothing, whatever else is pressed meanwhile" {
+  set_time_limit(120s)
+  arrival = each(Arrival.after_the_school, :after_the_store, :from_another_tab)
+  means = each(Means.mouse, :finger, :space)
+  tab = open_before(arrival)
+  hold(tab, "Accept", means)
+  bring_about(tab, arrival)
+  wait(1s)
+  if means == :space { tab.key_repeat("space") }
+  tab.press("2")
+  let_go(tab, means)
+  expect accepted(tab) == ""
 }

@@ -64,6 +64,13 @@ pub fn wait_for_date(tab: BrowserTab, date: Str) {
 
 pub type Means = mouse | finger | space | enter
 
+// When a press begins, and how long it lasts. The page only sees time pass a frame at a time, so the
+// delays nearest to half a second are 0.48 and 0.54 seconds.
+pub data Timing { steps: Int, tenths: Int } where 0 <= steps <= 16 and 0 <= tenths <= 20
+
+pub fn Timing.delay(self) -> Duration { 60ms * @steps }
+pub fn Timing.length(self) -> Duration { 100ms * @tenths }
+
 // Begins a press on a button.
 pub fn hold(tab: BrowserTab, button: Str, means: Means) {
   match means {
