@@ -28,6 +28,9 @@ Ten customers each make one offer, and site/src/rules/customers.stet has their t
 
 - An offer stands for its whole year, and the clock stops as it arrives. Accepting is final. It's
   refused, with the reason, if the workshop can't make such socks or the story is over.
+- A press of Accept counts only if that same offer had been on the page for half a second when the
+  press began, whether by mouse, finger or key. Otherwise it does nothing. An offer that's there when
+  the page opens needs no wait, but one that comes by going back, or from another tab, does.
 - An open order is short while its deliveries, the mill's included, plus the matching socks under way or
   on the line, come to fewer pairs than it asks. Each new pair is for the short order that's due soonest
   and can still be made, and takes the place and the turn of the pair that the mix would have given.
@@ -156,9 +159,13 @@ The rules on sales, orders and hand-knitting share a gap. It's only tested that 
 very pair that was finished, and that an order's socks have the design that its customer asked for. So
 the proofs alone wouldn't stop a machine-made pair from going to a hand-knitted order.
 
-One rule is proved of the page, in site/src/app.stet: "Start again" and "Go back" erase nothing until the
-player has said yes to a question, or has chosen what replaces a save that can't be read. That no other
-control erases the game is only tested, since nothing is proved about what an ordinary save writes.
+Two rules are proved of the page, in site/src/app.stet.
+
+- "Start again" and "Go back" erase nothing until the player has said yes to a question, or has chosen
+  what replaces a save that can't be read. That no other control erases the game is only tested, since
+  nothing is proved about what an ordinary save writes.
+- No control accepts an order without passing the check of half a second. That the check is right, and
+  is given the times when the press began and when that offer was drawn, is only tested.
 
 The proofs take the calendar and the game's tables as given, such as the stitches in a step, the
 machines' prices, the eras, the customers' terms and the years of retirement. They don't rule out a
@@ -210,7 +217,8 @@ The fifth years are checked one by one, but they're stored as one list, and are 
 site/src/rules has the game itself, with no vars or views, and workshop.stet is the place to start.
 order_book.stet has the accepted orders, and orders.stet chooses which pairs to begin.
 promises.stet says what a tick may do, and what the mill charges, in words that only the claims use.
-site/src/game.stet holds the game in progress, and site/src/views draws it.
+site/src/game.stet holds the game in progress, and site/src/views draws it. site/src/presses.stet
+notes when each press began.
 
 The page uses Stet's look, icons, dialogs, toasts, tabs, tooltips, shortcuts and data table. It leaves
 out extra/sortable, since the knitters have no order to change, and one press both posts and

@@ -3,7 +3,8 @@ import json
 import test_tabs { BrowserTab, css, wait }
 
 import ./playing {
-  Means, Timing, hold, let_go, open_ending, open_saved, play_up_to, text, wait_for_date,
+  Means, Timing, hold, let_go, open_ending, open_saved, play_up_to, press, text, timings,
+  wait_for_date,
 }
 import ./rules/calendar { start_of }
 import ./rules/customers { Customer }
@@ -63,11 +64,20 @@ table Arrival      | customer: Customer {
   by_going_back    | :hall
 }
 
+// The orders before the store's keep the old skills alive, so the tailor's can be accepted.
+const keeping_every_step = Player {
+  heel_turners: 4,
+  mix: 0,
+  best_mark: 3,
+  accepts: Customer.all[..8].list(),
+}
+
 fn open_before(arrival: Arrival) -> BrowserTab {
   tab = match arrival {
     :from_another_tab => open_saved(Player {}.play_until(1884))
     :by_going_back => open_ending()
-    else => play_up_to(Player { heel_turners: 4, mix: 2 }, start_of(arrival.customer.offered))
+    :after_the_store => play_up_to(keeping_every_step, start_of(1922))
+    else => play_up_to(Player {}, start_of(arrival.customer.offered))
   }
 
   tab.set_frame_rate(60)
@@ -84,19 +94,26 @@ fn bring_about(tab: BrowserTab, arrival: Arrival) {
   expect text(tab, "#offer h2").starts_with(arrival.customer.title)
 }
 
-test "however an offer arrives, a press accepts it just if it began half a second later" (
-  arrival: Arrival,
-  means: Means,
-  timing: Timing,
-) {
-  set_time_limit(120s)
+fn check_press(arrival: Arrival, means: Means, timing: Timing) {
   tab = open_before(arrival)
   bring_about(tab, arrival)
-  wait(timing.delay())
-  hold(tab, "Accept", means)
-  wait(timing.length())
-  let_go(tab, means)
-  expect accepted(tab) == if timing.delay() >= 500ms { arrival.customer.title } else { "" }
+  press(tab, "Accept", means, timing)
+  expect accepted(tab) == if timing.delay >= 500ms { arrival.customer.title } else { "" }
+}
+
+test "however an offer arrives, a press accepts it just if it began half a second later" {
+  set_time_limit(120s)
+  check_press(
+    Arrival.all[each(0..Arrival.all.size)],
+    each(Means.mouse, :space, :enter),
+    timings[each(0..timings.size)],
+  )
+}
+
+// It's apart from the others because touch needs Chromium, which is slow.
+test "however an offer arrives, a finger accepts it just if it landed half a second later" {
+  set_time_limit(120s)
+  check_press(Arrival.all[each(0..Arrival.all.size)], :finger, timings[each(0..timings.size)])
 }
 
 // Enter is left out, since it accepts the first offer as soon as it goes down.
@@ -111,5 +128,26 @@ test "a press that began on an earlier offer accepts nothing, whatever else is p
   if means == :space { tab.key_repeat("space") }
   tab.press("2")
   let_go(tab, means)
+  expect accepted(tab) == ""
+}
+
+test "a finger that lands on a skill accepts nothing, though Accept appears under it" {
+  tab = play_up_to(Player {}, start_of(1881))
+  tab.resize(1366, 650)
+  skill = tab.bounding_box("Post Polly to legs")
+  tab.finger_down("Post Polly to legs", skill.width - 20.0, skill.height / 2.0)
+  wait(1s)
+  expect tab.bounding_box("Accept").overlaps(skill)
+  tab.finger_up()
+  expect accepted(tab) == ""
+}
+
+test "Enter that goes down too soon accepts nothing, however long it's held" {
+  tab = open_before(:on_its_own)
+  bring_about(tab, :on_its_own)
+  hold(tab, "Accept", :enter)
+  wait(1s)
+  tab.key_repeat("enter")
+  let_go(tab, :enter)
   expect accepted(tab) == ""
 }

@@ -5,8 +5,10 @@ import widgets/tooltips
 
 import ./game
 import ./keys
+import ./presses
 import ./rules/floor { chairs }
 import ./rules/sock { Step }
+import ./rules/workshop { Workshop }
 import ./views/bench { Bench }
 import ./views/lost_save { LostSave }
 import ./views/masthead { Masthead }
@@ -35,8 +37,19 @@ claim never uses Storage.set except [
   game.keep_checkpoint,
 ]
 
+// An order is only accepted by a press that began long enough after its offer was drawn.
+claim before Workshop.accept(_, _) { presses.could_answer returned true }
+
 view Page() {
-  <div class="light game" class.running={game.is_running} on.keydown={keys.press(event)}>
+  <div
+    class="light game"
+    class.running={game.is_running}
+    on.pointerdown={presses.note_pointer(event)}
+    on.keydown={
+      presses.note_key(event)
+      keys.press(event)
+    }
+  >
     <Masthead/>
     <main>
       <Noticeboard/>

@@ -4,6 +4,7 @@ import storage
 import widgets/dialog
 import widgets/toasts
 
+import ./presses
 import ./rules/calendar
 import ./rules/customers { Customer }
 import ./rules/floor { Chair }
@@ -39,6 +40,11 @@ pub var is_save_lost = @saved.is_unreadable
 // It looks round each season and after each decision. At every tick its advice would flicker.
 var lookout = Lookout(@shop)
 
+// The offer that was last drawn, and when it first was.
+var shown_offer = @shop.offer()
+var offer_shown_at = presses.long_ago
+
+pub live offer = @shop.offer()
 pub live advice = @lookout.advice
 pub live outcome = @shop.outcome()
 pub live is_running = @is_playing and @outcome is none and not @is_save_lost
@@ -82,7 +88,9 @@ pub fn set_mix(mix: Mix) {
   take_stock()
 }
 
-pub fn accept(customer: Customer) {
+// Accepting is final, so the press has to have been meant for this very offer.
+pub fn accept(customer: Customer, pressed_at: F64) {
+  if @shown_offer != customer or not presses.could_answer(pressed_at, @offer_shown_at) { return }
   @shop.accept(customer)
   take_stock()
 }
@@ -206,6 +214,15 @@ fn stop_for_offer(customer: Customer) {
 fn stop_for_order(order: Order) {
   @is_playing = false
   toasts.show("The clock has stopped. {telling.last_call(order)}", kind: :warning)
+}
+
+task time_offer {
+  restart on @offer
+
+  if @offer == @shown_offer { return }
+  @shown_offer = none
+  @offer_shown_at = await Window.next_frame()
+  @shown_offer = @offer
 }
 
 task keep_time {

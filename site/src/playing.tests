@@ -64,13 +64,6 @@ pub fn wait_for_date(tab: BrowserTab, date: Str) {
 
 pub type Means = mouse | finger | space | enter
 
-// When a press begins, and how long it lasts. The page only sees time pass a frame at a time, so the
-// delays nearest to half a second are 0.48 and 0.54 seconds.
-pub data Timing { steps: Int, tenths: Int } where 0 <= steps <= 16 and 0 <= tenths <= 20
-
-pub fn Timing.delay(self) -> Duration { 60ms * @steps }
-pub fn Timing.length(self) -> Duration { 100ms * @tenths }
-
 // Begins a press on a button.
 pub fn hold(tab: BrowserTab, button: Str, means: Means) {
   match means {
@@ -92,4 +85,21 @@ pub fn let_go(tab: BrowserTab, means: Means) {
     :finger => tab.finger_up()
     :space | :enter => tab.key_up(means.name)
   }
+}
+
+// How long to wait before a press, and how long to hold it.
+pub data Timing { delay: Duration, length: Duration }
+
+// The page sees time pass a frame at a time, so these come as close to half a second as it can tell.
+pub const timings = [
+  Timing { delay: 0ms, length: 0ms },
+  Timing { delay: 480ms, length: 600ms },
+  Timing { delay: 540ms, length: 0ms },
+]
+
+pub fn press(tab: BrowserTab, button: Str, means: Means, timing: Timing) {
+  wait(timing.delay)
+  hold(tab, button, means)
+  wait(timing.length)
+  let_go(tab, means)
 }

@@ -1,5 +1,6 @@
 // This year's offer and the open orders, which stay in sight along the foot of the window.
 import ../game
+import ../presses
 import ../rules/customers { Customer }
 import ../rules/jobs
 import ../rules/order_book { Order }
@@ -9,12 +10,11 @@ import ../words { pounds }
 import ./sock_picture { StillSock }
 
 pub view OrderBoard() {
-  live offer = game.shop.offer()
   live open_orders = game.shop.order_book.orders.filter(order => order.is_open())
 
-  if @offer is none and @open_orders.is_empty() { return }
+  if game.offer is none and @open_orders.is_empty() { return }
   <section id="orders" aria-label="Orders" tabindex="-1">
-    if @offer is some(customer) { <Offer customer={customer}/> }
+    if game.offer is some(customer) { <Offer customer={customer}/> }
     for order in @open_orders { <OpenOrder order={order}/> }
   </section>
 }
@@ -50,7 +50,7 @@ view Offer(customer: Customer) {
         class="primary"
         aria-describedby="offer-note"
         disabled={@refusal is not none}
-        on.click={game.accept(customer)}
+        on.click={game.accept(customer, presses.finish(event))}
       >
         "Accept"
       </button>

@@ -1,0 +1,34 @@
+// When each press began. A click only comes as its press ends, and the page may have changed since.
+// Times are in milliseconds, on the clock that events and frames share.
+
+const time_to_react = 500.0
+
+// The time of whatever was there when the page opened.
+pub const long_ago = -F64.infinity()
+
+type Source = mouse | pen | finger | key
+
+var beginnings = Map<Source, F64>()
+
+// The whole page listens, since a finger that lands on one button can be lifted from another that
+// has appeared under it.
+pub fn note_pointer(event: PointerEvent) { @beginnings[pointer_of(event)] = event.time_stamp }
+
+pub fn note_key(event: KeyEvent) {
+  if event.key is " " | "Enter" and not event.repeat { @beginnings[:key] = event.time_stamp }
+}
+
+// Returns when the press that gave this click began. A screen reader's click has no press before it.
+pub fn finish(click: PointerEvent) -> F64 {
+  source: Source = if click.click_count == 0 { :key } else { pointer_of(click) }
+  @beginnings.swap_remove(source) else click.time_stamp
+}
+
+// Whether a press that began then can have been meant for what the change put on the page.
+pub fn could_answer(pressed_at: F64, changed_at: F64) -> Bool {
+  pressed_at >= changed_at + time_to_react
+}
+
+fn pointer_of(event: PointerEvent) -> Source {
+  if event.touch { :finger } else if event.pen { :pen } else { :mouse }
+}
