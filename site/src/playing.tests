@@ -62,7 +62,8 @@ pub fn wait_for_date(tab: BrowserTab, date: Str) {
   expect becomes_true(5s, () => text(tab, "#date") == date)
 }
 
-pub type Means = mouse | finger | space | enter
+// The key P works the clock, wherever the focus is.
+pub type Means = mouse | finger | space | enter | p
 
 // Begins a press on a button.
 pub fn hold(tab: BrowserTab, button: Str, means: Means) {
@@ -76,6 +77,7 @@ pub fn hold(tab: BrowserTab, button: Str, means: Means) {
       tab.focus(button)
       tab.key_down(means.name)
     }
+    :p => tab.key_down("p")
   }
 }
 
@@ -83,7 +85,7 @@ pub fn let_go(tab: BrowserTab, means: Means) {
   match means {
     :mouse => tab.pointer_up()
     :finger => tab.finger_up()
-    :space | :enter => tab.key_up(means.name)
+    :space | :enter | :p => tab.key_up(means.name)
   }
 }
 
