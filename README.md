@@ -5,7 +5,8 @@ handwork that's left matter more, and no machine can turn a heel. Keep the works
 with someone who can still turn one. A whole game takes 13 minutes at ordinary speed.
 
 - **Press Play,** or P. The keys 1, 2 and 3 set the speed. The clock stops by itself for trouble,
-  for an offer, and for an order's last winter.
+  for an offer, and for an order's last winter. Only a press that begins at least half a second later
+  starts it again. After your own Pause, Play works at once. A held key is one press.
 - **Buy machines** at the cuff, leg and toe benches, and watch where the socks heap up next.
 - **Press a knitter's skill** to keep them to that step, or to apprentice them if they don't know it.
   Press it again to free them.
@@ -120,6 +121,7 @@ These were decided where the ticket was silent.
   is over £83. It stops again every year and a half while the trouble lasts, and sooner if one other
   than debt was mended and comes back. Once the heel can't be saved, it doesn't stop for any of them.
 - Two tabs share one game. When one saves, the other stops its clock and withdraws any question.
+  That counts as the clock stopping by itself, so Play waits its half second.
 
 ## The rules, and how they're kept
 
@@ -197,6 +199,7 @@ These are only tested too.
 - The game's balance. Whole games are played in several ways, and the tests check that the heel's
   share of the handwork grows with each set of machines, that machines need enough heel turners to pay,
   and that filling every order can reach £22,000.
+- That Play waits half a second after the clock stops by itself, and that a held key is one press.
 - That the ledger has a part year only when the story ended partway through one.
 - What each question says, and that a save that can't be read is left alone until the player chooses.
 - Saving, what each button does, and all that the page shows. Page tests read back its figures, piles

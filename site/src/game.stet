@@ -33,6 +33,9 @@ pub var shop = @saved.value
 pub var pace = Pace.steady
 pub var is_playing = false
 
+// When the page last showed that the clock had stopped by itself.
+var stop_shown_at = presses.long_ago
+
 // The saved game can't be read, and the player has yet to say what should take its place. It's a
 // var so that they can play on even if storage is too full to save their choice.
 pub var is_save_lost = @saved.is_unreadable
@@ -40,7 +43,7 @@ pub var is_save_lost = @saved.is_unreadable
 // It looks round each season and after each decision. At every tick its advice would flicker.
 var lookout = Lookout(@shop)
 
-// The offer that was last drawn, and when it first was.
+// The offer that's on the page, and when it was first drawn.
 var shown_offer = @shop.offer()
 var offer_shown_at = presses.long_ago
 
@@ -57,8 +60,10 @@ pub live years_to_go_back_to = {
 
 pub live latest_fifth_year = @checkpoints.value.last()?.year()
 
-pub fn toggle_clock() {
-  if @is_playing { pause() } else { @is_playing = true }
+// A press that comes as the clock stops by itself was meant for Pause.
+pub fn toggle_clock(pressed_at: F64) {
+  if @is_playing { return pause() }
+  if presses.could_answer(pressed_at, @stop_shown_at) { @is_playing = true }
 }
 
 pub fn pause() {
@@ -156,6 +161,7 @@ fn follow_other_tab() {
   // A question that's still open was asked about the game that was here before.
   offer_fresh_start.stop()
   offer_going_back.stop()
+  if @is_running { stop_by_itself() }
   @is_save_lost = @saved.is_unreadable
   resume_from(@saved.value)
 }
@@ -199,20 +205,28 @@ fn read_checkpoints(text: Str) -> List<Workshop>? {
   }
 }
 
-fn stop_for_trouble() {
+action stop_by_itself() {
+  restart if running
+
   @is_playing = false
+  @stop_shown_at = presses.not_yet
+  @stop_shown_at = await Window.next_frame()
+}
+
+fn stop_for_trouble() {
+  stop_by_itself()
 
   // The advice may be scrolled out of sight.
   toasts.show("The clock has stopped. {telling.counsel(@advice, @shop).0}", kind: :warning)
 }
 
 fn stop_for_offer(customer: Customer) {
-  @is_playing = false
+  stop_by_itself()
   toasts.show("The clock has stopped for an offer: {telling.goods(customer)}.")
 }
 
 fn stop_for_order(order: Order) {
-  @is_playing = false
+  stop_by_itself()
   toasts.show("The clock has stopped. {telling.last_call(order)}", kind: :warning)
 }
 
@@ -220,9 +234,9 @@ task time_offer {
   restart on @offer
 
   if @offer == @shown_offer { return }
-  @shown_offer = none
-  @offer_shown_at = await Window.next_frame()
   @shown_offer = @offer
+  @offer_shown_at = presses.not_yet
+  @offer_shown_at = await Window.next_frame()
 }
 
 task keep_time {

@@ -16,8 +16,9 @@ var listener = shortcuts.Listener()
 
 pub fn press(event: KeyEvent) {
   shortcut = @listener.press(event, commands) else return
+  if event.repeat { return }
   match shortcut {
-    :toggle_clock => game.toggle_clock()
+    :toggle_clock => game.toggle_clock(event.time_stamp)
     :set_pace(pace) => game.set_pace(pace)
   }
 }

@@ -15,16 +15,20 @@ pub fn open_game() -> BrowserTab {
 
 pub fn text(tab: BrowserTab, selector: Str) -> Text { tab.texts(css(selector)).join(" | ") }
 
-// Plays at the top speed until the date shows, and pauses there. It takes no notice of alarms.
+// Plays at the top speed until the date shows, and pauses there. Each time that the clock stops by
+// itself, it waits a second, so that Play and Accept will work.
 pub fn play_until(tab: BrowserTab, date: Str) {
   tab.click("8×")
   tab.click("Play")
   while text(tab, "#date") != date {
     expect becomes_true(2m, () => text(tab, "#date") == date or tab.is_visible("Play"))
-    if text(tab, "#date") != date { tab.click("Play") }
+    if text(tab, "#date") != date {
+      wait(1s)
+      tab.click("Play")
+    }
   }
 
-  if tab.is_visible("Pause") { tab.click("Pause") }
+  if tab.is_visible("Pause") { tab.click("Pause") } else { wait(1s) }
 }
 
 // Opens the page on a game that has been saved part of the way through.
@@ -92,7 +96,8 @@ pub fn let_go(tab: BrowserTab, means: Means) {
 // How long to wait before a press, and how long to hold it.
 pub data Timing { delay: Duration, length: Duration }
 
-// The page sees time pass a frame at a time, so these come as close to half a second as it can tell.
+// The page sees time pass a frame at a time, so these come as close to half a second as it can
+// tell.
 pub const timings = [
   Timing { delay: 0ms, length: 0ms },
   Timing { delay: 480ms, length: 600ms },

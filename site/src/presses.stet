@@ -3,8 +3,9 @@
 
 const time_to_react = 500.0
 
-// The time of whatever was there when the page opened.
+// The times of whatever was there when the page opened, and of a change that's yet to be drawn.
 pub const long_ago = -F64.infinity()
+pub const not_yet = F64.infinity()
 
 type Source = mouse | pen | finger | key
 
@@ -18,7 +19,8 @@ pub fn note_key(event: KeyEvent) {
   if event.key is " " | "Enter" and not event.repeat { @beginnings[:key] = event.time_stamp }
 }
 
-// Returns when the press that gave this click began. A screen reader's click has no press before it.
+// Returns when the press that gave this click began. A screen reader's click has no press before
+// it.
 pub fn finish(click: PointerEvent) -> F64 {
   source: Source = if click.click_count == 0 { :key } else { pointer_of(click) }
   @beginnings.swap_remove(source) else click.time_stamp

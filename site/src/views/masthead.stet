@@ -2,6 +2,7 @@
 import icons { Icon }
 
 import ../game { Pace }
+import ../presses
 import ../rules/calendar
 import ../words { pounds }
 import ./help { Help }
@@ -39,7 +40,11 @@ pub view Masthead() {
 
 view ClockControls() {
   <div class="controls">
-    <button class="primary play" disabled={game.outcome is not none} on.click={game.toggle_clock()}>
+    <button
+      class="primary play"
+      disabled={game.outcome is not none}
+      on.click={game.toggle_clock(presses.finish(event))}
+    >
       <Icon name={if game.is_running { icons.pause } else { icons.play }}/>
       if game.is_running { "Pause" } else { "Play" }
     </button>
