@@ -7,11 +7,26 @@ const ticks_between_alarms = 6 * calendar.ticks_per_season
 
 pub type Lookout {
   pub readonly advice: Advice,
+  // The troubles that are named along with it.
+  pub readonly other_troubles: List<Advice> = [],
   // What the clock has lately stopped for, and when.
   alarms: Map<Advice, Int> = Map(),
 }
 
 pub fn Lookout.new(shop: Workshop) -> Lookout { Lookout { advice: advise(shop) } }
+
+pub fn Lookout.named(self) -> List<Advice> { [@advice] + @other_troubles }
+
+spec fn Lookout.names(self, trouble: Advice) -> Bool {
+  trouble == @advice or @other_troubles.has(trouble)
+}
+
+// A trouble is due a stop unless it has had one in the last year and a half.
+spec fn Lookout.is_due(self, trouble: Advice, shop: Workshop) -> Bool {
+  warnings(shop).has(trouble)
+    and trouble.is_urgent()
+    and not (@alarms.get(trouble) is some(at) and shop.now - at < 6 * calendar.ticks_per_season)
+}
 
 // Looks round after a decision. A trouble that's mended will be news if it comes back, except for
 // debt, since a purse can waver about the line for years.
@@ -25,6 +40,20 @@ pub fn Lookout.take_stock(edit self, shop: Workshop) {
 
 // Looks round at a season's end. If the clock should stop, the advice says why.
 pub fn Lookout.sounds_alarm(edit self, shop: Workshop) -> Bool {
+  claim result == any trouble in warnings(shop) { (old self).is_due(trouble, shop) }
+  claim if result {
+    every trouble: Advice { @names(trouble) == (old self).is_due(trouble, shop) }
+  }
+
+  // What's named counts as told, and nothing is silenced without being named.
+  claim every trouble: Advice {
+    if result and @names(trouble) {
+      @alarms.get(trouble) == shop.now
+    } else {
+      not @alarms.has(trouble) or @alarms.get(trouble) == (old @alarms).get(trouble)
+    }
+  }
+
   @take_stock(shop)
   unheard = warnings(shop).filter(warning => warning.is_urgent() and not @alarms.has(warning))
   @advice = unheard.first() else return false

@@ -45,7 +45,9 @@ fn forget_mended(edit told: Map<Trouble, Int>, shop: Workshop) {
   told.retain((trouble, _) => trouble == :debt or is_in(shop, trouble))
 }
 
-test "the clock runs on only if it has lately stopped for every trouble that there is" (seed: u32) {
+test "at each season's end, every trouble that there is has lately been named at a stop" (
+  seed: u32,
+) {
   var rng = random.new(seed)
   player = Player { heel_turners: rng.below(3), mix: rng.below(5) }
   var shop = player.play_until(1880 + rng.below(30))
@@ -64,13 +66,14 @@ test "the clock runs on only if it has lately stopped for every trouble that the
 
     forget_mended(edit told, shop)
     told.retain((_, at) => shop.now - at < 6 * ticks_per_season)
-    if not stops {
-      expect Trouble.all.filter(trouble => is_in(shop, trouble) and not told.has(trouble)) == []
-      continue
+    if stops {
+      for advice in lookout.named() {
+        reason = trouble_named_by(advice) else panic("the clock stopped for no reason")
+        expect is_in(shop, reason) and not (reason == :debt and told.has(:debt))
+        told[reason] = shop.now
+      }
     }
 
-    reason = trouble_named_by(lookout.advice) else panic("the clock stopped for no reason")
-    expect is_in(shop, reason) and not (reason == :debt and told.has(:debt))
-    told[reason] = shop.now
+    expect Trouble.all.filter(trouble => is_in(shop, trouble) and not told.has(trouble)) == []
   }
 }
