@@ -120,6 +120,9 @@ These were decided where the ticket was silent.
   the knitter whom it depends on is forgetting it, if nobody will take a waiting sock, or if the debt
   is over £83. It stops again every year and a half while the trouble lasts, and sooner if one other
   than debt was mended and comes back. Once the heel can't be saved, it doesn't stop for any of them.
+- A stop names every trouble that's due one, and each then counts as told. For debt it gives the bank's
+  limit. The advice says what to do about the most pressing, and names the rest below it, until the next
+  decision or the next season's end. A game that has just been opened names every trouble that it has.
 - Two tabs share one game. When one saves, the other stops its clock and withdraws any question.
   That counts as the clock stopping by itself, so Play waits its half second.
 
@@ -156,6 +159,7 @@ A sock's *design* is its style, its yarn and whether it's hand-knitted.
 | A machine arrives only by being bought, just when it's on sale, the purse can pay for it and the story isn't over. | workshop.stet |
 | The purse is what it began with plus every year's profit. Once the story has ended, £120 plus the profits in the ledger is exactly the purse. | workshop.stet, books.stet |
 | The story ends just when the heel or the foot is lost, the debt is over £250, or it's 1930. Time then stops. | workshop.stet |
+| Of the troubles that are found at a season's end, those that are due a stop are all picked out to be named, and they alone count as told. Finding the troubles, stopping the clock and showing their words are only tested. | lookout.stet |
 
 The rules on sales, orders and hand-knitting share a gap. It's only tested that a sale is booked as the
 very pair that was finished, and that an order's socks have the design that its customer asked for. So
@@ -194,7 +198,7 @@ These are only tested too.
 - How the mills and the demand move prices, and how the stalls clear.
 - The costs of wool, wages and upkeep, the yearly accounts, the chronicle and the epilogue.
 - The advice and the alarms. Generated games check that the heel is never lost without a warning in
-  time, that the clock stops for every trouble, that the remedy for a pile is one that's open, and that
+  time, that every trouble is named at a stop, that the remedy for a pile is one that's open, and that
   it's never a machine for hand-knitted socks.
 - The game's balance. Whole games are played in several ways, and the tests check that the heel's
   share of the handwork grows with each set of machines, that machines need enough heel turners to pay,

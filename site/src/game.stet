@@ -49,6 +49,7 @@ var offer_shown_at = presses.long_ago
 
 pub live offer = @shop.offer()
 pub live advice = @lookout.advice
+pub live other_troubles = @lookout.other_troubles
 pub live outcome = @shop.outcome()
 pub live is_running = @is_playing and @outcome is none and not @is_save_lost
 
@@ -217,7 +218,8 @@ fn stop_for_trouble() {
   stop_by_itself()
 
   // The advice may be scrolled out of sight.
-  toasts.show("The clock has stopped. {telling.counsel(@advice, @shop).0}", kind: :warning)
+  troubles = @lookout.named().map(trouble => telling.in_brief(trouble, @shop))
+  toasts.show("The clock has stopped. {troubles.join(" ")}", kind: :warning)
 }
 
 fn stop_for_offer(customer: Customer) {

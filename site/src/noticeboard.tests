@@ -99,7 +99,7 @@ test "a warning about the heel doesn't hide other trouble" {
   }
 
   expect stops.first() == "Socks are waiting at the heel, and nobody will take them."
-  expect stops.has("The workshop is deep in debt.")
+  expect stops.any(troubles => troubles.contains("The workshop is deep in debt."))
   expect text(tab, "#ending-title") == "The bank shuts the door"
 }
 

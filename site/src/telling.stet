@@ -39,7 +39,7 @@ pub fn counsel(advice: Advice, shop: Workshop) -> (Text, Text) {
     )
     :deep_in_debt => (
       "The workshop is deep in debt.",
-      "The bank will shut it if it owes over {pounds(credit_limit)}. Clear the biggest pile, or knit what pays better.",
+      "{bank_limit()} Clear the biggest pile, or knit what pays better.",
     )
     :nearly_forgotten(step) => (
       "How to {step.verb} by hand is nearly forgotten.",
@@ -68,6 +68,14 @@ pub fn counsel(advice: Advice, shop: Workshop) -> (Text, Text) {
     )
   }
 }
+
+// What's the matter, without what to do about it.
+pub fn in_brief(trouble: Advice, shop: Workshop) -> Text {
+  (matter, _) = counsel(trouble, shop)
+  if trouble == :deep_in_debt { "{matter} {bank_limit()}" } else { matter }
+}
+
+fn bank_limit() -> Text { "The bank will shut it if it owes over {pounds(credit_limit)}." }
 
 // Such an order is knitted whatever the mix, so a lower mix may not help.
 fn has_fancy_order(shop: Workshop) -> Bool {

@@ -1,11 +1,13 @@
 // What the page says when several troubles stop the clock at once.
-import test_tabs { BrowserTab, becomes_true, css, wait }
+import test_tabs { BrowserTab, becomes_true, css, open_tab, wait }
 
-import ./playing { open_game, open_saved, text }
-import ./rules/players { Player }
+import ./playing { open_game, open_saved, text, wait_for_date }
+import ./rules/calendar { start_of }
+import ./rules/players { Player, run_until }
 
 with test_tabs
 
+const advice = "#advice :is(b, span)"
 const heels = "Socks are waiting at the heel, and nobody will take them."
 const retirement = "When Hannah retires in 1896, nobody will know how to turn a heel."
 const debt = "The workshop is deep in debt. The bank will shut it if it owes over £250."
@@ -28,7 +30,7 @@ fn named_in(tab: BrowserTab, selector: Str) -> List<Text> {
 fn check_named(tab: BrowserTab, troubles: List<Text>) {
   expect named_in(tab, ".toast") == troubles
   wait(10s)
-  expect named_in(tab, "#advice :is(b, span)") == troubles
+  expect named_in(tab, advice) == troubles
 }
 
 test "a stop names both a retirement and the debt, before the bank shuts the workshop" {
@@ -56,4 +58,39 @@ test "a stop names the debt beside a trouble that it's repeating" {
   check_named(tab, [heels, debt])
   expect go_on(tab) == "Spring 1882 | −£270"
   expect text(tab, "#ending-title") == "The bank shuts the door"
+}
+
+// The first test's game, opened so late that the heels are due a stop too.
+fn stop_for_all_three() -> BrowserTab {
+  var shop = Player {}.play_until(1885)
+  shop.buy(:toe)
+  shop.assign(5, :toe)
+  run_until(edit shop, start_of(1892) - 2)
+  tab = open_saved(shop)
+  tab.click("Play")
+  wait_for_date(tab, "Spring 1892")
+  tab
+}
+
+test "the troubles can be read until the player goes on or decides something" {
+  tab = stop_for_all_three()
+  check_named(tab, [retirement, heels, debt])
+  for control in ["3×", "Ledger", "How to play", "Back to the workshop"] { tab.click(control) }
+  tab.press_in("Buy the treadle ribber for £100", "enter")
+  expect named_in(tab, advice) == [retirement, heels, debt]
+  tab.reload()
+  expect named_in(tab, advice) == [retirement, heels, debt]
+  tab.click("Apprentice Edith to heels")
+  expect named_in(tab, advice) == [heels]
+}
+
+test "three troubles fit where the advice was, so nothing is hidden and nothing moves" {
+  set_time_limit(120s)
+  (tab, calm) = (stop_for_all_three(), open_tab("/", browser: "another"))
+  for width in [320, 390, 640, 1041, 1280] {
+    for sized in [tab, calm] { sized.resize(width, 800) }
+    (box, words) = (tab.bounding_box(css("#advice")), tab.bounding_box(css("#advice p")))
+    expect box.y <= words.y and words.y + words.height <= box.y + box.height
+    expect tab.bounding_box(css(".room")).y == calm.bounding_box(css(".room")).y
+  }
 }

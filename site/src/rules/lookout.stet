@@ -8,12 +8,19 @@ const ticks_between_alarms = 6 * calendar.ticks_per_season
 pub type Lookout {
   pub readonly advice: Advice,
   // The troubles that are named along with it.
-  pub readonly other_troubles: List<Advice> = [],
+  pub readonly other_troubles: List<Advice>,
   // What the clock has lately stopped for, and when.
   alarms: Map<Advice, Int> = Map(),
 }
 
-pub fn Lookout.new(shop: Workshop) -> Lookout { Lookout { advice: advise(shop) } }
+// It names every trouble, since the game may have been saved at a stop for several.
+pub fn Lookout.new(shop: Workshop) -> Lookout {
+  claim every trouble in warnings(shop) { result.names(trouble) or not trouble.is_urgent() }
+
+  advice = advise(shop)
+  other_troubles = warnings(shop).filter(warning => warning.is_urgent() and warning != advice)
+  Lookout { advice, other_troubles }
+}
 
 pub fn Lookout.named(self) -> List<Advice> { [@advice] + @other_troubles }
 
@@ -21,24 +28,35 @@ spec fn Lookout.names(self, trouble: Advice) -> Bool {
   trouble == @advice or @other_troubles.has(trouble)
 }
 
+spec fn Lookout.has_lately_told(self, trouble: Advice, now: Int) -> Bool {
+  @alarms.get(trouble) is some(at) and now - at < 6 * calendar.ticks_per_season
+}
+
 // A trouble is due a stop unless it has had one in the last year and a half.
 spec fn Lookout.is_due(self, trouble: Advice, shop: Workshop) -> Bool {
-  warnings(shop).has(trouble)
-    and trouble.is_urgent()
-    and not (@alarms.get(trouble) is some(at) and shop.now - at < 6 * calendar.ticks_per_season)
+  warnings(shop).has(trouble) and trouble.is_urgent() and not @has_lately_told(trouble, shop.now)
 }
 
 // Looks round after a decision. A trouble that's mended will be news if it comes back, except for
 // debt, since a purse can waver about the line for years.
 pub fn Lookout.take_stock(edit self, shop: Workshop) {
+  claim every trouble: Advice {
+    not @alarms.has(trouble) or @alarms.get(trouble) == (old @alarms).get(trouble)
+  }
+
+  claim every trouble in warnings(shop) {
+    @alarms.has(trouble) == (old self).has_lately_told(trouble, shop.now)
+  }
+
   @advice = advise(shop)
+  @other_troubles = []
   current = warnings(shop)
   @alarms.retain((reason, at) => {
     shop.now < at + ticks_between_alarms and (current.has(reason) or reason == :deep_in_debt)
   })
 }
 
-// Looks round at a season's end. If the clock should stop, the advice says why.
+// Looks round at a season's end. If the clock should stop, it names every trouble that's due.
 pub fn Lookout.sounds_alarm(edit self, shop: Workshop) -> Bool {
   claim result == any trouble in warnings(shop) { (old self).is_due(trouble, shop) }
   claim if result {
@@ -57,6 +75,15 @@ pub fn Lookout.sounds_alarm(edit self, shop: Workshop) -> Bool {
   @take_stock(shop)
   unheard = warnings(shop).filter(warning => warning.is_urgent() and not @alarms.has(warning))
   @advice = unheard.first() else return false
-  @alarms[@advice] = shop.now
+  @other_troubles = unheard[1..].list()
+  spec before = @alarms
+  for at, trouble in unheard {
+    invariant every other: Advice {
+      @alarms.get(other) == if unheard[..at].has(other) { some(shop.now) } else { before.get(other) }
+    }
+
+    @alarms[trouble] = shop.now
+  }
+
   true
 }

@@ -85,7 +85,7 @@ view Offer(step: Step) {
         data-tip={sales_pitch(model)}
         aria-disabled={not game.shop.can_buy(model)}
         disabled={game.outcome is not none}
-        on.click={buy()}
+        on.click={if game.shop.can_buy(model) { buy() }}
       >
         <span>"Buy {model.name}"</span>
         <b>{pounds(model.price)}</b>
