@@ -14,7 +14,8 @@ with someone who can still turn one. A whole game takes 13 minutes at ordinary s
 - **Accept a customer's order,** or play on and let the offer lapse.
 - **Send pairs to the mill** if an order falls behind.
 
-The game is saved in the browser each season. Nothing in it is random.
+The game is saved in the browser each season. Nothing in it is random. Every control can be reached in
+any window down to 640×300, or 320×568 upright.
 
 It's written in Stet, whose pages are experimental, and it has only been tried in Chromium.
 
@@ -56,7 +57,8 @@ These were decided where the ticket was silent.
 - The advice suggests no machine for a pile that has any hand-knitted sock in it, and no first machine
   while any are under way or on order. Nor does it suggest fewer fancy socks while an order calls for them.
 - A delivery shows among the last pairs sold, marked as an order's.
-- Offers and open orders lie along the foot of the window. Accept doesn't ask again.
+- Offers and open orders lie along the foot of the window. They take less than half its height, and
+  scroll if they need more. Accept doesn't ask again.
 - The chronicle dates a missed order to the spring after its due year, as that's when it closes.
 
 ## The mill

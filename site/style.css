@@ -20,9 +20,10 @@
   --gain: #3c6b35;
 }
 
-/* The focus is scrolled clear of the orders, which lie along the foot of the window. */
-#orders ~ * :focus { scroll-margin-bottom: 15rem }
-@media (max-width: 620px) { #orders ~ * :focus { scroll-margin-bottom: 19rem } }
+/* The focus is scrolled clear of the top bar, and of the orders along the foot of the window. */
+main :focus { scroll-margin-top: 4rem }
+#orders ~ * :focus { scroll-margin-bottom: min(15rem, 50dvh) }
+@media (max-width: 620px) { #orders ~ * :focus { scroll-margin-bottom: min(19rem, 50dvh) } }
 
 body {
   background: var(--paper);

@@ -3,9 +3,11 @@ import json
 import test_tabs { BoundingBox, BrowserTab, css, open_blank_tab }
 
 import ./playing { open_saved, text }
-import ./rules/calendar { start_of }
+import ./rules/calendar { start_of, ticks_per_season }
 import ./rules/customers { Customer }
-import ./rules/players { Player, post_away_from, run_until, school_at, winter_of, with_rusty }
+import ./rules/players {
+  Player, post_away_from, run_until, school_at, winter_of, with_purse, with_rusty,
+}
 import ./rules/workshop { Workshop }
 
 with test_tabs
@@ -24,7 +26,7 @@ fn window(width: Int, height: Int) -> BoundingBox {
 }
 
 // Turns the wheel until this is just below the top bar, or as near as it goes.
-fn scroll_to(tab: BrowserTab, box: BoundingBox) { tab.scroll_by(css("#date"), 0.0, box.y - 110.0) }
+fn scroll_to(tab: BrowserTab, box: BoundingBox) { tab.scroll_by(css("#date"), 0.0, box.y - 70.0) }
 
 test "with the Hall's offer and the school's order, a small window still has room to buy a machine" {
   set_time_limit(120s)
@@ -53,7 +55,10 @@ fn workshop_with(cards: Cards) -> Workshop {
       Player { heel_turners: 5, best_mark: 3, accepts: [:store] }.play_until(1922)
     :two_late_orders => {
       player = Player { heel_turners: 4, mix: 0, best_mark: 3, accepts: Customer.all.list() }
-      var shop = player.play_until(1922)
+      var shop = player.play_until(1921)
+      run_until(edit shop, start_of(1922) - 1)
+      shop.accept(:store)
+      shop.tick()
       shop.accept(:tailor)
       post_away_from(edit shop, :toe)
       shop = with_rusty(shop, :toe, 2)
@@ -74,7 +79,6 @@ fn open_on_touch_screen(shop: Workshop, width: Int, height: Int) -> BrowserTab {
 }
 
 fn check_controls_can_be_reached(tab: BrowserTab, screen: BoundingBox) {
-  for box in tab.bounding_boxes(css(".bar :is(button, dd)")) { expect is_inside(box, screen) }
   controls = css(":is(.room, .records) button")
   var unseen = List.filled_by(tab.bounding_boxes(controls).size, at => at)
   while unseen.first() is some(next) {
@@ -119,5 +123,20 @@ test "in the smallest windows, a control that takes the focus is clear of the ba
     box = tab.bounding_box(control)
     expect bottom(tab.bounding_box(css(".bar"))) <= box.y
     expect bottom(box) <= tab.bounding_box(css("#orders")).y
+  }
+}
+
+test "the top bar's figures and buttons fit any window, even with the longest date and purse" {
+  set_time_limit(120s)
+  var shop = Player { heel_turners: 5, best_mark: 3 }.play_until(1908)
+  run_until(edit shop, start_of(1908) + ticks_per_season)
+  tab = open_on_touch_screen(with_purse(shop, 28_888), 320, 568)
+  expect text(tab, "header dt, #date").starts_with("Second generation | Summer")
+  for width in [320, 360, 381, 390, 621, 640, 1041] {
+    tab.resize(width, 568)
+    expect not tab.overflows_horizontally(css("html"))
+    for box in tab.bounding_boxes(css(".bar :is(button, dd)")) {
+      expect is_inside(box, window(width, 568))
+    }
   }
 }

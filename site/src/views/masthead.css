@@ -42,3 +42,12 @@ dd { margin: 0; font: 700 1.35rem/1.2 var(--font-heading); white-space: nowrap }
   .controls .play { width: 4.2em }
   .play :global(svg) { display: none }
 }
+
+@media (max-width: 380px) {
+  .bar { padding-inline: 4px }
+  dt { font-size: 0.62rem }
+  dd { font-size: 0.9rem }
+  #date { min-width: 6.2em }
+  .controls button { padding-inline: 5px; font-size: 0.85rem }
+  .controls .play { width: 3.8em }
+}

@@ -1,4 +1,5 @@
-/* It comes last and sticks, so it's always in sight, and nothing moves when it appears. */
+/* It comes last and sticks, so it's always in sight, and nothing moves when it appears. It leaves
+   over half the window to the rest, and scrolls if that isn't enough. */
 #orders {
   position: sticky;
   bottom: 0;
@@ -7,7 +8,8 @@
   display: flex;
   flex-wrap: wrap;
   gap: 1px;
-  overflow: hidden;
+  max-height: calc(50dvh - 0.5rem);
+  overflow: hidden auto;
   border: 2px solid var(--dark-oak);
   border-radius: 10px;
   outline: none;
@@ -41,4 +43,16 @@ p { margin: 0; color: var(--ink); font-size: 0.85rem; line-height: 1.25 }
   h2 { font-size: 1rem }
   p { font-size: 0.8rem }
   .answer { flex: 1 1 100%; max-width: none }
+}
+
+/* On a phone that's held sideways, the words take the whole width, in as few lines as they can. */
+@media (width > 500px) and (height < 568px) {
+  #offer, .order { gap: 0 8px; padding: 2px 8px }
+  #offer { display: grid; grid-template-columns: auto 1fr auto }
+  #offer svg { grid-row: 1 / 3; width: 26px }
+  h2 { font-size: 0.95rem }
+  p, .to-mill span { font-size: 0.75rem; line-height: 1.15 }
+  .answer { display: contents }
+  .answer button { grid-area: 1 / 3 / 3 }
+  .to-mill { margin-top: 1px }
 }
