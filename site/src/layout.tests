@@ -1,8 +1,7 @@
 // What can be seen and pressed in a small window.
-import json
-import test_tabs { BoundingBox, BrowserTab, css, open_blank_tab }
+import test_tabs { BoundingBox, BrowserTab, css }
 
-import ./playing { open_saved, text }
+import ./playing { open_on_touch_screen, open_saved, text }
 import ./rules/calendar { start_of, ticks_per_season }
 import ./rules/customers { Customer }
 import ./rules/players {
@@ -66,16 +65,6 @@ fn workshop_with(cards: Cards) -> Workshop {
       shop
     }
   }
-}
-
-// Buttons are taller on a touch screen.
-fn open_on_touch_screen(shop: Workshop, width: Int, height: Int) -> BrowserTab {
-  tab = open_blank_tab()
-  tab.add_touch_screen()
-  tab.resize(width, height)
-  tab.store(:local, "workshop", json.encode(shop))
-  tab.visit("/")
-  tab
 }
 
 fn check_controls_can_be_reached(tab: BrowserTab, screen: BoundingBox) {

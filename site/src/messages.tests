@@ -1,9 +1,10 @@
 // Where the message for a stop appears.
 import test_tabs { BrowserTab, css, wait }
 
-import ./playing { play_up_to, text, wait_for_date }
+import ./playing { open_on_touch_screen, open_saved, play_up_to, text, wait_for_date }
 import ./rules/calendar { start_of }
-import ./rules/players { Player }
+import ./rules/players { Player, run_until }
+import ./rules/workshop { Workshop }
 
 with test_tabs
 
@@ -24,4 +25,43 @@ test "the message for the vicar's offer leaves the top bar and Accept clear, and
   check_clear(tab, "#date, #purse, .controls, #offer button")
   tab.tap("Play")
   expect text(tab, ".play") == "Pause"
+}
+
+// Each width is at one side of a change in the top bar's layout.
+const windows = [
+  (320, 568),
+  (380, 568),
+  (381, 664),
+  (620, 568),
+  (621, 568),
+  (640, 300),
+  (1040, 300),
+  (1040, 768),
+  (1041, 300),
+  (1041, 768),
+  (1920, 1080),
+]
+
+test "in any window, scrolled or not, no message covers the top bar or leaves the window" {
+  set_time_limit(120s)
+
+  // A trouble and an offer will stop the clock together.
+  var shop = Workshop()
+  for chair in [0, 2, 5] { shop.assign(chair, :leg) }
+  run_until(edit shop, start_of(1881) - 2)
+  tab = if each(true, false) { open_on_touch_screen(shop, 1280, 800) } else { open_saved(shop) }
+  tab.click("Play")
+  wait_for_date(tab, "Spring 1881")
+  expect tab.count(css(".toast")) == 2
+  for (width, height) in windows {
+    tab.resize(width, height)
+    for distance in [-5000.0, 20.0, 5000.0] {
+      tab.scroll_by(css("#date"), 0.0, distance)
+      check_clear(tab, ".bar :is(dd, button)")
+    }
+
+    for box in tab.bounding_boxes(css(".toast")) {
+      expect 0.0 <= box.x and box.x + box.width <= F64(width) and box.y + box.height <= F64(height)
+    }
+  }
 }

@@ -1,6 +1,6 @@
 // What the page's tests share.
 import json
-import test_tabs { BrowserTab, becomes_true, css, open_tab, wait }
+import test_tabs { BrowserTab, becomes_true, css, open_blank_tab, open_tab, wait }
 
 import ./rules/calendar
 import ./rules/players { Player, run_until }
@@ -36,6 +36,16 @@ pub fn open_saved(shop: Workshop) -> BrowserTab {
   tab = open_game()
   tab.store(:local, "workshop", json.encode(shop))
   tab.reload()
+  tab
+}
+
+// Buttons are taller on a touch screen.
+pub fn open_on_touch_screen(shop: Workshop, width: Int, height: Int) -> BrowserTab {
+  tab = open_blank_tab()
+  tab.add_touch_screen()
+  tab.resize(width, height)
+  tab.store(:local, "workshop", json.encode(shop))
+  tab.visit("/")
   tab
 }
 
