@@ -15,7 +15,8 @@ with someone who can still turn one. A whole game takes 13 minutes at ordinary s
 - **Send pairs to the mill** if an order falls behind.
 
 The game is saved in the browser each season. Nothing in it is random. Every control can be reached in
-any window down to 640×300, or 320×568 upright.
+any window down to 640×300, or 320×568 upright, and no message covers the date, the purse or the
+clock's controls.
 
 It's written in Stet, whose pages are experimental, and it has only been tried in Chromium.
 
@@ -208,6 +209,7 @@ These are only tested too.
 - That Play waits half a second after the clock stops by itself, and that a held key is one press.
 - That the ledger has a part year only when the story ended partway through one.
 - What each question says, and that a save that can't be read is left alone until the player chooses.
+- That every control can be reached in a small window, and that messages keep clear of the top bar.
 - Saving, what each button does, and all that the page shows. Page tests read back its figures, piles
   and charts, and Tab to every tooltip.
 

@@ -30,8 +30,16 @@ body {
   font-variant-numeric: tabular-nums;
 }
 
-/* In the bottom corner they would cover a knitter's buttons. */
+/* They hang below the top bar, which has two rows in a narrow window. In the bottom corner they would
+   cover a knitter's buttons. */
 .toasts { --toasts-inset: 62px 1rem auto auto }
+@media (max-width: 1040px) { .toasts { --toasts-inset: 96px 1rem auto auto } }
+
+/* In a short window they're wide and shallow, so as to stop short of the orders. */
+@media (height < 568px) {
+  .toasts { width: min(40rem, 100vw - 2rem) }
+  .toast { padding-block: 4px; font-size: 0.85rem }
+}
 
 h1, h2, h3 { margin: 0; font-family: var(--font-heading) }
 .confirm h2 { margin-bottom: 16px }

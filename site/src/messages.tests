@@ -42,7 +42,7 @@ const windows = [
   (1920, 1080),
 ]
 
-test "in any window, scrolled or not, no message covers the top bar or leaves the window" {
+test "in any window, scrolled or not, no message covers the top bar or Accept, or leaves the window" {
   set_time_limit(120s)
 
   // A trouble and an offer will stop the clock together.
@@ -57,7 +57,7 @@ test "in any window, scrolled or not, no message covers the top bar or leaves th
     tab.resize(width, height)
     for distance in [-5000.0, 20.0, 5000.0] {
       tab.scroll_by(css("#date"), 0.0, distance)
-      check_clear(tab, ".bar :is(dd, button)")
+      check_clear(tab, ".bar :is(dd, button), #offer button")
     }
 
     for box in tab.bounding_boxes(css(".toast")) {

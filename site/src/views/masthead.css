@@ -1,8 +1,8 @@
 header { position: sticky; top: 0; z-index: 5; background: var(--paper) }
 
+/* It never wraps, since the toasts hang just below it. In a wider font the title gives way. */
 .bar {
   display: flex;
-  flex-wrap: wrap;
   align-items: center;
   gap: 4px 16px;
   max-width: 1440px;
@@ -10,7 +10,7 @@ header { position: sticky; top: 0; z-index: 5; background: var(--paper) }
   padding: 10px 18px;
 }
 
-h1 { margin-inline-end: auto; font-size: 1.9rem; font-style: italic; white-space: nowrap }
+h1 { flex: 1; overflow: hidden; font-size: 1.9rem; font-style: italic; text-overflow: ellipsis; white-space: nowrap }
 
 .bar > dl { display: flex; gap: 12px; margin: 0 }
 dt { color: var(--faint-ink); font-size: 0.75rem; font-weight: 400; line-height: 1.2 }
