@@ -55,19 +55,16 @@ These were decided where the ticket was silent.
 - A hopeless hand-knitted sock is unraveled at once, even in someone's hands. A finished one whose match
   was unraveled stays on the line.
 - An order that falls due at the very moment when the story ends is forfeited.
-- The advice suggests no machine for a pile that has any hand-knitted sock in it, and no first machine
-  while any are under way or on order. Nor does it suggest fewer fancy socks while an order calls for them.
+- The advice suggests no machine for a pile that has any hand-knitted sock in it. It may for a pile that
+  has none, even a first machine during a hand-knitted order. When no pile is holding things up, it
+  suggests trying a first machine only if no hand-knitted socks are under way or on order. It doesn't
+  suggest fewer fancy socks while an order calls for them.
 - A delivery shows among the last pairs sold, marked as an order's.
 - Offers and open orders lie along the foot of the window. They take less than half its height, and
   scroll if they need more. Accept doesn't ask again.
 - The chronicle dates a missed order to the spring after its due year, as that's when it closes.
 
 ## The mill
-
-**A question for the owner: should the mill take hand-knitted orders?** It doesn't. The ticket gives every
-open order the button, and doesn't list this refusal. But the mill knits by machine, and two older rules
-must always hold: no machine ever works on a hand-knitted sock, and an order takes only matching pairs.
-So the button is refused, with that reason, for the Hall, Bond Street and the Prince's tailor.
 
 - An open order's button sends five pairs to the mill, or all that are missing if that's fewer. The mill
   knits any style and yarn, whatever the workshop knows or owns.
@@ -76,7 +73,8 @@ So the button is refused, with that reason, for the Hall, Bond Street and the Pr
 - They aren't in the workshop's pairs or takings, or in what the chronicle says that the order brought
   in. The stalls and the socks under way are untouched.
 - It's refused, with the reason, before the first mill opens in 1887, if the purse can't pay, or once
-  the story is over.
+  the story is over. The mill knits by machine, so it also refuses the hand-knitted orders: the Hall's,
+  Bond Street's and the Prince's tailor's.
 - If an order is still open when the winter of its due year begins, the clock stops, and the page gives
   its missing pairs and forfeit.
 - When a forfeit sinks the workshop, the ending names the order and the sum.

@@ -20,6 +20,15 @@ test "a pile of fancy legs isn't blamed on the frame's speed" {
   expect advise(shop) == :fancy_legs_pile_up
 }
 
+test "during a hand-knitted order, a first machine is suggested only for a pile that it could clear" {
+  var shop = Player {}.play_until(1885)
+  shop.accept(:hall)
+  expect advise(shop) == :all_is_even
+  for chair in [0, 1] { shop.assign(chair, :foot) }
+  run_until(edit shop, shop.now + calendar.ticks_per_season)
+  expect advise(shop) == :bottleneck(:toe)
+}
+
 test "the warning comes four years before the heel would leave, and an apprentice ends it" {
   expect heel_warning(Player {}.play_until(1891)) is none
   var shop = Player {}.play_until(1892)
