@@ -75,7 +75,9 @@ pub fn in_brief(trouble: Advice, shop: Workshop) -> Text {
   if trouble == :deep_in_debt { "{matter} {bank_limit()}" } else { matter }
 }
 
-fn bank_limit() -> Text { "The bank will shut it if it owes over {pounds(credit_limit)}." }
+fn bank_limit() -> Text {
+  "The bank will shut it if it owes over {pounds(credit_limit)}."
+}
 
 // Such an order is knitted whatever the mix, so a lower mix may not help.
 fn has_fancy_order(shop: Workshop) -> Bool {

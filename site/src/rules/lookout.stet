@@ -79,7 +79,8 @@ pub fn Lookout.sounds_alarm(edit self, shop: Workshop) -> Bool {
   spec before = @alarms
   for at, trouble in unheard {
     invariant every other: Advice {
-      @alarms.get(other) == if unheard[..at].has(other) { some(shop.now) } else { before.get(other) }
+      @alarms.get(other)
+        == if unheard[..at].has(other) { some(shop.now) } else { before.get(other) }
     }
 
     @alarms[trouble] = shop.now

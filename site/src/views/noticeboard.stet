@@ -15,12 +15,19 @@ pub view Noticeboard() {
   live latest = game.shop.chronicle.last_where(entry => entry.news is not :new_era | :forgot(_, _))
 
   <div class="noticeboard">
-    <div id="advice" role="status" class.urgent={game.advice.is_urgent()} class.several={not game.other_troubles.is_empty()}>
+    <div
+      id="advice"
+      role="status"
+      class.urgent={game.advice.is_urgent()}
+      class.several={not game.other_troubles.is_empty()}
+    >
       <Icon name={if game.advice.is_urgent() { icons.triangle_alert } else { icons.lightbulb }}/>
       <p>
         <b>{@counsel.0}</b>
         <span>{@counsel.1}</span>
-        for i, trouble in game.other_troubles key i { <b>{telling.in_brief(trouble, game.shop)}</b> }
+        for i, trouble in game.other_troubles key i {
+          <b>{telling.in_brief(trouble, game.shop)}</b>
+        }
       </p>
     </div>
     if game.outcome is some(outcome) { <EndingButton outcome={outcome}/> }
