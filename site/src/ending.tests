@@ -2,7 +2,7 @@
 import test_tabs { css, wait }
 
 import ./playing { open_ending, open_game, open_saved, play_until, text }
-import ./rules/players { Player, in_1930_with }
+import ./rules/players { Player, in_1930_with, with_rusty }
 
 with test_tabs
 
@@ -43,6 +43,22 @@ test "a workshop whose heel turners are all posted away goes bankrupt" {
   }
 
   expect text(tab, "#ending-title") == "The bank shuts the door"
+}
+
+test "the story ends when the foot is forgotten, and counts the socks that wait for one" {
+  var shop = Player {}.play_until(1882)
+  for knitter in shop.crew.who_knows(:foot) {
+    shop.assign(knitter.person.chair, if knitter.knows(:heel) { :heel } else { :leg })
+  }
+
+  shop = with_rusty(shop, :foot, 2)
+  while shop.outcome() is none { shop.tick() }
+  tab = open_saved(shop)
+  expect text(tab, "#ending-title, #bench-heel .knowers") == "Nobody can knit a foot | 3 know how"
+  waiting = text(tab, "#bench-foot .waiting b")
+  expect text(tab, ".story")
+    == "It was the easy part, so nobody kept it up. "
+      + "The workshop closed with {waiting} socks still waiting for a foot."
 }
 
 test "starting again in the middle of a game asks first" {
@@ -109,8 +125,18 @@ test "a workshop that lasts is told what it owes, if it owes anything" {
   expect text(tab, "#date, #ending-title, .story") == "Spring 1930 | {ending}"
 }
 
-test "lasting with £22,000 is by royal appointment" {
-  (purse, title) = each((21_999, "The best socks in England"), (22_000, "By royal appointment"))
+test "a workshop that lasts gets its title from its purse" {
+  set_time_limit(120s)
+  (purse, title) = each(
+    (1999, "Making ends meet"),
+    (2000, "A going concern"),
+    (5999, "A going concern"),
+    (6000, "The pride of the valley"),
+    (9999, "The pride of the valley"),
+    (10_000, "The best socks in England"),
+    (21_999, "The best socks in England"),
+    (22_000, "By royal appointment"),
+  )
   expect text(open_saved(in_1930_with(purse)), "#ending-title") == title
 }
 

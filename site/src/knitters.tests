@@ -54,6 +54,17 @@ test "an apprenticeship that can't begin says why, and changes nothing" {
   expect text(tab, "#seat-3 .duty") == "Takes any job"
 }
 
+test "a teacher can't be apprenticed, and nobody's duty changes" {
+  tab = open_game()
+  for name in ["Jonas", "Tom"] { tab.click("Apprentice {name} to toes") }
+  expect text(tab, ":is(#seat-0, #seat-1, #seat-4, #seat-6) .duty")
+    == "Teaching Jonas | Taught by Martha | Taught by Nan | Teaching Tom"
+  duties = text(tab, ".duty")
+  tab.click("Apprentice Nan to heels")
+  expect tab.is_visible("Nan has an apprentice, and can't be one too.")
+  expect text(tab, ".duty") == duties
+}
+
 test "an apprentice's bar shows how much of the step they've learned" {
   tab = open_game()
   tab.click("Apprentice Polly to heels")

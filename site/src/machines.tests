@@ -2,7 +2,8 @@
 import test_tabs { css, wait }
 
 import ./playing { open_game, open_saved, play_until, text }
-import ./rules/players { Player }
+import ./rules/calendar { start_of }
+import ./rules/players { Player, post_away_from, run_until, with_rusty }
 
 with test_tabs
 
@@ -39,4 +40,20 @@ test "a double click buys one machine, even if the next could be afforded too" {
   wait(1s)
   tab.click("Buy the steam ribber for £300")
   expect tab.count(css("#bench-cuff .mark-2")) == 1
+}
+
+test "once the leg is lost, the Jacquard frame brings back the mix and fancy orders" {
+  var shop = Player { heel_turners: 5, mix: 0, best_mark: 2 }.play_until(1920)
+  post_away_from(edit shop, :leg)
+  shop = with_rusty(shop, :leg, 2)
+  run_until(edit shop, start_of(1921))
+  tab = open_saved(shop)
+  expect text(tab, "#date, #bench-leg .knowers") == "Spring 1921 | A lost art"
+  expect text(tab, ".mix") == "Plain only, since nobody can knit a fancy leg"
+  expect text(tab, "#offer h2").starts_with("The store") and tab.is_disabled("Accept")
+  expect text(tab, "#offer-note")
+    == "This can't be accepted. Nobody can knit a leg, and no machine here can for these socks."
+
+  tab.click("Buy the Jacquard frame for £750")
+  expect text(tab, ".mix [aria-pressed=true]") == "None" and not tab.is_disabled("Accept")
 }

@@ -30,6 +30,24 @@ test "what the mill was paid has a column in the ledger, and isn't among the pai
   expect row[1..4] == ["{unaided.plain_pairs}", "{unaided.fancy_pairs}", "£{unaided.takings}"]
 }
 
+test "a year with every kind of cost has each in its own column, after a reload too" {
+  set_time_limit(120s)
+  tab = open_game()
+  play_until(tab, "Spring 1884")
+  tab.click("Accept")
+  play_until(tab, "Winter 1888")
+  for control in ["Buy the treadle ribber for £100", five_for_the_school] { tab.click(control) }
+  expect text(tab, "#purse") == "£897"
+  play_until(tab, "Spring 1889")
+  for _ in 0..2 {
+    expect text(tab, "#purse") == "£899"
+    tab.click("Ledger")
+    expect tab.texts(css("tbody td"))[..10].join(" ")
+      == "1888 14 0 £560 £56 £384 £102 £100 £80 −£162"
+    tab.reload()
+  }
+}
+
 test "the chronicle leaves the mill's pairs out of what an order brought in" {
   var shop = school_at(winter_of(1888))
   for _ in 0..3 { shop.send_to_mill(:school) }

@@ -44,6 +44,24 @@ test "the clock stops while there's still time to save the heel, and once more a
   expect tab.count(css("#advice.urgent")) == 0
 }
 
+test "once it's too late to teach the heel, an apprentice changes nothing and the clock runs on" {
+  set_time_limit(120s)
+  too_late = "When Hannah retires in 1896, nobody will know how to turn a heel. | "
+    + "There's no longer time to teach anyone."
+  tab = open_game()
+  play_until(tab, "Spring 1895")
+  expect text(tab, "#advice :is(b, span)") == too_late
+  tab.click("Apprentice Edith to heels")
+  expect text(tab, "#advice :is(b, span)") == too_late
+
+  expect stops_in(tab, 1) == ["Spring 1896"]
+  expect text(tab, "#purse, #ending-title, #bench-heel .waiting b")
+    == "£672 | Nobody can turn a heel | 45"
+  for button in ["Look round", "Chronicle"] { tab.click(button) }
+  expect tab.texts(css(".chronicle li"))[0]
+    == "1896 Edith has lost a teacher, and can't yet turn a heel."
+}
+
 // Hannah retires in 1896, and Edith is the only other who has learned.
 test "the clock stops while there's still time if the heel's successor is forgetting it" {
   set_time_limit(120s)

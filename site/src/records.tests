@@ -2,7 +2,7 @@
 import test_tabs { BrowserTab, css }
 
 import ./playing { open_ending, open_game, open_saved, play_until, text }
-import ./rules/players { Player }
+import ./rules/players { Player, in_1930_with }
 
 with test_tabs
 
@@ -64,6 +64,15 @@ test "the ledger counts a machine's price and its upkeep" {
   tab.click("Ledger")
   play_until(tab, "Spring 1881")
   expect tab.texts(css("tbody td"))[6] == "£108"
+}
+
+test "the ledger's wages rise in 1900 and 1919" {
+  tab = open_saved(in_1930_with(2000))
+  for button in ["Look round", "Ledger"] { tab.click(button) }
+  wages = Map.of(tab.texts(css("tbody td")).chunks(10).list(), row => (row[0], row[5]))
+  for (year, paid) in [("1899", "£384"), ("1900", "£416"), ("1918", "£416"), ("1919", "£480")] {
+    expect wages.get(year) == paid
+  }
 }
 
 test "the year that sank the workshop is in the ledger and the purse's chart, and nowhere else" {

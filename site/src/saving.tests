@@ -151,6 +151,27 @@ test "after losing the heel, you can go back a few years and save it" {
   expect tab.count(css(".ending")) == 0 and text(tab, "#bench-heel .knowers") == "1 knows how"
 }
 
+test "going back undoes that spring's decisions, and keeps the speed until a reload" {
+  set_time_limit(120s)
+  seamer = "Buy the treadle seamer for £110"
+  tab = open_game()
+  play_until(tab, "Spring 1885")
+  for control in [seamer, "Post Hannah to toes"] { tab.click(control) }
+  play_until(tab, "Summer 1892")
+  expect text(tab, "#ending-title, .ending footer button")
+    == "The bank shuts the door | Look round | Go back to 1885 | Start again in 1880"
+
+  for button in ["Go back to 1885", "Go back"] { tab.click(button) }
+  for speed in ["8×", "1×"] {
+    wait(5s)
+    expect text(tab, "#date, #purse, .play, #seat-5 .duty")
+      == "Spring 1885 | £515 | Play | Takes any job"
+    expect not tab.is_disabled(seamer) and text(tab, "#offer h2").starts_with("The Hall")
+    expect text(tab, ".controls [aria-pressed=true]") == speed
+    tab.reload()
+  }
+}
+
 test "a workshop that reaches 1930 gets its epilogue" {
   tab = open_saved(Player { heel_turners: 2, mix: 2 }.play_until(1929))
   play_until(tab, "Spring 1930")

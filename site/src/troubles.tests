@@ -1,7 +1,7 @@
 // What the page says when several troubles stop the clock at once.
 import test_tabs { BrowserTab, becomes_true, css, open_tab, wait }
 
-import ./playing { open_game, open_saved, text, wait_for_date }
+import ./playing { open_game, open_saved, play_until, text, wait_for_date }
 import ./rules/calendar { start_of }
 import ./rules/players { Player, run_until }
 
@@ -58,6 +58,25 @@ test "a stop names the debt beside a trouble that it's repeating" {
   check_named(tab, [heels, debt])
   expect go_on(tab) == "Spring 1882 | −£270"
   expect text(tab, "#ending-title") == "The bank shuts the door"
+}
+
+test "an order's last winter and a trouble each get a message, and one press starts the clock" {
+  set_time_limit(120s)
+  tab = open_game()
+  play_until(tab, "Spring 1884")
+  tab.click("Accept")
+  play_until(tab, "Autumn 1888")
+  expect text(tab, "#purse") == "£1,121"
+  for name in ["Agnes", "Hannah"] { tab.click("Post {name} to legs") }
+  expect go_on(tab) == "Winter 1888 | £1,133"
+  expect tab.texts(css(".toast")).map(message => message.replace(" ×", "")) == [
+    "The clock has stopped. The school's order is due this winter, with 11 pairs missing and a forfeit of £440.",
+    "The clock has stopped. {heels}",
+  ]
+
+  wait(1s)
+  tab.click("Play")
+  expect text(tab, ".play") == "Pause"
 }
 
 // The first test's game, opened so late that the heels are due a stop too.
