@@ -8,7 +8,7 @@ import ./playing {
 }
 import ./rules/calendar { start_of }
 import ./rules/customers { Customer }
-import ./rules/players { Player }
+import ./rules/players { Player, eager }
 
 with test_tabs
 
@@ -65,12 +65,7 @@ table Arrival      | customer: Customer {
 }
 
 // The orders before the store's keep the old skills alive, so the tailor's can be accepted.
-const keeping_every_step = Player {
-  heel_turners: 4,
-  mix: 0,
-  best_mark: 3,
-  accepts: Customer.all[..8].list(),
-}
+const keeping_every_step = Player { ..eager, accepts: Customer.all[..8].list() }
 
 fn open_before(arrival: Arrival) -> BrowserTab {
   tab = match arrival {

@@ -2,7 +2,9 @@
 import test_tabs { css, wait }
 
 import ./playing { open_ending, open_game, open_saved, play_until, text }
-import ./rules/players { Player, in_1930_with, with_rusty }
+import ./rules/forging { with_rusty }
+import ./rules/players { Player }
+import ./rules/samples { in_1930_with }
 
 with test_tabs
 

@@ -1,6 +1,7 @@
 import ./rules/calendar { start_of }
-import ./rules/customers { Customer }
-import ./rules/players { Player, in_1930_with, run_until, school_at, with_purse }
+import ./rules/forging { with_purse }
+import ./rules/players { Player, eager, run_until }
+import ./rules/samples { in_1930_with, school_at }
 
 fn told(player: Player) -> Text {
   shop = player.play_until(1930)
@@ -37,8 +38,7 @@ test "the ending counts the orders that were filled, and not those that were mis
   some_missed = Player { accepts: [:vicar, :school, :cyclists] }.play_until(1930)
   expect some_missed.order_book.orders.size == 3
   expect orders_filled(some_missed) == "One order was filled."
-  all_filled = Player { heel_turners: 4, mix: 0, best_mark: 3, accepts: Customer.all.list() }
-  expect orders_filled(all_filled.play_until(1930)) == "10 orders were filled."
+  expect orders_filled(eager.play_until(1930)) == "10 orders were filled."
 }
 
 // The school's order has just forfeited £280.

@@ -3,10 +3,9 @@ import test_tabs { BoundingBox, BrowserTab, css }
 
 import ./playing { open_on_touch_screen, open_saved, text }
 import ./rules/calendar { start_of, ticks_per_season }
-import ./rules/customers { Customer }
-import ./rules/players {
-  Player, post_away_from, run_until, school_at, winter_of, with_purse, with_rusty,
-}
+import ./rules/forging { with_purse, with_rusty }
+import ./rules/players { Player, eager, post_away_from, run_until, winter_of }
+import ./rules/samples { school_at }
 import ./rules/workshop { Workshop }
 
 with test_tabs
@@ -53,8 +52,7 @@ fn workshop_with(cards: Cards) -> Workshop {
     :refusal_and_order =>
       Player { heel_turners: 5, best_mark: 3, accepts: [:store] }.play_until(1922)
     :two_late_orders => {
-      player = Player { heel_turners: 4, mix: 0, best_mark: 3, accepts: Customer.all.list() }
-      var shop = player.play_until(1921)
+      var shop = eager.play_until(1921)
       run_until(edit shop, start_of(1922) - 1)
       shop.accept(:store)
       shop.tick()

@@ -3,7 +3,8 @@ import test_tabs { css, wait }
 
 import ./playing { open_game, open_saved, play_until, text }
 import ./rules/calendar { start_of }
-import ./rules/players { Player, post_away_from, run_until, with_rusty }
+import ./rules/forging { with_rusty }
+import ./rules/players { Player, post_away_from, run_until }
 
 with test_tabs
 

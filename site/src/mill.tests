@@ -3,8 +3,8 @@ import test_tabs { BrowserTab, css, wait }
 
 import ./playing { open_game, open_saved, play_until, text }
 import ./rules/calendar { start_of }
-import ./rules/customers { Customer }
-import ./rules/players { Player, run_until, school_at, winter_of }
+import ./rules/players { Player, eager, run_until, winter_of }
+import ./rules/samples { school_at }
 
 with test_tabs
 
@@ -144,8 +144,7 @@ test "two tabs that take turns at the button pay for each batch once" {
 
 test "one press too many can't land on Accept" {
   set_time_limit(120s)
-  player = Player { heel_turners: 4, mix: 0, best_mark: 3, accepts: Customer.all.list() }
-  tab = open_saved(player.play_until(1922))
+  tab = open_saved(eager.play_until(1922))
   for width in [360, 700, 1280] {
     tab.resize(width, 800)
     button = tab.bounding_box(css(".to-mill button"))
@@ -202,7 +201,7 @@ test "the clock stops for an order that the mill can't take, and not for the one
 
 test "the dearest order can go to the mill whole, and then brings in nothing" {
   set_time_limit(120s)
-  var shop = Player { heel_turners: 4, mix: 0, best_mark: 3 }.play_until(1921)
+  var shop = Player { ..eager, accepts: [] }.play_until(1921)
   shop.accept(:store)
   tab = open_saved(shop)
   for _ in 0..24 { tab.click("Send 5 pairs to the mill for £150") }

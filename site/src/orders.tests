@@ -4,11 +4,10 @@ import test_tabs { BrowserTab, css, wait }
 import ./playing { open_game, open_saved, play_until, text }
 import ./rules/calendar { start_of }
 import ./rules/customers { Customer }
-import ./rules/players { Player, losing_the_toe, run_until }
+import ./rules/players { Player, eager, run_until }
+import ./rules/samples { losing_the_toe }
 
 with test_tabs
-
-const eager = Player { heel_turners: 4, mix: 0, best_mark: 3, accepts: Customer.all.list() }
 
 test "the clock stops for the vicar's offer, which stands for its year" {
   tab = open_game()

@@ -2,7 +2,8 @@
 import test_tabs { BrowserTab, css }
 
 import ./playing { open_ending, open_game, open_saved, play_until, text }
-import ./rules/players { Player, in_1930_with }
+import ./rules/players { Player }
+import ./rules/samples { in_1930_with }
 
 with test_tabs
 

@@ -6,8 +6,9 @@ import ./advice { advise }
 import ./calendar { ticks_per_season, ticks_per_year }
 import ./customers { Customer }
 import ./floor { Chair }
+import ./forging { with_rusty }
 import ./orders { Mix }
-import ./players { Player, post_away_from, run_until, with_rusty }
+import ./players { Player, eager, post_away_from, run_until }
 import ./referee { check_until, send_and_check }
 import ./sock { Step }
 import ./workshop { Outcome, Workshop }
@@ -245,8 +246,7 @@ test "in games that use the mill, it helps with every order that it can, and som
 
 // A workshop that has just accepted a hand-knitted order, and has nearly forgotten one step.
 fn losing_a_step(step: Step, ticks_on: u8) -> Workshop {
-  player = Player { heel_turners: 4, mix: 0, best_mark: 3, accepts: Customer.all.list() }
-  var shop = player.play_until(1922)
+  var shop = eager.play_until(1922)
   shop.accept(:tailor)
   run_until(edit shop, shop.now + ticks_on)
   post_away_from(edit shop, step)

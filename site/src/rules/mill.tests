@@ -1,9 +1,11 @@
 // Sending part of an order to the mill.
 import ./calendar { start_of }
 import ./customers { Customer }
+import ./forging { with_purse, with_rusty }
 import ./jobs
 import ./order_book { Order }
-import ./players { Player, post_away_from, run_until, school_at, winter_of, with_purse, with_rusty }
+import ./players { Player, post_away_from, run_until, winter_of }
+import ./samples { school_at }
 import ./workshop { MillRefusal, Outcome, Workshop }
 
 fn press(edit shop: Workshop, customer: Customer, times: Int) {

@@ -3,8 +3,7 @@
 import codec
 import sha256 { Sha256 }
 
-import ./customers { Customer }
-import ./players { Player }
+import ./players { Player, eager }
 import ./workshop { Workshop }
 
 fn socks_skills_and_purse(shop: Workshop) -> Text {
@@ -50,12 +49,11 @@ test "a player who accepts nothing has the same socks, skills and purse as befor
 
 // These were recorded from the game as it was before pairs could be sent to the mill.
 test "a player who sends nothing to the mill has the same socks, skills and purse as before" {
-  everyone = Customer.all.list()
   players = [
     Player { accepts: [:vicar, :school, :cyclists] },
-    Player { heel_turners: 2, mix: 2, accepts: everyone },
-    Player { heel_turners: 4, best_mark: 1, mix: 0, accepts: everyone },
-    Player { heel_turners: 4, best_mark: 3, mix: 0, accepts: everyone },
+    Player { ..eager, heel_turners: 2, mix: 2, best_mark: 0 },
+    Player { ..eager, best_mark: 1 },
+    eager,
   ]
   expect players.map(fingerprint) == [
     "1896 1214 afb275cca4ff",

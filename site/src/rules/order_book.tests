@@ -1,8 +1,9 @@
 import ./calendar { season_at, start_of, year_at }
 import ./jobs
-import ./players { Player, losing_the_toe, run_until }
 import ./news { News }
+import ./players { Player, eager, run_until }
 import ./referee { check_until }
+import ./samples { losing_the_toe }
 import ./sock { Sock }
 import ./workshop { Outcome, Refusal, Workshop }
 
@@ -167,11 +168,7 @@ test "once the toe is lost, Bond Street's socks are unraveled and its order wait
 }
 
 test "orders reward the later machines, and a workshop that fills them all can reach £22,000" {
-  purses = [1, 3].map(best_mark => {
-    player = Player { heel_turners: 4, mix: 0, best_mark, accepts: Customer.all.list() }
-    player.play_until(1930).books.purse
-  })
-
+  purses = [1, 3].map(best_mark => Player { ..eager, best_mark }.play_until(1930).books.purse)
   expect purses[0] < 10_000 and purses[1] >= 22_000
 }
 
