@@ -1,4 +1,5 @@
 import ./rules/calendar { start_of }
+import ./rules/floor { chairs }
 import ./rules/forging { with_purse }
 import ./rules/players { Player, eager, run_until }
 import ./rules/samples { in_1930_with, school_at }
@@ -53,7 +54,7 @@ test "a forfeit is blamed just when the bank would otherwise have let the worksh
 test "a forfeit that the workshop outlived isn't blamed when wages sink it" {
   var shop = with_purse(school_at(start_of(1889)), -250)
   expect shop.outcome() is none and shop.sunk_by() is none
-  for chair in 0..8 { shop.assign(chair, :cuff) }
+  for chair in chairs { shop.assign(chair, :cuff) }
   run_until(edit shop, start_of(1890))
   expect shop.outcome() == :bankrupt and story(:bankrupt, shop).starts_with("The workshop owed")
 }

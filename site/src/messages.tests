@@ -3,6 +3,7 @@ import test_tabs { BrowserTab, css, wait }
 
 import ./playing { open_on_touch_screen, open_saved, play_up_to, text, wait_for_date }
 import ./rules/calendar { start_of }
+import ./rules/names { agnes, hannah, martha }
 import ./rules/players { Player, run_until }
 import ./rules/workshop { Workshop }
 
@@ -47,7 +48,7 @@ test "in any window, scrolled or not, no message covers the top bar or Accept, o
 
   // A trouble and an offer will stop the clock together.
   var shop = Workshop()
-  for chair in [0, 2, 5] { shop.assign(chair, :leg) }
+  for chair in [martha, agnes, hannah] { shop.assign(chair, :leg) }
   run_until(edit shop, start_of(1881) - 2)
   tab = if each(true, false) { open_on_touch_screen(shop, 1280, 800) } else { open_saved(shop) }
   tab.click("Play")

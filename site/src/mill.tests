@@ -3,6 +3,7 @@ import test_tabs { BrowserTab, css, wait }
 
 import ./playing { open_game, open_saved, play_until, text }
 import ./rules/calendar { start_of }
+import ./rules/names { agnes, martha }
 import ./rules/players { Player, eager, run_until, winter_of }
 import ./rules/samples { school_at }
 
@@ -188,7 +189,7 @@ test "the clock doesn't stop for an order that has been filled" {
 test "the clock stops for an order that the mill can't take, and not for the one beside it" {
   var shop = school_at(start_of(1885))
   shop.accept(:hall)
-  for chair in [0, 2] { shop.assign(chair, :foot) }
+  for chair in [martha, agnes] { shop.assign(chair, :foot) }
   run_until(edit shop, winter_of(1887) - 10)
   tab = open_saved(shop)
   expect tab.count(css(".order")) == 2 and tab.count(css(".order .trouble")) == 0

@@ -3,6 +3,7 @@ import json
 import test_tabs { css, wait }
 
 import ./playing { open_ending, open_game, open_saved, play_until, text }
+import ./rules/names { agnes, jonas, martha, polly, tom }
 import ./rules/players { Player }
 import ./rules/workshop { Workshop }
 
@@ -74,9 +75,9 @@ test "a game or a fifth year from before the mill opens with its order as it was
 // Jonas can't turn a heel, and Agnes is teaching Tom.
 test "a save isn't read if an apprentice's teacher lacks the skill, or has another apprentice" {
   var shop = Workshop()
-  for pupil in [7, 4] { shop.assign(pupil, :heel) }
+  for pupil in [polly, tom] { shop.assign(pupil, :heel) }
   whole = json.encode(shop)
-  forged = whole.replace(`"teacher":0`, each(`"teacher":1`, `"teacher":2`))
+  forged = whole.replace("\"teacher\":{martha}", "\"teacher\":{each(jonas, agnes)}")
   expect json.try_decode<Workshop>(whole) == shop
   expect json.try_decode<Workshop>(forged) is none
 }

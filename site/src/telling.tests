@@ -2,6 +2,7 @@ import random
 
 import ./rules/advice { advise }
 import ./rules/customers { Customer }
+import ./rules/names { betty, nan, polly }
 import ./rules/players { Player, post_away_from, run_until }
 import ./rules/sock { Step }
 
@@ -62,9 +63,9 @@ test "a pile with hand-knitted socks in it is said to need hands" {
   run_until(edit shop, calendar.start_of(1885) + 200)
   expect advise(shop) == :all_is_even
   post_away_from(edit shop, :leg)
-  shop.assign(7, :leg)
-  shop.assign(3, :cuff)
-  shop.assign(6, :toe)
+  shop.assign(polly, :leg)
+  shop.assign(betty, :cuff)
+  shop.assign(nan, :toe)
   run_until(edit shop, calendar.start_of(1886) + 200)
   expect counsel(advise(shop), shop)
     == (
@@ -77,7 +78,7 @@ test "fewer fancy socks aren't advised while an order calls for them" {
   var shop = Player { heel_turners: 4, best_mark: 1, mix: 0 }.play_until(1893)
   shop.accept(:cyclists)
   post_away_from(edit shop, :leg)
-  shop.assign(7, :leg)
+  shop.assign(polly, :leg)
   run_until(edit shop, calendar.start_of(1894))
   expect counsel(advise(shop), shop).1 == "An order needs them, so put more hands to legs."
 }

@@ -3,6 +3,7 @@ import test_tabs { BrowserTab, becomes_true, css, open_tab, wait }
 
 import ./playing { open_game, open_saved, play_until, text, wait_for_date }
 import ./rules/calendar { start_of }
+import ./rules/names { hannah }
 import ./rules/players { Player, run_until }
 
 with test_tabs
@@ -83,7 +84,7 @@ test "an order's last winter and a trouble each get a message, and one press sta
 fn stop_for_all_three() -> BrowserTab {
   var shop = Player {}.play_until(1885)
   shop.buy(:toe)
-  shop.assign(5, :toe)
+  shop.assign(hannah, :toe)
   run_until(edit shop, start_of(1892) - 2)
   tab = open_saved(shop)
   tab.click("Play")

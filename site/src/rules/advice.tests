@@ -1,11 +1,11 @@
 import random
 
 import ./floor { chairs }
+import ./names { agnes, betty, edith, hannah, jonas, martha, nan, tom }
 import ./players { Player, run_until }
 import ./workshop { Outcome }
 
-const hannah = Person { chair: 5, generation: 0 }
-const edith = 0
+const last_heel_turner = Person { chair: hannah, generation: 0 }
 
 expect advise(Workshop()) == :welcome
 expect advise(Player {}.play_until(1881)) == :try_a_machine
@@ -14,8 +14,8 @@ expect advise(Player { best_mark: 1 }.play_until(1890)) == :bottleneck(:heel)
 test "a pile of fancy legs isn't blamed on the frame's speed" {
   var shop = Player { best_mark: 1 }.play_until(1884)
   shop.set_mix(4)
-  for chair in [1, 3, 4, 6] { shop.assign(chair, :foot) }
-  for chair in [0, 2, 5] { shop.assign(chair, :heel) }
+  for chair in [jonas, betty, tom, nan] { shop.assign(chair, :foot) }
+  for chair in [martha, agnes, hannah] { shop.assign(chair, :heel) }
   run_until(edit shop, calendar.start_of(1887))
   expect advise(shop) == :fancy_legs_pile_up
 }
@@ -24,7 +24,7 @@ test "during a hand-knitted order, a first machine is suggested only for a pile 
   var shop = Player {}.play_until(1885)
   shop.accept(:hall)
   expect advise(shop) == :all_is_even
-  for chair in [0, 1] { shop.assign(chair, :foot) }
+  for chair in [martha, jonas] { shop.assign(chair, :foot) }
   run_until(edit shop, shop.now + calendar.ticks_per_season)
   expect advise(shop) == :bottleneck(:toe)
 }
@@ -32,22 +32,22 @@ test "during a hand-knitted order, a first machine is suggested only for a pile 
 test "the warning comes four years before the heel would leave, and an apprentice ends it" {
   expect heel_warning(Player {}.play_until(1891)) is none
   var shop = Player {}.play_until(1892)
-  expect advise(shop) == :heel_is_leaving(hannah)
+  expect advise(shop) == :heel_is_leaving(last_heel_turner)
   shop.assign(edith, :heel)
   expect heel_warning(shop) is none
 }
 
 test "an apprentice who'll retire first doesn't end the warning" {
   var shop = Player {}.play_until(1892)
-  shop.assign(1, :heel)
-  expect advise(shop) == :heel_is_leaving(hannah)
+  shop.assign(jonas, :heel)
+  expect advise(shop) == :heel_is_leaving(last_heel_turner)
 }
 
 test "the advice calls the heel doomed from the very tick that it is" {
   var shop = Player {}.play_until(1894)
   if each(false, true) {
     shop.tick()
-    expect advise(shop) == :heel_is_doomed(hannah)
+    expect advise(shop) == :heel_is_doomed(last_heel_turner)
   }
 
   is_doomed = advise(shop) is :heel_is_doomed(_)
@@ -102,7 +102,7 @@ test "however the heel is lost, there was an urgent warning while it could still
 
 test "a step that everyone has been posted away from is pointed out" {
   var shop = Workshop()
-  for chair in [0, 2, 5] { shop.assign(chair, :leg) }
+  for chair in [martha, agnes, hannah] { shop.assign(chair, :leg) }
   expect advise(shop) == :nobody_is_on(:heel)
 }
 

@@ -1,11 +1,4 @@
-const martha: Chair = 0
-const jonas: Chair = 1
-const agnes: Chair = 2
-const betty: Chair = 3
-const tom: Chair = 4
-const hannah: Chair = 5
-const nan: Chair = 6
-const polly: Chair = 7
+import ./names { agnes, betty, hannah, jonas, martha, nan, polly, tom }
 
 fn names(knitters: [Knitter]) -> List<Text> { knitters.map(knitter => knitter.person.name()) }
 
@@ -89,8 +82,8 @@ test "an apprentice doesn't teach, and a teacher isn't apprenticed" {
   var crew = Crew()
   crew.apprentice(betty, :heel)
   crew.apprentice(jonas, :toe)
-  expect teacher_of(crew, jonas) == 6
-  expect crew.apprentice(6, :heel) fails Obstacle.is_teaching
+  expect teacher_of(crew, jonas) == nan
+  expect crew.apprentice(nan, :heel) fails Obstacle.is_teaching
   crew.apprentice(tom, :toe)
   crew.apprentice(polly, :toe)
   expect teacher_of(crew, polly) == hannah

@@ -1,8 +1,8 @@
+import ./names { jonas, martha }
+
 const red = Design { style: :plain, yarn: :madder }
 const blue = Design { style: :plain, yarn: :indigo }
 const fancy_red = Design { style: :fancy, yarn: :madder }
-const ann = Worker.knitter(0)
-const bob = Worker.knitter(1)
 
 // Knits one whole sock on a floor that has no others waiting.
 fn make(edit floor: Floor, design: Design) -> Pair? {
@@ -10,8 +10,8 @@ fn make(edit floor: Floor, design: Design) -> Pair? {
   var pair: Pair? = none
   for _ in Step.all {
     expect pair is none
-    floor.take_job(ann, _ => true)
-    pair = floor.work(ann, 10_000, 0)
+    floor.take_job(:knitter(martha), _ => true)
+    pair = floor.work(:knitter(martha), 10_000, 0)
   }
 
   pair
@@ -32,32 +32,33 @@ test "a worker passes over older socks that they can't do" {
   floor.begin_sock(fancy_red, 1)
   floor.begin_sock(red, 7)
   floor.begin_sock(blue, 3)
-  floor.take_job(ann, sock => sock.design.style == :plain)
-  floor.take_job(bob, sock => sock.step == :heel)
-  expect floor.in_hand.get(ann)?.design == blue
-  expect not floor.in_hand.has(bob)
+  floor.take_job(:knitter(martha), sock => sock.design.style == :plain)
+  floor.take_job(:knitter(jonas), sock => sock.step == :heel)
+  expect floor.in_hand.get(:knitter(martha))?.design == blue
+  expect not floor.in_hand.has(:knitter(jonas))
 }
 
 test "a sock that's put down keeps its stitches and its turn" {
   var floor = Floor()
   floor.begin_sock(red, 1)
   floor.begin_sock(blue, 2)
-  floor.take_job(ann, _ => true)
-  _ = floor.work(ann, 500, 3)
-  floor.put_down(ann)
-  floor.take_job(bob, _ => true)
-  expect floor.in_hand.get(bob).map(sock => (sock.design, sock.stitches)) == some((red, 500))
+  floor.take_job(:knitter(martha), _ => true)
+  _ = floor.work(:knitter(martha), 500, 3)
+  floor.put_down(:knitter(martha))
+  floor.take_job(:knitter(jonas), _ => true)
+  expect floor.in_hand.get(:knitter(jonas)).map(sock => (sock.design, sock.stitches))
+    == some((red, 500))
 }
 
 test "a sock that finishes a step goes to the back of the queue" {
   var floor = Floor()
   floor.begin_sock(red, 1)
   floor.begin_sock(blue, 2)
-  floor.take_job(ann, _ => true)
-  _ = floor.work(ann, 2200, 9)
+  floor.take_job(:knitter(martha), _ => true)
+  _ = floor.work(:knitter(martha), 2200, 9)
   expect floor.pile(:leg).map(sock => sock.design) == [red]
-  floor.take_job(ann, _ => true)
-  expect floor.in_hand.get(ann)?.design == blue
+  floor.take_job(:knitter(martha), _ => true)
+  expect floor.in_hand.get(:knitter(martha))?.design == blue
 }
 
 test "unraveling takes only the hopeless socks" {

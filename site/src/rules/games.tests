@@ -7,6 +7,7 @@ import ./calendar { ticks_per_season, ticks_per_year }
 import ./customers { Customer }
 import ./floor { Chair }
 import ./forging { with_rusty }
+import ./names { agnes, polly }
 import ./orders { Mix }
 import ./players { Player, eager, post_away_from, run_until }
 import ./referee { check_until, send_and_check }
@@ -97,7 +98,7 @@ fn eve_of(turning: Turning) -> Workshop {
   match turning {
     :teacher_retires => {
       var shop = season_before(Player {}, calendar.start_of(1886))
-      shop.assign(7, :heel)
+      shop.assign(polly, :heel)
       shop
     }
     :heel_is_lost => season_before(Player { best_mark: 1 }, calendar.start_of(1896))
@@ -116,7 +117,7 @@ fn eve_of(turning: Turning) -> Workshop {
 
 fn has_happened(turning: Turning, shop: Workshop) -> Bool {
   match turning {
-    :teacher_retires => shop.crew.knitters[7].lesson()?.teacher == 2
+    :teacher_retires => shop.crew.knitters[polly].lesson()?.teacher == agnes
     :heel_is_lost => shop.outcome() == Outcome.lost(:heel)
     :steam_arrives => shop.machines.mark(:leg) == 2
     :toe_is_lost => not shop.crew.knows(:toe)

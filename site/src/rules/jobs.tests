@@ -1,10 +1,11 @@
+import ./names { hannah, jonas, martha }
 import ./sock { Design, Style }
 
 fn floor_with_one_leg(style: Style) -> Floor {
   var floor = Floor()
   floor.begin_sock(Design { style, yarn: :moss }, 0)
-  floor.take_job(:knitter(0), _ => true)
-  _ = floor.work(:knitter(0), 2200, 1)
+  floor.take_job(:knitter(martha), _ => true)
+  _ = floor.work(:knitter(martha), 2200, 1)
   floor
 }
 
@@ -23,23 +24,23 @@ test "a machine gets a plain leg before a free knitter does" {
 
 test "a posted knitter gets it before the machine does" {
   var floor = floor_with_one_leg(:plain), crew = Crew()
-  crew.post(5, :leg)
+  crew.post(hannah, :leg)
   share_out(edit floor, crew, leg_frame())
-  expect floor.in_hand.keys() == [:knitter(5)]
+  expect floor.in_hand.keys() == [:knitter(hannah)]
 }
 
 test "a treadle frame leaves a fancy leg to the knitters" {
   var floor = floor_with_one_leg(:fancy)
   share_out(edit floor, Crew(), leg_frame())
-  expect floor.in_hand.keys() == [:knitter(0)]
+  expect floor.in_hand.keys() == [:knitter(martha)]
 }
 
 test "a knitter who's posted elsewhere hands their sock on" {
   var floor = floor_with_one_leg(:plain), crew = Crew()
   share_out(edit floor, crew, Machines())
-  crew.post(0, :heel)
+  crew.post(martha, :heel)
   share_out(edit floor, crew, Machines())
-  expect floor.in_hand.keys() == [:knitter(1)]
+  expect floor.in_hand.keys() == [:knitter(jonas)]
 }
 
 test "no machine takes a hand-knitted sock, though it takes a fancy one at the same step" {

@@ -3,6 +3,7 @@ import ./calendar { start_of }
 import ./customers { Customer }
 import ./forging { with_purse, with_rusty }
 import ./jobs
+import ./names { agnes, martha }
 import ./order_book { Order }
 import ./players { Player, post_away_from, run_until, winter_of }
 import ./samples { school_at }
@@ -77,7 +78,7 @@ test "fewer pairs are begun for an order that the mill has helped with" {
 
 test "the bank lends nothing for the mill" {
   var shop = school_at(start_of(1884))
-  for chair in [0, 2] { shop.assign(chair, :leg) }
+  for chair in [martha, agnes] { shop.assign(chair, :leg) }
   run_until(edit shop, winter_of(1888))
   expect shop.books.purse == 418 and shop.order_book.orders[0].missing() == 31
   press(edit shop, :school, 4)

@@ -1,5 +1,6 @@
 import ./calendar { season_at, start_of, year_at }
 import ./jobs
+import ./names { agnes, hannah, martha }
 import ./news { News }
 import ./players { Player, eager, run_until }
 import ./referee { check_until }
@@ -69,7 +70,7 @@ test "fancy socks are refused if nobody knows the leg, unless there's a Jacquard
 test "no order is accepted once the story is over" {
   var shop = Workshop()
   shop.buy(:cuff)
-  for chair in [0, 2, 5] { shop.assign(chair, :leg) }
+  for chair in [martha, agnes, hannah] { shop.assign(chair, :leg) }
   run_until(edit shop, start_of(1882))
   expect shop.offer() == :vicar and shop.refusal(:vicar) == :story_is_over
 }
@@ -133,7 +134,7 @@ test "the school's order is missed by seven pairs, and later ones go to the stal
 test "a forfeit can sink the workshop" {
   var shop = Workshop()
   accept_on_arrival(edit shop, :school)
-  for chair in [0, 2] { shop.assign(chair, :leg) }
+  for chair in [martha, agnes] { shop.assign(chair, :leg) }
   run_until(edit shop, start_of(1930))
   expect shop.order_book.orders[0].delivered == 31 and shop.books.past[8].forfeits == 1160
   expect shop.outcome() == :bankrupt and shop.now == start_of(1889) and shop.books.purse == -766

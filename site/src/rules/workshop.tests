@@ -1,4 +1,5 @@
 import ./floor { chairs }
+import ./names { martha }
 import ./players { Player, run_until }
 import ./referee { tick_and_check }
 
@@ -98,7 +99,7 @@ test "a Jacquard frame is the only machine that lowers the fancy price" {
 test "the story ends if the foot is forgotten, even while someone can turn a heel" {
   var shop = Workshop(), news = List<News>()
   for season in 1..=40 {
-    shop.crew.practice(0, :heel, season * ticks_per_season)
+    shop.crew.practice(martha, :heel, season * ticks_per_season)
     shop.crew.pass_season(season * ticks_per_season, edit news)
   }
 
@@ -126,7 +127,7 @@ test "hand-knitted socks that need a lost step are unraveled, waiting or in hand
     floor.begin_sock(Design { style: :fancy, yarn: :moss, is_hand_knitted }, 0)
   }
 
-  floor.take_job(:knitter(0), _ => true)
+  floor.take_job(:knitter(martha), _ => true)
   unravel_hand_knitted(edit floor, crew)
   expect floor.in_hand.is_empty() and floor.waiting.map(sock => sock.id) == [2]
 }
