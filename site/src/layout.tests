@@ -1,6 +1,7 @@
 // What can be seen and pressed in a small window.
 import test_tabs { BoundingBox, BrowserTab, css }
 
+import ./measuring { bottom, is_inside, window }
 import ./playing { open_on_touch_screen, open_saved, text }
 import ./rules/calendar { start_of, ticks_per_season }
 import ./rules/forging { with_purse, with_rusty }
@@ -9,19 +10,6 @@ import ./rules/samples { school_at }
 import ./rules/workshop { Workshop }
 
 with test_tabs
-
-fn bottom(box: BoundingBox) -> F64 { box.y + box.height }
-
-fn is_inside(box: BoundingBox, outer: BoundingBox) -> Bool {
-  outer.x <= box.x
-    and box.x + box.width <= outer.x + outer.width
-    and outer.y <= box.y
-    and bottom(box) <= bottom(outer)
-}
-
-fn window(width: Int, height: Int) -> BoundingBox {
-  BoundingBox { x: 0.0, y: 0.0, width: F64(width), height: F64(height) }
-}
 
 // Turns the wheel until this is just below the top bar, or as near as it goes.
 fn scroll_to(tab: BrowserTab, box: BoundingBox) { tab.scroll_by(css("#date"), 0.0, box.y - 70.0) }

@@ -3,7 +3,9 @@ import json
 import random
 import test_tabs { BrowserTab, css, wait }
 
-import ./playing { checkpoints_for, open_ending, open_game, open_saved, play_until, text }
+import ./playing {
+  checkpoints_for, open_ending, open_game, open_saved, open_stored, play_until, text,
+}
 import ./rules/players { Player }
 
 with test_tabs
@@ -15,14 +17,6 @@ fn question(tab: BrowserTab) -> Text { text(tab, ".lost-save h2, .lost-save butt
 fn cut_the_save_off(tab: BrowserTab) {
   whole = tab.stored(:local, "workshop") else panic("nothing was saved")
   tab.store(:local, "workshop", whole[..200])
-}
-
-fn open_stored(save: Str, checkpoints: Str) -> BrowserTab {
-  tab = open_game()
-  tab.store(:local, "checkpoints", checkpoints)
-  tab.store(:local, "workshop", save)
-  tab.reload()
-  tab
 }
 
 test "a save that's cut off is owned up to, and the game can go on from the last fifth year" {
@@ -64,7 +58,7 @@ test "a first visit gets no message" {
 test "going on keeps the years to go back to, and starting afresh says that it erases them" {
   kept = checkpoints_for([1885, 1890])
   (choice, left) = each(("Go on from 1890", kept[..]), ("Start afresh", "[]"))
-  tab = open_stored("", kept)
+  tab = open_stored("", fifth_years: kept)
   expect text(tab, ".lost-save p")
     .ends_with("starting afresh also erases every year to go back to.")
   tab.click(choice)
@@ -78,7 +72,7 @@ test "a fifth year that can't be read isn't offered, and doesn't hide one that c
     (both.replace(`"now":2000`, `"now":-1`), "Start afresh | Go on from 1890"),
     (both[..200].text(), "Start afresh"),
   )
-  expect question(open_stored("", kept)) == "{message} | {offers}"
+  expect question(open_stored("", fifth_years: kept)) == "{message} | {offers}"
 }
 
 test "a year that the player has gone back from isn't offered" {
@@ -91,7 +85,7 @@ test "a year that the player has gone back from isn't offered" {
 }
 
 test "the player can choose and play on even if storage is full" {
-  tab = open_stored("", checkpoints_for([1885]))
+  tab = open_stored("", fifth_years: checkpoints_for([1885]))
   tab.set_storage_full(true)
   (choice, date) = each(("Go on from 1885", "Autumn 1885"), ("Start afresh", "Autumn 1880"))
   tab.click(choice)
@@ -100,7 +94,7 @@ test "the player can choose and play on even if storage is full" {
 }
 
 test "a choice in one tab answers for the other too" {
-  first = open_stored("", checkpoints_for([1885]))
+  first = open_stored("", fifth_years: checkpoints_for([1885]))
   second = open_game()
   (choice, date) = each(("Go on from 1885", "Spring 1885"), ("Start afresh", "Spring 1880"))
   second.click(choice)
@@ -138,7 +132,7 @@ test "however the save is damaged, nothing runs or is overwritten until the play
   has_fifth_years = each(true, false)
   kept = if has_fifth_years { checkpoints_for([1885, 1890]) } else { "[]" }
   offers = if has_fifth_years { "Start afresh | Go on from 1890" } else { "Start afresh" }
-  tab = open_stored(save, kept)
+  tab = open_stored(save, fifth_years: kept)
   for dither in Dither.all {
     match dither {
       :press_play => tab.press("p")

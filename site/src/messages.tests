@@ -1,6 +1,7 @@
 // Where the message for a stop appears.
 import test_tabs { BrowserTab, css, wait }
 
+import ./measuring { is_inside, window }
 import ./playing { open_on_touch_screen, open_saved, play_up_to, text, wait_for_date }
 import ./rules/calendar { start_of }
 import ./rules/names { agnes, hannah, martha }
@@ -61,8 +62,6 @@ test "in any window, scrolled or not, no message covers the top bar or Accept, o
       check_clear(tab, ".bar :is(dd, button), #offer button")
     }
 
-    for box in tab.bounding_boxes(css(".toast")) {
-      expect 0.0 <= box.x and box.x + box.width <= F64(width) and box.y + box.height <= F64(height)
-    }
+    for box in tab.bounding_boxes(css(".toast")) { expect is_inside(box, window(width, height)) }
   }
 }

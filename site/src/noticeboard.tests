@@ -1,19 +1,10 @@
 // The advice, the news, and the clock stopping for trouble.
-import test_tabs { BrowserTab, css, wait }
+import test_tabs { css }
 
-import ./playing { open_game, open_saved, play_until, text }
+import ./playing { open_game, open_saved, play_to_next_stop, play_until, text }
 import ./rules/players { Player }
 
 with test_tabs
-
-// Presses Play this many times, and returns the date at which the clock stopped each time.
-fn stops_in(tab: BrowserTab, presses: Int) -> List<Text> {
-  List.filled_by(presses, _ => {
-    tab.click("Play")
-    wait(20s)
-    text(tab, "#date")
-  })
-}
 
 test "the news tells of mills, retirements and purchases" {
   set_time_limit(120s)
@@ -32,13 +23,14 @@ test "the clock stops while there's still time to save the heel, and once more a
   set_time_limit(120s)
   tab = open_game()
   tab.click("8×")
-  expect stops_in(tab, 4) == ["Spring 1881", "Spring 1884", "Spring 1885", "Spring 1892"]
+  for date in ["Spring 1881", "Spring 1884", "Spring 1885", "Spring 1892"] {
+    expect play_to_next_stop(tab) == date
+  }
+
   expect text(tab, "#advice.urgent b")
     == "When Hannah retires in 1896, nobody will know how to turn a heel."
-  expect stops_in(tab, 1) == ["Spring 1893"]
-  tab.click("Play")
-  wait(4s)
-  expect text(tab, "#date") == "Autumn 1893"
+  expect play_to_next_stop(tab) == "Spring 1893"
+  expect play_to_next_stop(tab) == "Autumn 1893"
   expect text(tab, ".toast").starts_with("The clock has stopped. When Hannah retires in 1896")
   tab.click("Apprentice Edith to heels")
   expect tab.count(css("#advice.urgent")) == 0
@@ -54,7 +46,7 @@ test "once it's too late to teach the heel, an apprentice changes nothing and th
   tab.click("Apprentice Edith to heels")
   expect text(tab, "#advice :is(b, span)") == too_late
 
-  expect stops_in(tab, 1) == ["Spring 1896"]
+  expect play_to_next_stop(tab) == "Spring 1896"
   expect text(tab, "#purse, #ending-title, #bench-heel .waiting b")
     == "£672 | Nobody can turn a heel | 45"
   for button in ["Look round", "Chronicle"] { tab.click(button) }
@@ -69,7 +61,7 @@ test "the clock stops while there's still time if the heel's successor is forget
   tab.click("Apprentice Edith to heels")
   play_until(tab, "Spring 1891")
   tab.click("Post Edith to legs")
-  expect stops_in(tab, 2) == ["Spring 1893", "Summer 1893"]
+  for date in ["Spring 1893", "Summer 1893"] { expect play_to_next_stop(tab) == date }
   expect text(tab, "#date, #seat-0 .heel .figure") == "Summer 1893 | ↓14"
   expect text(tab, "#advice.urgent b") == "Edith has nearly forgotten how to turn a heel."
 
@@ -90,29 +82,22 @@ test "posting every heel turner elsewhere is pointed out at once" {
 test "the clock stops for a trouble that was mended and has come back" {
   tab = open_saved(Player { best_mark: 1 }.play_until(1885))
   for name in ["Martha", "Agnes", "Hannah"] { tab.click("Post {name} to legs") }
-  tab.click("Play")
-  wait(30s)
-  expect text(tab, "#date") == "Summer 1885"
+  expect play_to_next_stop(tab) == "Summer 1885"
 
   // Martha retires three seasons later.
   tab.click("Post Martha to heels")
-  tab.click("Play")
-  wait(30s)
-  expect text(tab, "#date, #advice b")
-    == "Spring 1886 | Socks are waiting at the heel, and nobody will take them."
+  expect play_to_next_stop(tab) == "Spring 1886"
+  expect text(tab, "#advice b") == "Socks are waiting at the heel, and nobody will take them."
 }
 
 test "a warning about the heel doesn't hide other trouble" {
   tab = open_saved(Player { mix: 4 }.play_until(1891))
-  tab.click("Play")
-  wait(30s)
-  expect text(tab, "#date") == "Spring 1892"
+  expect play_to_next_stop(tab) == "Spring 1892"
   tab.click("Post Hannah to legs")
 
   var stops = List<Text>()
   while stops.size < 6 and tab.count(css(".ending")) == 0 {
-    tab.click("Play")
-    wait(30s)
+    _ = play_to_next_stop(tab)
     stops.push(text(tab, "#advice b"))
   }
 

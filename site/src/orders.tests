@@ -1,6 +1,7 @@
 // Offers and orders, as the page shows them.
-import test_tabs { BrowserTab, css, wait }
+import test_tabs { css, wait }
 
+import ./measuring { bottom, is_inside, window }
 import ./playing { open_game, open_saved, play_until, text }
 import ./rules/calendar { start_of }
 import ./rules/customers { Customer }
@@ -127,14 +128,6 @@ test "an order that one tab accepts is accepted once, in both" {
   }
 }
 
-fn is_in_sight(tab: BrowserTab, selector: Str, width: Int, height: Int) -> Bool {
-  (box, masthead) = (tab.bounding_box(css(selector)), tab.bounding_box(css(".bar")))
-  box.x >= 0.0
-    and box.x + box.width <= F64(width)
-    and box.y >= masthead.y + masthead.height
-    and box.y + box.height <= F64(height)
-}
-
 test "a new offer is in sight wherever the page is scrolled to, on a phone too" {
   set_time_limit(120s)
   (width, height) = each((360, 640), (800, 360), (1280, 720))
@@ -145,10 +138,11 @@ test "a new offer is in sight wherever the page is scrolled to, on a phone too" 
   tab.resize(width, height)
   tab.click("Play")
   wait(2s)
-  expect is_in_sight(tab, "#offer", width, height) and not tab.overflows_horizontally(css("html"))
-  for control in ["Post Peggy to heels", "Chronicle"] {
+  expect not tab.overflows_horizontally(css("html"))
+  for control in ["Play", "Post Peggy to heels", "Chronicle"] {
     tab.focus(control)
-    expect is_in_sight(tab, "#offer", width, height)
+    (offer, bar) = (tab.bounding_box(css("#offer")), tab.bounding_box(css(".bar")))
+    expect is_inside(offer, window(width, height)) and bottom(bar) <= offer.y
   }
 }
 
@@ -171,7 +165,7 @@ test "the orders never hide a knitter's button that has the focus" {
   tab.focus("Post Martha to cuffs")
   while tab.count(css(".seats :focus")) == 1 {
     button = tab.bounding_box(css(".seats :focus"))
-    expect button.y + button.height <= tab.bounding_box(css("#orders")).y
+    expect bottom(button) <= tab.bounding_box(css("#orders")).y
     tab.press("tab")
   }
 }

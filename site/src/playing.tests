@@ -31,13 +31,25 @@ pub fn play_until(tab: BrowserTab, date: Str) {
   if tab.is_visible("Pause") { tab.click("Pause") } else { wait(1s) }
 }
 
-// Opens the page on a game that has been saved part of the way through.
-pub fn open_saved(shop: Workshop) -> BrowserTab {
+// Waits for the last stop's message to go, plays until the clock stops, and returns the date.
+pub fn play_to_next_stop(tab: BrowserTab) -> Text {
+  wait(6s)
+  tab.click("Play")
+  expect becomes_true(2m, () => text(tab, ".play") == "Play")
+  text(tab, "#date")
+}
+
+// Opens the page with this text in its storage, whether or not it can be read.
+pub fn open_stored(save: Str, fifth_years: Text? = none) -> BrowserTab {
   tab = open_game()
-  tab.store(:local, "workshop", json.encode(shop))
+  if fifth_years is some(kept) { tab.store(:local, "checkpoints", kept) }
+  tab.store(:local, "workshop", save)
   tab.reload()
   tab
 }
+
+// Opens the page on a game that has been saved part of the way through.
+pub fn open_saved(shop: Workshop) -> BrowserTab { open_stored(json.encode(shop)) }
 
 // Buttons are taller on a touch screen.
 pub fn open_on_touch_screen(shop: Workshop, width: Int, height: Int) -> BrowserTab {
@@ -56,9 +68,8 @@ pub fn checkpoints_for(years: [Int]) -> Text {
 
 // Opens the page at the end of that game, in 1896.
 pub fn open_ending() -> BrowserTab {
-  tab = open_saved(Player {}.play_until(1896))
-  tab.store(:local, "checkpoints", checkpoints_for([1885, 1890, 1895]))
-  tab
+  save = json.encode(Player {}.play_until(1896))
+  open_stored(save, fifth_years: checkpoints_for([1885, 1890, 1895]))
 }
 
 // Opens this player's game, and leaves it running at 1× about a tenth of a second before the tick.

@@ -1,8 +1,8 @@
 // Reloading, a second tab, and going back to an earlier year.
 import json
-import test_tabs { css, wait }
+import test_tabs { BrowserTab, css, wait }
 
-import ./playing { open_ending, open_game, open_saved, play_until, text }
+import ./playing { open_ending, open_game, open_saved, open_stored, play_until, text }
 import ./rules/names { agnes, jonas, martha, polly, tom }
 import ./rules/players { Player }
 import ./rules/workshop { Workshop }
@@ -18,10 +18,15 @@ test "a workshop reads back just as it was saved" {
 const older_save: Str = embed "older_save.json"
 
 test "a game from before heirs could arrive with faded skills opens as it was saved" {
-  tab = open_game()
-  tab.store(:local, "workshop", older_save)
-  tab.reload()
+  tab = open_stored(older_save)
   expect text(tab, "#date, #seat-0 .figure") == "Spring 1886 | 30 | 30 | learn | 30 | 30"
+}
+
+fn open_as_game_or_fifth_year(save: Str, year: Int) -> BrowserTab {
+  is_fifth_year = each(false, true)
+  tab = open_stored(if is_fifth_year { "" } else { save }, fifth_years: "[{save}]")
+  if is_fifth_year { tab.click("Go on from {year}") }
+  tab
 }
 
 // This was saved before there were orders, in a game with no decisions.
@@ -30,12 +35,7 @@ const save_before_orders: Str = embed "save_before_orders.json"
 test "a game or a fifth year from before orders opens as it was saved, with nothing accepted" {
   expect json.try_decode<Workshop>(save_before_orders) == played_to_summer_1885()
 
-  tab = open_game()
-  is_fifth_year = each(false, true)
-  tab.store(:local, "checkpoints", "[{save_before_orders}]")
-  tab.store(:local, "workshop", if is_fifth_year { "" } else { save_before_orders })
-  tab.reload()
-  if is_fifth_year { tab.click("Go on from 1885") }
+  tab = open_as_game_or_fifth_year(save_before_orders, 1885)
   expect text(tab, "#date, #purse, #orders h2")
     == "Summer 1885 | £526 | The Hall: 6 pairs of hand-knitted fancy heather at £120 each"
   expect tab.count(css(".order")) == 0
@@ -59,12 +59,7 @@ test "a game or a fifth year from before the mill opens with its order as it was
   Player {}.play_season(edit shop)
   expect json.try_decode<Workshop>(save_before_mill) == shop
 
-  tab = open_game()
-  is_fifth_year = each(false, true)
-  tab.store(:local, "checkpoints", "[{save_before_mill}]")
-  tab.store(:local, "workshop", if is_fifth_year { "" } else { save_before_mill })
-  tab.reload()
-  if is_fifth_year { tab.click("Go on from 1887") }
+  tab = open_as_game_or_fifth_year(save_before_mill, 1887)
   expect text(tab, "#date") == "Summer 1887"
   expect tab.is_visible("26 of 60 delivered · Due end of 1888 · Forfeit £1,360")
   tab.click("Send 5 pairs to the mill for £100")
@@ -109,9 +104,7 @@ test "a save that's damaged, or breaks a rule, gives a new workshop once the pla
   forged = whole.replace(`"pairs_made":26`, `"pairs_made":27`)
   expect forged != whole
 
-  tab = open_game()
-  tab.store(:local, "workshop", each(whole[..200].text(), forged))
-  tab.reload()
+  tab = open_stored(each(whole[..200].text(), forged))
   tab.click("Start afresh")
   expect text(tab, "#date, #purse") == "Spring 1880 | £120"
 }

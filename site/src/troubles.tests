@@ -1,7 +1,8 @@
 // What the page says when several troubles stop the clock at once.
 import test_tabs { BrowserTab, becomes_true, css, open_tab, wait }
 
-import ./playing { open_game, open_saved, play_until, text, wait_for_date }
+import ./measuring { is_inside }
+import ./playing { open_game, open_saved, play_to_next_stop, play_until, text, wait_for_date }
 import ./rules/calendar { start_of }
 import ./rules/names { hannah }
 import ./rules/players { Player, run_until }
@@ -12,14 +13,6 @@ const advice = "#advice :is(b, span)"
 const heels = "Socks are waiting at the heel, and nobody will take them."
 const retirement = "When Hannah retires in 1896, nobody will know how to turn a heel."
 const debt = "The workshop is deep in debt. The bank will shut it if it owes over £250."
-
-// Waits for the last stop's message to go, and plays to the next. Returns the date and the purse.
-fn go_on(tab: BrowserTab) -> Text {
-  wait(6s)
-  tab.click("Play")
-  expect becomes_true(2m, () => text(tab, ".play") == "Play")
-  text(tab, "#date, #purse")
-}
 
 fn named_in(tab: BrowserTab, selector: Str) -> List<Text> {
   words = tab.texts(css(selector)).join(" ")
@@ -41,23 +34,23 @@ test "a stop names both a retirement and the debt, before the bank shuts the wor
     tab.click(control)
   }
 
-  expect go_on(tab) == "Spring 1891 | £199"
+  expect play_to_next_stop(tab) == "Spring 1891" and text(tab, "#purse") == "£199"
   check_named(tab, [heels])
-  expect go_on(tab) == "Spring 1892 | −£166"
+  expect play_to_next_stop(tab) == "Spring 1892" and text(tab, "#purse") == "−£166"
   check_named(tab, [retirement, debt])
-  expect go_on(tab) == "Summer 1892 | −£264"
+  expect play_to_next_stop(tab) == "Summer 1892" and text(tab, "#purse") == "−£264"
   expect text(tab, "#ending-title") == "The bank shuts the door"
 }
 
 test "a stop names the debt beside a trouble that it's repeating" {
   tab = open_game()
   for name in ["Martha", "Agnes", "Hannah"] { tab.click("Post {name} to legs") }
-  expect go_on(tab) == "Summer 1880 | £177"
+  expect play_to_next_stop(tab) == "Summer 1880" and text(tab, "#purse") == "£177"
   check_named(tab, [heels])
-  expect go_on(tab).starts_with("Spring 1881")
-  expect go_on(tab) == "Winter 1881 | −£174"
+  expect play_to_next_stop(tab) == "Spring 1881"
+  expect play_to_next_stop(tab) == "Winter 1881" and text(tab, "#purse") == "−£174"
   check_named(tab, [heels, debt])
-  expect go_on(tab) == "Spring 1882 | −£270"
+  expect play_to_next_stop(tab) == "Spring 1882" and text(tab, "#purse") == "−£270"
   expect text(tab, "#ending-title") == "The bank shuts the door"
 }
 
@@ -69,7 +62,7 @@ test "an order's last winter and a trouble each get a message, and one press sta
   play_until(tab, "Autumn 1888")
   expect text(tab, "#purse") == "£1,121"
   for name in ["Agnes", "Hannah"] { tab.click("Post {name} to legs") }
-  expect go_on(tab) == "Winter 1888 | £1,133"
+  expect play_to_next_stop(tab) == "Winter 1888" and text(tab, "#purse") == "£1,133"
   expect tab.texts(css(".toast")).map(message => message.replace(" ×", "")) == [
     "The clock has stopped. The school's order is due this winter, with 11 pairs missing and a forfeit of £440.",
     "The clock has stopped. {heels}",
@@ -110,7 +103,7 @@ test "three troubles fit where the advice was, so nothing is hidden and nothing 
   for width in [320, 390, 640, 1041, 1280] {
     for sized in [tab, calm] { sized.resize(width, 800) }
     (box, words) = (tab.bounding_box(css("#advice")), tab.bounding_box(css("#advice p")))
-    expect box.y <= words.y and words.y + words.height <= box.y + box.height
+    expect is_inside(words, box)
     expect tab.bounding_box(css(".room")).y == calm.bounding_box(css(".room")).y
   }
 }
