@@ -1,14 +1,12 @@
 // Which presses of Accept count, when an offer has only just arrived.
-import json
-import test_tabs { BrowserTab, css, wait }
+import test_tabs { BrowserTab, wait }
 
-import ./playing {
-  Means, Timing, hold, let_go, open_ending, open_saved, play_up_to, press, text, timings,
-  wait_for_date,
+import ./playing { play_up_to, text, wait_for_date }
+import ./pressing {
+  Means, Surprise, bring_about, each_timing, hold, let_go, open_before, press_after,
 }
 import ./rules/calendar { start_of }
-import ./rules/customers { Customer }
-import ./rules/players { Player, eager }
+import ./rules/players { Player }
 
 with test_tabs
 
@@ -54,67 +52,28 @@ test "a click as the vicar's offer appears does nothing, and after a reload ther
   expect accepted(tab) == "The vicar"
 }
 
-// The ways in which an offer can come onto a page that's already open. In the first three it takes
-// another's place.
-table Arrival      | customer: Customer {
-  after_the_school | :hall
-  after_the_store  | :tailor
-  from_another_tab | :hall
-  on_its_own       | :vicar
-  by_going_back    | :hall
-}
-
-// The orders before the store's keep the old skills alive, so the tailor's can be accepted.
-const keeping_every_step = Player { ..eager, accepts: Customer.all[..8].list() }
-
-fn open_before(arrival: Arrival) -> BrowserTab {
-  tab = match arrival {
-    :from_another_tab => open_saved(Player {}.play_until(1884))
-    :by_going_back => open_ending()
-    :after_the_store => play_up_to(keeping_every_step, start_of(1922))
-    else => play_up_to(Player {}, start_of(arrival.customer.offered))
-  }
-
-  tab.set_frame_rate(60)
-  tab
-}
-
-fn bring_about(tab: BrowserTab, arrival: Arrival) {
-  match arrival {
-    :from_another_tab => tab.store(:local, "workshop", json.encode(Player {}.play_until(1885)))
-    :by_going_back => for button in ["Go back to 1885", "Go back"] { tab.click(button) }
-    else => wait_for_date(tab, "Spring {arrival.customer.offered}")
-  }
-
-  expect text(tab, "#offer h2").starts_with(arrival.customer.title)
-}
-
-fn check_press(arrival: Arrival, means: Means, timing: Timing) {
-  tab = open_before(arrival)
-  bring_about(tab, arrival)
-  press(tab, "Accept", means, timing)
-  expect accepted(tab) == if timing.delay >= 500ms { arrival.customer.title } else { "" }
+fn check_every_arrival(means: Means) {
+  arrivals = Surprise.all.filter(surprise => surprise.offer is not none)
+  (arrival, timing) = (arrivals[each(0..arrivals.size)], each_timing())
+  tab = press_after(arrival, "Accept", means, timing)
+  expect accepted(tab) == if timing.counts { arrival.offer?.title } else { some("") }
 }
 
 test "however an offer arrives, a press accepts it just if it began half a second later" {
   set_time_limit(120s)
-  check_press(
-    Arrival.all[each(0..Arrival.all.size)],
-    each(Means.mouse, :space, :enter),
-    timings[each(0..timings.size)],
-  )
+  check_every_arrival(each(Means.mouse, :space, :enter))
 }
 
 // It's apart from the others because touch needs Chromium, which is slow.
 test "however an offer arrives, a finger accepts it just if it landed half a second later" {
   set_time_limit(120s)
-  check_press(Arrival.all[each(0..Arrival.all.size)], :finger, timings[each(0..timings.size)])
+  check_every_arrival(:finger)
 }
 
 // Enter is left out, since it accepts the first offer as soon as it goes down.
 test "a press that began on an earlier offer accepts nothing, whatever else is pressed meanwhile" {
   set_time_limit(120s)
-  arrival = each(Arrival.after_the_school, :after_the_store, :from_another_tab)
+  arrival = each(Surprise.offer_after_the_school, :offer_after_the_store, :offer_from_another_tab)
   means = each(Means.mouse, :finger, :space)
   tab = open_before(arrival)
   hold(tab, "Accept", means)
@@ -138,8 +97,8 @@ test "a finger that lands on a skill accepts nothing, though Accept appears unde
 }
 
 test "Enter that goes down too soon accepts nothing, however long it's held" {
-  tab = open_before(:on_its_own)
-  bring_about(tab, :on_its_own)
+  tab = open_before(:offer_on_its_own)
+  bring_about(tab, :offer_on_its_own)
   hold(tab, "Accept", :enter)
   wait(1s)
   tab.key_repeat("enter")

@@ -1,9 +1,9 @@
 // Which presses start the clock, when it has only just stopped or a key is held.
-import json
-import test_tabs { BrowserTab, becomes_true, css, wait }
+import test_tabs { BrowserTab, css, wait }
 
-import ./playing {
-  Means, Timing, hold, let_go, open_game, play_up_to, press, text, timings, wait_for_date,
+import ./playing { open_game, play_up_to, text, wait_for_date }
+import ./pressing {
+  Means, Surprise, bring_about, each_timing, hold, let_go, open_before, press_after,
 }
 import ./rules/calendar { start_of }
 import ./rules/players { Player, winter_of }
@@ -60,46 +60,27 @@ test "holding P is one press, and Play works at once after the player's own Paus
 }
 
 // All that stops the clock without the player's asking, apart from the story's end.
-type Cause = trouble | offer | last_winter | another_tab
-
-fn open_before(cause: Cause) -> BrowserTab {
-  match cause {
-    :trouble => play_up_to(Player {}, start_of(1892))
-    :offer => play_up_to(Player {}, start_of(1881))
-    :last_winter => play_up_to(Player { accepts: [:school] }, winter_of(1888))
-    :another_tab => play_up_to(Player {}, start_of(1882))
-  }
-}
-
-fn bring_about(tab: BrowserTab, cause: Cause) {
-  if cause == :another_tab {
-    tab.store(:local, "workshop", json.encode(Player {}.play_until(1883)))
-  }
-
-  expect becomes_true(1s, () => text(tab, ".play") == "Play")
-}
-
-fn check_press(cause: Cause, means: Means, timing: Timing) {
-  tab = open_before(cause)
-  bring_about(tab, cause)
-  press(tab, css(".play"), means, timing)
-  expect text(tab, ".play") == if timing.delay >= 500ms { "Pause" } else { "Play" }
+fn each_cause() -> Surprise {
+  each(Surprise.stop_for_trouble, :offer_on_its_own, :stop_for_last_winter, :stop_for_another_tab)
 }
 
 test "whatever stops the clock, a press starts it just if it began half a second later" {
   set_time_limit(120s)
-  cause = Cause.all[each(0..Cause.all.size)]
-  check_press(cause, each(Means.mouse, :space, :enter, :p), timings[each(0..timings.size)])
+  timing = each_timing()
+  tab = press_after(each_cause(), css(".play"), each(Means.mouse, :space, :enter, :p), timing)
+  expect text(tab, ".play") == if timing.counts { "Pause" } else { "Play" }
 }
 
 test "a finger starts the clock just if it landed half a second after the stop" {
   set_time_limit(120s)
-  check_press(:offer, :finger, timings[each(0..timings.size)])
+  timing = each_timing()
+  tab = press_after(:offer_on_its_own, css(".play"), :finger, timing)
+  expect text(tab, ".play") == if timing.counts { "Pause" } else { "Play" }
 }
 
 test "whatever stops the clock, a press that had already begun doesn't start it" {
   set_time_limit(120s)
-  cause = Cause.all[each(0..Cause.all.size)]
+  cause = each_cause()
   means = each(Means.mouse, :space)
   tab = open_before(cause)
   hold(tab, "Pause", means)

@@ -1,4 +1,4 @@
-// What the page's tests share.
+// Opening the page on a game, playing it and reading it back, for the page's tests.
 import json
 import test_tabs { BrowserTab, becomes_true, css, open_blank_tab, open_tab, wait }
 
@@ -85,49 +85,4 @@ pub fn play_up_to(player: Player, tick: Int) -> BrowserTab {
 
 pub fn wait_for_date(tab: BrowserTab, date: Str) {
   expect becomes_true(5s, () => text(tab, "#date") == date)
-}
-
-// The key P works the clock, wherever the focus is.
-pub type Means = mouse | finger | space | enter | p
-
-// Begins a press on a button.
-pub fn hold(tab: BrowserTab, button: Str, means: Means) {
-  match means {
-    :mouse => {
-      tab.hover(button)
-      tab.pointer_down()
-    }
-    :finger => tab.finger_down(button, 10.0, 10.0)
-    :space | :enter => {
-      tab.focus(button)
-      tab.key_down(means.name)
-    }
-    :p => tab.key_down("p")
-  }
-}
-
-pub fn let_go(tab: BrowserTab, means: Means) {
-  match means {
-    :mouse => tab.pointer_up()
-    :finger => tab.finger_up()
-    :space | :enter | :p => tab.key_up(means.name)
-  }
-}
-
-// How long to wait before a press, and how long to hold it.
-pub data Timing { delay: Duration, length: Duration }
-
-// The page sees time pass a frame at a time, so these come as close to half a second as it can
-// tell.
-pub const timings = [
-  Timing { delay: 0ms, length: 0ms },
-  Timing { delay: 480ms, length: 600ms },
-  Timing { delay: 540ms, length: 0ms },
-]
-
-pub fn press(tab: BrowserTab, button: Str, means: Means, timing: Timing) {
-  wait(timing.delay)
-  hold(tab, button, means)
-  wait(timing.length)
-  let_go(tab, means)
 }
