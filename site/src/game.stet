@@ -10,7 +10,7 @@ import ./rules/customers { Customer }
 import ./rules/floor { Chair }
 import ./rules/lookout { Lookout }
 import ./rules/order_book { Order }
-import ./rules/orders { Mix }
+import ./rules/new_pairs { Mix }
 import ./rules/sock { Step }
 import ./rules/workshop { Workshop }
 import ./telling
@@ -106,7 +106,7 @@ pub fn send_to_mill(customer: Customer) {
   take_stock()
 }
 
-pub action offer_fresh_start() {
+pub action ask_to_start_again() {
   skip if running
 
   pause()
@@ -120,7 +120,7 @@ pub action offer_fresh_start() {
   }
 }
 
-pub action offer_going_back(year: Int) {
+pub action ask_to_go_back(year: Int) {
   skip if running
 
   if await dialog.confirm(
@@ -160,8 +160,8 @@ fn go_back_to(year: Int) {
 // Two tabs would otherwise play two games, and each would save over the other.
 fn follow_other_tab() {
   // A question that's still open was asked about the game that was here before.
-  offer_fresh_start.stop()
-  offer_going_back.stop()
+  ask_to_start_again.stop()
+  ask_to_go_back.stop()
   if @is_running { stop_by_itself() }
   @is_save_lost = @saved.is_unreadable
   resume_from(@saved.value)

@@ -36,7 +36,7 @@ test "a save that's cut off is owned up to, and the game can go on from the last
   expect text(tab, "#date, #purse, .play") == "Spring 1890 | £862 | Play" and question(tab) == ""
 }
 
-test "before the first fifth year, only a fresh start is offered" {
+test "before the first fifth year, a fresh start is the only choice" {
   tab = open_game()
   play_until(tab, "Spring 1882")
   cut_the_save_off(tab)
@@ -65,17 +65,17 @@ test "going on keeps the years to go back to, and starting afresh says that it e
   expect tab.stored(:local, "checkpoints") == left
 }
 
-test "a fifth year that can't be read isn't offered, and doesn't hide one that can" {
+test "a fifth year that can't be read isn't a choice, and doesn't hide one that can" {
   both = checkpoints_for([1885, 1890])
-  (kept, offers) = each(
+  (kept, choices) = each(
     (both.replace(`"now":4000`, `"now":-1`), "Start afresh | Go on from 1885"),
     (both.replace(`"now":2000`, `"now":-1`), "Start afresh | Go on from 1890"),
     (both[..200].text(), "Start afresh"),
   )
-  expect question(open_stored("", fifth_years: kept)) == "{message} | {offers}"
+  expect question(open_stored("", fifth_years: kept)) == "{message} | {choices}"
 }
 
-test "a year that the player has gone back from isn't offered" {
+test "a year that the player has gone back from isn't a choice" {
   tab = open_ending()
   tab.click("Go back to 1885")
   tab.click("Go back")
@@ -131,7 +131,7 @@ test "however the save is damaged, nothing runs or is overwritten until the play
   save = damaged_save(u32(each(0..2 * kinds_of_damage)))
   has_fifth_years = each(true, false)
   kept = if has_fifth_years { checkpoints_for([1885, 1890]) } else { "[]" }
-  offers = if has_fifth_years { "Start afresh | Go on from 1890" } else { "Start afresh" }
+  choices = if has_fifth_years { "Start afresh | Go on from 1890" } else { "Start afresh" }
   tab = open_stored(save, fifth_years: kept)
   for dither in Dither.all {
     match dither {
@@ -142,7 +142,7 @@ test "however the save is damaged, nothing runs or is overwritten until the play
       :open_another_tab => open_game().close()
     }
 
-    expect question(tab) == "{message} | {offers}"
+    expect question(tab) == "{message} | {choices}"
     expect text(tab, "#date, .play") == "Spring 1880 | Play"
     expect tab.stored(:local, "workshop") == save and tab.stored(:local, "checkpoints") == kept
   }

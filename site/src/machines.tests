@@ -14,8 +14,8 @@ test "a machine is paid for once, and the rest must wait for money or for their 
   expect not tab.is_disabled("Buy the treadle seamer for £110")
   tab.click("Buy the treadle ribber for £100")
   expect text(tab, "#purse") == "£20"
-  expect text(tab, "#bench-cuff .offer") == "A faster one comes in 1896"
-  expect text(tab, "#bench-heel .offer") == "No machine can turn a heel"
+  expect text(tab, "#bench-cuff .next-machine") == "A faster one comes in 1896"
+  expect text(tab, "#bench-heel .next-machine") == "No machine can turn a heel"
   expect tab.is_disabled("Buy the treadle seamer for £110")
   expect tab.count(css(".mark-1")) == 1 and tab.count(css("#bench-cuff .mark-1 .sock")) == 1
 }
@@ -28,7 +28,7 @@ test "a ribber clears the pile of wool, and the socks wait elsewhere instead" {
   expect piles[0] <= 3 and piles[1..].sum() >= 35
 }
 
-test "the offer says what a machine does" {
+test "a machine's button says what it does" {
   tab = open_game()
   expect tab.attribute("Buy the treadle frame for £260", "data-tip")
     == "Does 40 legs a year, where a knitter does about 10, and costs £8 a year to run. It can't knit fancy legs."
@@ -36,7 +36,7 @@ test "the offer says what a machine does" {
 
 test "a double click buys one machine, even if the next could be afforded too" {
   tab = open_saved(Player { heel_turners: 2 }.play_until(1898))
-  tab.double_click(css("#bench-cuff .offer button"))
+  tab.double_click(css("#bench-cuff .next-machine button"))
   expect tab.count(css("#bench-cuff .mark-1")) == 1
   wait(1s)
   tab.click("Buy the steam ribber for £300")

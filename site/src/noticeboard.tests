@@ -122,7 +122,8 @@ test "the advice doesn't call for a machine that isn't made, or hands that have 
   tab = open_saved(Player { heel_turners: 6, mix: 0, best_mark: 3 }.play_until(1922))
   tab.click("All")
   play_until(tab, "Spring 1924")
-  expect text(tab, "#bench-leg .knowers, #bench-leg .offer") == "A lost art | There's none faster"
+  expect text(tab, "#bench-leg .knowers, #bench-leg .next-machine")
+    == "A lost art | There's none faster"
   expect text(tab, "#advice b") == "The leg is holding everything up."
   expect text(tab, "#advice span") == "A fancy leg takes twice as long, so knit fewer fancy socks."
 }

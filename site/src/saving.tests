@@ -15,10 +15,10 @@ test "a workshop reads back just as it was saved" {
 }
 
 // This was saved when every heir arrived at 30. Martha's cuff had faded to 14.
-const older_save: Str = embed "older_save.json"
+const save_before_faded_heirs: Str = embed "save_before_faded_heirs.json"
 
 test "a game from before heirs could arrive with faded skills opens as it was saved" {
-  tab = open_stored(older_save)
+  tab = open_stored(save_before_faded_heirs)
   expect text(tab, "#date, #seat-0 .figure") == "Spring 1886 | 30 | 30 | learn | 30 | 30"
 }
 

@@ -8,7 +8,7 @@ import ./customers { Customer }
 import ./floor { Chair }
 import ./forging { with_rusty }
 import ./names { agnes, polly }
-import ./orders { Mix }
+import ./new_pairs { Mix }
 import ./players { Player, eager, post_away_from, run_until }
 import ./referee { check_until, send_and_check }
 import ./sock { Step }

@@ -161,7 +161,7 @@ pub fn share_out(edit floor: Floor, crew: Crew, machines: Machines) {
     }
 
     is_posted = crew.knitters[chair].duty is :posted(_)
-    if is_posted { offer(edit floor, crew, machines, :knitter(chair)) }
+    if is_posted { give_job(edit floor, crew, machines, :knitter(chair)) }
   }
 
   for at, worker in workers {
@@ -182,12 +182,12 @@ pub fn share_out(edit floor: Floor, crew: Crew, machines: Machines) {
       }
     }
 
-    offer(edit floor, crew, machines, worker)
+    give_job(edit floor, crew, machines, worker)
   }
 }
 
 // A free worker takes the longest waiting job that they know how to do.
-fn offer(edit floor: Floor, crew: Crew, machines: Machines, worker: Worker) {
+fn give_job(edit floor: Floor, crew: Crew, machines: Machines, worker: Worker) {
   claim if not (old floor).in_hand.has(worker) and floor.in_hand.get(worker) is some(taken) {
     every sock in old floor.waiting {
       if can_do(crew, machines, worker, sock) { taken.ready_since <= sock.ready_since }

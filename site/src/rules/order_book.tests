@@ -173,7 +173,7 @@ test "orders reward the later machines, and a workshop that fills them all can r
   expect purses[0] < 10_000 and purses[1] >= 22_000
 }
 
-// The ticket's table, written out apart from the game's.
+// The customers' terms, written out apart from their table so that a slip there is caught.
 expect Customer.all.map(customer => {
   by_hand = if customer.by_hand { " by hand" } else { "" }
   socks = "{customer.pairs} {customer.style.name} {customer.yarn.name}{by_hand}"

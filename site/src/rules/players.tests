@@ -2,7 +2,7 @@
 import ./calendar
 import ./customers { Customer }
 import ./floor { chairs }
-import ./orders { Mix }
+import ./new_pairs { Mix }
 import ./sock { Step }
 import ./workshop { Workshop }
 

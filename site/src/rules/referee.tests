@@ -8,7 +8,7 @@ import ./jobs
 import ./knitter { Lesson }
 import ./news { News, Teaching }
 import ./order_book { Order }
-import ./orders
+import ./new_pairs
 import ./skill { beginner }
 import ./sock { Design, Sock, Step, Style }
 import ./workshop { Workshop }
@@ -129,7 +129,7 @@ fn check_new_pairs(before: Workshop, shop: Workshop) {
   expect begun.size == shop.floor.socks_begun - before.floor.socks_begun
   for sock in begun {
     earlier = socks.filter(other => other.id / 2 < sock.id / 2)
-    var expected = orders.design_of_pair(sock.id / 2, shop.mix)
+    var expected = new_pairs.design_of_pair(sock.id / 2, shop.mix)
     for order in shop.order_book.orders.sorted_by(order => -order.customer.due) {
       design = order.customer.design()
       in_sight =

@@ -12,7 +12,7 @@ import ./machines { Machines, Model }
 import ./market { Market }
 import ./news { Entry, News }
 import ./order_book { Order, OrderBook }
-import ./orders { Mix }
+import ./new_pairs { Mix }
 import ./promises {
   has_grown_older, has_had_lessons, has_practiced, is_beyond_saving, is_lost_by_hand, loses_no_sock,
   mill_cost, mill_pairs, retires_on_time, treats_orders_fairly, treats_skills_fairly,
@@ -108,7 +108,7 @@ pub fn Workshop.new() -> Workshop {
   claim result.machines == Machines() and result.order_book.orders.is_empty()
 
   (crew, machines, mix) = (Crew(), Machines(), Mix(1))
-  var floor = orders.opening_floor(mix)
+  var floor = new_pairs.opening_floor(mix)
   jobs.share_out(edit floor, crew, machines)
   Workshop { floor, crew, machines, books: Books(), mix }
 }
@@ -432,7 +432,7 @@ fn Workshop.work(edit self, edit news: List<News>) -> List<Design> {
 
   // Jobs are shared out last, so that a sock that was put down in this tick keeps its turn.
   workable = workable_orders(@order_book, @crew, @machines, calendar.year_at(@now))
-  @books.pay(:wool, wool_per_pair * orders.fill(edit @floor, workable, finished, @mix, @now))
+  @books.pay(:wool, wool_per_pair * new_pairs.fill(edit @floor, workable, finished, @mix, @now))
 
   // Nobody has been given a job so far, so every new one is one that share_out gives in turn.
   prove every worker, held in @floor.in_hand { (old @floor).is_at_job(worker, held) }

@@ -19,10 +19,10 @@ p { margin: 0; color: var(--faint-ink); font-size: 0.78rem; line-height: 1.2 }
 .jammed { background: #f3d2b8 }
 .jammed .waiting b { color: var(--alarm) }
 
-.offer { display: grid; align-items: center; min-height: 34px; padding: 0 8px 2px }
-.offer p { font-style: italic; text-align: center }
+.next-machine { display: grid; align-items: center; min-height: 34px; padding: 0 8px 2px }
+.next-machine p { font-style: italic; text-align: center }
 
-.offer button {
+.next-machine button {
   justify-content: space-between;
   gap: 4px;
   min-width: 0;
@@ -39,15 +39,15 @@ p { margin: 0; color: var(--faint-ink); font-size: 0.78rem; line-height: 1.2 }
   white-space: normal;
 }
 
-.offer button:hover { background: #2d5528 }
-.offer button:is(:disabled, [aria-disabled="true"]) { border: 1px dashed #b8a582; background: none; color: var(--faint-ink); opacity: 1 }
+.next-machine button:hover { background: #2d5528 }
+.next-machine button:is(:disabled, [aria-disabled="true"]) { border: 1px dashed #b8a582; background: none; color: var(--faint-ink); opacity: 1 }
 
 section > svg { display: block; width: 100%; max-height: 150px; margin-top: auto }
 
 @media (1040px < width < 1220px), (width <= 620px) {
   header { gap: 2px; padding-inline: 7px }
   header > :global(svg) { display: none }
-  .offer { padding-inline: 5px }
+  .next-machine { padding-inline: 5px }
 }
 
 @media (max-width: 620px) {

@@ -28,7 +28,7 @@ pub view Bench(step: Step) {
       </div>
       <p class="waiting"><b>"{@pile.size}"</b>" waiting"</p>
     </header>
-    <div class="offer"><Offer step={step}/></div>
+    <div class="next-machine"><NextMachine step={step}/></div>
     <svg
       viewBox="0 0 200 136"
       preserveAspectRatio="xMidYMax"
@@ -65,7 +65,7 @@ fn describe(step: Step, machine: Model?) -> Text {
 }
 
 // The next machine for this step, or why there's none.
-view Offer(step: Step) {
+view NextMachine(step: Step) {
   // The next mark takes this one's place on the button, so a double click could buy both.
   action buy() {
     skip if running

@@ -31,9 +31,9 @@ pub view Ending(outcome: Outcome, on.close) {
     <footer>
       <button class="ghost" on.click={on.close()}>"Look round"</button>
       for year in game.years_to_go_back_to {
-        <button on.click={game.offer_going_back(year)}>"Go back to {year}"</button>
+        <button on.click={game.ask_to_go_back(year)}>"Go back to {year}"</button>
       }
-      <button class="primary" on.click={game.offer_fresh_start()}>"Start again in 1880"</button>
+      <button class="primary" on.click={game.ask_to_start_again()}>"Start again in 1880"</button>
     </footer>
   </dialog.Dialog>
 }

@@ -1,5 +1,5 @@
 // A pile of half-made socks.
-import ../rules/orders { floor_space }
+import ../rules/new_pairs { floor_space }
 import ../rules/sock { Sock }
 import ./sock_picture { StillSock }
 
@@ -65,7 +65,7 @@ fn lie(sock: Sock) -> Text {
 }
 
 test "when a sock is taken, the top one drops into its place and the rest stay put" {
-  [a, b, c, d, e, ..] = orders.opening_floor(0).waiting else panic("the floor is bare")
+  [a, b, c, d, e, ..] = new_pairs.opening_floor(0).waiting else panic("the floor is bare")
   expect settle([a, b, c, d], [b, c, d, e]) == [d, b, c, e]
   expect settle([a, b], []).is_empty()
 }

@@ -79,7 +79,7 @@ view Extras() {
       class="ghost icon"
       aria-label="Start again"
       data-tip="Start again"
-      on.click={game.offer_fresh_start()}
+      on.click={game.ask_to_start_again()}
     >
       <Icon name={icons.rotate_ccw}/>
     </button>

@@ -1,6 +1,6 @@
 // The end of the table: odd socks on the line, the pairs just sold, prices, and what to knit next.
 import ../game
-import ../rules/orders { Mix }
+import ../rules/new_pairs { Mix }
 import ../rules/sock { Step, Style }
 import ../words { pounds }
 import ./sock_picture { StillSock }

@@ -4,7 +4,7 @@ import ../game
 import ../rules/floor { Chair, chairs }
 import ../rules/sock { Step }
 
-// These follow the grids in app.css, where the shop is half as wide again as a bench.
+// These follow the grids in app.css, where the market is half as wide again as a bench.
 const chair_width = 150
 const bench_width = 8 * chair_width * 2 / 13
 

@@ -1,5 +1,4 @@
-// A player who accepts nothing has the game that there was before orders, and one who sends nothing
-// has the game that there was before the mill took any.
+// Whole games, with orders and without, compared season by season with records of earlier versions.
 import codec
 import sha256 { Sha256 }
 

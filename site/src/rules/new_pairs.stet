@@ -1,4 +1,4 @@
-// Which socks the workshop begins.
+// Which pairs the workshop begins: those that an order is short of, or else those of the mix.
 import ./floor { Floor, Worker }
 import ./order_book { Order }
 import ./sock { Design, Sock, Step, Yarn }
