@@ -24,7 +24,7 @@ spec fn has_agreed() -> Bool {
   dialog.confirm returned true or game.give_up_lost_save returned true
 }
 
-// No game, and no year to go back to, is erased or replaced until the player has agreed to it.
+// No game, and no fifth year, is erased or replaced until the player has agreed to it.
 claim before game.start_again() { has_agreed() }
 claim before game.go_back_to(_) { has_agreed() }
 claim never uses game.give_up_lost_save except [LostSave]
@@ -34,7 +34,7 @@ claim never uses Storage.set except [
   game.start_again,
   game.go_back_to,
   game.save,
-  game.keep_checkpoint,
+  game.keep_fifth_year,
 ]
 
 // An order is only accepted by a press that began long enough after its offer was drawn.

@@ -22,12 +22,13 @@ pub table Pace | label: Str | seasons_per_minute: Int {
 }
 
 const save_key = "workshop"
-const ticks_between_checkpoints = 5 * calendar.ticks_per_year
+const ticks_between_fifth_years = 5 * calendar.ticks_per_year
 
 live saved = storage.slot(save_key, Workshop(), on.outside_change: follow_other_tab())
 
-// Copies of the workshop from every fifth year, to go back to if it fails.
-live checkpoints = storage.slot("checkpoints", List<Workshop>(), from_text: read_checkpoints)
+// Copies of the workshop from every fifth year, to go back to if it fails. They're stored under
+// their old name, since that's where players' browsers have them.
+live fifth_years = storage.slot("checkpoints", List<Workshop>(), from_text: read_fifth_years)
 
 pub var shop = @saved.value
 pub var pace = Pace.steady
@@ -53,13 +54,13 @@ pub live other_troubles = @lookout.other_troubles
 pub live outcome = @shop.outcome()
 pub live is_running = @is_playing and @outcome is none and not @is_save_lost
 
-// The latest few checkpoints that leave time to do things differently.
-pub live years_to_go_back_to = {
-  years = @checkpoints.value.map(copied => copied.year()).filter(year => year <= @shop.year() - 3)
+// The latest few fifth years that leave time to do things differently.
+pub live recent_fifth_years = {
+  years = @fifth_years.value.map(copied => copied.year()).filter(year => year <= @shop.year() - 3)
   years[max(0, years.size - 3)..].list()
 }
 
-pub live latest_fifth_year = @checkpoints.value.last()?.year()
+pub live latest_fifth_year = @fifth_years.value.last()?.year()
 
 // A press that comes as the clock stops by itself was meant for Pause.
 pub fn toggle_clock(pressed_at: F64) {
@@ -143,7 +144,7 @@ pub fn replace_lost_save(fifth_year: Int?) {
 fn give_up_lost_save() -> Bool { replace(edit @is_save_lost, false) }
 
 fn start_again() {
-  @checkpoints.set([])
+  @fifth_years.set([])
   resume_from(Workshop())
   save()
 
@@ -152,8 +153,8 @@ fn start_again() {
 }
 
 fn go_back_to(year: Int) {
-  resume_from(@checkpoints.value.first_where(copied => copied.year() == year) else return)
-  @checkpoints.set(@checkpoints.value.filter(copied => copied.year() <= year))
+  resume_from(@fifth_years.value.first_where(copied => copied.year() == year) else return)
+  @fifth_years.set(@fifth_years.value.filter(copied => copied.year() <= year))
   save()
 }
 
@@ -186,20 +187,20 @@ fn tick() {
   @shop.tick()
   if @outcome is none and @shop.now % calendar.ticks_per_season != 0 { return }
   save()
-  if @lookout.sounds_alarm(@shop) { stop_for_trouble() }
+  if @lookout.calls_for_stop(@shop) { stop_for_trouble() }
   if @shop.new_offer() is some(customer) { stop_for_offer(customer) }
   if @shop.newly_due_order() is some(order) { stop_for_order(order) }
-  if @shop.now % ticks_between_checkpoints == 0 { keep_checkpoint() }
+  if @shop.now % ticks_between_fifth_years == 0 { keep_fifth_year() }
 }
 
 // An older save may have later ones, from before the player went back, and those are dropped.
-fn keep_checkpoint() {
-  earlier = @checkpoints.value.filter(copied => copied.now < @shop.now)
-  @checkpoints.set(earlier + [@shop])
+fn keep_fifth_year() {
+  earlier = @fifth_years.value.filter(copied => copied.now < @shop.now)
+  @fifth_years.set(earlier + [@shop])
 }
 
 // One that can't be read is left out, so that it doesn't take the others with it.
-fn read_checkpoints(text: Str) -> List<Workshop>? {
+fn read_fifth_years(text: Str) -> List<Workshop>? {
   json.decode_saved<List<Workshop>>(text) catch _ {
     copies = try json.try_decode<List<json.RawJson>>(text)
     copies.filter_map(copied => json.try_decode<Workshop>(copied.text()))

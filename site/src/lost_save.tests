@@ -4,7 +4,7 @@ import random
 import test_tabs { BrowserTab, css, wait }
 
 import ./playing {
-  checkpoints_for, open_ending, open_game, open_saved, open_stored, play_until, text,
+  fifth_years_for, open_ending, open_game, open_saved, open_stored, play_until, text,
 }
 import ./rules/players { Player }
 
@@ -55,8 +55,8 @@ test "a first visit gets no message" {
   expect tab.count(css("dialog")) == 0
 }
 
-test "going on keeps the years to go back to, and starting afresh says that it erases them" {
-  kept = checkpoints_for([1885, 1890])
+test "going on keeps the fifth years, and starting afresh says that it erases them" {
+  kept = fifth_years_for([1885, 1890])
   (choice, left) = each(("Go on from 1890", kept[..]), ("Start afresh", "[]"))
   tab = open_stored("", fifth_years: kept)
   expect text(tab, ".lost-save p")
@@ -66,7 +66,7 @@ test "going on keeps the years to go back to, and starting afresh says that it e
 }
 
 test "a fifth year that can't be read isn't a choice, and doesn't hide one that can" {
-  both = checkpoints_for([1885, 1890])
+  both = fifth_years_for([1885, 1890])
   (kept, choices) = each(
     (both.replace(`"now":4000`, `"now":-1`), "Start afresh | Go on from 1885"),
     (both.replace(`"now":2000`, `"now":-1`), "Start afresh | Go on from 1890"),
@@ -85,7 +85,7 @@ test "a year that the player has gone back from isn't a choice" {
 }
 
 test "the player can choose and play on even if storage is full" {
-  tab = open_stored("", fifth_years: checkpoints_for([1885]))
+  tab = open_stored("", fifth_years: fifth_years_for([1885]))
   tab.set_storage_full(true)
   (choice, date) = each(("Go on from 1885", "Autumn 1885"), ("Start afresh", "Autumn 1880"))
   tab.click(choice)
@@ -94,7 +94,7 @@ test "the player can choose and play on even if storage is full" {
 }
 
 test "a choice in one tab answers for the other too" {
-  first = open_stored("", fifth_years: checkpoints_for([1885]))
+  first = open_stored("", fifth_years: fifth_years_for([1885]))
   second = open_game()
   (choice, date) = each(("Go on from 1885", "Spring 1885"), ("Start afresh", "Spring 1880"))
   second.click(choice)
@@ -130,7 +130,7 @@ test "however the save is damaged, nothing runs or is overwritten until the play
   set_time_limit(120s)
   save = damaged_save(u32(each(0..2 * kinds_of_damage)))
   has_fifth_years = each(true, false)
-  kept = if has_fifth_years { checkpoints_for([1885, 1890]) } else { "[]" }
+  kept = if has_fifth_years { fifth_years_for([1885, 1890]) } else { "[]" }
   choices = if has_fifth_years { "Start afresh | Go on from 1890" } else { "Start afresh" }
   tab = open_stored(save, fifth_years: kept)
   for dither in Dither.all {

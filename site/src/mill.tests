@@ -171,7 +171,7 @@ test "the clock stops once, as the last winter of an open order begins" {
     "Due this winter, with 12 pairs missing.",
   ]
   tab.click(five_for_the_school)
-  expect text(tab, ".order .trouble") == "Due this winter, with 7 pairs missing."
+  expect text(tab, ".order .snag") == "Due this winter, with 7 pairs missing."
   tab.click("Play")
   wait(5s)
   expect text(tab, "#date, .play") == "Spring 1889 | Pause"
@@ -192,12 +192,12 @@ test "the clock stops for an order that the mill can't take, and not for the one
   for chair in [martha, agnes] { shop.assign(chair, :foot) }
   run_until(edit shop, winter_of(1887) - 10)
   tab = open_saved(shop)
-  expect tab.count(css(".order")) == 2 and tab.count(css(".order .trouble")) == 0
+  expect tab.count(css(".order")) == 2 and tab.count(css(".order .snag")) == 0
   tab.click("Play")
   wait(2s)
   expect text(tab, "#date, .play") == "Winter 1887 | Play"
   expect text(tab, ".toast").contains("The Hall's order is due this winter, with 1 pair missing")
-  expect text(tab, ".order:has(.trouble) b") == "The Hall"
+  expect text(tab, ".order:has(.snag) b") == "The Hall"
 }
 
 test "the dearest order can go to the mill whole, and then brings in nothing" {

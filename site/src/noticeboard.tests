@@ -27,13 +27,13 @@ test "the clock stops while there's still time to save the heel, and once more a
     expect play_to_next_stop(tab) == date
   }
 
-  expect text(tab, "#advice.urgent b")
+  expect text(tab, "#advice.trouble b")
     == "When Hannah retires in 1896, nobody will know how to turn a heel."
   expect play_to_next_stop(tab) == "Spring 1893"
   expect play_to_next_stop(tab) == "Autumn 1893"
   expect text(tab, ".toast").starts_with("The clock has stopped. When Hannah retires in 1896")
   tab.click("Apprentice Edith to heels")
-  expect tab.count(css("#advice.urgent")) == 0
+  expect tab.count(css("#advice.trouble")) == 0
 }
 
 test "once it's too late to teach the heel, an apprentice changes nothing and the clock runs on" {
@@ -63,10 +63,10 @@ test "the clock stops while there's still time if the heel's successor is forget
   tab.click("Post Edith to legs")
   for date in ["Spring 1893", "Summer 1893"] { expect play_to_next_stop(tab) == date }
   expect text(tab, "#date, #seat-0 .heel .figure") == "Summer 1893 | ↓14"
-  expect text(tab, "#advice.urgent b") == "Edith has nearly forgotten how to turn a heel."
+  expect text(tab, "#advice.trouble b") == "Edith has nearly forgotten how to turn a heel."
 
   tab.click("Post Edith to heels")
-  expect tab.count(css("#advice.urgent")) == 0
+  expect tab.count(css("#advice.trouble")) == 0
   play_until(tab, "Summer 1896")
   expect text(tab, "#bench-heel .knowers") == "1 knows how"
 }
@@ -76,7 +76,7 @@ test "posting every heel turner elsewhere is pointed out at once" {
   for name in ["Martha", "Agnes", "Hannah"] { tab.click("Post {name} to legs") }
   expect text(tab, "#advice b") == "Socks are waiting at the heel, and nobody will take them."
   tab.click("Post Agnes to legs")
-  expect tab.count(css("#advice.urgent")) == 0
+  expect tab.count(css("#advice.trouble")) == 0
 }
 
 test "the clock stops for a trouble that was mended and has come back" {

@@ -20,7 +20,7 @@ fn open_before_last_winter() -> BrowserTab {
 fn check_it_is_still_winter(tab: BrowserTab) {
   wait(5s)
   expect text(tab, "#date, #purse, .play") == "Winter 1888 | £1,097 | Play"
-  expect text(tab, ".order .trouble") == "Due this winter, with 12 pairs missing."
+  expect text(tab, ".order .snag") == "Due this winter, with 12 pairs missing."
 }
 
 test "Pause doesn't start a clock that stops by itself during the press" {

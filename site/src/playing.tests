@@ -62,14 +62,14 @@ pub fn open_on_touch_screen(shop: Workshop, width: Int, height: Int) -> BrowserT
 }
 
 // What's stored for these fifth years of a game with no decisions.
-pub fn checkpoints_for(years: [Int]) -> Text {
+pub fn fifth_years_for(years: [Int]) -> Text {
   json.encode(years.map(year => Player {}.play_until(year)))
 }
 
 // Opens the page at the end of that game, in 1896.
 pub fn open_ending() -> BrowserTab {
   save = json.encode(Player {}.play_until(1896))
-  open_stored(save, fifth_years: checkpoints_for([1885, 1890, 1895]))
+  open_stored(save, fifth_years: fifth_years_for([1885, 1890, 1895]))
 }
 
 // Opens this player's game, and leaves it running at 1× about a tenth of a second before the tick.

@@ -140,8 +140,8 @@ pub fn order_from(customer: Customer) -> Text {
 }
 
 pub fn goods(customer: Customer) -> Text {
-  by_hand = if customer.by_hand { "hand-knitted " } else { "" }
-  "{customer.pairs} pairs of {by_hand}{customer.style.name} {customer.yarn.name}"
+  hand_knitted = if customer.is_hand_knitted { "hand-knitted " } else { "" }
+  "{customer.pairs} pairs of {hand_knitted}{customer.style.name} {customer.yarn.name}"
 }
 
 pub fn last_call(order: Order) -> Text {
@@ -172,7 +172,7 @@ pub fn mill_excuse(refusal: MillRefusal) -> Text {
 // Why a customer's socks can't be made.
 pub fn lack_of(missing: [Step], customer: Customer) -> Text {
   lost = listed(missing.map(step => step.verb.text()), "or")
-  if customer.by_hand {
+  if customer.is_hand_knitted {
     "Nobody can {lost} by hand."
   } else {
     "Nobody can {lost}, and no machine here can for these socks."

@@ -22,8 +22,8 @@ pub type Advice =
   | try_a_machine
   | all_is_even
 
-// The clock stops for these, so that nobody loses the game while they're looking away.
-pub fn Advice.is_urgent(self) -> Bool {
+// A trouble is what the clock stops for, so that nobody loses the game while they're looking away.
+pub fn Advice.is_trouble(self) -> Bool {
   self is :heel_is_leaving(_) | :heel_is_fading(_) | :nobody_is_on(_) | :deep_in_debt
 }
 
@@ -54,8 +54,13 @@ pub fn advise(shop: Workshop) -> Advice {
   if wants_a_machine { :try_a_machine } else { :all_is_even }
 }
 
-// All that could end the story, with the most pressing first. Once the heel is doomed, nothing else
-// matters.
+// The most pressing comes first.
+pub fn troubles(shop: Workshop) -> List<Advice> {
+  warnings(shop).filter(warning => warning.is_trouble())
+}
+
+// All that could end the story, with the most pressing first. Each is a trouble, apart from a
+// doomed heel, about which nothing can be done, and beside which nothing else matters.
 pub fn warnings(shop: Workshop) -> List<Advice> {
   var found = List<Advice>()
   if shop.outcome() is not none { return found }
@@ -136,7 +141,7 @@ fn waits_on_hand_knitting(shop: Workshop, step: Step) -> Bool {
 fn is_hand_knitting(shop: Workshop) -> Bool {
   shop.floor.waiting.any(sock => sock.design.is_hand_knitted)
     or shop.floor.in_hand.any((_, sock) => sock.design.is_hand_knitted)
-    or shop.order_book.orders.any(order => order.is_open() and order.customer.by_hand)
+    or shop.order_book.orders.any(order => order.is_open() and order.customer.is_hand_knitted)
 }
 
 fn waits_on_fancy_legs(shop: Workshop, step: Step) -> Bool {

@@ -83,7 +83,7 @@ fn can_keep_heel_until(shop: Workshop, tick: Int) -> Bool {
   })
 }
 
-test "however the heel is lost, there was an urgent warning while it could still be saved" (
+test "however the heel is lost, the advice named a trouble while it could still be saved" (
   seed: u32,
 ) {
   var shop = abandoned(seed), last_chance: Workshop? = none
@@ -94,7 +94,7 @@ test "however the heel is lost, there was an urgent warning while it could still
 
   if shop.outcome() == Outcome.lost(:heel) and last_chance is some(earlier) {
     warning = advise(earlier)
-    expect warning.is_urgent()
+    expect warning.is_trouble()
     expect warning == heel_warning(earlier) or warning == :nobody_is_on(:heel)
     expect can_keep_heel_until(earlier, shop.now)
   }

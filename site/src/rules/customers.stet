@@ -3,7 +3,7 @@ import ./sock { Design, Style, Yarn }
 
 // An offer stands for the year in which it's made, and an order falls due at the end of its year.
 pub table Customer | title: Str | offered: Int | due: Int | pairs: Size | style: Style | yarn: Yarn
-    | by_hand: Bool | price: Size {
+    | is_hand_knitted: Bool | price: Size {
   vicar       | "The vicar"           | 1881 | 1883 | 6   | :plain | :moss    | false | 50
   school      | "The school"          | 1884 | 1888 | 60  | :plain | :indigo  | false | 40
   hall        | "The Hall"            | 1885 | 1887 | 6   | :fancy | :heather | true  | 120
@@ -17,7 +17,7 @@ pub table Customer | title: Str | offered: Int | due: Int | pairs: Size | style:
 }
 
 // A hand-knitted pair that reaches the stalls counts as fancy.
-claim every customer: Customer { customer.style == :fancy or not customer.by_hand }
+claim every customer: Customer { customer.style == :fancy or not customer.is_hand_knitted }
 
 // The mill charges half the price, which never needs rounding.
 claim every customer: Customer { customer.price % 2 == 0 }
@@ -35,7 +35,7 @@ claim every first: Customer {
 }
 
 pub fn Customer.design(self) -> Design {
-  Design { style: @style, yarn: @yarn, is_hand_knitted: @by_hand }
+  Design { style: @style, yarn: @yarn, is_hand_knitted: @is_hand_knitted }
 }
 
 pub fn offering_in(year: Int) -> Customer? {

@@ -71,7 +71,7 @@ test "unraveling takes only the hopeless socks" {
 
 test "a hand-knitted sock matches only another that's hand-knitted" {
   var floor = Floor()
-  by_hand = Design { ..fancy_red, is_hand_knitted: true }
-  expect make(edit floor, fancy_red) is none and make(edit floor, by_hand) is none
-  expect make(edit floor, by_hand).map(pair => (pair.left.id, pair.right.id)) == some((1, 2))
+  hand_knitted = Design { ..fancy_red, is_hand_knitted: true }
+  expect make(edit floor, fancy_red) is none and make(edit floor, hand_knitted) is none
+  expect make(edit floor, hand_knitted).map(pair => (pair.left.id, pair.right.id)) == some((1, 2))
 }

@@ -227,7 +227,7 @@ test "games with orders reach every customer, and fill, miss and refuse orders" 
   expect Customer.all.all(customer => news.has(:accepted(customer)))
   expect news.count(item => item is :filled(_)) >= 20
   expect news.count(item => item is :missed(_, _)) >= 20
-  expect news.any(item => item is :missed(customer, _) and customer.by_hand)
+  expect news.any(item => item is :missed(customer, _) and customer.is_hand_knitted)
   expect games.any(shop => shop.year() > 1903 and not shop.order_book.has(:bond_street))
 }
 

@@ -58,7 +58,7 @@ test "at each season's end, every trouble that there is has lately been named at
     forget_mended(edit told, shop)
 
     run_until(edit shop, shop.now + ticks_per_season)
-    stops = lookout.sounds_alarm(shop)
+    stops = lookout.calls_for_stop(shop)
     if advise(shop) is :story_is_over | :heel_is_doomed(_) {
       expect not stops
       return

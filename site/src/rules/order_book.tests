@@ -175,19 +175,19 @@ test "orders reward the later machines, and a workshop that fills them all can r
 
 // The customers' terms, written out apart from their table so that a slip there is caught.
 expect Customer.all.map(customer => {
-  by_hand = if customer.by_hand { " by hand" } else { "" }
-  socks = "{customer.pairs} {customer.style.name} {customer.yarn.name}{by_hand}"
+  hand_knitted = if customer.is_hand_knitted { " hand-knitted" } else { "" }
+  socks = "{customer.pairs} {customer.style.name} {customer.yarn.name}{hand_knitted}"
   "{customer.offered} {customer.due} {customer.title} {socks} {customer.price}"
 })
   == [
     "1881 1883 The vicar 6 plain moss 50",
     "1884 1888 The school 60 plain indigo 40",
-    "1885 1887 The Hall 6 fancy heather by hand 120",
+    "1885 1887 The Hall 6 fancy heather hand-knitted 120",
     "1893 1896 The cyclists 30 fancy mustard 80",
     "1898 1901 The railway 100 plain indigo 40",
-    "1903 1906 Bond Street 10 fancy madder by hand 200",
+    "1903 1906 Bond Street 10 fancy madder hand-knitted 200",
     "1908 1911 The colliery 100 plain heather 40",
     "1914 1917 The army 130 plain moss 50",
     "1921 1927 The store 120 fancy mustard 60",
-    "1922 1925 The Prince's tailor 10 fancy indigo by hand 350",
+    "1922 1925 The Prince's tailor 10 fancy indigo hand-knitted 350",
   ]

@@ -34,10 +34,10 @@ pub spec fn is_beyond_saving(sock: Sock, crew: Crew, machines: Machines) -> Bool
     and Int(sock.step) <= Int(Step.leg)
     and not crew.knows(:leg)
     and machines.mark(:leg) < 3
-  lacks_fancy_leg or is_lost_by_hand(sock, crew)
+  lacks_fancy_leg or is_lost_hand_knitting(sock, crew)
 }
 
-pub spec fn is_lost_by_hand(sock: Sock, crew: Crew) -> Bool {
+pub spec fn is_lost_hand_knitting(sock: Sock, crew: Crew) -> Bool {
   sock.design.is_hand_knitted
     and any step: Step { Int(step) >= Int(sock.step) and not crew.knows(step) }
 }

@@ -41,7 +41,7 @@ pub fn send_and_check(edit shop: Workshop, customer: Customer) {
   pairs = if before.year() > customer.due { 0 } else { min(5, missing) }
   cost = pairs * customer.price / 2
   is_allowed = pairs > 0
-    and not customer.by_hand
+    and not customer.is_hand_knitted
     and before.era().mills > 0
     and cost <= before.books.purse
     and before.outcome() is none
@@ -142,14 +142,14 @@ fn check_new_pairs(before: Workshop, shop: Workshop) {
   }
 }
 
-fn is_hopeless_by_hand(shop: Workshop, design: Design, next_step: Int) -> Bool {
+fn is_hopeless_hand_knitting(shop: Workshop, design: Design, next_step: Int) -> Bool {
   design.is_hand_knitted and Step.all[next_step..].any(step => not shop.crew.knows(step))
 }
 
 // Just the socks that can't be finished are unraveled. A fancy one waits until it's on a pile.
 fn check_unraveling(before: Workshop, shop: Workshop) {
   expect not unfinished(shop.floor)
-    .any(sock => is_hopeless_by_hand(shop, sock.design, Int(sock.step)))
+    .any(sock => is_hopeless_hand_knitting(shop, sock.design, Int(sock.step)))
   if not shop.crew.knows(:leg) and shop.machines.mark(:leg) < 3 {
     expect shop.mix == 0 and shop.floor.pile(:leg).all(sock => sock.design.style == :plain)
     return
@@ -157,10 +157,10 @@ fn check_unraveling(before: Workshop, shop: Workshop) {
 
   expect shop.mix == before.mix
   var hopeless =
-    before.floor.waiting.count(sock => is_hopeless_by_hand(shop, sock.design, Int(sock.step)))
+    before.floor.waiting.count(sock => is_hopeless_hand_knitting(shop, sock.design, Int(sock.step)))
   for worker, held in before.floor.in_hand {
     next_step = Int(held.step) + if ends_step(before, worker, held) { 1 } else { 0 }
-    if is_hopeless_by_hand(shop, held.design, next_step) { hopeless += 1 }
+    if is_hopeless_hand_knitting(shop, held.design, next_step) { hopeless += 1 }
   }
 
   expect shop.floor.socks_unraveled == before.floor.socks_unraveled + hopeless

@@ -14,8 +14,8 @@ import ./news { Entry, News }
 import ./order_book { Order, OrderBook }
 import ./new_pairs { Mix }
 import ./promises {
-  has_grown_older, has_had_lessons, has_practiced, is_beyond_saving, is_lost_by_hand, loses_no_sock,
-  mill_cost, mill_pairs, retires_on_time, treats_orders_fairly, treats_skills_fairly,
+  has_grown_older, has_had_lessons, has_practiced, is_beyond_saving, is_lost_hand_knitting,
+  loses_no_sock, mill_cost, mill_pairs, retires_on_time, treats_orders_fairly, treats_skills_fairly,
 }
 import ./sock { Design, Sock, Step, Style }
 
@@ -299,12 +299,16 @@ pub fn Workshop.mill_refusal(self, customer: Customer) -> MillRefusal? {
   spec cost = if @order_book.find(customer) is some(found) { mill_cost(found) } else { 0 }
   spec has_mill = calendar.year_at(@now) >= 1887
   claim (result is none)
-    == (open and @outcome() is none and not customer.by_hand and has_mill and cost <= @books.purse)
+    == (open
+      and @outcome() is none
+      and not customer.is_hand_knitted
+      and has_mill
+      and cost <= @books.purse)
   claim match result {
     none => true
     some(:not_open) => not open
     some(:story_is_over) => @outcome() is not none
-    some(:is_hand_knitted) => customer.by_hand
+    some(:is_hand_knitted) => customer.is_hand_knitted
     some(:no_mill_yet) => not has_mill
     some(:cannot_pay(asked)) => asked == cost and cost > @books.purse
   }
@@ -314,7 +318,7 @@ pub fn Workshop.mill_refusal(self, customer: Customer) -> MillRefusal? {
   if @outcome() is not none { return :story_is_over }
 
   // The mill has only machines, and no machine ever works on a hand-knitted sock.
-  if customer.by_hand { return :is_hand_knitted }
+  if customer.is_hand_knitted { return :is_hand_knitted }
   if @year() < history.first_mill_year { return :no_mill_yet }
   if order.batch_cost() > @books.purse { :cannot_pay(order.batch_cost()) } else { none }
 }
@@ -326,7 +330,7 @@ pub fn Workshop.send_to_mill(edit self, customer: Customer) {
 
   // The mill's machines never knit for a hand-knitted order, and a closed order never changes.
   claim every at, was in old @order_book.orders {
-    if was.customer.by_hand or not was.is_open() { @order_book.orders[at] == was }
+    if was.customer.is_hand_knitted or not was.is_open() { @order_book.orders[at] == was }
   }
 
   claim if old @mill_refusal(customer) is none and old @order_book.find(customer) is some(was) {
@@ -539,7 +543,7 @@ fn unravel_hand_knitted(edit floor: Floor, crew: Crew) {
 }
 
 fn needs_lost_art(sock: Sock, crew: Crew) -> Bool {
-  claim result == is_lost_by_hand(sock, crew)
+  claim result == is_lost_hand_knitting(sock, crew)
 
   sock.design.is_hand_knitted and Step.all[Int(sock.step)..].any(step => not crew.knows(step))
 }

@@ -30,7 +30,7 @@ pub view Ending(outcome: Outcome, on.close) {
     <LineageChart spans={lineage.heel_spans(@shop.chronicle)} now={@shop.now}/>
     <footer>
       <button class="ghost" on.click={on.close()}>"Look round"</button>
-      for year in game.years_to_go_back_to {
+      for year in game.recent_fifth_years {
         <button on.click={game.ask_to_go_back(year)}>"Go back to {year}"</button>
       }
       <button class="primary" on.click={game.ask_to_start_again()}>"Start again in 1880"</button>

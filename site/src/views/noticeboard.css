@@ -4,7 +4,7 @@
 #advice, #news { overflow: auto; padding: 2px 12px; border-radius: 8px; line-height: 1.25 }
 
 #advice { grid-area: 1 / 1; display: flex; align-items: center; gap: 12px; height: var(--advice-height); background: #2f3b36; color: #f4eedd; transition: background 0.4s }
-#advice.urgent { background: var(--alarm); color: white }
+#advice.trouble { background: var(--alarm); color: white }
 #advice :global(svg) { flex: none; width: 22px; height: 22px }
 #advice p { margin: auto 0; font-size: 0.87rem }
 #advice b { display: block; font: 700 1.05rem/1.25 var(--font-heading) }

@@ -18,10 +18,10 @@ pub view Noticeboard() {
     <div
       id="advice"
       role="status"
-      class.urgent={game.advice.is_urgent()}
+      class.trouble={game.advice.is_trouble()}
       class.several={not game.other_troubles.is_empty()}
     >
-      <Icon name={if game.advice.is_urgent() { icons.triangle_alert } else { icons.lightbulb }}/>
+      <Icon name={if game.advice.is_trouble() { icons.triangle_alert } else { icons.lightbulb }}/>
       <p>
         <b>{@counsel.0}</b>
         <span>{@counsel.1}</span>

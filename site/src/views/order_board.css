@@ -34,7 +34,7 @@ p { margin: 0; color: var(--ink); font-size: 0.85rem; line-height: 1.25 }
 .to-mill button:hover { background: #2d5528 }
 .to-mill button:disabled { border: 1px dashed #b8a582; background: none; color: var(--faint-ink); opacity: 1 }
 .to-mill span { flex: 1 1 6rem; color: var(--faint-ink); font-size: 0.8rem; line-height: 1.15 }
-.trouble { color: var(--alarm); font-weight: 700 }
+.snag { color: var(--alarm); font-weight: 700 }
 
 @media (max-width: 620px) {
   #offer, .order { flex-wrap: wrap; gap: 4px 8px; padding-inline: 8px }

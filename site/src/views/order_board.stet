@@ -39,7 +39,7 @@ view Offer(customer: Customer) {
       </p>
     </div>
     <div class="answer">
-      <p id="offer-note" class.trouble={@refusal is not none}>
+      <p id="offer-note" class.snag={@refusal is not none}>
         if @refusal is some(reason) {
           {telling.excuse(reason, customer)}
         } else {
@@ -73,10 +73,10 @@ view OpenOrder(order: Order) {
         if game.outcome is none { "Forfeit {pounds(order.forfeit())}" } else { "No forfeit" }
       </p>
       if game.outcome is none and not @missing.is_empty() {
-        <p class="trouble">"No more can be begun. {telling.lack_of(@missing, @customer)}"</p>
+        <p class="snag">"No more can be begun. {telling.lack_of(@missing, @customer)}"</p>
       }
       if game.shop.order_due_this_winter() == order {
-        <p class="trouble">
+        <p class="snag">
           "Due this winter, with {order.missing().with_noun("pair", "pairs")} missing."
         </p>
       }
