@@ -67,6 +67,18 @@ test "a game or a fifth year from before the mill opens with its order as it was
   expect text(tab, "#purse") == "£{shop.books.purse - 100}"
 }
 
+// This was saved in Spring 1890, after a year that paid for a machine, the mill and a forfeit.
+const save_with_every_cost: Str = embed "save_with_every_cost.json"
+
+test "a game or a fifth year with every kind of cost opens, and is written back unchanged" {
+  expect json.encode(json.decode<Workshop>(save_with_every_cost)) == save_with_every_cost.trim()
+
+  tab = open_as_game_or_fifth_year(save_with_every_cost, 1890)
+  tab.click("Ledger")
+  expect tab.texts(css("tbody td"))[10..20].join(" ")
+    == "1888 14 0 £560 £56 £384 £102 £100 £80 −£162"
+}
+
 // Jonas can't turn a heel, and Agnes is teaching Tom.
 test "a save isn't read if an apprentice's teacher lacks the skill, or has another apprentice" {
   var shop = Workshop()
