@@ -4,13 +4,15 @@ import ./sock { Step, Style }
 
 pub const opening_purse = 120
 
-pub type Expense = wool | wages | upkeep | machines
+pub type Expense = wool | wages | upkeep | machines | mill | forfeits
 
 pub data Account {
   year: Int,
   plain_pairs: Int = 0,
   fancy_pairs: Int = 0,
   takings: Int = 0,
+  // Saves hold these three fields by name, and older ones have just the first, with its four sums.
+  // So the two later expenses keep fields of their own, and `spent_on` reaches all six alike.
   expenses: [Int; 4] = [0; 4],
   paid_to_mill: Int = 0,
   forfeits: Int = 0,
@@ -21,7 +23,13 @@ pub data Account {
   fancy_price: Int = 0,
 }
 
-pub fn Account.spent_on(self, expense: Expense) -> Int { @expenses[Int(expense)] }
+pub fn Account.spent_on(self, expense: Expense) -> edit Int {
+  match expense {
+    :wool | :wages | :upkeep | :machines => @expenses[Int(expense)]
+    :mill => @paid_to_mill
+    :forfeits => @forfeits
+  }
+}
 
 pub fn Account.costs(self) -> Int { @expenses.sum() + @paid_to_mill + @forfeits }
 
@@ -102,35 +110,23 @@ pub fn Books.sell_pair(edit self, style: Style, price: Int) {
 pub fn Books.pay(edit self, expense: Expense, amount: Int) {
   // Otherwise a payment could bring money in.
   proved require amount >= 0
-  claim @purse == old @purse - amount
+  claim @purse == old @purse - amount and @past == old @past
+  claim every kind: Expense {
+    @current.spent_on(kind)
+      == old @current.spent_on(kind) + if kind == expense { amount } else { 0 }
+  }
 
-  @current.expenses[Int(expense)] += amount
+  @current.spent_on(expense) += amount
   @purse -= amount
 }
 
 // This much has gone from the purse to the mill in this year's account, and nothing else has
-// changed.
+// changed. It names the field, so that a slip in `spent_on` can't hide from it.
 pub spec fn Books.has_paid_mill(self, before: Books, amount: Int) -> Bool {
   @purse == before.purse - amount
     and @past == before.past
     and @current.paid_to_mill == before.current.paid_to_mill + amount
     and @current == Account { ..before.current, paid_to_mill: @current.paid_to_mill }
-}
-
-pub fn Books.pay_mill(edit self, amount: Int) {
-  proved require amount >= 0
-  claim @has_paid_mill(old self, amount)
-
-  @current.paid_to_mill += amount
-  @purse -= amount
-}
-
-pub fn Books.pay_forfeit(edit self, amount: Int) {
-  proved require amount >= 0
-  claim @purse == old @purse - amount and @current.forfeits == old @current.forfeits + amount
-
-  @current.forfeits += amount
-  @purse -= amount
 }
 
 pub fn Books.note_handwork(edit self, step: Step) { @current.hand_ticks[Int(step)] += 1 }

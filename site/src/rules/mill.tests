@@ -43,7 +43,7 @@ test "five pairs cost half their price, and aren't the workshop's pairs or takin
   expect shop.order_book.orders
     == [Order { customer: :school, delivered: 53, from_mill: 5, forfeited: 2 }]
   account = shop.books.past[8]
-  expect (account.year, account.paid_to_mill, account.forfeits, account.profit())
+  expect (account.year, account.spent_on(:mill), account.spent_on(:forfeits), account.profit())
     == (1888, 100, 80, -60)
   expect shop.books.purse == 1001
 }
@@ -103,7 +103,7 @@ test "the mill knits fancy socks, until the story is over" {
   check_refused(shop, :cyclists, :not_open)
   shop.accept(:cyclists)
   press(edit shop, :cyclists, 1)
-  expect shop.books.purse == 832 and shop.books.current.paid_to_mill == 200
+  expect shop.books.purse == 832 and shop.books.current.spent_on(:mill) == 200
 
   run_until(edit shop, start_of(1930))
   expect shop.outcome() == Outcome.lost(:heel) and shop.now == start_of(1896)

@@ -120,7 +120,7 @@ test "the school's order is missed by seven pairs, and later ones go to the stal
   shop.tick()
   expect shop.order_book.orders == [Order { customer: :school, delivered: 53, forfeited: 7 }]
   account = copy shop.books.past[8]
-  expect (account.year, account.forfeits, account.profit()) == (1888, 280, -160)
+  expect (account.year, account.spent_on(:forfeits), account.profit()) == (1888, 280, -160)
   expect shop.books.purse == 901 and date_of(shop, :missed(:school, 7)) == "Spring 1889"
 
   run_until(edit shop, start_of(1889) + 100)
@@ -136,7 +136,8 @@ test "a forfeit can sink the workshop" {
   accept_on_arrival(edit shop, :school)
   for chair in [martha, agnes] { shop.assign(chair, :leg) }
   run_until(edit shop, start_of(1930))
-  expect shop.order_book.orders[0].delivered == 31 and shop.books.past[8].forfeits == 1160
+  expect shop.order_book.orders[0].delivered == 31
+    and shop.books.past[8].spent_on(:forfeits) == 1160
   expect shop.outcome() == :bankrupt and shop.now == start_of(1889) and shop.books.purse == -766
   expect shop.ledger().size == 9 and shop.part_year() is none
   expect shop.ledger().sum(account => account.profit()) == -886
@@ -148,7 +149,7 @@ test "an order that isn't yet due when the story ends costs nothing" {
   run_until(edit shop, start_of(1930))
   expect shop.outcome() == Outcome.lost(:heel) and shop.now == start_of(1896)
   expect shop.order_book.orders == [Order { customer: :cyclists, delivered: 5 }]
-  expect shop.ledger().all(account => account.forfeits == 0) and shop.books.purse == 1022
+  expect shop.ledger().all(account => account.spent_on(:forfeits) == 0) and shop.books.purse == 1022
 }
 
 test "once the toe is lost, Bond Street's socks are unraveled and its order waits to be forfeited" {
@@ -164,7 +165,7 @@ test "once the toe is lost, Bond Street's socks are unraveled and its order wait
   }
 
   expect shop.order_book.orders == [Order { customer: :bond_street, delivered: 4, forfeited: 6 }]
-  expect shop.books.past.last().map(account => (account.year, account.forfeits))
+  expect shop.books.past.last().map(account => (account.year, account.spent_on(:forfeits)))
     == some((1906, 1200))
 }
 

@@ -226,19 +226,17 @@ fn check_sales(before: Workshop, shop: Workshop) {
 
 // An order closes with its last pair or at the end of its due year, and the chronicle tells of it.
 fn check_closings(before: Workshop, shop: Workshop) {
-  var forfeits = 0, closings = List<News>()
+  var closings = List<News>()
   for at, order in shop.order_book.orders {
     (was, customer) = (before.order_book.orders[at], order.customer)
     missing = customer.pairs - order.delivered - was.from_mill
     expect order.forfeited == if shop.year() > customer.due { missing } else { 0 }
     if missing == 0 and order.delivered > was.delivered { closings.push(:filled(customer)) }
     if missing > 0 and shop.now == calendar.start_of(customer.due + 1) {
-      forfeits += missing * customer.price
       closings.push(:missed(customer, missing))
     }
   }
 
-  expect account_for(before, shop).forfeits == before.books.current.forfeits + forfeits
   told = shop.chronicle[before.chronicle.size..].map(entry => entry.news)
   expect told.count(news => news is :filled(_) | :missed(_, _)) == closings.size
   expect closings.all(news => told.has(news))
@@ -256,15 +254,19 @@ fn check_last_winter(shop: Workshop) {
 }
 
 // Wool is paid for as it's used, and wages and upkeep at the rates of the season that has ended.
+// A forfeit is paid as its order falls due, and a tick pays nothing for machines or to the mill.
 fn check_costs(before: Workshop, shop: Workshop) {
   wool = 2 * (shop.floor.socks_begun - before.floor.socks_begun)
   seasons = if shop.now % ticks_per_season == 0 { 1 } else { 0 }
   wages = seasons * 8 * history.wage_in(before.year())
   upkeep = seasons * Step.all.sum(step => 2 * shop.machines.mark(step))
+  forfeits = shop.order_book.orders
+    .filter(order => shop.now == calendar.start_of(order.customer.due + 1))
+    .sum(order => (order.customer.pairs - order.delivered - order.from_mill) * order.customer.price)
 
   (was, account) = (before.books.current, account_for(before, shop))
   paid = Expense.all.map(expense => account.spent_on(expense) - was.spent_on(expense))
-  expect paid == [wool, wages, upkeep, 0] and account.paid_to_mill == was.paid_to_mill
+  expect paid == [wool, wages, upkeep, 0, 0, forfeits]
   expect account.year == before.year() and shop.books.current.year == shop.year()
   for step in Step.all {
     hands = chairs.count(chair => before.floor.in_hand.get(:knitter(chair))?.step == step)

@@ -83,6 +83,8 @@ pub type Workshop {
   claim every pub method except [buy] { @machines == old @machines }
   // No other decision changes an order, so accepting is final.
   claim every pub method except [tick, accept, send_to_mill] { @order_book == old @order_book }
+  // A forfeit is only paid for an order that has fallen due. `tick` claims to pay nothing itself.
+  claim every method except [tick, pay_forfeits] { Books.pay(expense: :forfeits) never called }
   // No order stays open after its due year.
   claim every pub method {
     if old @has_nothing_overdue() { @has_nothing_overdue() }
@@ -349,7 +351,7 @@ pub fn Workshop.send_to_mill(edit self, customer: Customer) {
 
   order = copy (@order_book.find(customer) else return)
   if @mill_refusal(customer) is not none { return }
-  @books.pay_mill(order.batch_cost())
+  @books.pay(:mill, order.batch_cost())
   if @order_book.deliver_from_mill(customer).is_filled() {
     @chronicle.push(Entry { tick: @now, news: :filled(customer) })
   }
@@ -371,7 +373,7 @@ pub fn Workshop.tick(edit self) {
   claim never uses Books.sell_pair except [Workshop.sell]
   claim never uses Market.add_pair except [Workshop.sell]
   claim never uses OrderBook.deliver except [Workshop.sell]
-  claim never uses Books.pay_forfeit except [Workshop.pay_forfeits]
+  claim never uses Books.pay except [Workshop.work, Workshop.close_season, Workshop.pay_forfeits]
   claim before Workshop.sell(_, design, _) { (old @floor).is_finishing(design) }
 
   if @outcome() is not none { return }
@@ -629,7 +631,7 @@ fn Workshop.pay_forfeits(edit self, edit news: List<News>) {
   claim @books.current.forfeits == old @books.current.forfeits + owed
 
   for order in @order_book.close_overdue(@year()) {
-    @books.pay_forfeit(order.forfeit())
+    @books.pay(:forfeits, order.forfeit())
     news.push(:missed(order.customer, order.missing()))
   }
 }

@@ -29,8 +29,8 @@ fn row_for(account: Account) -> Row {
     wool: account.spent_on(:wool),
     wages: account.spent_on(:wages),
     machines: account.spent_on(:machines) + account.spent_on(:upkeep),
-    mill: account.paid_to_mill,
-    forfeits: account.forfeits,
+    mill: account.spent_on(:mill),
+    forfeits: account.spent_on(:forfeits),
     profit: account.profit(),
   }
 }
