@@ -46,6 +46,10 @@ pub fn missing_steps(crew: Crew, machines: Machines, design: Design) -> List<Ste
   Step.all.filter(step => not crew.knows(step) and not machines.can_do(step, design))
 }
 
+pub fn can_knit_fancy_legs(crew: Crew, machines: Machines) -> Bool {
+  crew.knows(:leg) or machines.knits_patterns()
+}
+
 pub fn stitches_per_tick(crew: Crew, machines: Machines, worker: Worker, step: Step) -> Size {
   match worker {
     :knitter(chair) => crew.stitches_per_tick(chair, step)

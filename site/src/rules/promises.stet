@@ -1,6 +1,6 @@
-// What a tick may do to the socks, the skills and the orders, and the mill's terms. These are only
-// for the claims in workshop.stet, and are written from the rules, apart from the code that keeps
-// them.
+// What a tick may do to the socks, the skills and the orders, and what the mill and a forfeit cost.
+// These are only for the claims in workshop.stet, and are written from the rules, apart from the
+// code that keeps them.
 import ./calendar { ticks_per_season }
 import ./crew { Crew }
 import ./floor { Chair, Floor, Worker }
@@ -99,6 +99,11 @@ pub spec fn mill_pairs(order: Order) -> Int {
 }
 
 pub spec fn mill_cost(order: Order) -> Int { mill_pairs(order) * order.customer.price / 2 }
+
+// Each pair that's missing when an order falls due costs its price.
+pub spec fn cost_of_missing(order: Order) -> Int {
+  (order.customer.pairs - order.delivered - order.from_mill) * order.customer.price
+}
 
 // The rest are steps of the proof: the three parts of a tick, each as far as its loop has got.
 

@@ -14,10 +14,11 @@ import ./news { Entry, News }
 import ./order_book { Order, OrderBook }
 import ./new_pairs { Mix }
 import ./promises {
-  has_grown_older, has_had_lessons, has_practiced, is_beyond_saving, is_lost_hand_knitting,
-  loses_no_sock, mill_cost, mill_pairs, retires_on_time, treats_orders_fairly, treats_skills_fairly,
+  cost_of_missing, has_grown_older, has_had_lessons, has_practiced, is_beyond_saving, loses_no_sock,
+  mill_cost, mill_pairs, retires_on_time, treats_orders_fairly, treats_skills_fairly,
 }
 import ./sock { Design, Sock, Step, Style }
+import ./unraveling
 
 pub const wool_per_pair = 4
 pub const credit_limit = 250
@@ -168,7 +169,7 @@ pub fn Workshop.ledger(self) -> List<Account> {
   if @part_year() is none { @books.past } else { @books.past + [@books.current] }
 }
 
-pub fn Workshop.can_make_fancy(self) -> Bool { can_knit_fancy_legs(@crew, @machines) }
+pub fn Workshop.can_make_fancy(self) -> Bool { jobs.can_knit_fancy_legs(@crew, @machines) }
 
 pub fn Workshop.set_mix(edit self, mix: Mix) {
   if @can_make_fancy() { @mix = mix }
@@ -420,14 +421,10 @@ fn Workshop.work(edit self, edit news: List<News>) -> List<Design> {
   if @now % ticks_per_season == 0 {
     grow_older(edit @crew, edit @floor, @now, edit news)
     prove treats_skills_fairly(old @floor, old @crew, @crew, @now)
-    unravel_hand_knitted(edit @floor, @crew)
   }
 
-  // The leg is lost at a season's end, but the cuffs that were then in hand come to the pile later.
-  if not can_knit_fancy_legs(@crew, @machines) {
-    @mix = 0
-    @floor.unravel(needs_fancy_leg)
-  }
+  if not jobs.can_knit_fancy_legs(@crew, @machines) { @mix = 0 }
+  unraveling.unravel_hopeless(edit @floor, @crew, @machines, @now)
 
   // Unraveling is the only way in which a sock has left the floor since the knitting.
   prove every sock: Sock {
@@ -521,35 +518,6 @@ fn grow_older(edit crew: Crew, edit floor: Floor, now: Size, edit news: List<New
   }
 }
 
-// Takes away the hand-knitted socks that can no longer be finished, even from someone's hands.
-fn unravel_hand_knitted(edit floor: Floor, crew: Crew) {
-  claim every sock: Sock {
-    if floor.holds(sock) { (old floor).holds(sock) }
-  }
-
-  claim every sock: Sock {
-    if (old floor).holds(sock) { floor.holds(sock) or needs_lost_art(sock, crew) }
-  }
-
-  claim every worker, held in floor.in_hand { old floor.in_hand.get(worker) == held }
-  claim floor.socks_begun == old floor.socks_begun and floor.pairs_made == old floor.pairs_made
-
-  for worker in jobs.workers {
-    invariant floor.has_same_socks_as(old floor)
-
-    held = floor.in_hand.get(worker) else continue
-    if needs_lost_art(held, crew) { floor.put_down(worker) }
-  }
-
-  floor.unravel(sock => needs_lost_art(sock, crew))
-}
-
-fn needs_lost_art(sock: Sock, crew: Crew) -> Bool {
-  claim result == is_lost_hand_knitting(sock, crew)
-
-  sock.design.is_hand_knitted and Step.all[Int(sock.step)..].any(step => not crew.knows(step))
-}
-
 // The open orders whose socks can still be made, apart from any that falls due in this very tick.
 fn workable_orders(book: OrderBook, crew: Crew, machines: Machines, year: Int) -> List<Order> {
   book.orders.filter(order => {
@@ -558,13 +526,6 @@ fn workable_orders(book: OrderBook, crew: Crew, machines: Machines, year: Int) -
       and jobs.missing_steps(crew, machines, order.customer.design()).is_empty()
   })
 }
-
-fn can_knit_fancy_legs(crew: Crew, machines: Machines) -> Bool {
-  crew.knows(:leg) or machines.knits_patterns()
-}
-
-// If such a sock could never be finished, it would take up room on the floor for good.
-fn needs_fancy_leg(sock: Sock) -> Bool { sock.design.style == :fancy and sock.step is :cuff | :leg }
 
 // A pair goes to the open order that it matches, or else to the stalls.
 fn Workshop.sell(edit self, design: Design, edit news: List<News>) {
@@ -613,10 +574,6 @@ fn Workshop.close_season(edit self) {
   @books.pay(:wages, @wages_per_season())
   @books.pay(:upkeep, @machines.upkeep_per_season())
   @market.pass_season()
-}
-
-spec fn cost_of_missing(order: Order) -> Int {
-  (order.customer.pairs - order.delivered - order.from_mill) * order.customer.price
 }
 
 // The clock already shows the new year, but the old one's account is still open.

@@ -117,17 +117,3 @@ test "a sock that's put down at a retirement keeps its turn" {
 
   while shop.outcome() is none { tick_and_check(edit shop) }
 }
-
-test "hand-knitted socks that need a lost step are unraveled, waiting or in hand" {
-  crew = Player { heel_turners: 6, mix: 0, best_mark: 3 }.play_until(1930).crew
-  expect Step.all.filter(step => crew.knows(step)) == [:heel, :foot]
-
-  var floor = Floor()
-  for is_hand_knitted in [true, true, false] {
-    floor.begin_sock(Design { style: :fancy, yarn: :moss, is_hand_knitted }, 0)
-  }
-
-  floor.take_job(:knitter(martha), _ => true)
-  unravel_hand_knitted(edit floor, crew)
-  expect floor.in_hand.is_empty() and floor.waiting.map(sock => sock.id) == [2]
-}
