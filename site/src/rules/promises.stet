@@ -1,5 +1,5 @@
 // What a tick may do to the socks, the skills and the orders, and what the mill and a forfeit cost.
-// These are only for the claims in workshop.stet, and are written from the rules, apart from the
+// These are only for the workshop's claims, and are written from the rules, apart from the
 // code that keeps them.
 import ./calendar { ticks_per_season }
 import ./crew { Crew }
