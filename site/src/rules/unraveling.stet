@@ -13,6 +13,14 @@ pub fn unravel_hopeless(edit floor: Floor, crew: Crew, machines: Machines, now: 
     if (old floor).holds(sock) { floor.holds(sock) or is_beyond_saving(sock, crew, machines) }
   }
 
+  // No sock appears, and nobody is given one.
+  claim every sock: Sock {
+    if floor.holds(sock) { (old floor).holds(sock) }
+  }
+
+  claim every worker, held in floor.in_hand { old floor.in_hand.get(worker) == held }
+  claim floor.socks_begun == old floor.socks_begun and floor.pairs_made == old floor.pairs_made
+
   // A step is only lost at a season's end, and the hand-knitted socks that need it all go then.
   if now % ticks_per_season == 0 { unravel_hand_knitted(edit floor, crew) }
 

@@ -11,9 +11,9 @@ import ./history { Era }
 import ./jobs
 import ./machines { Machines, Model }
 import ./market { Market }
+import ./new_pairs { Mix }
 import ./news { Entry, News }
 import ./order_book { Order, OrderBook }
-import ./new_pairs { Mix }
 import ./promises {
   cost_of_missing, has_grown_older, has_had_lessons, has_practiced, is_beyond_saving, loses_no_sock,
   mill_cost, mill_pairs, retires_on_time, treats_orders_fairly, treats_skills_fairly,
@@ -85,11 +85,11 @@ pub type Workshop {
     if old @has_whole_ledger_if_over() { @has_whole_ledger_if_over() }
   }
 
-spec fn Workshop.has_whole_ledger_if_over(self) -> Bool {
+pub spec fn Workshop.has_whole_ledger_if_over(self) -> Bool {
   @outcome() is none or @books.purse == 120 + @ledger().sum(balance)
 }
 
-spec fn Workshop.has_nothing_overdue(self) -> Bool {
+pub spec fn Workshop.has_nothing_overdue(self) -> Bool {
   every order in @order_book.orders {
     not order.is_open() or calendar.year_at(@now) <= order.customer.due
   }
