@@ -38,7 +38,7 @@ claim never uses Storage.set except [
 ]
 
 // An order is only accepted by a press that began long enough after its offer was drawn.
-claim before Workshop.accept(_, _) { presses.could_answer returned true }
+claim before Workshop.accept(_, _) { presses.could_answer(change: :offer) returned true }
 
 view Page() {
   <div

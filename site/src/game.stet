@@ -9,7 +9,6 @@ import ./rules/calendar
 import ./rules/customers { Customer }
 import ./rules/floor { Chair }
 import ./rules/lookout { Lookout }
-import ./rules/order_book { Order }
 import ./rules/new_pairs { Mix }
 import ./rules/sock { Step }
 import ./rules/workshop { Workshop }
@@ -34,19 +33,12 @@ pub var shop = @saved.value
 pub var pace = Pace.steady
 pub var is_playing = false
 
-// When the page last showed that the clock had stopped by itself.
-var stop_shown_at = presses.long_ago
-
 // The saved game can't be read, and the player has yet to say what should take its place. It's a
 // var so that they can play on even if storage is too full to save their choice.
 pub var is_save_lost = @saved.is_unreadable
 
 // It looks round each season and after each decision. At every tick its advice would flicker.
 var lookout = Lookout(@shop)
-
-// The offer that's on the page, and when it was first drawn.
-var shown_offer = @shop.offer()
-var offer_shown_at = presses.long_ago
 
 pub live offer = @shop.offer()
 pub live advice = @lookout.advice
@@ -65,7 +57,7 @@ pub live latest_fifth_year = @fifth_years.value.last()?.year()
 // A press that comes as the clock stops by itself was meant for Pause.
 pub fn toggle_clock(pressed_at: F64) {
   if @is_playing { return pause() }
-  if presses.could_answer(pressed_at, @stop_shown_at) { @is_playing = true }
+  if presses.could_answer(pressed_at, :stop) { @is_playing = true }
 }
 
 pub fn pause() {
@@ -97,7 +89,7 @@ pub fn set_mix(mix: Mix) {
 
 // Accepting is final, so the press has to have been meant for this very offer.
 pub fn accept(customer: Customer, pressed_at: F64) {
-  if @shown_offer != customer or not presses.could_answer(pressed_at, @offer_shown_at) { return }
+  if @offer != customer or not presses.could_answer(pressed_at, :offer) { return }
   @shop.accept(customer)
   take_stock()
 }
@@ -187,9 +179,15 @@ fn tick() {
   @shop.tick()
   if @outcome is none and @shop.now % calendar.ticks_per_season != 0 { return }
   save()
-  if @lookout.calls_for_stop(@shop) { stop_for_trouble() }
-  if @shop.new_offer() is some(customer) { stop_for_offer(customer) }
-  if @shop.newly_due_order() is some(order) { stop_for_order(order) }
+  if @lookout.calls_for_stop(@shop) {
+    stop_and_say(telling.stop_for_troubles(@lookout.named(), @shop), :warning)
+  }
+
+  if @shop.new_offer() is some(customer) { stop_and_say(telling.stop_for_offer(customer), :info) }
+  if @shop.newly_due_order() is some(order) {
+    stop_and_say(telling.stop_for_last_winter(order), :warning)
+  }
+
   if @shop.now % ticks_between_fifth_years == 0 { keep_fifth_year() }
 }
 
@@ -207,39 +205,24 @@ fn read_fifth_years(text: Str) -> List<Workshop>? {
   }
 }
 
-action stop_by_itself() {
-  restart if running
-
+fn stop_by_itself() {
   @is_playing = false
-  @stop_shown_at = presses.not_yet
-  @stop_shown_at = await Window.next_frame()
+  presses.note_change(:stop)
 }
 
-fn stop_for_trouble() {
+// It gives its reason in a message, since the advice may be scrolled out of sight.
+fn stop_and_say(message: Str, kind: toasts.Kind) {
   stop_by_itself()
-
-  // The advice may be scrolled out of sight.
-  troubles = @lookout.named().map(trouble => telling.in_brief(trouble, @shop))
-  toasts.show("The clock has stopped. {troubles.join(" ")}", kind: :warning)
+  toasts.show(message, kind: kind)
 }
 
-fn stop_for_offer(customer: Customer) {
-  stop_by_itself()
-  toasts.show("The clock has stopped for an offer: {telling.goods(customer)}.")
-}
-
-fn stop_for_order(order: Order) {
-  stop_by_itself()
-  toasts.show("The clock has stopped. {telling.last_call(order)}", kind: :warning)
-}
-
-task time_offer {
-  restart on @offer
-
-  if @offer == @shown_offer { return }
-  @shown_offer = @offer
-  @offer_shown_at = presses.not_yet
-  @offer_shown_at = await Window.next_frame()
+// An offer that's there when the page opens isn't a change.
+task watch_offers {
+  loop {
+    shown = @offer
+    await until @offer != shown
+    presses.note_change(:offer)
+  }
 }
 
 task keep_time {

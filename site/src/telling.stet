@@ -144,9 +144,17 @@ pub fn goods(customer: Customer) -> Text {
   "{customer.pairs} pairs of {hand_knitted}{customer.style.name} {customer.yarn.name}"
 }
 
-pub fn last_call(order: Order) -> Text {
-  "{order_from(order.customer)} is due this winter, with {order.missing().with_noun("pair", "pairs")} "
-    + "missing and a forfeit of {pounds(order.forfeit())}."
+pub fn stop_for_troubles(troubles: [Advice], shop: Workshop) -> Text {
+  "The clock has stopped. {troubles.map(trouble => in_brief(trouble, shop)).join(" ")}"
+}
+
+pub fn stop_for_offer(customer: Customer) -> Text {
+  "The clock has stopped for an offer: {goods(customer)}."
+}
+
+pub fn stop_for_last_winter(order: Order) -> Text {
+  "The clock has stopped. {order_from(order.customer)} is due this winter, with "
+    + "{order.missing().with_noun("pair", "pairs")} missing and a forfeit of {pounds(order.forfeit())}."
 }
 
 pub fn excuse(refusal: Refusal, customer: Customer) -> Text {
