@@ -1,7 +1,7 @@
 // The keyboard's shortcuts. Space is left to whichever button has the focus.
 import widgets/shortcuts { Command }
 
-import ./game { Pace }
+import ./clock { Pace }
 
 pub type Shortcut = toggle_clock | set_pace(Pace)
 
@@ -18,7 +18,7 @@ pub fn press(event: KeyEvent) {
   shortcut = @listener.press(event, commands) else return
   if event.repeat { return }
   match shortcut {
-    :toggle_clock => game.toggle_clock(event.time_stamp)
-    :set_pace(pace) => game.set_pace(pace)
+    :toggle_clock => clock.toggle(event.time_stamp)
+    :set_pace(pace) => clock.set_pace(pace)
   }
 }

@@ -6,6 +6,7 @@ import ../game
 import ../rules/lineage
 import ../rules/sock { Design, Step, Yarn }
 import ../rules/workshop { Outcome }
+import ../saves
 import ../words { pounds }
 import ./lineage_chart { LineageChart }
 import ./sock_picture { StillSock }
@@ -30,10 +31,10 @@ pub view Ending(outcome: Outcome, on.close) {
     <LineageChart spans={lineage.heel_spans(@shop.chronicle)} now={@shop.now}/>
     <footer>
       <button class="ghost" on.click={on.close()}>"Look round"</button>
-      for year in game.recent_fifth_years {
-        <button on.click={game.ask_to_go_back(year)}>"Go back to {year}"</button>
+      for year in saves.recent_fifth_years {
+        <button on.click={saves.ask_to_go_back(year)}>"Go back to {year}"</button>
       }
-      <button class="primary" on.click={game.ask_to_start_again()}>"Start again in 1880"</button>
+      <button class="primary" on.click={saves.ask_to_start_again()}>"Start again in 1880"</button>
     </footer>
   </dialog.Dialog>
 }

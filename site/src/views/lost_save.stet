@@ -1,7 +1,7 @@
 // The dialog that says that the saved game couldn't be read. Only a choice closes it.
 import widgets/dialog
 
-import ../game
+import ../saves
 
 pub view LostSave() {
   <dialog.AlertDialog
@@ -12,7 +12,7 @@ pub view LostSave() {
   >
     <h2 id="lost-save-title" tabindex="-1" autofocus>"The saved game couldn't be read"</h2>
     <p id="lost-save-choices">
-      if game.latest_fifth_year is some(year) {
+      if saves.latest_fifth_year is some(year) {
         "You can go on from Spring {year}, the latest fifth year that was kept, or start afresh in 1880. "
         "Either replaces the saved game, and starting afresh also erases every year to go back to."
       } else {
@@ -21,13 +21,15 @@ pub view LostSave() {
     </p>
     <footer>
       <button
-        class.primary={game.latest_fifth_year is none}
-        on.click={game.replace_lost_save(none)}
+        class.primary={saves.latest_fifth_year is none}
+        on.click={saves.replace_lost_save(none)}
       >
         "Start afresh"
       </button>
-      if game.latest_fifth_year is some(year) {
-        <button class="primary" on.click={game.replace_lost_save(year)}>"Go on from {year}"</button>
+      if saves.latest_fifth_year is some(year) {
+        <button class="primary" on.click={saves.replace_lost_save(year)}>
+          "Go on from {year}"
+        </button>
       }
     </footer>
   </dialog.AlertDialog>

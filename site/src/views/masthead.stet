@@ -1,9 +1,11 @@
 // The bar along the top: the date, the purse and the clock's controls.
 import icons { Icon }
 
-import ../game { Pace }
+import ../clock { Pace }
+import ../game
 import ../presses
 import ../rules/calendar
+import ../saves
 import ../words { pounds }
 import ./help { Help }
 
@@ -43,14 +45,14 @@ view ClockControls() {
     <button
       class="primary play"
       disabled={game.outcome is not none}
-      on.click={game.toggle_clock(presses.finish(event))}
+      on.click={clock.toggle(presses.finish(event))}
     >
-      <Icon name={if game.is_running { icons.pause } else { icons.play }}/>
-      if game.is_running { "Pause" } else { "Play" }
+      <Icon name={if clock.is_running { icons.pause } else { icons.play }}/>
+      if clock.is_running { "Pause" } else { "Play" }
     </button>
     <div class="segmented" role="group" aria-label="Speed">
       for pace in Pace.all {
-        <button aria-pressed={game.pace == pace} on.click={game.set_pace(pace)}>
+        <button aria-pressed={clock.pace == pace} on.click={clock.set_pace(pace)}>
           {pace.label}
         </button>
       }
@@ -62,7 +64,7 @@ view Extras() {
   var shows_help = false
 
   fn open_help() {
-    game.pause()
+    clock.pause()
     @shows_help = true
   }
 
@@ -79,7 +81,7 @@ view Extras() {
       class="ghost icon"
       aria-label="Start again"
       data-tip="Start again"
-      on.click={game.ask_to_start_again()}
+      on.click={saves.ask_to_start_again()}
     >
       <Icon name={icons.rotate_ccw}/>
     </button>
