@@ -21,7 +21,7 @@
 }
 
 /* The focus is scrolled clear of the top bar, and of the orders along the foot of the window. */
-main :focus { scroll-margin-top: 4rem }
+main :focus { scroll-margin-top: var(--top-bar-pinned-height) }
 #orders ~ * :focus { scroll-margin-bottom: min(15rem, 50dvh) }
 @media (max-width: 620px) { #orders ~ * :focus { scroll-margin-bottom: min(19rem, 50dvh) } }
 
@@ -30,10 +30,8 @@ body {
   font-variant-numeric: tabular-nums;
 }
 
-/* They hang below the top bar, which has two rows in a narrow window. In the bottom corner they would
-   cover a knitter's buttons. */
-.toasts { --toasts-inset: 62px 1rem auto auto }
-@media (max-width: 1040px) { .toasts { --toasts-inset: 96px 1rem auto auto } }
+/* They hang below the top bar. In the bottom corner they would cover a knitter's buttons. */
+.toasts { --toasts-inset: var(--top-bar-height) 1rem auto auto }
 
 /* In a short window they're wide and shallow, so as to stop short of the orders. */
 @media (height < 568px) {
@@ -43,6 +41,11 @@ body {
 
 h1, h2, h3 { margin: 0; font-family: var(--font-heading) }
 .confirm h2 { margin-bottom: 16px }
+
+/* A button that spends money is green, or dashed when it's refused. */
+button.spend { border: 1px solid var(--spend-edge, transparent); background: var(--gain); color: white; font-size: 0.8rem }
+button.spend:hover { background: #2d5528 }
+button.spend:is(:disabled, [aria-disabled="true"]) { border: 1px dashed #b8a582; background: none; color: var(--faint-ink); opacity: 1 }
 
 .yarn-madder { --yarn: #c2493a; --dark-yarn: #7e2a20 }
 .yarn-indigo { --yarn: #41679f; --dark-yarn: #253d66 }

@@ -23,24 +23,18 @@ p { margin: 0; color: var(--faint-ink); font-size: 0.78rem; line-height: 1.2 }
 .next-machine p { font-style: italic; text-align: center }
 
 .next-machine button {
+  --spend-edge: var(--gain);
   justify-content: space-between;
   gap: 4px;
   min-width: 0;
   height: auto;
   min-height: 27px;
   padding: 1px 7px;
-  border: 1px solid var(--gain);
-  background: var(--gain);
   box-shadow: none;
-  color: white;
-  font-size: 0.8rem;
   line-height: 1.1;
   text-align: start;
   white-space: normal;
 }
-
-.next-machine button:hover { background: #2d5528 }
-.next-machine button:is(:disabled, [aria-disabled="true"]) { border: 1px dashed #b8a582; background: none; color: var(--faint-ink); opacity: 1 }
 
 section > svg { display: block; width: 100%; max-height: 150px; margin-top: auto }
 

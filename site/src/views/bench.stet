@@ -80,7 +80,7 @@ view NextMachine(step: Step) {
     } else {
       // One that can't be afforded still takes the focus, so that its tip can be read.
       <button
-        class="small"
+        class="small spend"
         aria-label="Buy the {model.name} for {pounds(model.price)}"
         data-tip={sales_pitch(model)}
         aria-disabled={not game.shop.can_buy(model)}

@@ -1,3 +1,6 @@
+/* The room that the rest of the page leaves for the whole bar, and for the row that never scrolls away. */
+:global(:root) { --top-bar-height: 62px; --top-bar-pinned-height: 4rem }
+
 header { position: sticky; top: 0; z-index: 5; background: var(--paper) }
 
 /* It never wraps, since the toasts hang just below it. In a wider font the title gives way. */
@@ -25,6 +28,7 @@ dd { margin: 0; font: 700 1.35rem/1.2 var(--font-heading); white-space: nowrap }
 
 /* The title scrolls away, and the date and the clock stay. */
 @media (max-width: 1040px) {
+  :global(:root) { --top-bar-height: 96px }
   header { top: -46px }
   .bar { display: grid; grid-template-columns: 1fr auto; grid-template-rows: 40px auto; gap: 2px 4px; padding: 6px 16px }
   h1 { grid-area: 1 / 1 / 2 / 3; font-size: 1.6rem }

@@ -30,9 +30,7 @@ p { margin: 0; color: var(--ink); font-size: 0.85rem; line-height: 1.25 }
 .answer { display: flex; align-items: center; justify-content: space-between; gap: 12px; max-width: 20rem }
 .answer button { flex: none }
 .to-mill { display: flex; flex-wrap: wrap; align-items: center; gap: 2px 8px; margin-top: 3px }
-.to-mill button { padding-inline: 8px; border: 1px solid transparent; background: var(--gain); color: white; font-size: 0.8rem }
-.to-mill button:hover { background: #2d5528 }
-.to-mill button:disabled { border: 1px dashed #b8a582; background: none; color: var(--faint-ink); opacity: 1 }
+.to-mill button { padding-inline: 8px }
 .to-mill span { flex: 1 1 6rem; color: var(--faint-ink); font-size: 0.8rem; line-height: 1.15 }
 .snag { color: var(--alarm); font-weight: 700 }
 

@@ -93,7 +93,7 @@ view MillButton(order: Order) {
 
   <div class="to-mill">
     <button
-      class="small"
+      class="small spend"
       aria-describedby={@note_id}
       disabled={@refusal is not none}
       on.click={game.send_to_mill(order.customer)}
