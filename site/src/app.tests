@@ -5,6 +5,18 @@ import ./rules/players { Player }
 
 with test_tabs
 
+test "the example in README.md goes as it says" {
+  tab = open_game()
+  tab.click("Buy the treadle ribber for £100")
+  tab.click("Apprentice Polly to heels")
+  expect text(tab, "#purse, #seat-7 .duty") == "£20 | Taught by Martha"
+  tab.click("Play")
+  wait(17s)
+  expect text(tab, "#date, #purse, #bench-heel .waiting, #seat-7 .heel .figure")
+    == "Spring 1881 | £2 | 16 waiting | 50% learned"
+  expect tab.is_visible("The clock has stopped for an offer: 6 pairs of plain moss.")
+}
+
 test "the clock waits for Play, and a season takes four seconds" {
   tab = open_game()
   wait(10s)
