@@ -4,11 +4,18 @@ import ./crew { Crew }
 import ./floor { Floor }
 import ./jobs
 import ./machines { Machines }
+import ./new_pairs { Mix }
 import ./promises { is_beyond_saving, is_lost_hand_knitting }
 import ./sock { Sock, Step }
 
 // It's called at every tick, once any skills have faded. The two kinds go at different times.
-pub fn unravel_hopeless(edit floor: Floor, crew: Crew, machines: Machines, now: Size) {
+pub fn unravel_hopeless(
+  edit floor: Floor,
+  edit mix: Mix,
+  crew: Crew,
+  machines: Machines,
+  now: Size,
+) {
   claim every sock: Sock {
     if (old floor).holds(sock) { floor.holds(sock) or is_beyond_saving(sock, crew, machines) }
   }
@@ -25,7 +32,12 @@ pub fn unravel_hopeless(edit floor: Floor, crew: Crew, machines: Machines, now: 
   if now % ticks_per_season == 0 { unravel_hand_knitted(edit floor, crew) }
 
   // A fancy sock goes only from a pile, so one whose cuff was in hand goes at some later tick.
-  if not jobs.can_knit_fancy_legs(crew, machines) { floor.unravel(needs_fancy_leg) }
+  if not jobs.can_knit_fancy_legs(crew, machines) {
+    floor.unravel(needs_fancy_leg)
+
+    // Any more that were begun would be hopeless too.
+    mix = 0
+  }
 }
 
 // Takes away the hand-knitted socks that can no longer be finished, even from someone's hands.

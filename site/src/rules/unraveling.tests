@@ -26,6 +26,8 @@ test "hand-knitted socks go at a season's end, and fancy ones at any tick, but o
   }
 
   for chair in [martha, jonas] { floor.take_job(:knitter(chair), _ => true) }
-  unravel_hopeless(edit floor, crew, Machines(), now)
+  var mix: Mix = 2
+  unravel_hopeless(edit floor, edit mix, crew, Machines(), now)
+  expect mix == 0
   expect floor.waiting.is_empty() and floor.in_hand.values().map(sock => sock.id) == left
 }

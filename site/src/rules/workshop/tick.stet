@@ -66,8 +66,7 @@ fn Workshop.work(edit self, edit news: List<News>) -> List<Design> {
     prove treats_skills_fairly(old @floor, old @crew, @crew, @now)
   }
 
-  if not jobs.can_knit_fancy_legs(@crew, @machines) { @mix = 0 }
-  unraveling.unravel_hopeless(edit @floor, @crew, @machines, @now)
+  unraveling.unravel_hopeless(edit @floor, edit @mix, @crew, @machines, @now)
 
   // Unraveling is the only way in which a sock has left the floor since the knitting.
   prove every sock: Sock {
