@@ -86,7 +86,7 @@ fn has_fancy_order(shop: Workshop) -> Bool {
 
 // What could clear the pile at a step, of the things that are still open to the player.
 fn remedy(step: Step, shop: Workshop) -> Text {
-  if not machines.is_made_for(step) { return remedy_by_hand(step, shop.crew.knitters) }
+  if not machines.is_made_for(step) { return remedy_without_machines(step, shop.crew.knitters) }
   is_on_sale = shop.machines.next_for(step) is some(model) and model.first_sold <= shop.year()
   match (is_on_sale, shop.crew.knows(step)) {
     (true, true) => "A faster machine or more hands there would clear the pile."
@@ -98,7 +98,7 @@ fn remedy(step: Step, shop: Workshop) -> Text {
   }
 }
 
-fn remedy_by_hand(step: Step, knitters: [Knitter]) -> Text {
+fn remedy_without_machines(step: Step, knitters: [Knitter]) -> Text {
   if knitters.all(knitter => knitter.takes_on(step)) {
     "No machine can help, and everyone knows how already. Only practice will speed it up."
   } else if knitters.all(knitter => knitter.knows(step)) {

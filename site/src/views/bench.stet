@@ -100,14 +100,14 @@ view NextMachine(step: Step) {
 
 fn sales_pitch(model: Model) -> Text {
   a_year = calendar.ticks_per_year / model.ticks_per_sock
-  by_hand = calendar.ticks_per_year * 100 / model.step.plain_stitches
+  knitters_rate = calendar.ticks_per_year * 100 / model.step.plain_stitches
   patterns = match (model.step, model.mark) {
     (:leg, 3) => " It can knit fancy legs too."
     (:leg, _) => " It can't knit fancy legs."
     else => ""
   }
 
-  "Does {a_year} {model.step.plural} a year, where a knitter does about {by_hand}, and costs "
+  "Does {a_year} {model.step.plural} a year, where a knitter does about {knitters_rate}, and costs "
     + "{pounds(4 * model.upkeep_per_season)} a year to run.{patterns}"
 }
 
